@@ -1,0 +1,15 @@
+# Notes
+
+## Open questions
+- **Does a special edition count as an issue?** Here it does. It takes a number, advances issue-based clocks and may carry anything that's due.
+- **When is the next instalment due after a late one?** Here, where it always was, so a sponsor still gets every slot. Missed instalments are made up oldest first, and the spacing rule keeps them apart. There's no way to waive one, short of withdrawing the commitment.
+- **What gives way when space is short?** Here a notice in its last possible issue goes first, since anything else can still run late. Sponsors have no priority over columns.
+
+## What must always hold
+1. No issue is planned or published with more words than its limit.
+2. An expired notice is never in a plan, nor in an issue dated after it expired.
+3. A skipped issue advances date-based clocks, and leaves issue-based clocks alone.
+4. A postponed item keeps its original due point until it actually runs.
+5. No promise is broken silently: whatever the plan can't run in time is reported.
+6. A published issue never changes, and no instalment runs twice.
+7. Only a newsletter's people see it. Only its editors change it, except that a writer reports on their own material.
