@@ -8,10 +8,16 @@ import server/auth
 import server/config
 import server/http
 import server/members
+import server/private_rows
 import server/saved_state
+import ./access
 import ./routes/accounts
 import ./routes/newsletters
 import ./state { database }
+
+// A newsletter's rows can only be opened for one of its people. This trusts sign-in, and doesn't
+// hide keys or counts.
+claim never uses private_rows.read_as except [access.viewer_for]
 
 fn add_routes(edit router: http.Router<Text>) {
   accounts.add_routes(edit router)

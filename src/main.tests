@@ -3,6 +3,7 @@ import tasks
 import server/access_test { Customer }
 import server/request_search
 import server/scenarios { Reply, TestClient, anonymous, as_user, day, kill, start, wait }
+import server/two_worlds
 import ./scenes { sign_up, weekly, with_server }
 
 fn log_in(name: Str) -> TestClient {
@@ -26,6 +27,19 @@ test "each route keeps customers apart" with scenarios {
 // a panic or gets a 500.
 test "no sequence of requests breaks a rule" (seed: request_search.Seed) with scenarios {
   request_search.run(with_server, seed, set_up_customer)
+}
+
+// This runs in two worlds, and Ann starts her newsletter in only one. Then Bo and a guest try every
+// route, and the test fails if they're sent anything different.
+test "nobody else can tell that Ann has a newsletter" with scenarios {
+  two_worlds.run(with_server, worlds => {
+    (ann, bo) = (set_up_customer("ann").people[0], set_up_customer("bo").people[0])
+    _ = worlds.secretly(
+      owner: ann,
+      outsiders: [bo, anonymous()],
+      () => ann.post("/newsletters", weekly),
+    )
+  })
 }
 
 test "an old session needs the password to delete the account" with scenarios {

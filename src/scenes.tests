@@ -10,3 +10,8 @@ pub fn sign_up(name: Str) -> TestClient {
 }
 
 pub const weekly = `{"name":"The Weekly","word_limit":1000}`
+
+// Returns the new newsletter's path.
+pub fn start_weekly(editor: TestClient) -> Text {
+  "/newsletters/{editor.post("/newsletters", weekly).text_at("id")}"
+}

@@ -1,28 +1,87 @@
 // The stored data, and the rules that it follows. Rows are kept in memory, and each change is
 // synced to a log on disk before its response is sent.
+import json { Json }
 import server/private_rows { Private }
 import server/saved_state { Tx }
 import server/store
 import ./newsletter { Newsletter }
 
+pub type Role = editor | contributor
+pub Role is Json
+
+data RoleIndexes { member: store.Index<Text> }
+
+RoleIndexes is store.Indexes<(Text, Text), Role> {
+  fn add_keys(edit self, key: (Text, Text), _role: Role) { @member.add(key.1) }
+}
+
 // Each key begins with a newsletter's id, which is also the owner of the `Private` row.
-pub type State { pub newsletters: store.Table<Text, Private<Newsletter>> = store.Table() }
+pub type State {
+  pub newsletters: store.Table<Text, Private<Newsletter>> = store.Table(),
+  roles: store.Table<(Text, Text), Role, store.InMemory, RoleIndexes> = store.Table(),
+}
+
 pub State is store.Tables
 
 pub const database = saved_state.Database<State>.new()
+
+pub fn State.role(self, newsletter_id: Str, member_id: Str) -> Role? {
+  @roles.get((newsletter_id, member_id))
+}
+
+pub fn State.set_role(edit self, newsletter_id: Str, member_id: Str, role: Role) {
+  @roles.put((newsletter_id, member_id), role)
+}
+
+// The ids of the newsletters in which this member has a role.
+pub fn State.newsletters_of(self, member_id: Str) -> List<Text> {
+  @roles.all_with_key(it => it.member, member_id).keys().map(key => key.0)
+}
+
+pub fn State.remove_newsletter(edit self, id: Str) {
+  State { newsletters: _, roles: _ } = self  // A new table won't compile until it's listed here.
+  @newsletters.remove(id)
+  _ = @roles.remove_range(:under(id))
+}
 
 pub State is saved_state.Stored {
   keeps_members = true
 
   // This runs after every change. If a rule is broken, nothing is saved.
   fn rules(before: State, after: State, edit tx: Tx) {
-    State { newsletters } = after  // A new table won't compile until it's listed here.
-
-    true_owners = newsletters.all_changes(before.newsletters, (id, _, row) => belongs_to(row, id))
-    tx.guard_rule("a row belongs to the newsletter in its key", true_owners)
+    guard_access(before, after, edit tx)
+    guard_quotas(before, after, edit tx)
   }
+}
+
+fn guard_access(before: State, after: State, edit tx: Tx) {
+  State { newsletters, roles } = after  // A new table won't compile until it's listed here.
+
+  true_owners = newsletters.all_changes(before.newsletters, (id, _, row) => belongs_to(row, id))
+  tx.guard_rule("a row belongs to the newsletter in its key", true_owners)
+
+  user = tx.user_id
+  by_editors = newsletters.all_changes(before.newsletters, (id, _, _) => before.lets_edit(id, user))
+    and roles.all_changes(before.roles, ((id, _), _, _) => before.lets_edit(id, user))
+  tx.guard_rule("only its editors change a newsletter", by_editors)
 }
 
 fn belongs_to<T>(row: Private<T>?, newsletter_id: Str) -> Bool {
   if row is some(stored) { stored.owner == newsletter_id } else { true }
+}
+
+// A newsletter that doesn't exist yet is open to the member who is starting it.
+fn State.lets_edit(self, newsletter_id: Str, member_id: Str) -> Bool {
+  @role(newsletter_id, member_id) is some(:editor) or not @newsletters.has(newsletter_id)
+}
+
+// A request may break these. They have messages, so it gets 409 with that text.
+fn guard_quotas(before: State, after: State, edit tx: Tx) {
+  tx.guard_rule(
+    "the quota of newsletters",
+    after.roles.all_changes(before.roles, ((_, member), _, _) => {
+      after.roles.count_by(it => it.member, member) <= 100
+    }),
+    message: "A member can be in at most 100 newsletters.",
+  )
 }

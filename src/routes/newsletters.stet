@@ -1,21 +1,69 @@
 // Starting a newsletter, and changing its settings.
-import format
+import format { Flat }
 import json { Json }
 import server/http { Created, Reply, Request, Response, SignedIn }
 import server/private_rows { Private }
 import server/verbs { Verbs }
+import /src/access
 import /src/newsletter { Newsletter }
-import /src/state { database }
+import /src/state { database, State }
 
-pub fn add_routes(edit router: http.Router<Text>) { router.write("POST /newsletters", create) }
+pub fn add_routes(edit router: http.Router<Text>) {
+  // allow(mass-assignment): every field of a Newsletter is a setting for its editors to choose.
+  router.write("POST /newsletters", create)
+  router.read("GET /newsletters", list)
+  router.read("GET /newsletters/:id", show)
 
-data NewsletterView is Json { id: Text, settings: format.Flat<Newsletter> }
+  // allow(mass-assignment): editors may change every setting.
+  router.write("PATCH /newsletters/:id", change)
+  router.write("DELETE /newsletters/:id", delete)
+}
 
-// allow(mass-assignment): every field of a Newsletter is a setting for its editors to choose.
+data NewsletterView is Json { id: Text, settings: Flat<Newsletter> }
+data NewsletterList is Json { newsletters: List<NewsletterView> }
+
 fn create(caller: SignedIn<Text>, request: Request, settings: Newsletter) -> Response {
   database.write(request, caller, (state, tx) => {
     id = tx.new_id()
     state.newsletters.insert(id, Private(id, settings))
-    Created(NewsletterView { id, settings: format.Flat(settings) }).respond()
+    state.set_role(id, tx.user_id, :editor)
+    Created(NewsletterView { id, settings: Flat(settings) }).respond()
+  })
+}
+
+fn list(caller: SignedIn<Text>, request: Request) -> NewsletterList {
+  database.read(request, state => {
+    NewsletterList {
+      newsletters: state.newsletters_of(caller.id).map(id => view(state, caller, id)),
+    }
+  })
+}
+
+fn show(caller: SignedIn<Text>, request: Request, id: Str) -> NewsletterView {
+  database.read(request, state => view(state, caller, id))
+}
+
+fn view(state: State, caller: SignedIn<Text>, id: Str) -> NewsletterView {
+  NewsletterView { id, settings: Flat(access.viewer_for(state, caller, id).newsletter(state)) }
+}
+
+fn change(
+  caller: SignedIn<Text>,
+  request: Request,
+  id: Str,
+  patch: http.Patch<Newsletter>,
+) -> Response {
+  database.write(request, caller, (state, _) => {
+    settings = patch.applied_to(access.editor_for(state, caller, id).newsletter(state))
+    state.newsletters.put(id, Private(id, settings))
+    http.json_of(200, NewsletterView { id, settings: Flat(settings) })
+  })
+}
+
+fn delete(caller: SignedIn<Text>, request: Request, id: Str) -> Response {
+  database.write(request, caller, (state, _) => {
+    _ = access.editor_for(state, caller, id)
+    state.remove_newsletter(id)
+    http.empty(204)
   })
 }

@@ -1,5 +1,5 @@
 import server/scenarios { anonymous }
-import /src/scenes { sign_up, weekly, with_server }
+import /src/scenes { sign_up, start_weekly, weekly, with_server }
 
 with scenarios
 
@@ -22,5 +22,16 @@ test "bad settings are refused" {
       reply = ann.post("/newsletters", weekly.replace(good, bad))
       expect reply.status() == 400 and reply.text_at("field") == field
     }
+  })
+}
+
+test "an editor changes a newsletter and deletes it, and an outsider can't find it" {
+  with_server(() => {
+    (ann, cy) = (sign_up("ann"), sign_up("cy"))
+    path = start_weekly(ann)
+    expect ann.patch(path, `{"word_limit":700}`).text_at("name") == "The Weekly"
+    expect ann.get("/newsletters").int_at("newsletters.0.word_limit") == 700
+    expect cy.get(path).status() == 404 and cy.delete(path).status() == 404
+    expect ann.delete(path).status() == 204 and ann.get(path).status() == 404
   })
 }

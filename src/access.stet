@@ -1,0 +1,38 @@
+// Who may do what. Handlers look inside rows only through a Viewer, and don't test the caller
+// themselves. All of a newsletter's people may read all of it.
+import error
+import server/http { SignedIn }
+import server/private_rows { Private, Reader }
+import ./newsletter { Newsletter }
+import ./state { Role, State }
+
+// One of a newsletter's people. The fields are private, so that handlers can't test a role.
+pub check Viewer { reader: Reader, role: Role }
+
+// To an outsider, a newsletter doesn't exist.
+pub fn viewer_for(state: State, caller: SignedIn<Text>, newsletter_id: Str) -> Viewer {
+  claim succeeds == (state.role(newsletter_id, caller.id) is not none)
+  claim if succeeds { result.reader.owner == newsletter_id }
+
+  role = error.found(state.role(newsletter_id, caller.id))
+  Viewer { reader: private_rows.read_as(newsletter_id), role }
+}
+
+pub fn editor_for(state: State, caller: SignedIn<Text>, newsletter_id: Str) -> Viewer {
+  claim succeeds == (state.role(newsletter_id, caller.id) is some(:editor))
+
+  viewer = viewer_for(state, caller, newsletter_id)
+  if viewer.role is not :editor { fail error.forbidden("only an editor may do that") }
+  viewer
+}
+
+pub fn Viewer.newsletter_id(self) -> Str { @reader.owner }
+
+// Opens a row that was found under the viewer's newsletter.
+pub fn Viewer.open<T: Copy>(self, row: Private<T>) -> T {
+  row.read(@reader) else panic("a row belongs to the newsletter in its key")
+}
+
+pub fn Viewer.newsletter(self, state: State) -> Newsletter {
+  @open(state.newsletters.get(@newsletter_id()) else panic("roles go with their newsletter"))
+}

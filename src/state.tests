@@ -1,0 +1,49 @@
+// These tests break the store's rules on purpose. The routes never do, so nothing else would notice
+// if a rule were weakened or removed.
+import ./scenes { weekly }
+
+fn settings(owner: Str) -> Private<Newsletter> {
+  Private(owner, json.try_decode<Newsletter>(weekly) else panic("those are valid settings"))
+}
+
+// Ann edits the newsletter "n", and Bo contributes to it.
+fn sample_state() -> State {
+  var state = State {}
+  state.newsletters.put("n", settings("n"))
+  state.set_role("n", "ann", :editor)
+  state.set_role("n", "bo", :contributor)
+  state
+}
+
+fn is_allowed(user_id: Str, make_edit: fn(edit State)) -> Bool {
+  before = sample_state()
+  var after = copy before, tx = saved_state.fake_tx(user_id, Moment.epoch())
+  make_edit(edit after)
+  saved_state.run_rules(before, after, edit tx)
+  tx.broken_rule is none
+}
+
+test "a row belongs to the newsletter in its key" {
+  expect is_allowed("ann", state => state.newsletters.put("m", settings("m")))
+  expect not is_allowed("ann", state => state.newsletters.put("m", settings("n")))
+}
+
+test "only its editors change a newsletter" {
+  user = each("ann", "bo", "cy")
+  is_editor = user == "ann"
+  expect is_allowed(user, state => state.newsletters.remove("n")) == is_editor
+  expect is_allowed(user, state => state.set_role("n", "bo", :editor)) == is_editor
+}
+
+test "a member is in at most 100 newsletters" {
+  count = each(100, 101)
+  expect (count == 100) == is_allowed("ann", state => {
+    for i in 1..count { state.set_role("n{i}", "ann", :editor) }
+  })
+}
+
+test "removing a newsletter leaves none of its rows" {
+  var state = sample_state()
+  state.remove_newsletter("n")
+  expect state.newsletters.size() == 0 and state.roles.size() == 0
+}
