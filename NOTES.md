@@ -13,3 +13,7 @@
 5. No promise is broken silently: whatever the plan can't run in time is reported.
 6. A published issue never changes, and no instalment runs twice.
 7. Only a newsletter's people see it. Only its editors change it, except that a writer reports on their own material.
+
+## Other rules
+- Any editor who knows a member's id can add them, and then sees their name. Ids can't be guessed, and anyone can leave, except a newsletter's last editor.
+- Closing an account deletes each newsletter that it leaves without an editor.

@@ -7,7 +7,7 @@ import ./newsletter { Newsletter }
 import ./state { Role, State }
 
 // One of a newsletter's people. The fields are private, so that handlers can't test a role.
-pub check Viewer { reader: Reader, role: Role }
+pub check Viewer { reader: Reader, member_id: Text, role: Role }
 
 // To an outsider, a newsletter doesn't exist.
 pub fn viewer_for(state: State, caller: SignedIn<Text>, newsletter_id: Str) -> Viewer {
@@ -15,7 +15,7 @@ pub fn viewer_for(state: State, caller: SignedIn<Text>, newsletter_id: Str) -> V
   claim if succeeds { result.reader.owner == newsletter_id }
 
   role = error.found(state.role(newsletter_id, caller.id))
-  Viewer { reader: private_rows.read_as(newsletter_id), role }
+  Viewer { reader: private_rows.read_as(newsletter_id), member_id: caller.id, role }
 }
 
 pub fn editor_for(state: State, caller: SignedIn<Text>, newsletter_id: Str) -> Viewer {
@@ -24,6 +24,15 @@ pub fn editor_for(state: State, caller: SignedIn<Text>, newsletter_id: Str) -> V
   viewer = viewer_for(state, caller, newsletter_id)
   if viewer.role is not :editor { fail error.forbidden("only an editor may do that") }
   viewer
+}
+
+// A contributor acts only for themselves, and an editor for anyone.
+pub fn Viewer.permit_acting_for(self, member_id: Str) {
+  claim succeeds == (@role is :editor or @member_id == member_id)
+
+  if @role is :contributor and @member_id != member_id {
+    fail error.forbidden("only an editor may do that for someone else")
+  }
 }
 
 pub fn Viewer.newsletter_id(self) -> Str { @reader.owner }

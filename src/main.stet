@@ -13,6 +13,7 @@ import server/saved_state
 import ./access
 import ./routes/accounts
 import ./routes/newsletters
+import ./routes/people
 import ./state { database }
 
 // A newsletter's rows can only be opened for one of its people. This trusts sign-in, and doesn't
@@ -22,6 +23,7 @@ claim never uses private_rows.read_as except [access.viewer_for]
 fn add_routes(edit router: http.Router<Text>) {
   accounts.add_routes(edit router)
   newsletters.add_routes(edit router)
+  people.add_routes(edit router)
   router.health("/healthz", () => true)
 }
 

@@ -4,7 +4,7 @@ import server/access_test { Customer }
 import server/request_search
 import server/scenarios { Reply, TestClient, anonymous, as_user, day, kill, start, wait }
 import server/two_worlds
-import ./scenes { sign_up, weekly, with_server }
+import ./scenes { add_person, sign_up, start_weekly, weekly, with_server }
 
 fn log_in(name: Str) -> TestClient {
   as_user(name)
@@ -13,14 +13,28 @@ fn log_in(name: Str) -> TestClient {
 
 // The next tests find each route by themselves, and copy the requests that are sent here.
 fn set_up_customer(name: Str) -> Customer {
-  (owner, spare) = (sign_up(name), log_in(name))
-  Customer { people: [owner], leavers: [(spare, spare.new_request("POST", "/logout", ""))] }
+  (editor, writer, spare) = (sign_up(name), sign_up("{name}-writer"), sign_up("{name}-spare"))
+  path = start_weekly(editor)
+  _ = add_person(editor, path, writer, "contributor")
+  spare_seat = add_person(editor, path, spare, "editor")
+  second_login = log_in(name)
+  Customer {
+    people: [editor, writer],
+    leavers: [
+      (spare, editor.new_request("DELETE", spare_seat, "")),
+      (second_login, second_login.new_request("POST", "/logout", "")),
+    ],
+  }
 }
 
 // This fails if one customer can see or change another's data.
 test "each route keeps customers apart" with scenarios {
   set_time_limit(5m)
-  access_test.run(with_server, set_up_customer)
+
+  // A member hands out their id so that the editor of any newsletter can add them.
+  access_test.run(with_server, set_up_customer, [
+    :shared_input("PUT /newsletters/:id/people/:member", "member"),
+  ])
 }
 
 // This sends thousands of generated requests, and fails if one breaks a rule in state.stet, causes

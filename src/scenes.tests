@@ -1,5 +1,6 @@
 // Helpers for the tests that run the real server on a simulated network, disk and clock. Each scene
 // begins on Monday 2027-03-01.
+import json
 import server/scenarios { TestClient, anonymous, as_user }
 import ./main
 
@@ -14,4 +15,13 @@ pub const weekly = `{"name":"The Weekly","word_limit":1000}`
 // Returns the new newsletter's path.
 pub fn start_weekly(editor: TestClient) -> Text {
   "/newsletters/{editor.post("/newsletters", weekly).text_at("id")}"
+}
+
+pub fn id_of(member: TestClient) -> Text { member.get("/me").text_at("id") }
+
+// Returns the person's path.
+pub fn add_person(editor: TestClient, newsletter: Str, person: TestClient, role: Str) -> Text {
+  path = "{newsletter}/people/{id_of(person)}"
+  expect editor.put(path, json.object().put("role", role).finish()).status() == 200
+  path
 }

@@ -33,6 +33,19 @@ pub fn State.set_role(edit self, newsletter_id: Str, member_id: Str, role: Role)
   @roles.put((newsletter_id, member_id), role)
 }
 
+pub fn State.remove_role(edit self, newsletter_id: Str, member_id: Str) {
+  @roles.remove((newsletter_id, member_id))
+}
+
+// Each person's member id and role.
+pub fn State.people_of(self, newsletter_id: Str) -> List<(Text, Role)> {
+  @roles.all().under(newsletter_id).to_list().map(((key, role)) => (key.1, role))
+}
+
+fn State.has_editor(self, newsletter_id: Str) -> Bool {
+  @people_of(newsletter_id).any(((_, role)) => role is :editor)
+}
+
 // The ids of the newsletters in which this member has a role.
 pub fn State.newsletters_of(self, member_id: Str) -> List<Text> {
   @roles.all_with_key(it => it.member, member_id).keys().map(key => key.0)
@@ -44,6 +57,16 @@ pub fn State.remove_newsletter(edit self, id: Str) {
   _ = @roles.remove_range(:under(id))
 }
 
+// Takes a member whose account is closed out of one newsletter, and deletes it if they were its
+// last editor. Returns false once they're in none.
+pub fn State.leave_one_newsletter(edit self, edit tx: Tx, _member_id: Str) -> Bool {
+  ids = @newsletters_of(tx.user_id)
+  id = ids.first() else return false
+  @remove_role(id, tx.user_id)
+  if not @has_editor(id) { @remove_newsletter(id) }
+  true
+}
+
 pub State is saved_state.Stored {
   keeps_members = true
 
@@ -51,6 +74,12 @@ pub State is saved_state.Stored {
   fn rules(before: State, after: State, edit tx: Tx) {
     guard_access(before, after, edit tx)
     guard_quotas(before, after, edit tx)
+
+    keeps_editor = after.roles.all_changes(before.roles, ((id, _), _, _) => {
+      after.has_editor(id) or not after.newsletters.has(id)
+    })
+
+    tx.guard_rule("an editor stays", keeps_editor, message: "A newsletter needs an editor.")
   }
 }
 
@@ -62,7 +91,11 @@ fn guard_access(before: State, after: State, edit tx: Tx) {
 
   user = tx.user_id
   by_editors = newsletters.all_changes(before.newsletters, (id, _, _) => before.lets_edit(id, user))
-    and roles.all_changes(before.roles, ((id, _), _, _) => before.lets_edit(id, user))
+    and roles.all_changes(before.roles, ((id, member), _, role) => {
+      is_leaving = member == user and role is none
+      is_leaving or before.lets_edit(id, user)
+    })
+
   tx.guard_rule("only its editors change a newsletter", by_editors)
 }
 
@@ -83,5 +116,11 @@ fn guard_quotas(before: State, after: State, edit tx: Tx) {
       after.roles.count_by(it => it.member, member) <= 100
     }),
     message: "A member can be in at most 100 newsletters.",
+  )
+
+  tx.guard_rule(
+    "the quota of people",
+    after.roles.all_changes(before.roles, ((id, _), _, _) => after.roles.count_under(id) <= 1000),
+    message: "A newsletter can have at most 1,000 people.",
   )
 }

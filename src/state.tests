@@ -42,6 +42,13 @@ test "a member is in at most 100 newsletters" {
   })
 }
 
+test "a newsletter has at most 1,000 people" {
+  count = each(1000, 1001)
+  expect (count == 1000) == is_allowed("ann", state => {
+    for i in 2..count { state.set_role("n", "writer {i}", :contributor) }
+  })
+}
+
 test "removing a newsletter leaves none of its rows" {
   var state = sample_state()
   state.remove_newsletter("n")

@@ -1,11 +1,13 @@
 // Signing up, logging in and leaving.
+import error
 import server/account
 import server/http { Anyone, NoLimit, Request, Response, SignedIn }
 import server/members
 import server/verbs { Verbs }
-import /src/state { database }
+import /src/state { database, State }
 
 pub fn add_routes(edit router: http.Router<Text>) {
+  router.read("GET /me", show)
   router.write("POST /logout", log_out)
 
   // These hash a password, so they get a longer time limit.
@@ -14,6 +16,15 @@ pub fn add_routes(edit router: http.Router<Text>) {
     group.write("POST /login", log_in)
     group.write("DELETE /me", leave)
   })
+
+  database.background(edit router, operator => {
+    members.clean_up_removed(operator, database, State.leave_one_newsletter)
+  })
+}
+
+// A member gives their id to an editor, who adds them to a newsletter by it.
+fn show(caller: SignedIn<Text>) -> Response {
+  error.found(database.members().get(caller.id)).to_response()
 }
 
 // server/members limits these two itself.

@@ -13,8 +13,6 @@ pub fn add_routes(edit router: http.Router<Text>) {
   router.write("POST /newsletters", create)
   router.read("GET /newsletters", list)
   router.read("GET /newsletters/:id", show)
-
-  // allow(mass-assignment): editors may change every setting.
   router.write("PATCH /newsletters/:id", change)
   router.write("DELETE /newsletters/:id", delete)
 }
@@ -54,6 +52,7 @@ fn change(
   patch: http.Patch<Newsletter>,
 ) -> Response {
   database.write(request, caller, (state, _) => {
+    // allow(mass-assignment): editors may change every setting.
     settings = patch.applied_to(access.editor_for(state, caller, id).newsletter(state))
     state.newsletters.put(id, Private(id, settings))
     http.json_of(200, NewsletterView { id, settings: Flat(settings) })

@@ -1,0 +1,44 @@
+import tasks
+import server/scenarios { wait }
+import /src/scenes { add_person, id_of, sign_up, start_weekly, with_server }
+
+with scenarios
+
+test "a contributor reads a newsletter until they leave, and can't change it" {
+  with_server(() => {
+    (ann, bo) = (sign_up("ann"), sign_up("bo"))
+    path = start_weekly(ann)
+    seat = add_person(ann, path, bo, "contributor")
+    expect bo.get("{path}/people").int_at("people.size") == 2
+    expect bo.patch(path, `{"word_limit":5}`).status() == 403
+    expect bo.put(seat, `{"role":"editor"}`).status() == 403
+    expect bo.delete("{path}/people/{id_of(ann)}").status() == 403
+    expect bo.delete(seat).status() == 204 and bo.get(path).status() == 404
+    expect ann.put("{path}/people/nobody", `{"role":"editor"}`).status() == 404
+  })
+}
+
+test "when both editors leave at once, one has to stay" {
+  with_server(() => {
+    editors = [sign_up("ann"), sign_up("bo")]
+    path = start_weekly(editors[0])
+    seats = editors.map(editor => add_person(editors[0], path, editor, "editor"))
+    statuses =
+      simulate(only: [], () => tasks.map_index(2, i => editors[i].delete(seats[i]).status()))
+    expect statuses.sorted() == [204, 409]
+  })
+}
+
+test "closing an account deletes just the newsletters that it leaves without an editor" {
+  with_server(() => {
+    (ann, bo) = (sign_up("ann"), sign_up("bo"))
+    (alone, together) = (start_weekly(ann), start_weekly(ann))
+    _ = add_person(ann, alone, bo, "contributor")
+    _ = add_person(ann, together, bo, "editor")
+    expect ann.delete("/me").status() == 204
+    wait(1m)
+    expect bo.get(alone).status() == 404
+    expect bo.get("{together}/people").int_at("people.size") == 1
+    expect bo.delete("{together}/people/{id_of(bo)}").status() == 409
+  })
+}
