@@ -1,5 +1,13 @@
 // The small values that the rest of the service is built from. Each is checked as it's read.
+import time { Date }
 
 pub type Title = Text where not it.is_blank() and it.size <= 200, "must be 1 to 200 bytes of text"
 
 pub type Words = Int where 1 <= it <= 1_000_000
+
+// A date that a caller may send. Dates that are worked out from one stay far inside Date's range.
+pub type Day = Date where 2000 <= it.year <= 2999, "must be in the years 2000 to 2999"
+
+pub fn add_days(date: Date, days: Int) -> Date {
+  date.plus_days(days) else panic("the service's dates are far inside Date's range")
+}

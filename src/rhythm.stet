@@ -1,0 +1,76 @@
+// An endless series of dates, on which a newsletter comes out or a commitment falls due.
+import json { Json }
+import time { Date }
+import ./units { add_days, Day }
+
+pub type Rhythm = days(EveryDays) | weekly(Weekly) | monthly(Monthly)
+pub Rhythm is Json
+
+pub type Interval = Int where 1 <= it <= 1000
+pub data EveryDays { every: Interval, from: Day }
+
+pub type Weekdays = List<Int>
+  where rises_to(it, 7), "must be weekdays from 1 (Monday) to 7, in order"
+
+pub data Weekly { on: Weekdays, from: Day }
+
+// A day that a month lacks falls on its last, so two days past the 27th would meet in February.
+pub type MonthDays = List<Int>
+  where rises_to(it, 31) and it.count(day => day > 27) <= 1,
+    "must be days from 1 to 31, in order, with at most one after the 27th"
+
+pub data Monthly { on: MonthDays, from: Day }
+
+fn rises_to(days: [Int], last: Int) -> Bool {
+  for i in 1..days.size {
+    if days[i - 1] >= days[i] { return false }
+  }
+
+  not days.is_empty() and days.all(day => 1 <= day <= last)
+}
+
+// The first date has index 0.
+pub fn Rhythm.date(self, index: Size) -> Date {
+  match self {
+    :days(series) => add_days(series.from, index * series.every)
+    :weekly(Weekly { on, from }) => {
+      slot = index + on.count(day => day < from.weekday())
+      add_days(from.monday(), slot / on.size * 7 + on[slot % on.size] - 1)
+    }
+    :monthly(Monthly { on, from }) => {
+      slot = index + on.count(day => day < from.day)
+      month = from.plus_months(slot / on.size)
+        else panic("the service's dates are far inside Date's range")
+      day_in(month, on[slot % on.size])
+    }
+  }
+}
+
+// How many of the dates are on or before `last`.
+pub fn Rhythm.count_through(self, last: Date) -> Size {
+  if last < @date(0) { return 0 }
+  match self {
+    :days(series) => time.days_between(series.from, last) / series.every + 1
+    :weekly(Weekly { on, from }) => {
+      weeks = time.days_between(from.monday(), last) / 7
+      weeks * on.size
+        + on.count(day => day <= last.weekday())
+        - on.count(day => day < from.weekday())
+    }
+    :monthly(Monthly { on, from }) => {
+      months = from.year_month().months_until(last.year_month())
+      months * on.size
+        + on.count(day => day_in(last, day) <= last)
+        - on.count(day => day < from.day)
+    }
+  }
+}
+
+pub fn Rhythm.count_before(self, date: Date) -> Size { @count_through(add_days(date, -1)) }
+
+pub fn Rhythm.has(self, date: Date) -> Bool { @count_through(date) > @count_before(date) }
+
+// That day of the month that `date` is in, or its last day if it's too short.
+fn day_in(date: Date, day: Int) -> Date {
+  Date { ..date, day: min(day, time.days_in_month(date.year, date.month)) }
+}
