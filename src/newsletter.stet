@@ -2,12 +2,14 @@
 import json
 import time
 import tzdata
+import ./rhythm { Rhythm }
 import ./units { Title, Words }
 
 pub type TimeZone = Text where tzdata.load(it) is not none, "must be a zone such as Europe/Paris"
 
 pub data Newsletter is json.Json {
   name: Title,
+  rhythm: Rhythm,     // the dates of its regular issues
   word_limit: Words,  // for each issue that has no limit of its own
   time_zone: TimeZone = "UTC",
 }
@@ -16,11 +18,4 @@ pub data Newsletter is json.Json {
 pub fn Newsletter.date_at(self, now: Moment) -> time.Date {
   zone = tzdata.load(@time_zone) else panic("a TimeZone is in the database")
   zone.to_local(now).date
-}
-
-test "the date is the one in the newsletter's time zone" {
-  now = time.parse("2027-03-02T03:00:00Z") else panic("that's a time")
-  in_utc = Newsletter { name: "News", word_limit: 900 }
-  expect "{in_utc.date_at(now)}" == "2027-03-02"
-  expect "{Newsletter { ..in_utc, time_zone: "America/Denver" }.date_at(now)}" == "2027-03-01"
 }

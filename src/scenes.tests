@@ -10,7 +10,8 @@ pub fn sign_up(name: Str) -> TestClient {
   as_user(name).with_login(anonymous().post("/join", "name={name}&password={name}+password", :form))
 }
 
-pub const weekly = `{"name":"The Weekly","word_limit":1000}`
+pub const weekly =
+  `{"name":"The Weekly","word_limit":1000,"rhythm":{"weekly":{"on":[1],"from":"2027-03-01"}}}`
 
 // Returns the new newsletter's path.
 pub fn start_weekly(editor: TestClient) -> Text {

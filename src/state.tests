@@ -1,15 +1,11 @@
 // These tests break the store's rules on purpose. The routes never do, so nothing else would notice
 // if a rule were weakened or removed.
-import ./scenes { weekly }
-
-fn settings(owner: Str) -> Private<Newsletter> {
-  Private(owner, json.try_decode<Newsletter>(weekly) else panic("those are valid settings"))
-}
+import ./samples { mondays }
 
 // Ann edits the newsletter "n", and Bo contributes to it.
 fn sample_state() -> State {
   var state = State {}
-  state.newsletters.put("n", settings("n"))
+  state.newsletters.put("n", Private("n", mondays()))
   state.set_role("n", "ann", :editor)
   state.set_role("n", "bo", :contributor)
   state
@@ -24,8 +20,8 @@ fn is_allowed(user_id: Str, make_edit: fn(edit State)) -> Bool {
 }
 
 test "a row belongs to the newsletter in its key" {
-  expect is_allowed("ann", state => state.newsletters.put("m", settings("m")))
-  expect not is_allowed("ann", state => state.newsletters.put("m", settings("n")))
+  expect is_allowed("ann", state => state.newsletters.put("m", Private("m", mondays())))
+  expect not is_allowed("ann", state => state.newsletters.put("m", Private("n", mondays())))
 }
 
 test "only its editors change a newsletter" {

@@ -26,7 +26,10 @@ fn main() {
   login = Login { name: "ann", password: "a long password" }
   token = api.post_json<Joined>("/join", json.encode(login)).token
   api.auth = web.bearer_from_secret(copy token, url)
-  _ = api.post_json<Saved>("/newsletters", `{"name":"The Weekly","word_limit":1000}`)
+  _ = api.post_json<Saved>(
+    "/newsletters",
+    `{"name":"The Weekly","word_limit":1000,"rhythm":{"weekly":{"on":[1],"from":"2027-03-01"}}}`,
+  )
 
   // On Windows, :term is a kill.
   stopped = exec.stop(server, :term, 10s)

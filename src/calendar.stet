@@ -1,0 +1,106 @@
+// Which issues come out when. An issue's number is the issue-based clock, and its date is the
+// date-based one. A skipped issue gets no number, so it moves only the second.
+import json { Json }
+import time { Date }
+import ./newsletter { Newsletter }
+import ./rhythm { Rhythm }
+import ./units { add_days, Words }
+
+// How the editors have changed one date from what the newsletter's settings give it.
+pub data Adjustment {
+  is_special: Bool = false,
+  is_skipped: Bool = false,
+  word_limit: Words? = none,
+}
+
+pub data Issue is Json { number: Int, date: Date, word_limit: Words, is_special: Bool }
+
+pub type Calendar {
+  pub readonly today: Date,
+  pub readonly published: List<Date>,  // in order, so issue 1 is first
+  rhythm: Rhythm,
+  word_limit: Words,
+  adjustments: Map<Date, Adjustment>,
+  start: Date,          // the first day on which an issue is still to come
+  added: List<Date>,    // coming issues that are off the rhythm, in order
+  dropped: List<Date>,  // the rhythm's dates from `start` on that are skipped, in order
+}
+  claim @start >= @today
+
+pub fn Calendar.new(
+  newsletter: Newsletter,
+  take adjustments: Map<Date, Adjustment>,
+  take published: List<Date>,
+  today: Date,
+) -> Calendar {
+  Newsletter { rhythm, word_limit, .. } = newsletter
+  start = if published.last() is some(last) and last >= today { add_days(last, 1) } else { today }
+  var added = List<Date>(), dropped = List<Date>()
+  for date, adjustment in adjustments {
+    if date < start { continue }
+    if rhythm.has(date) {
+      if adjustment.is_skipped { dropped.push(date) }
+    } else if adjustment.is_special and not adjustment.is_skipped {
+      added.push(date)
+    }
+  }
+
+  added.sort()
+  dropped.sort()
+  Calendar { today, published, rhythm, word_limit, adjustments, start, added, dropped }
+}
+
+pub fn Calendar.adjustment(self, date: Date) -> Adjustment {
+  @adjustments.get(date) else Adjustment {}
+}
+
+// Whether this date has a regular issue or a special edition, even one that's skipped.
+pub fn Calendar.is_scheduled(self, date: Date) -> Bool {
+  @rhythm.has(date) or @adjustment(date).is_special
+}
+
+// Nothing on or before the date of the latest published issue can change.
+pub fn Calendar.is_closed(self, date: Date) -> Bool {
+  @published.last() is some(last) and date <= last
+}
+
+// The next issues that will go out. One whose date has passed unpublished is as good as skipped.
+pub fn Calendar.coming(self, count: Size) -> List<Issue> {
+  claim result.size == count
+  claim every at, issue in result { issue.number == @published.size + at + 1 }
+  claim every issue in result { issue.date >= @today }
+  claim every issue in result { @adjustments.get(issue.date)?.is_skipped != true }
+
+  var issues = List<Issue>(), date = @start
+  while issues.size < count {
+    if @is_scheduled(date) and not @adjustment(date).is_skipped {
+      issues.push(@issue(@published.size + issues.size + 1, date))
+    }
+
+    date = add_days(date, 1)
+  }
+
+  issues
+}
+
+fn Calendar.issue(self, number: Int, date: Date) -> Issue {
+  Adjustment { is_special, word_limit, .. } = @adjustment(date)
+  Issue { number, date, word_limit: word_limit else @word_limit, is_special }
+}
+
+// The dates still to come whose issues are skipped.
+pub fn Calendar.skipped(self) -> List<Date> {
+  @adjustments.keys()
+    .filter(date => date >= @start and @is_scheduled(date) and @adjustment(date).is_skipped)
+    .sorted()
+}
+
+// The number of the last issue, published or coming, on or before this date. It's 0 if there's
+// none.
+pub fn Calendar.last_number_by(self, date: Date) -> Int {
+  if date < @start { return count_through(@published, date) }
+  regular = @rhythm.count_through(date) - @rhythm.count_before(@start)
+  @published.size + regular + count_through(@added, date) - count_through(@dropped, date)
+}
+
+fn count_through(dates: [Date], last: Date) -> Int { dates.partition_point(date => date <= last) }
