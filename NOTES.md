@@ -17,3 +17,6 @@
 ## Other rules
 - Any editor who knows a member's id can add them, and then sees their name. Ids can't be guessed, and anyone can leave, except a newsletter's last editor.
 - Closing an account deletes each newsletter that it leaves without an editor.
+- There's at most one issue a day. To move one, skip it and add a special edition. To cancel a special edition, skip it.
+- An issue whose date passes unpublished, in the newsletter's time zone, is treated as skipped.
+- Skips, limits and special editions stay on their dates when the newsletter's rhythm changes.

@@ -3,6 +3,7 @@
 import error
 import server/http { SignedIn }
 import server/private_rows { Private, Reader }
+import ./calendar { Calendar }
 import ./newsletter { Newsletter }
 import ./state { Role, State }
 
@@ -44,4 +45,11 @@ pub fn Viewer.open<T: Copy>(self, row: Private<T>) -> T {
 
 pub fn Viewer.newsletter(self, state: State) -> Newsletter {
   @open(state.newsletters.get(@newsletter_id()) else panic("roles go with their newsletter"))
+}
+
+pub fn Viewer.calendar(self, state: State, now: Moment) -> Calendar {
+  newsletter = @newsletter(state)
+  rows = state.adjustments.all().under(@newsletter_id()).to_list()
+  adjustments = Map.of(rows, ((key, row)) => (key.1, @open(row)))
+  Calendar(newsletter, adjustments, [], newsletter.date_at(now))
 }

@@ -14,6 +14,7 @@ import ./access
 import ./routes/accounts
 import ./routes/newsletters
 import ./routes/people
+import ./routes/issues
 import ./state { database }
 
 // A newsletter's rows can only be opened for one of its people. This trusts sign-in, and doesn't
@@ -24,6 +25,7 @@ fn add_routes(edit router: http.Router<Text>) {
   accounts.add_routes(edit router)
   newsletters.add_routes(edit router)
   people.add_routes(edit router)
+  issues.add_routes(edit router)
   router.health("/healthz", () => true)
 }
 

@@ -17,6 +17,11 @@ fn set_up_customer(name: Str) -> Customer {
   path = start_weekly(editor)
   _ = add_person(editor, path, writer, "contributor")
   spare_seat = add_person(editor, path, spare, "editor")
+  expect editor.post("/newsletters", weekly.replace("[1]", "[1,4]")).status() == 201
+  expect editor.patch(path, `{"rhythm":{"days":{"every":7,"from":"2027-03-01"}}}`).status() == 200
+  expect editor.post("{path}/issues", `{"date":"2027-03-10","word_limit":500}`).status() == 201
+  expect editor.patch("{path}/issues/2027-03-15", `{"is_skipped":true}`).status() == 200
+
   second_login = log_in(name)
   Customer {
     people: [editor, writer],

@@ -1,7 +1,7 @@
 // Helpers for the tests that run the real server on a simulated network, disk and clock. Each scene
 // begins on Monday 2027-03-01.
 import json
-import server/scenarios { TestClient, anonymous, as_user }
+import server/scenarios { Reply, TestClient, anonymous, as_user }
 import ./main
 
 pub fn with_server(scene: fn()) { scenarios.run(main.main, scene) }
@@ -25,4 +25,9 @@ pub fn add_person(editor: TestClient, newsletter: Str, person: TestClient, role:
   path = "{newsletter}/people/{id_of(person)}"
   expect editor.put(path, json.object().put("role", role).finish()).status() == 200
   path
+}
+
+// One field of each item in a reply's list, as text.
+pub fn column(reply: Reply, list: Str, field: Str) -> List<Text> {
+  List.filled_by(reply.int_at("{list}.size"), at => reply.text_at("{list}.{at}.{field}"))
 }

@@ -1,9 +1,11 @@
 // The stored data, and the rules that it follows. Rows are kept in memory, and each change is
 // synced to a log on disk before its response is sent.
 import json { Json }
+import time { Date }
 import server/private_rows { Private }
 import server/saved_state { Tx }
 import server/store
+import ./calendar { Adjustment }
 import ./newsletter { Newsletter }
 
 pub type Role = editor | contributor
@@ -18,6 +20,7 @@ RoleIndexes is store.Indexes<(Text, Text), Role> {
 // Each key begins with a newsletter's id, which is also the owner of the `Private` row.
 pub type State {
   pub newsletters: store.Table<Text, Private<Newsletter>> = store.Table(),
+  pub adjustments: store.Table<(Text, Date), Private<Adjustment>> = store.Table(),
   roles: store.Table<(Text, Text), Role, store.InMemory, RoleIndexes> = store.Table(),
 }
 
@@ -52,8 +55,10 @@ pub fn State.newsletters_of(self, member_id: Str) -> List<Text> {
 }
 
 pub fn State.remove_newsletter(edit self, id: Str) {
-  State { newsletters: _, roles: _ } = self  // A new table won't compile until it's listed here.
+  // A new table won't compile until it's listed here.
+  State { newsletters: _, adjustments: _, roles: _ } = self
   @newsletters.remove(id)
+  _ = @adjustments.remove_range(:under(id))
   _ = @roles.remove_range(:under(id))
 }
 
@@ -84,13 +89,16 @@ pub State is saved_state.Stored {
 }
 
 fn guard_access(before: State, after: State, edit tx: Tx) {
-  State { newsletters, roles } = after  // A new table won't compile until it's listed here.
+  // A new table won't compile until it's listed here.
+  State { newsletters, adjustments, roles } = after
 
   true_owners = newsletters.all_changes(before.newsletters, (id, _, row) => belongs_to(row, id))
+    and adjustments.all_changes(before.adjustments, ((id, _), _, row) => belongs_to(row, id))
   tx.guard_rule("a row belongs to the newsletter in its key", true_owners)
 
   user = tx.user_id
   by_editors = newsletters.all_changes(before.newsletters, (id, _, _) => before.lets_edit(id, user))
+    and adjustments.all_changes(before.adjustments, ((id, _), _, _) => before.lets_edit(id, user))
     and roles.all_changes(before.roles, ((id, member), _, role) => {
       is_leaving = member == user and role is none
       is_leaving or before.lets_edit(id, user)
@@ -122,5 +130,15 @@ fn guard_quotas(before: State, after: State, edit tx: Tx) {
     "the quota of people",
     after.roles.all_changes(before.roles, ((id, _), _, _) => after.roles.count_under(id) <= 1000),
     message: "A newsletter can have at most 1,000 people.",
+  )
+
+  tx.guard_rule(
+    "the quota of adjustments",
+    after.adjustments.all_new_values(
+      before.adjustments,
+      row => row.owner,
+      id => after.adjustments.count_under(id) <= 1000,
+    ),
+    message: "At most 1,000 unpublished issues can be skipped, resized or added.",
   )
 }

@@ -1,11 +1,12 @@
 // These tests break the store's rules on purpose. The routes never do, so nothing else would notice
 // if a rule were weakened or removed.
-import ./samples { mondays }
+import ./samples { march, mondays, skipped }
 
 // Ann edits the newsletter "n", and Bo contributes to it.
 fn sample_state() -> State {
   var state = State {}
   state.newsletters.put("n", Private("n", mondays()))
+  state.adjustments.put(("n", march(8)), Private("n", skipped))
   state.set_role("n", "ann", :editor)
   state.set_role("n", "bo", :contributor)
   state
@@ -29,6 +30,7 @@ test "only its editors change a newsletter" {
   is_editor = user == "ann"
   expect is_allowed(user, state => state.newsletters.remove("n")) == is_editor
   expect is_allowed(user, state => state.set_role("n", "bo", :editor)) == is_editor
+  expect is_allowed(user, state => state.adjustments.remove(("n", march(8)))) == is_editor
 }
 
 test "a member is in at most 100 newsletters" {
@@ -45,8 +47,18 @@ test "a newsletter has at most 1,000 people" {
   })
 }
 
+test "a newsletter has at most 1,000 adjustments" {
+  count = each(1000, 1001)
+  expect (count == 1000) == is_allowed("ann", state => {
+    for i in 1..count {
+      state.adjustments.put(("n", march(8 + i)), Private("n", skipped))
+    }
+  })
+}
+
 test "removing a newsletter leaves none of its rows" {
   var state = sample_state()
   state.remove_newsletter("n")
   expect state.newsletters.size() == 0 and state.roles.size() == 0
+  expect state.adjustments.size() == 0
 }

@@ -5,8 +5,10 @@ import server/http { Created, Reply, Request, Response, SignedIn }
 import server/private_rows { Private }
 import server/verbs { Verbs }
 import /src/access
-import /src/newsletter { Newsletter }
+import /src/newsletter { Newsletter, TimeZone }
+import /src/rhythm { Rhythm }
 import /src/state { database, State }
+import /src/units { Title, Words }
 
 pub fn add_routes(edit router: http.Router<Text>) {
   // allow(mass-assignment): every field of a Newsletter is a setting for its editors to choose.
@@ -45,15 +47,20 @@ fn view(state: State, caller: SignedIn<Text>, id: Str) -> NewsletterView {
   NewsletterView { id, settings: Flat(access.viewer_for(state, caller, id).newsletter(state)) }
 }
 
-fn change(
-  caller: SignedIn<Text>,
-  request: Request,
-  id: Str,
-  patch: http.Patch<Newsletter>,
-) -> Response {
+// An http.Patch would merge a new rhythm into the old one, and so couldn't change its kind.
+data Changes { name: Title?, rhythm: Rhythm?, word_limit: Words?, time_zone: TimeZone? }
+Changes is Json { null_is_none = false }
+
+fn change(caller: SignedIn<Text>, request: Request, id: Str, sent: Changes) -> Response {
   database.write(request, caller, (state, _) => {
-    // allow(mass-assignment): editors may change every setting.
-    settings = patch.applied_to(access.editor_for(state, caller, id).newsletter(state))
+    current = access.editor_for(state, caller, id).newsletter(state)
+    settings = Newsletter {
+      name: sent.name else current.name,
+      rhythm: sent.rhythm else current.rhythm,
+      word_limit: sent.word_limit else current.word_limit,
+      time_zone: sent.time_zone else current.time_zone,
+    }
+
     state.newsletters.put(id, Private(id, settings))
     http.json_of(200, NewsletterView { id, settings: Flat(settings) })
   })
