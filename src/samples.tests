@@ -1,8 +1,9 @@
 // Short ways to write the values that tests need.
 import time { Date }
-import ./calendar { Adjustment, Calendar }
+import ./calendar { Adjustment, Calendar, Issue }
+import ./commitment { Cadence, Commitment, EveryIssues, Notice, Spacing, Terms }
 import ./newsletter { Newsletter }
-import ./rhythm { Weekly }
+import ./rhythm { Monthly, Weekly }
 
 pub fn date(text: Str) -> Date { Date.parse(text) else panic("that's not a date") }
 
@@ -32,4 +33,25 @@ pub fn monday_calendar(
 ) -> Calendar {
   by_date = Map.of(adjustments, ((day, adjustment)) => (march(day), adjustment))
   Calendar(mondays(), by_date, published.map(march), march(today))
+}
+
+pub fn every_issues(every: Int, from: Int = 1) -> Cadence { :issues(EveryIssues { every, from }) }
+
+pub fn twice_a_month() -> Cadence { :dates(:monthly(Monthly { on: [1, 15], from: march(1) })) }
+
+pub fn notice(from: Int, expires: Int) -> Cadence {
+  :notice(Notice { from: march(from), expires: march(expires) })
+}
+
+pub fn promise(
+  cadence: Cadence,
+  words: Int = 100,
+  delay: Int = 0,
+  spacing: Spacing = Spacing {},
+) -> Commitment {
+  Commitment(Terms { title: "A title", words, allowed_delay: delay, spacing }, cadence)
+}
+
+pub fn issue_on(number: Int, day: Int) -> Issue {
+  Issue { number, date: march(day), word_limit: 1000, is_special: false }
 }

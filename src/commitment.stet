@@ -1,0 +1,117 @@
+// What a newsletter has promised to run, and when each instalment of that falls due.
+import json { Json }
+import time { Date }
+import server/store
+import ./calendar { Issue }
+import ./rhythm { Interval, Rhythm }
+import ./units { add_days, Day, Title, Words }
+
+// A reading of one of the two clocks.
+pub type Point = issue(Int) | date(Date)
+pub Point is Json
+
+pub fn Point.is_reached_by(self, issue: Issue) -> Bool {
+  match self {
+    :issue(number) => number <= issue.number
+    :date(date) => date <= issue.date
+  }
+}
+
+// How many issues or days after this point the issue comes out. It's negative if it comes before.
+pub fn Point.distance_to(self, issue: Issue) -> Int {
+  match self {
+    :issue(number) => issue.number - number
+    :date(date) => time.days_between(date, issue.date)
+  }
+}
+
+pub type Cadence = issues(EveryIssues) | dates(Rhythm) | notice(Notice)
+pub Cadence is Json
+
+pub type IssueNumber = Int where 1 <= it <= 1_000_000
+pub data EveryIssues { every: Interval, from: IssueNumber }
+
+// A notice runs once, in an issue dated from `from` up to and including `expires`.
+pub data Notice { from: Day, expires: Day } where from <= expires, "can't expire before it starts"
+
+// A number of issues or days.
+pub type Span = Int where 0 <= it <= 1000
+
+// The least distance from one run to the next. With `issues: 2`, there's an issue between them.
+pub data Spacing { issues: Span = 0, days: Span = 0 }
+
+// The part of a commitment that editors can change. Nothing here moves a due point.
+pub data Terms is Json {
+  title: Title,
+  words: Words,
+  allowed_delay: Span = 0,  // in the cadence's own unit. A notice may wait until it expires.
+  spacing: Spacing = Spacing {},
+}
+
+// Instalments are numbered from 1 and run in order. A due point is never stored: it follows from
+// the cadence and the number of runs, so only a run can move it.
+pub type Commitment {
+  pub terms: Terms,
+  pub readonly cadence: Cadence,
+  pub readonly runs: Size = 0,
+  pub readonly last_run: Issue? = none,
+}
+
+pub Commitment is store.Row
+
+pub fn Commitment.new(take terms: Terms, take cadence: Cadence) -> Commitment {
+  Commitment { terms, cadence }
+}
+
+pub fn Commitment.next_instalment(self) -> Int { @runs + 1 }
+
+// An instalment can run from its due point on, and is late after `latest`.
+pub data Window { due: Point, latest: Point }
+
+// The next instalment's window, or none for a notice that has run.
+pub fn Commitment.window(self) -> Window? {
+  delay = @terms.allowed_delay
+  match @cadence {
+    :issues(series) => {
+      due = series.from + @runs * series.every
+      Window { due: :issue(due), latest: :issue(due + delay) }
+    }
+    :dates(rhythm) => {
+      due = rhythm.date(@runs)
+      Window { due: :date(due), latest: :date(add_days(due, delay)) }
+    }
+    :notice(notice) => {
+      if @runs > 0 { return none }
+      Window { due: :date(notice.from), latest: :date(notice.expires) }
+    }
+  }
+}
+
+pub spec fn Commitment.has_expired_by(self, date: Date) -> Bool {
+  @cadence is :notice(notice) and notice.expires < date
+}
+
+// Whether the next instalment wants a place in this issue. A late one still does, unless it's a
+// notice.
+pub fn Commitment.is_due_in(self, issue: Issue) -> Bool {
+  claim if @has_expired_by(issue.date) { not result }
+  claim if @cadence is :issues(series) {
+    result == (issue.number >= series.from + @runs * series.every)
+  }
+
+  claim if @cadence is :dates(rhythm) { result == (issue.date >= rhythm.date(@runs)) }
+
+  if @cadence is :notice(notice) and issue.date > notice.expires { return false }
+  @window() is some(window) and window.due.is_reached_by(issue)
+}
+
+pub fn Commitment.is_too_soon_for(self, issue: Issue) -> Bool {
+  last = @last_run else return false
+  issue.number - last.number < @terms.spacing.issues
+    or time.days_between(last.date, issue.date) < @terms.spacing.days
+}
+
+pub fn Commitment.run_in(edit self, issue: Issue) {
+  @runs += 1
+  @last_run = issue
+}

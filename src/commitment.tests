@@ -1,0 +1,29 @@
+import ./samples { every_issues, issue_on, march, notice, promise, twice_a_month }
+
+test "running late doesn't move the due points that follow" {
+  var column = promise(every_issues(3, from: 2), delay: 1)
+  expect column.window() == Window { due: :issue(2), latest: :issue(3) }
+  column.run_in(issue_on(4, day: 22))
+  expect column.window() == Window { due: :issue(5), latest: :issue(6) }
+
+  var sponsor = promise(twice_a_month(), delay: 7)
+  sponsor.run_in(issue_on(4, day: 22))
+  expect sponsor.window() == Window { due: :date(march(15)), latest: :date(march(22)) }
+}
+
+test "a notice is due from its first day through its last, and runs once" {
+  var fair = promise(notice(8, 15))
+  day = each(7, 8, 15, 16)
+  expect fair.is_due_in(issue_on(1, day)) == (day == 8 or day == 15)
+  fair.run_in(issue_on(1, day: 8))
+  expect not fair.is_due_in(issue_on(2, day))
+}
+
+test "both spacing rules have to be met, from the issue in which it really ran" {
+  var column = promise(every_issues(1), spacing: Spacing { issues: 2, days: 10 })
+  expect not column.is_too_soon_for(issue_on(1, day: 1))
+  column.run_in(issue_on(3, day: 10))
+  expect column.is_too_soon_for(issue_on(4, day: 20))
+  expect column.is_too_soon_for(issue_on(5, day: 19))
+  expect not column.is_too_soon_for(issue_on(5, day: 20))
+}
