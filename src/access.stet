@@ -4,6 +4,7 @@ import error
 import server/http { SignedIn }
 import server/private_rows { Private, Reader }
 import ./calendar { Calendar }
+import ./commitment { Commitment }
 import ./newsletter { Newsletter }
 import ./state { Role, State }
 
@@ -52,4 +53,14 @@ pub fn Viewer.calendar(self, state: State, now: Moment) -> Calendar {
   rows = state.adjustments.all().under(@newsletter_id()).to_list()
   adjustments = Map.of(rows, ((key, row)) => (key.1, @open(row)))
   Calendar(newsletter, adjustments, [], newsletter.date_at(now))
+}
+
+// The newsletter's commitments by id, in the order in which they were entered.
+pub fn Viewer.commitments(self, state: State) -> Map<Text, Commitment> {
+  rows = state.commitments.all().under(@newsletter_id()).to_list()
+  Map.of(rows, ((key, row)) => (key.1, @open(row)))
+}
+
+pub fn Viewer.commitment(self, state: State, id: Str) -> Commitment {
+  @open(error.found(state.commitments.get((@newsletter_id(), id))))
 }

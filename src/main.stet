@@ -15,6 +15,7 @@ import ./routes/accounts
 import ./routes/newsletters
 import ./routes/people
 import ./routes/issues
+import ./routes/commitments
 import ./state { database }
 
 // A newsletter's rows can only be opened for one of its people. This trusts sign-in, and doesn't
@@ -26,6 +27,7 @@ fn add_routes(edit router: http.Router<Text>) {
   newsletters.add_routes(edit router)
   people.add_routes(edit router)
   issues.add_routes(edit router)
+  commitments.add_routes(edit router)
   router.health("/healthz", () => true)
 }
 

@@ -4,7 +4,9 @@ import server/access_test { Customer }
 import server/request_search
 import server/scenarios { Reply, TestClient, anonymous, as_user, day, kill, start, wait }
 import server/two_worlds
-import ./scenes { add_person, sign_up, start_weekly, weekly, with_server }
+import ./scenes {
+  add_person, book_fair, enter, garden_column, sign_up, sponsor, start_weekly, weekly, with_server,
+}
 
 fn log_in(name: Str) -> TestClient {
   as_user(name)
@@ -17,8 +19,17 @@ fn set_up_customer(name: Str) -> Customer {
   path = start_weekly(editor)
   _ = add_person(editor, path, writer, "contributor")
   spare_seat = add_person(editor, path, spare, "editor")
-  expect editor.post("/newsletters", weekly.replace("[1]", "[1,4]")).status() == 201
-  expect editor.patch(path, `{"rhythm":{"days":{"every":7,"from":"2027-03-01"}}}`).status() == 200
+  for kind in ["monthly", "weekly"] {
+    settings = weekly.replace("weekly", kind).replace("[1]", "[1,4]")
+    expect editor.post("/newsletters", settings).status() == 201
+    expect editor.patch(path, settings).status() == 200
+  }
+
+  twice_a_week = sponsor.replace("monthly", "weekly").replace("15", "5")
+  for body in [garden_column, sponsor, twice_a_week, book_fair] {
+    _ = enter(editor, path, body.replace(`"title":"`, `"title":"` + name))
+  }
+
   expect editor.post("{path}/issues", `{"date":"2027-03-10","word_limit":500}`).status() == 201
   expect editor.patch("{path}/issues/2027-03-15", `{"is_skipped":true}`).status() == 200
 
@@ -45,12 +56,14 @@ test "each route keeps customers apart" with scenarios {
 // This sends thousands of generated requests, and fails if one breaks a rule in state.stet, causes
 // a panic or gets a 500.
 test "no sequence of requests breaks a rule" (seed: request_search.Seed) with scenarios {
+  set_time_limit(5m)
   request_search.run(with_server, seed, set_up_customer)
 }
 
 // This runs in two worlds, and Ann starts her newsletter in only one. Then Bo and a guest try every
 // route, and the test fails if they're sent anything different.
 test "nobody else can tell that Ann has a newsletter" with scenarios {
+  set_time_limit(5m)
   two_worlds.run(with_server, worlds => {
     (ann, bo) = (set_up_customer("ann").people[0], set_up_customer("bo").people[0])
     _ = worlds.secretly(

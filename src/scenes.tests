@@ -28,6 +28,20 @@ pub fn add_person(editor: TestClient, newsletter: Str, person: TestClient, role:
 }
 
 // One field of each item in a reply's list, as text.
-pub fn column(reply: Reply, list: Str, field: Str) -> List<Text> {
+pub fn pluck(reply: Reply, list: Str, field: Str) -> List<Text> {
   List.filled_by(reply.int_at("{list}.size"), at => reply.text_at("{list}.{at}.{field}"))
+}
+
+pub const garden_column =
+  `{"title":"Garden","words":600,"allowed_delay":1,"cadence":{"issues":{"every":3,"from":3}}}`
+
+pub const sponsor: Str = `{"title":"Sponsor","words":200,"allowed_delay":7,`
+  + `"cadence":{"dates":{"monthly":{"on":[1,15],"from":"2027-03-01"}}}}`
+
+pub const book_fair =
+  `{"title":"Fair","words":300,"cadence":{"notice":{"from":"2027-03-05","expires":"2027-03-10"}}}`
+
+// Returns the new commitment's path.
+pub fn enter(editor: TestClient, newsletter: Str, commitment: Str) -> Text {
+  "{newsletter}/commitments/{editor.post("{newsletter}/commitments", commitment).text_at("id")}"
 }

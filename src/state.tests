@@ -1,12 +1,13 @@
 // These tests break the store's rules on purpose. The routes never do, so nothing else would notice
 // if a rule were weakened or removed.
-import ./samples { march, mondays, skipped }
+import ./samples { every_issues, march, mondays, promise, skipped }
 
 // Ann edits the newsletter "n", and Bo contributes to it.
 fn sample_state() -> State {
   var state = State {}
   state.newsletters.put("n", Private("n", mondays()))
   state.adjustments.put(("n", march(8)), Private("n", skipped))
+  state.commitments.put(("n", "c"), Private("n", promise(every_issues(3))))
   state.set_role("n", "ann", :editor)
   state.set_role("n", "bo", :contributor)
   state
@@ -30,6 +31,7 @@ test "only its editors change a newsletter" {
   is_editor = user == "ann"
   expect is_allowed(user, state => state.newsletters.remove("n")) == is_editor
   expect is_allowed(user, state => state.set_role("n", "bo", :editor)) == is_editor
+  expect is_allowed(user, state => state.commitments.remove(("n", "c"))) == is_editor
   expect is_allowed(user, state => state.adjustments.remove(("n", march(8)))) == is_editor
 }
 
@@ -56,9 +58,17 @@ test "a newsletter has at most 1,000 adjustments" {
   })
 }
 
+test "a newsletter has at most 1,000 commitments" {
+  count = each(1000, 1001)
+  row = Private("n", promise(every_issues(1)))
+  expect (count == 1000) == is_allowed("ann", state => {
+    for i in 1..count { state.commitments.put(("n", "{i}"), row) }
+  })
+}
+
 test "removing a newsletter leaves none of its rows" {
   var state = sample_state()
   state.remove_newsletter("n")
   expect state.newsletters.size() == 0 and state.roles.size() == 0
-  expect state.adjustments.size() == 0
+  expect state.adjustments.size() == 0 and state.commitments.size() == 0
 }

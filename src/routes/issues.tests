@@ -1,10 +1,10 @@
 import server/scenarios { TestClient, day, wait }
-import /src/scenes { column, sign_up, start_weekly, with_server }
+import /src/scenes { pluck, sign_up, start_weekly, with_server }
 
 with scenarios
 
 fn next_dates(client: TestClient, path: Str) -> List<Text> {
-  column(client.get("{path}/issues?issues=2"), "issues", "date")
+  pluck(client.get("{path}/issues?issues=2"), "issues", "date")
 }
 
 test "an editor skips an issue, restores it and changes its limit" {
@@ -17,7 +17,7 @@ test "an editor skips an issue, restores it and changes its limit" {
     expect ann.get("{path}/issues").json_at("skipped") == `["2027-03-08"]`
 
     expect ann.patch(second, `{"is_skipped":false,"word_limit":400}`).status() == 200
-    expect column(ann.get("{path}/issues?issues=3"), "issues", "word_limit")
+    expect pluck(ann.get("{path}/issues?issues=3"), "issues", "word_limit")
       == ["1000", "400", "1000"]
     expect ann.patch(second, `{"word_limit":null}`).status() == 200
     expect ann.get("{path}/issues").int_at("issues.1.word_limit") == 1000

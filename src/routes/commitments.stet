@@ -1,0 +1,108 @@
+// Entering a commitment, changing its terms and withdrawing it.
+import error
+import format { Flat }
+import json { Json }
+import server/http { Created, Reply, Request, Response, SignedIn }
+import server/private_rows { Private }
+import server/verbs { Verbs }
+import /src/access
+import /src/calendar { Issue }
+import /src/commitment { Cadence, Commitment, Point, Terms }
+import /src/state { database }
+
+pub fn add_routes(edit router: http.Router<Text>) {
+  // allow(mass-assignment): the terms and the cadence are all the editor's to choose.
+  router.write("POST /newsletters/:id/commitments", create)
+  router.read("GET /newsletters/:id/commitments", list)
+  router.read("GET /newsletters/:id/commitments/:commitment_id", show)
+  router.write("PATCH /newsletters/:id/commitments/:commitment_id", change)
+  router.write("DELETE /newsletters/:id/commitments/:commitment_id", withdraw)
+}
+
+data NextInstalment { instalment: Int, due: Point, latest: Point }
+
+data CommitmentView is Json {
+  id: Text,
+  terms: Flat<Terms>,
+  cadence: Cadence,
+  last_run: Issue?,
+  next: NextInstalment?,
+}
+
+fn view(id: Str, commitment: Commitment) -> CommitmentView {
+  instalment = commitment.next_instalment()
+  CommitmentView {
+    id,
+    terms: Flat(commitment.terms),
+    cadence: commitment.cadence,
+    last_run: commitment.last_run,
+    next: commitment.window()
+      .map(window => NextInstalment { instalment, due: window.due, latest: window.latest }),
+  }
+}
+
+data NewCommitment is Json { terms: Flat<Terms>, cadence: Cadence }
+
+fn create(caller: SignedIn<Text>, request: Request, id: Str, sent: NewCommitment) -> Response {
+  database.write(request, caller, (state, tx) => {
+    _ = access.editor_for(state, caller, id)
+    commitment = Commitment(sent.terms.value, sent.cadence)
+    check_delay(commitment)
+
+    commitment_id = tx.new_id()
+    state.commitments.insert((id, commitment_id), Private(id, commitment))
+    Created(view(commitment_id, commitment)).respond()
+  })
+}
+
+data CommitmentList is Json { commitments: List<CommitmentView> }
+
+fn list(caller: SignedIn<Text>, request: Request, id: Str) -> CommitmentList {
+  database.read(request, state => {
+    commitments = access.viewer_for(state, caller, id).commitments(state)
+    CommitmentList { commitments: commitments.map((key, commitment) => view(key, commitment)) }
+  })
+}
+
+fn show(caller: SignedIn<Text>, request: Request, id: Str, commitment_id: Str) -> CommitmentView {
+  database.read(request, state => {
+    view(commitment_id, access.viewer_for(state, caller, id).commitment(state, commitment_id))
+  })
+}
+
+fn change(
+  caller: SignedIn<Text>,
+  request: Request,
+  id: Str,
+  commitment_id: Str,
+  patch: http.Patch<Terms>,
+) -> Response {
+  database.write(request, caller, (state, _) => {
+    var commitment = access.editor_for(state, caller, id).commitment(state, commitment_id)
+
+    // allow(mass-assignment): editors may change all of the terms.
+    terms = patch.applied_to(commitment.terms)
+    commitment.terms = terms
+    check_delay(commitment)
+
+    state.commitments.put((id, commitment_id), Private(id, commitment))
+    http.json_of(200, view(commitment_id, commitment))
+  })
+}
+
+fn withdraw(caller: SignedIn<Text>, request: Request, id: Str, commitment_id: Str) -> Response {
+  database.write(request, caller, (state, _) => {
+    _ = access.editor_for(state, caller, id).commitment(state, commitment_id)
+    state.commitments.remove((id, commitment_id))
+    http.empty(204)
+  })
+}
+
+fn check_delay(commitment: Commitment) {
+  if commitment.cadence is :notice(_) and commitment.terms.allowed_delay != 0 {
+    fail error.with_field(
+      error.bad_request("a notice can wait only until it expires"),
+      "allowed_delay",
+    )
+  }
+}
