@@ -1,0 +1,72 @@
+import ./commitment { Spacing }
+import ./samples {
+  every_issues, march, monday_calendar, notice, promise, skipped, special, twice_a_month,
+}
+
+// Each issue's day of the month, and the ids of its items in order, as in "1:a,b 8:".
+fn outline(calendar: Calendar, commitments: [(Text, Commitment)], issue_count: Size) -> Text {
+  plan(calendar, Map.of_pairs(commitments), issue_count).issues
+    .map(planned => {
+      ids = planned.list.items.map(item => item.commitment)
+      "{planned.list.issue.date.day}:{ids.join(",")}"
+    })
+    .join(" ")
+}
+
+fn column_and_sponsor() -> List<(Text, Commitment)> {
+  [("column", promise(every_issues(3, from: 3))), ("ad", promise(twice_a_month(), delay: 7))]
+}
+
+test "a skipped issue advances the sponsor's clock, and not the column's" {
+  expect outline(monday_calendar(), column_and_sponsor(), 4) == "1:ad 8: 15:column,ad 22:"
+  expect outline(monday_calendar([(8, skipped)]), column_and_sponsor(), 3) == "1:ad 15:ad 22:column"
+}
+
+test "a special edition advances the column's clock, and not the sponsor's" {
+  expect outline(monday_calendar([(4, special)]), column_and_sponsor(), 4)
+    == "1:ad 4: 8:column 15:ad"
+}
+
+test "when space is short, what can wait longest gives way and keeps its due point" {
+  commitments: List<(Text, Commitment)> = [
+    ("essay", promise(every_issues(3), words: 600, delay: 2)),
+    ("ad", promise(twice_a_month(), words: 600, delay: 7)),
+  ]
+  expect outline(monday_calendar(), commitments, 4) == "1:ad 8:essay 15:ad 22:essay"
+
+  issues = plan(monday_calendar(), Map.of_pairs(commitments), 2).issues
+  expect issues[0].postponed
+    == [Postponed { commitment: "essay", instalment: 1, due: :issue(1), reason: :no_room }]
+  expect issues[1].list.items[0].due == :issue(1)
+}
+
+test "skipping a notice's last issue brings the notice forward" {
+  commitments: List<(Text, Commitment)> = [
+    ("essay", promise(every_issues(9), words: 600)),
+    ("fair", promise(notice(1, 10), words: 600)),
+  ]
+  expect outline(monday_calendar(), commitments, 2) == "1:essay 8:fair"
+  expect outline(monday_calendar([(8, skipped)]), commitments, 2) == "1:fair 15:essay"
+}
+
+test "an issue is filled to the word, with a short item after one that didn't fit" {
+  commitments: List<(Text, Commitment)> = [
+    ("a", promise(notice(1, 1), words: 600)),
+    ("b", promise(notice(1, 1), words: 401)),
+    ("c", promise(notice(1, 1), words: 400)),
+  ]
+  expect outline(monday_calendar(), commitments, 2) == "1:a,c 8:"
+}
+
+test "of two with the same last issue, the one that has waited longer goes first" {
+  commitments: List<(Text, Commitment)> = [
+    ("newer", promise(every_issues(9, from: 2), delay: 1)),
+    ("older", promise(every_issues(9, from: 1), delay: 2)),
+  ]
+  expect outline(monday_calendar(published: [1]), commitments, 1) == "8:older,newer"
+}
+
+test "missed instalments are made up one at a time, as far apart as their spacing asks" {
+  ad = promise(twice_a_month(), spacing: Spacing { issues: 2 })
+  expect outline(monday_calendar(today: 15), [("ad", ad)], 3) == "15:ad 22: 29:ad"
+}

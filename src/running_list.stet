@@ -1,0 +1,67 @@
+// What one issue carries. Planning and publishing both build it with `add`, so neither can overfill
+// an issue or run an instalment that isn't due.
+import json { Json }
+import ./calendar { Issue }
+import ./commitment { Commitment, Point }
+import ./units { Title, Words }
+
+// One instalment of a commitment, in the issue that carries it.
+pub data Item is Json {
+  commitment: Text,
+  instalment: Int,
+  title: Title,
+  words: Words,
+  due: Point,
+  latest: Point,
+}
+
+pub type RunningList {
+  pub readonly issue: Issue,
+  pub readonly items: List<Item> = [],
+  pub readonly words: Size = 0,
+}
+  claim @words == @items.sum(item => item.words)
+  claim @words <= @issue.word_limit
+
+pub fn RunningList.new(issue: Issue) -> RunningList { RunningList { issue } }
+
+// Why a commitment's next instalment can't go in an issue.
+pub type Obstacle = not_due | spacing | no_room
+pub Obstacle is Json
+
+// Runs the commitment's next instalment in this issue, or returns what stops that.
+pub fn RunningList.add(edit self, id: Str, edit commitment: Commitment) -> Obstacle? {
+  claim @issue == old @issue
+  claim if (old commitment).has_expired_by(@issue.date) { result is some(:not_due) }
+  claim if result is not none {
+    identical(commitment, old commitment) and identical(self, old self)
+  }
+
+  claim if result is none {
+    @items.last() is some(item)
+      and @items == old @items + [item]
+      and item.commitment == id
+      and item.words == commitment.terms.words
+      and item.instalment == commitment.runs
+      and commitment.runs == (old commitment).runs + 1
+  }
+
+  if not commitment.is_due_in(@issue) { return :not_due }
+  if commitment.is_too_soon_for(@issue) { return :spacing }
+  words = commitment.terms.words
+  if @words + words > @issue.word_limit { return :no_room }
+
+  window = commitment.window() else panic("what's due has a window")
+  @items.push(Item {
+    commitment: id,
+    instalment: commitment.next_instalment(),
+    title: commitment.terms.title,
+    words,
+    due: window.due,
+    latest: window.latest,
+  })
+
+  @words += words
+  commitment.run_in(@issue)
+  none
+}
