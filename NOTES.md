@@ -20,3 +20,6 @@
 - There's at most one issue a day. To move one, skip it and add a special edition. To cancel a special edition, skip it.
 - An issue whose date passes unpublished, in the newsletter's time zone, is treated as skipped.
 - Skips, limits and special editions stay on their dates when the newsletter's rhythm changes.
+- Nothing runs before it's due, and a commitment has at most one instalment in an issue. So one that's due on a date with no issue needs an allowed delay that reaches the next.
+- Issues are filled one at a time, with no search for the best packing, so a promise may be reported that another arrangement would have kept.
+- A commitment may start in the past, and then owes every instalment since. An expired notice is reported until it's withdrawn.

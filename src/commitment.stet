@@ -17,11 +17,10 @@ pub fn Point.is_reached_by(self, issue: Issue) -> Bool {
   }
 }
 
-// How many issues or days after this point the issue comes out. It's negative if it comes before.
-pub fn Point.distance_to(self, issue: Issue) -> Int {
+pub fn Point.is_passed_by(self, issue: Issue) -> Bool {
   match self {
-    :issue(number) => issue.number - number
-    :date(date) => time.days_between(date, issue.date)
+    :issue(number) => number < issue.number
+    :date(date) => date < issue.date
   }
 }
 
@@ -103,6 +102,18 @@ pub fn Commitment.is_due_in(self, issue: Issue) -> Bool {
 
   if @cadence is :notice(notice) and issue.date > notice.expires { return false }
   @window() is some(window) and window.due.is_reached_by(issue)
+}
+
+// How many instalments that haven't run are past their allowed delay by this issue.
+pub fn Commitment.count_late_by(self, issue: Issue) -> Size {
+  delay = @terms.allowed_delay
+  owed = match @cadence {
+    :issues(series) => (issue.number - delay - series.from).ceil_div(series.every)
+    :dates(rhythm) => rhythm.count_before(add_days(issue.date, -delay))
+    :notice(notice) => if notice.expires < issue.date { 1 } else { 0 }
+  }
+
+  max(owed - @runs, 0)
 }
 
 pub fn Commitment.is_too_soon_for(self, issue: Issue) -> Bool {

@@ -16,6 +16,7 @@ import ./routes/newsletters
 import ./routes/people
 import ./routes/issues
 import ./routes/commitments
+import ./routes/plans
 import ./state { database }
 
 // A newsletter's rows can only be opened for one of its people. This trusts sign-in, and doesn't
@@ -28,6 +29,7 @@ fn add_routes(edit router: http.Router<Text>) {
   people.add_routes(edit router)
   issues.add_routes(edit router)
   commitments.add_routes(edit router)
+  plans.add_routes(edit router)
   router.health("/healthz", () => true)
 }
 

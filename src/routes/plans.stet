@@ -1,0 +1,40 @@
+// The plan for the coming issues, which is worked out afresh for each request.
+import format { Flat }
+import json { Json }
+import time { Date }
+import server/http { Request, Response, SignedIn }
+import server/verbs { Verbs }
+import /src/access
+import /src/broken_promises { BrokenPromise }
+import /src/calendar { Issue }
+import /src/planner { PlannedIssue, Postponed }
+import /src/running_list { Item }
+import /src/state { database }
+import ./issues { Horizon }
+
+pub fn add_routes(edit router: http.Router<Text>) { router.read("GET /newsletters/:id/plan", show) }
+
+data IssueView { issue: Flat<Issue>, words: Int, items: List<Item>, postponed: List<Postponed> }
+
+fn view(planned: PlannedIssue) -> IssueView {
+  PlannedIssue { list, postponed } = planned
+  IssueView { issue: Flat(list.issue), words: list.words, items: list.items, postponed }
+}
+
+data PlanView is Json { today: Date, issues: List<IssueView>, broken_promises: List<BrokenPromise> }
+
+fn show(caller: SignedIn<Text>, request: Request, id: Str, horizon: Horizon) -> Response {
+  now = Clock.now()
+  database.read(request, state => {
+    viewer = access.viewer_for(state, caller, id)
+    calendar = viewer.calendar(state, now)
+    plan = planner.plan(calendar, viewer.commitments(state), horizon.issues)
+
+    // A large plan is slow to encode, and other requests are served while that's done in here.
+    http.json_of(200, PlanView {
+      today: calendar.today,
+      issues: plan.issues.map(view),
+      broken_promises: broken_promises.find(calendar, plan),
+    })
+  })
+}

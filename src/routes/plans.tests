@@ -1,0 +1,42 @@
+import server/scenarios { day, wait }
+import /src/scenes {
+  book_fair, enter, garden_column, pluck, sign_up, sponsor, start_weekly, with_server,
+}
+
+with scenarios
+
+test "the plan follows a skipped issue, and then a special edition" {
+  with_server(() => {
+    ann = sign_up("ann")
+    path = start_weekly(ann)
+    for body in [garden_column, sponsor, book_fair] { _ = enter(ann, path, body) }
+
+    var plan = ann.get("{path}/plan")
+    expect pluck(plan, "issues.1.items", "title") == ["Fair"]
+    expect pluck(plan, "issues.2.items", "title") == ["Garden", "Sponsor"]
+    expect plan.int_at("issues.2.words") == 800 and plan.int_at("broken_promises.size") == 0
+
+    _ = ann.patch("{path}/issues/2027-03-08", `{"is_skipped":true}`)
+    plan = ann.get("{path}/plan?issues=3")
+    expect pluck(plan, "issues", "date") == ["2027-03-01", "2027-03-15", "2027-03-22"]
+    expect pluck(plan, "issues", "items.0.title") == ["Sponsor", "Sponsor", "Garden"]
+    expect pluck(plan, "broken_promises", "title") == ["Fair"]
+
+    _ = ann.post("{path}/issues", `{"date":"2027-03-10","word_limit":300}`)
+    plan = ann.get("{path}/plan?issues=3")
+    expect pluck(plan, "issues", "items.0.title") == ["Sponsor", "Fair", "Garden"]
+    expect plan.int_at("broken_promises.size") == 0
+  })
+}
+
+test "a notice that goes stale unpublished leaves the plan, and is reported" {
+  with_server(() => {
+    ann = sign_up("ann")
+    path = start_weekly(ann)
+    _ = enter(ann, path, book_fair)
+    wait(day * 10)
+    plan = ann.get("{path}/plan?issues=2")
+    expect pluck(plan, "issues", "words") == ["0", "0"]
+    expect pluck(plan, "broken_promises", "outcome") == ["expires"]
+  })
+}
