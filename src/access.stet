@@ -52,7 +52,8 @@ pub fn Viewer.calendar(self, state: State, now: Moment) -> Calendar {
   newsletter = @newsletter(state)
   rows = state.adjustments.all().under(@newsletter_id()).to_list()
   adjustments = Map.of(rows, ((key, row)) => (key.1, @open(row)))
-  Calendar(newsletter, adjustments, [], newsletter.date_at(now))
+  published = state.published.all().under(@newsletter_id()).keys().map(key => key.1)
+  Calendar(newsletter, adjustments, published, newsletter.date_at(now))
 }
 
 // The newsletter's commitments by id, in the order in which they were entered.

@@ -83,7 +83,7 @@ pub fn Calendar.coming(self, count: Size) -> List<Issue> {
   issues
 }
 
-fn Calendar.issue(self, number: Int, date: Date) -> Issue {
+pub fn Calendar.issue(self, number: Int, date: Date) -> Issue {
   Adjustment { is_special, word_limit, .. } = @adjustment(date)
   Issue { number, date, word_limit: word_limit else @word_limit, is_special }
 }

@@ -17,6 +17,7 @@ import ./routes/people
 import ./routes/issues
 import ./routes/commitments
 import ./routes/plans
+import ./routes/publishing
 import ./state { database }
 
 // A newsletter's rows can only be opened for one of its people. This trusts sign-in, and doesn't
@@ -30,6 +31,7 @@ fn add_routes(edit router: http.Router<Text>) {
   issues.add_routes(edit router)
   commitments.add_routes(edit router)
   plans.add_routes(edit router)
+  publishing.add_routes(edit router)
   router.health("/healthz", () => true)
 }
 

@@ -5,7 +5,8 @@ import server/request_search
 import server/scenarios { Reply, TestClient, anonymous, as_user, day, kill, start, wait }
 import server/two_worlds
 import ./scenes {
-  add_person, book_fair, enter, garden_column, sign_up, sponsor, start_weekly, weekly, with_server,
+  add_person, book_fair, enter, garden_column, publish_chosen, publish_plan, sign_up, sponsor,
+  start_weekly, weekly, with_server,
 }
 
 fn log_in(name: Str) -> TestClient {
@@ -26,12 +27,14 @@ fn set_up_customer(name: Str) -> Customer {
   }
 
   twice_a_week = sponsor.replace("monthly", "weekly").replace("15", "5")
-  for body in [garden_column, sponsor, twice_a_week, book_fair] {
+  fortnightly = sponsor.replace(`"monthly":{"on":[1,15]`, `"days":{"every":14`)
+  for body in [garden_column, sponsor, twice_a_week, fortnightly, book_fair] {
     _ = enter(editor, path, body.replace(`"title":"`, `"title":"` + name))
   }
 
   expect editor.post("{path}/issues", `{"date":"2027-03-10","word_limit":500}`).status() == 201
   expect editor.patch("{path}/issues/2027-03-15", `{"is_skipped":true}`).status() == 200
+  expect publish_chosen(editor, path, "2027-03-01", [enter(editor, path, sponsor)]).status() == 201
 
   second_login = log_in(name)
   Customer {

@@ -1,6 +1,7 @@
 // What one issue carries. Planning and publishing both build it with `add`, so neither can overfill
 // an issue or run an instalment that isn't due.
 import json { Json }
+import server/store
 import ./calendar { Issue }
 import ./commitment { Commitment, Point }
 import ./units { Title, Words }
@@ -22,6 +23,8 @@ pub type RunningList {
 }
   claim @words == @items.sum(item => item.words)
   claim @words <= @issue.word_limit
+
+pub RunningList is store.Row
 
 pub fn RunningList.new(issue: Issue) -> RunningList { RunningList { issue } }
 

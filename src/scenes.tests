@@ -45,3 +45,21 @@ pub const book_fair =
 pub fn enter(editor: TestClient, newsletter: Str, commitment: Str) -> Text {
   "{newsletter}/commitments/{editor.post("{newsletter}/commitments", commitment).text_at("id")}"
 }
+
+pub fn publish_plan(editor: TestClient, newsletter: Str, date: Str) -> Reply {
+  editor.post("{newsletter}/published", json.object().put("date", date).finish())
+}
+
+// Each commitment is given by its path.
+pub fn publish_chosen(
+  editor: TestClient,
+  newsletter: Str,
+  date: Str,
+  commitments: [Text],
+) -> Reply {
+  ids: List<Text> = commitments.map(path => path.replace("{newsletter}/commitments/", ""))
+  editor.post(
+    "{newsletter}/published",
+    json.object().put("date", date).put("commitments", ids).finish(),
+  )
+}

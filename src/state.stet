@@ -8,6 +8,7 @@ import server/store
 import ./calendar { Adjustment }
 import ./commitment { Commitment }
 import ./newsletter { Newsletter }
+import ./running_list { RunningList }
 
 pub type Role = editor | contributor
 pub Role is Json
@@ -23,6 +24,7 @@ pub type State {
   pub newsletters: store.Table<Text, Private<Newsletter>> = store.Table(),
   pub adjustments: store.Table<(Text, Date), Private<Adjustment>> = store.Table(),
   pub commitments: store.Table<(Text, Text), Private<Commitment>> = store.Table(),
+  pub published: store.Table<(Text, Date), Private<RunningList>> = store.Table(),
   roles: store.Table<(Text, Text), Role, store.InMemory, RoleIndexes> = store.Table(),
 }
 
@@ -58,10 +60,11 @@ pub fn State.newsletters_of(self, member_id: Str) -> List<Text> {
 
 pub fn State.remove_newsletter(edit self, id: Str) {
   // A new table won't compile until it's listed here.
-  State { newsletters: _, adjustments: _, commitments: _, roles: _ } = self
+  State { newsletters: _, adjustments: _, commitments: _, published: _, roles: _ } = self
   @newsletters.remove(id)
   _ = @adjustments.remove_range(:under(id))
   _ = @commitments.remove_range(:under(id))
+  _ = @published.remove_range(:under(id))
   _ = @roles.remove_range(:under(id))
 }
 
@@ -93,17 +96,19 @@ pub State is saved_state.Stored {
 
 fn guard_access(before: State, after: State, edit tx: Tx) {
   // A new table won't compile until it's listed here.
-  State { newsletters, adjustments, commitments, roles } = after
+  State { newsletters, adjustments, commitments, published, roles } = after
 
   true_owners = newsletters.all_changes(before.newsletters, (id, _, row) => belongs_to(row, id))
     and adjustments.all_changes(before.adjustments, ((id, _), _, row) => belongs_to(row, id))
     and commitments.all_changes(before.commitments, ((id, _), _, row) => belongs_to(row, id))
+    and published.all_changes(before.published, ((id, _), _, row) => belongs_to(row, id))
   tx.guard_rule("a row belongs to the newsletter in its key", true_owners)
 
   user = tx.user_id
   by_editors = newsletters.all_changes(before.newsletters, (id, _, _) => before.lets_edit(id, user))
     and adjustments.all_changes(before.adjustments, ((id, _), _, _) => before.lets_edit(id, user))
     and commitments.all_changes(before.commitments, ((id, _), _, _) => before.lets_edit(id, user))
+    and published.all_changes(before.published, ((id, _), _, _) => before.lets_edit(id, user))
     and roles.all_changes(before.roles, ((id, member), _, role) => {
       is_leaving = member == user and role is none
       is_leaving or before.lets_edit(id, user)
@@ -155,5 +160,15 @@ fn guard_quotas(before: State, after: State, edit tx: Tx) {
       id => after.commitments.count_under(id) <= 1000,
     ),
     message: "A newsletter can have at most 1,000 commitments. Withdraw those that are finished.",
+  )
+
+  tx.guard_rule(
+    "the quota of published issues",
+    after.published.all_new_values(
+      before.published,
+      row => row.owner,
+      id => after.published.count_under(id) <= 20_000,
+    ),
+    message: "A newsletter can have at most 20,000 published issues.",
   )
 }

@@ -81,7 +81,7 @@ fn change(
   })
 }
 
-fn check_open(calendar: Calendar, date: Date) {
+pub fn check_open(calendar: Calendar, date: Date) {
   if calendar.is_closed(date) {
     fail error.conflict("an issue was published on or after that date", code: "date_closed")
   }

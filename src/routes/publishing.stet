@@ -1,0 +1,102 @@
+// Recording that an issue went out, which is the only thing that moves a commitment on.
+import error
+import format { Flat }
+import json { Json }
+import time { Date }
+import server/http { Created, Reply, Request, Response, SignedIn }
+import server/private_rows { Private }
+import server/verbs { Verbs }
+import /src/access
+import /src/calendar { Calendar, Issue }
+import /src/commitment { Commitment }
+import /src/planner
+import /src/running_list { Item, Obstacle, RunningList }
+import /src/state { database }
+import /src/units { Day }
+import ./issues { check_open }
+
+pub fn add_routes(edit router: http.Router<Text>) {
+  router.write("POST /newsletters/:id/published", publish)
+  router.read("GET /newsletters/:id/published", history)
+}
+
+data PublishedView is Json { issue: Flat<Issue>, words: Int, items: List<Item> }
+
+fn view(list: RunningList) -> PublishedView {
+  PublishedView { issue: Flat(list.issue), words: list.words, items: list.items }
+}
+
+// Without `commitments`, the issue carries what the plan gives it.
+data Publication { date: Day, commitments: List<Text>? }
+Publication is Json { null_is_none = false }
+
+fn publish(caller: SignedIn<Text>, request: Request, id: Str, sent: Publication) -> Response {
+  database.write(request, caller, (state, tx) => {
+    editor = access.editor_for(state, caller, id)
+    calendar = editor.calendar(state, tx.now)
+    var list = RunningList(issue_to_publish(calendar, sent.date))
+    chosen = sent.commitments else planned_for(sent.date, calendar, editor.commitments(state))
+    error.check(Set.of(chosen).size == chosen.size, "a commitment is listed twice")
+
+    for at, commitment_id in chosen {
+      var commitment = editor.commitment(state, commitment_id)
+      if list.add(commitment_id, edit commitment) is some(obstacle) {
+        fail error.with_field(refusal(obstacle), "commitments[{at}]")
+      }
+
+      state.commitments.put((id, commitment_id), Private(id, commitment))
+    }
+
+    state.published.insert((id, sent.date), Private(id, list))
+    for key in state.adjustments.all().under(id).through((id, sent.date)).keys() {
+      state.adjustments.remove(key)
+    }
+
+    Created(view(list)).respond()
+  })
+}
+
+// That's the next coming issue, or one whose date passed before anyone recorded it.
+fn issue_to_publish(calendar: Calendar, date: Date) -> Issue {
+  check_open(calendar, date)
+  if not calendar.is_scheduled(date) { fail error.not_found("that date has no issue") }
+  if calendar.adjustment(date).is_skipped {
+    fail error.conflict("that issue is skipped", code: "skipped")
+  }
+
+  if date > calendar.coming(1)[0].date {
+    fail error.conflict("publish or skip the issues before it first", code: "out_of_order")
+  }
+
+  calendar.issue(calendar.published.size + 1, date)
+}
+
+fn planned_for(date: Date, calendar: Calendar, commitments: Map<Text, Commitment>) -> List<Text> {
+  if date < calendar.today {
+    fail error.conflict("a past issue has no plan, so list its commitments", code: "no_plan")
+  }
+
+  planner.plan(calendar, commitments, 1).issues[0].list.items.map(item => item.commitment)
+}
+
+fn refusal(obstacle: Obstacle) -> error.Error {
+  match obstacle {
+    :not_due => error.conflict("isn't due in this issue, or has expired", code: "not_due")
+    :spacing => error.conflict("ran too recently", code: "spacing")
+    :no_room => error.conflict("would take the issue over its word limit", code: "no_room")
+  }
+}
+
+type PageSize = Int where 1 <= it <= 50
+data Wanted is http.Query { from: Text = "", limit: PageSize = 20 }
+data History is Json { issues: List<PublishedView>, next: Text? }
+
+// Newest first.
+fn history(caller: SignedIn<Text>, request: Request, id: Str, wanted: Wanted) -> Response {
+  database.read(request, state => {
+    viewer = access.viewer_for(state, caller, id)
+    rows = state.published.all().under(id).reversed()
+    page = rows.page(wanted.from, wanted.limit, (_, row) => view(viewer.open(row)))
+    http.json_of(200, History { issues: page.items, next: page.next })
+  })
+}

@@ -1,0 +1,115 @@
+import tasks
+import server/scenarios { TestClient, day, wait }
+import /src/scenes {
+  book_fair, enter, garden_column, pluck, publish_chosen, publish_plan, sign_up, sponsor,
+  start_weekly, with_server,
+}
+
+with scenarios
+
+test "publishing the plan moves its items on, and closes the date" {
+  with_server(() => {
+    ann = sign_up("ann")
+    path = start_weekly(ann)
+    ad = enter(ann, path, sponsor)
+    expect publish_plan(ann, path, "2027-03-08").text_at("error") == "out_of_order"
+    expect pluck(publish_plan(ann, path, "2027-03-01"), "items", "title") == ["Sponsor"]
+    expect ann.get(ad).text_at("next.due.date") == "2027-03-15"
+
+    skip = `{"is_skipped":true}`
+    expect ann.patch("{path}/issues/2027-03-01", skip).text_at("error") == "date_closed"
+    expect ann.post("{path}/issues", `{"date":"2027-02-27"}`).text_at("error") == "date_closed"
+    expect ann.patch("{path}/issues/2027-03-08", skip).status() == 200
+    expect publish_plan(ann, path, "2027-03-08").text_at("error") == "skipped"
+    expect publish_plan(ann, path, "2027-03-15").int_at("number") == 2
+
+    expect ann.delete(ad).status() == 204
+    expect pluck(ann.get("{path}/published"), "issues", "items.0.instalment") == ["2", "1"]
+    expect ann.delete(path).status() == 204
+  })
+}
+
+test "an item that the editor leaves out keeps its due point until it runs" {
+  with_server(() => {
+    ann = sign_up("ann")
+    path = start_weekly(ann)
+    ad = enter(ann, path, sponsor)
+    for date in ["2027-03-01", "2027-03-08"] {
+      expect publish_chosen(ann, path, date, []).status() == 201
+      expect ann.get(ad).text_at("next.due.date") == "2027-03-01"
+    }
+
+    expect pluck(ann.get("{path}/plan"), "broken_promises", "runs_on") == ["2027-03-15"]
+    expect publish_plan(ann, path, "2027-03-15").text_at("items.0.due.date") == "2027-03-01"
+    expect ann.get(ad).text_at("next.due.date") == "2027-03-15"
+  })
+}
+
+test "an editor's own list is held to the plan's rules, and a refusal changes nothing" {
+  with_server(() => {
+    ann = sign_up("ann")
+    path = start_weekly(ann)
+    ad = enter(ann, path, sponsor)
+    long_ad = enter(ann, path, sponsor.replace("200", "801"))
+    stale = enter(ann, path, book_fair.replace("2027-03", "2027-02"))
+    garden = enter(ann, path, garden_column)
+    for (second, code) in [
+      (long_ad, "no_room"),
+      (stale, "not_due"),
+      (garden, "not_due"),
+      (ad, "bad_request"),
+    ] {
+      expect publish_chosen(ann, path, "2027-03-01", [ad, second]).text_at("error") == code
+    }
+
+    expect ann.get(ad).int_at("next.instalment") == 1
+  })
+}
+
+test "an issue can be recorded after its date, by listing what it carried" {
+  with_server(() => {
+    ann = sign_up("ann")
+    path = start_weekly(ann)
+    fair = enter(ann, path, book_fair)
+    wait(day * 11)
+    expect publish_plan(ann, path, "2027-03-08").text_at("error") == "no_plan"
+    expect publish_chosen(ann, path, "2027-03-08", [fair]).int_at("number") == 1
+    expect ann.get("{path}/plan").int_at("broken_promises.size") == 0
+  })
+}
+
+test "of a skip and two publications at once, just one succeeds" {
+  with_server(() => {
+    ann = sign_up("ann")
+    path = start_weekly(ann)
+    ad = enter(ann, path, sponsor)
+    statuses = simulate(only: [], () => tasks.map_index(3, i => {
+      if i == 0 {
+        return ann.patch("{path}/issues/2027-03-01", `{"is_skipped":true}`).status()
+      }
+
+      publish_plan(ann, path, "2027-03-01").status()
+    }))
+
+    was_skipped = statuses[0] == 200
+    expect statuses.sorted() == [if was_skipped { 200 } else { 201 }, 409, 409]
+    expect ann.get(ad).int_at("next.instalment") == if was_skipped { 1 } else { 2 }
+  })
+}
+
+test "whatever fails, an acknowledged issue is kept and a retry doesn't run anything twice" {
+  with_server(() => {
+    ann = sign_up("ann")
+    path = start_weekly(ann)
+    ad = enter(ann, path, sponsor)
+    retrying = ann.with_header("idempotency-key", "first issue")
+    reply = simulate(() => publish_plan(retrying, path, "2027-03-01"))
+
+    saved = ann.get("{path}/published").int_at("issues.size")
+    expect ann.get(ad).int_at("next.instalment") == saved + 1
+    if reply.end is :status(201) { expect saved == 1 }
+
+    expect publish_plan(retrying, path, "2027-03-01").status() == 201
+    expect ann.get(ad).int_at("next.instalment") == 2
+  })
+}
