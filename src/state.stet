@@ -84,6 +84,7 @@ pub State is saved_state.Stored {
   // This runs after every change. If a rule is broken, nothing is saved.
   fn rules(before: State, after: State, edit tx: Tx) {
     guard_access(before, after, edit tx)
+    guard_history(before, after, edit tx)
     guard_quotas(before, after, edit tx)
 
     keeps_editor = after.roles.all_changes(before.roles, ((id, _), _, _) => {
@@ -124,6 +125,54 @@ fn belongs_to<T>(row: Private<T>?, newsletter_id: Str) -> Bool {
 // A newsletter that doesn't exist yet is open to the member who is starting it.
 fn State.lets_edit(self, newsletter_id: Str, member_id: Str) -> Bool {
   @role(newsletter_id, member_id) is some(:editor) or not @newsletters.has(newsletter_id)
+}
+
+fn guard_history(before: State, after: State, edit tx: Tx) {
+  is_fixed =
+    after.published.all_old_rows(before.published, row => not after.newsletters.has(row.owner))
+  tx.guard_rule("a published issue never changes", is_fixed)
+
+  runs_once = after.published.all_changes(before.published, ((id, _), _, row) => {
+    stored = row else return true
+    open(stored).items.all(item => {
+      before.runs_of(id, item.commitment) == item.instalment - 1
+        and after.runs_of(id, item.commitment) == item.instalment
+    })
+  })
+
+  tx.guard_rule("an issue carries only next instalments, and uses them up", runs_once)
+
+  keeps_due_points = after.commitments.all_changes(before.commitments, (key, old_row, new_row) => {
+    (some(old_stored), some(new_stored)) = (old_row, new_row) else return true
+    (was, now) = (open(old_stored), open(new_stored))
+    now.cadence == was.cadence
+      and (now.runs == was.runs or (now.runs == was.runs + 1 and after.has_published(key, now)))
+  })
+
+  tx.guard_rule("a due point moves only when its instalment runs", keeps_due_points)
+}
+
+// The rules look at every newsletter's rows. A claim in main.stet keeps other code from using this.
+fn open<T: Copy>(row: Private<T>) -> T {
+  row.read(private_rows.read_as(row.owner)) else panic("a row's owner can read it")
+}
+
+fn State.runs_of(self, newsletter_id: Str, commitment_id: Str) -> Int? {
+  open(try @commitments.get((newsletter_id, commitment_id))).runs
+}
+
+// Whether the commitment's latest run is in a published issue.
+fn State.has_published(self, key: (Text, Text), commitment: Commitment) -> Bool {
+  (newsletter_id, commitment_id) = key
+  issue = commitment.last_run else return false
+  is_listed = @published.read((newsletter_id, issue.date), row => {
+    row.read(private_rows.read_as(newsletter_id)) is some(list)
+      and list.items.any(
+        item => item.commitment == commitment_id and item.instalment == commitment.runs
+      )
+  })
+
+  is_listed == true
 }
 
 // A request may break these. They have messages, so it gets 409 with that text.

@@ -1,6 +1,6 @@
 // These tests break the store's rules on purpose. The routes never do, so nothing else would notice
 // if a rule were weakened or removed.
-import ./samples { every_issues, march, mondays, promise, skipped }
+import ./samples { every_issues, issue_on, march, mondays, promise, skipped }
 
 // Ann edits the newsletter "n", and Bo contributes to it.
 fn sample_state() -> State {
@@ -14,7 +14,10 @@ fn sample_state() -> State {
 }
 
 fn is_allowed(user_id: Str, make_edit: fn(edit State)) -> Bool {
-  before = sample_state()
+  is_allowed_from(sample_state(), user_id, make_edit)
+}
+
+fn is_allowed_from(before: State, user_id: Str, make_edit: fn(edit State)) -> Bool {
   var after = copy before, tx = saved_state.fake_tx(user_id, Moment.epoch())
   make_edit(edit after)
   saved_state.run_rules(before, after, edit tx)
@@ -33,6 +36,31 @@ test "only its editors change a newsletter" {
   expect is_allowed(user, state => state.set_role("n", "bo", :editor)) == is_editor
   expect is_allowed(user, state => state.commitments.remove(("n", "c"))) == is_editor
   expect is_allowed(user, state => state.adjustments.remove(("n", march(8)))) == is_editor
+}
+
+// Runs the sample's commitment in issue 1, and saves either or both of the rows that this changes.
+fn publish(edit state: State, saves_issue: Bool = true, saves_commitment: Bool = true) {
+  var list = RunningList(issue_on(1, day: 1)), commitment = promise(every_issues(3))
+  expect list.add("c", edit commitment) is none
+  if saves_issue { state.published.put(("n", march(1)), Private("n", list)) }
+  if saves_commitment { state.commitments.put(("n", "c"), Private("n", commitment)) }
+}
+
+test "a commitment moves on exactly when an editor publishes it" {
+  expect is_allowed("ann", state => publish(edit state))
+  expect not is_allowed("bo", state => publish(edit state))
+  expect not is_allowed("ann", state => publish(edit state, saves_issue: false))
+  expect not is_allowed("ann", state => publish(edit state, saves_commitment: false))
+
+  rescheduled = Private("n", promise(every_issues(3, from: 2)))
+  expect not is_allowed("ann", state => state.commitments.put(("n", "c"), rescheduled))
+}
+
+test "a published issue stays until its newsletter is deleted" {
+  var before = sample_state()
+  publish(edit before)
+  expect not is_allowed_from(before, "ann", state => state.published.remove(("n", march(1))))
+  expect is_allowed_from(before, "ann", state => state.remove_newsletter("n"))
 }
 
 test "a member is in at most 100 newsletters" {
@@ -68,7 +96,8 @@ test "a newsletter has at most 1,000 commitments" {
 
 test "removing a newsletter leaves none of its rows" {
   var state = sample_state()
+  publish(edit state)
   state.remove_newsletter("n")
-  expect state.newsletters.size() == 0 and state.roles.size() == 0
+  expect state.newsletters.size() == 0 and state.roles.size() == 0 and state.published.size() == 0
   expect state.adjustments.size() == 0 and state.commitments.size() == 0
 }
