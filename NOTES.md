@@ -24,3 +24,4 @@
 - Issues are filled one at a time, with no search for the best packing, so a promise may be reported that another arrangement would have kept.
 - A commitment may start in the past, and then owes every instalment since. An expired notice is reported until it's withdrawn.
 - The next issue may be published ahead of its date. One that passed unpublished may be recorded later, as of its own date, until a later one is published. Publishing can't be undone.
+- A commitment keeps its writer when they leave, and waits for material until an editor reports it or changes the writer.

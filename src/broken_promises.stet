@@ -11,7 +11,7 @@ pub type Outcome = runs_late | expires | not_planned
 
 // Why it isn't in the last issue that would have been in time. With `backlog`, an earlier
 // instalment was ahead of it.
-pub type Reason = no_issue | backlog | spacing | no_room
+pub type Reason = no_issue | backlog | spacing | material | no_room
 
 pub data BrokenPromise is Json {
   commitment: Text,
@@ -106,6 +106,7 @@ fn explain(
   match obstacles.get((id, instalment, last_chance)) {
     none => :backlog
     some(:spacing) => :spacing
+    some(:material) => :material
     some(:no_room) => :no_room
     some(:not_due) => panic("only what's due is postponed")
   }

@@ -45,7 +45,13 @@ pub data Terms is Json {
   words: Words,
   allowed_delay: Span = 0,  // in the cadence's own unit. A notice may wait until it expires.
   spacing: Spacing = Spacing {},
+  writer: Text? = none,  // a member's id. With no writer, the editors already have the material.
+  lead_days: Span = 0,   // how long before its issue the writer's material is needed
 }
+
+// What a writer has said about one instalment.
+pub type Material = ready | expected(Day)
+pub Material is Json
 
 // Instalments are numbered from 1 and run in order. A due point is never stored: it follows from
 // the cadence and the number of runs, so only a run can move it.
@@ -54,6 +60,7 @@ pub type Commitment {
   pub readonly cadence: Cadence,
   pub readonly runs: Size = 0,
   pub readonly last_run: Issue? = none,
+  pub material: Map<Int, Material> = Map(),  // by instalment, for those that haven't run
 }
 
 pub Commitment is store.Row
@@ -122,7 +129,27 @@ pub fn Commitment.is_too_soon_for(self, issue: Issue) -> Bool {
     or time.days_between(last.date, issue.date) < @terms.spacing.days
 }
 
+// The last day on which a writer can hand in material for this issue.
+pub fn Terms.deadline_for(self, issue: Issue) -> Date { add_days(issue.date, -@lead_days) }
+
+pub fn Commitment.is_ready(self) -> Bool {
+  @terms.writer is none or @material.get(@next_instalment()) is some(:ready)
+}
+
+// A plan counts on material that isn't ready yet, for as long as it could still meet its deadline.
+pub fn Commitment.expects_material_for(self, issue: Issue, today: Date) -> Bool {
+  if @is_ready() { return true }
+  deadline = @terms.deadline_for(issue)
+  if @material.get(@next_instalment()) is some(:expected(day)) and day > deadline { return false }
+  today <= deadline
+}
+
+pub fn Commitment.differs_only_in_material(self, other: Commitment) -> Bool {
+  self == Commitment { ..other, material: @material }
+}
+
 pub fn Commitment.run_in(edit self, issue: Issue) {
+  _ = @material.swap_remove(@next_instalment())
   @runs += 1
   @last_run = issue
 }

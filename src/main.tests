@@ -5,8 +5,8 @@ import server/request_search
 import server/scenarios { Reply, TestClient, anonymous, as_user, day, kill, start, wait }
 import server/two_worlds
 import ./scenes {
-  add_person, book_fair, enter, garden_column, publish_chosen, publish_plan, sign_up, sponsor,
-  start_weekly, weekly, with_server,
+  add_person, book_fair, commission, enter, garden_column, publish_chosen, publish_plan, ready,
+  sign_up, sponsor, start_weekly, weekly, with_server,
 }
 
 fn log_in(name: Str) -> TestClient {
@@ -34,7 +34,13 @@ fn set_up_customer(name: Str) -> Customer {
 
   expect editor.post("{path}/issues", `{"date":"2027-03-10","word_limit":500}`).status() == 201
   expect editor.patch("{path}/issues/2027-03-15", `{"is_skipped":true}`).status() == 200
-  expect publish_chosen(editor, path, "2027-03-01", [enter(editor, path, sponsor)]).status() == 201
+
+  column = commission(editor, path, writer, lead_days: 2)
+  expect writer.put("{column}/instalments/1", ready).status() == 200
+  expect writer.put("{column}/instalments/2", `{"material":{"expected":"2027-03-05"}}`).status()
+    == 200
+  chosen = [column, enter(editor, path, sponsor)]
+  expect publish_chosen(editor, path, "2027-03-01", chosen).status() == 201
 
   second_login = log_in(name)
   Customer {
@@ -68,12 +74,13 @@ test "no sequence of requests breaks a rule" (seed: request_search.Seed) with sc
 test "nobody else can tell that Ann has a newsletter" with scenarios {
   set_time_limit(5m)
   two_worlds.run(with_server, worlds => {
-    (ann, bo) = (set_up_customer("ann").people[0], set_up_customer("bo").people[0])
-    _ = worlds.secretly(
-      owner: ann,
-      outsiders: [bo, anonymous()],
-      () => ann.post("/newsletters", weekly),
-    )
+    (ann, bo) = (sign_up("ann"), sign_up("bo"))
+    _ = enter(bo, start_weekly(bo), sponsor)
+    _ = worlds.secretly(owner: ann, outsiders: [bo, anonymous()], () => {
+      path = start_weekly(ann)
+      _ = enter(ann, path, sponsor)
+      publish_plan(ann, path, "2027-03-01")
+    })
   })
 }
 

@@ -52,7 +52,7 @@ fn fill(calendar: Calendar, issue: Issue, edit commitments: Map<Text, Commitment
   var list = RunningList(issue), postponed = List<Postponed>()
   for id in due_by_urgency(calendar, issue, commitments) {
     edit commitment = commitments.get(id) else panic("the id came from this map")
-    if list.add(id, edit commitment) is some(reason) {
+    if list.add(id, edit commitment, calendar.today) is some(reason) {
       window = commitment.window() else panic("what's due has a window")
       instalment = commitment.next_instalment()
       postponed.push(Postponed { commitment: id, instalment, due: window.due, reason })

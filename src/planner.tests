@@ -70,3 +70,18 @@ test "missed instalments are made up one at a time, as far apart as their spacin
   ad = promise(twice_a_month(), spacing: Spacing { issues: 2 })
   expect outline(monday_calendar(today: 15), [("ad", ad)], 3) == "15:ad 22: 29:ad"
 }
+
+test "material is counted on until its deadline, and after that only if it's ready" {
+  var essay = promise(every_issues(9))
+  essay.terms.writer = "bo"
+  essay.terms.lead_days = 3
+  expect outline(monday_calendar(today: 5), [("essay", essay)], 2) == "8:essay 15:"
+  expect outline(monday_calendar(today: 6), [("essay", essay)], 2) == "8: 15:essay"
+
+  essay.material[1] = :expected(march(5))
+  expect outline(monday_calendar(today: 2), [("essay", essay)], 2) == "8:essay 15:"
+  essay.material[1] = :expected(march(6))
+  expect outline(monday_calendar(today: 2), [("essay", essay)], 2) == "8: 15:essay"
+  essay.material[1] = :ready
+  expect outline(monday_calendar(today: 8), [("essay", essay)], 2) == "8:essay 15:"
+}

@@ -1,6 +1,7 @@
 // What one issue carries. Planning and publishing both build it with `add`, so neither can overfill
 // an issue or run an instalment that isn't due.
 import json { Json }
+import time { Date }
 import server/store
 import ./calendar { Issue }
 import ./commitment { Commitment, Point }
@@ -29,11 +30,11 @@ pub RunningList is store.Row
 pub fn RunningList.new(issue: Issue) -> RunningList { RunningList { issue } }
 
 // Why a commitment's next instalment can't go in an issue.
-pub type Obstacle = not_due | spacing | no_room
+pub type Obstacle = not_due | spacing | material | no_room
 pub Obstacle is Json
 
 // Runs the commitment's next instalment in this issue, or returns what stops that.
-pub fn RunningList.add(edit self, id: Str, edit commitment: Commitment) -> Obstacle? {
+pub fn RunningList.add(edit self, id: Str, edit commitment: Commitment, today: Date) -> Obstacle? {
   claim @issue == old @issue
   claim if (old commitment).has_expired_by(@issue.date) { result is some(:not_due) }
   claim if result is not none {
@@ -51,6 +52,7 @@ pub fn RunningList.add(edit self, id: Str, edit commitment: Commitment) -> Obsta
 
   if not commitment.is_due_in(@issue) { return :not_due }
   if commitment.is_too_soon_for(@issue) { return :spacing }
+  if not commitment.expects_material_for(@issue, today) { return :material }
   words = commitment.terms.words
   if @words + words > @issue.word_limit { return :no_room }
 

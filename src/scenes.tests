@@ -63,3 +63,16 @@ pub fn publish_chosen(
     json.object().put("date", date).put("commitments", ids).finish(),
   )
 }
+
+// Enters a column for every issue, which the writer has to hand in that many days ahead.
+pub fn commission(editor: TestClient, newsletter: Str, writer: TestClient, lead_days: Int) -> Text {
+  cadence = json.object().object("issues", json.object().put("every", 1).put("from", 1))
+  terms = json.object()
+    .put("title", "By {writer.name}")
+    .put("words", 300)
+    .put("writer", id_of(writer))
+    .put("lead_days", lead_days)
+  enter(editor, newsletter, terms.object("cadence", cadence).finish())
+}
+
+pub const ready = `{"material":"ready"}`

@@ -108,7 +108,10 @@ fn guard_access(before: State, after: State, edit tx: Tx) {
   user = tx.user_id
   by_editors = newsletters.all_changes(before.newsletters, (id, _, _) => before.lets_edit(id, user))
     and adjustments.all_changes(before.adjustments, ((id, _), _, _) => before.lets_edit(id, user))
-    and commitments.all_changes(before.commitments, ((id, _), _, _) => before.lets_edit(id, user))
+    and commitments.all_changes(before.commitments, ((id, _), old_row, new_row) => {
+      before.lets_edit(id, user)
+        or (before.role(id, user) is not none and is_writers_report(old_row, new_row, user))
+    })
     and published.all_changes(before.published, ((id, _), _, _) => before.lets_edit(id, user))
     and roles.all_changes(before.roles, ((id, member), _, role) => {
       is_leaving = member == user and role is none
@@ -125,6 +128,16 @@ fn belongs_to<T>(row: Private<T>?, newsletter_id: Str) -> Bool {
 // A newsletter that doesn't exist yet is open to the member who is starting it.
 fn State.lets_edit(self, newsletter_id: Str, member_id: Str) -> Bool {
   @role(newsletter_id, member_id) is some(:editor) or not @newsletters.has(newsletter_id)
+}
+
+fn is_writers_report(
+  old_row: Private<Commitment>?,
+  new_row: Private<Commitment>?,
+  member_id: Str,
+) -> Bool {
+  (some(old_stored), some(new_stored)) = (old_row, new_row) else return false
+  was = open(old_stored)
+  was.terms.writer == member_id and was.differs_only_in_material(open(new_stored))
 }
 
 fn guard_history(before: State, after: State, edit tx: Tx) {

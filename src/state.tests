@@ -38,10 +38,28 @@ test "only its editors change a newsletter" {
   expect is_allowed(user, state => state.adjustments.remove(("n", march(8)))) == is_editor
 }
 
+test "a contributor can change only the material of what they write" {
+  writer = each("bo", "cy")
+  var before = sample_state(), commitment = promise(every_issues(3))
+  commitment.terms.writer = writer
+  before.commitments.put(("n", "c"), Private("n", commitment))
+
+  is_lengthened = each(false, true)
+  commitment.material[1] = :ready
+  if is_lengthened { commitment.terms.words = 900 }
+
+  user = each("bo", "cy")  // Cy has left the newsletter.
+  expect is_allowed_from(
+    before,
+    user,
+    state => state.commitments.put(("n", "c"), Private("n", commitment)),
+  ) == (user == "bo" and writer == "bo" and not is_lengthened)
+}
+
 // Runs the sample's commitment in issue 1, and saves either or both of the rows that this changes.
 fn publish(edit state: State, saves_issue: Bool = true, saves_commitment: Bool = true) {
   var list = RunningList(issue_on(1, day: 1)), commitment = promise(every_issues(3))
-  expect list.add("c", edit commitment) is none
+  expect list.add("c", edit commitment, march(1)) is none
   if saves_issue { state.published.put(("n", march(1)), Private("n", list)) }
   if saves_commitment { state.commitments.put(("n", "c"), Private("n", commitment)) }
 }

@@ -7,8 +7,8 @@ import server/private_rows { Private }
 import server/verbs { Verbs }
 import /src/access
 import /src/calendar { Issue }
-import /src/commitment { Cadence, Commitment, Point, Terms }
-import /src/state { database }
+import /src/commitment { Cadence, Commitment, Material, Point, Terms }
+import /src/state { database, State }
 
 pub fn add_routes(edit router: http.Router<Text>) {
   // allow(mass-assignment): the terms and the cadence are all the editor's to choose.
@@ -17,9 +17,13 @@ pub fn add_routes(edit router: http.Router<Text>) {
   router.read("GET /newsletters/:id/commitments/:commitment_id", show)
   router.write("PATCH /newsletters/:id/commitments/:commitment_id", change)
   router.write("DELETE /newsletters/:id/commitments/:commitment_id", withdraw)
+
+  // allow(mass-assignment): a report is all the writer's to give.
+  router.write("PUT /newsletters/:id/commitments/:commitment_id/instalments/:number", report)
 }
 
 data NextInstalment { instalment: Int, due: Point, latest: Point }
+data Reported { instalment: Int, material: Material }
 
 data CommitmentView is Json {
   id: Text,
@@ -27,6 +31,7 @@ data CommitmentView is Json {
   cadence: Cadence,
   last_run: Issue?,
   next: NextInstalment?,
+  reported: List<Reported>,
 }
 
 fn view(id: Str, commitment: Commitment) -> CommitmentView {
@@ -38,6 +43,9 @@ fn view(id: Str, commitment: Commitment) -> CommitmentView {
     last_run: commitment.last_run,
     next: commitment.window()
       .map(window => NextInstalment { instalment, due: window.due, latest: window.latest }),
+    reported: commitment.material
+      .map((number, material) => Reported { instalment: number, material })
+      .sorted_by(reported => reported.instalment),
   }
 }
 
@@ -48,6 +56,7 @@ fn create(caller: SignedIn<Text>, request: Request, id: Str, sent: NewCommitment
     _ = access.editor_for(state, caller, id)
     commitment = Commitment(sent.terms.value, sent.cadence)
     check_delay(commitment)
+    check_writer(state, id, commitment.terms)
 
     commitment_id = tx.new_id()
     state.commitments.insert((id, commitment_id), Private(id, commitment))
@@ -82,6 +91,7 @@ fn change(
 
     // allow(mass-assignment): editors may change all of the terms.
     terms = patch.applied_to(commitment.terms)
+    if terms.writer != commitment.terms.writer { check_writer(state, id, terms) }
     commitment.terms = terms
     check_delay(commitment)
 
@@ -96,6 +106,44 @@ fn withdraw(caller: SignedIn<Text>, request: Request, id: Str, commitment_id: St
     state.commitments.remove((id, commitment_id))
     http.empty(204)
   })
+}
+
+data Report is Json { material: Material }
+
+// How many instalments ahead a writer can report, which bounds the size of a commitment's row.
+const most_reported = 100
+
+fn report(
+  caller: SignedIn<Text>,
+  request: Request,
+  id: Str,
+  commitment_id: Str,
+  number: Int,
+  sent: Report,
+) -> Response {
+  database.write(request, caller, (state, _) => {
+    viewer = access.viewer_for(state, caller, id)
+    var commitment = viewer.commitment(state, commitment_id)
+    writer = commitment.terms.writer
+      else fail error.conflict("it has no writer, so it's always ready", code: "no_writer")
+    viewer.permit_acting_for(writer)
+
+    last = if commitment.cadence is :notice(_) { 1 } else { commitment.runs + most_reported }
+    if not 1 <= number <= last { fail error.not_found("there's no such instalment coming up") }
+    if number <= commitment.runs {
+      fail error.conflict("that instalment has run", code: "has_run")
+    }
+
+    commitment.material[number] = sent.material
+    state.commitments.put((id, commitment_id), Private(id, commitment))
+    http.json_of(200, view(commitment_id, commitment))
+  })
+}
+
+fn check_writer(state: State, newsletter_id: Str, terms: Terms) {
+  if terms.writer is some(writer) and state.role(newsletter_id, writer) is none {
+    fail error.with_field(error.bad_request("isn't one of the newsletter's people"), "writer")
+  }
 }
 
 fn check_delay(commitment: Commitment) {

@@ -1,6 +1,7 @@
 import server/scenarios
 import /src/scenes {
-  book_fair, enter, pluck, garden_column, sign_up, sponsor, start_weekly, with_server,
+  add_person, book_fair, commission, enter, id_of, pluck, garden_column, publish_plan, ready,
+  sign_up, sponsor, start_weekly, with_server,
 }
 
 with scenarios
@@ -42,5 +43,44 @@ test "terms that make no sense are refused" {
     ] {
       expect ann.post("{path}/commitments", body).status() == 400
     }
+  })
+}
+
+test "only its writer or an editor reports on an instalment, which can't go out until it's ready" {
+  with_server(() => {
+    (ann, bo, cy) = (sign_up("ann"), sign_up("bo"), sign_up("cy"))
+    path = start_weekly(ann)
+    for person in [bo, cy] { _ = add_person(ann, path, person, "contributor") }
+    column = commission(ann, path, bo, lead_days: 0)
+    first = "{column}/instalments/1"
+
+    expect cy.put(first, ready).status() == 403
+    expect bo.put(first, `{"material":{"expected":"2027-03-01"}}`).status() == 200
+    expect ann.put("{column}/instalments/2", ready).status() == 200
+    expect publish_plan(ann, path, "2027-03-01").text_at("error") == "material"
+
+    expect bo.put(first, ready).status() == 200
+    expect publish_plan(bo, path, "2027-03-01").status() == 403
+    expect publish_plan(ann, path, "2027-03-01").int_at("words") == 300
+    expect bo.get(column).json_at("reported") == `[{"instalment":2,"material":"ready"}]`
+    expect bo.put(first, ready).text_at("error") == "has_run"
+    for number in [0, 102] {
+      expect bo.put("{column}/instalments/{number}", ready).status() == 404
+    }
+  })
+}
+
+test "a writer who has left keeps their commitments, but can't be given more" {
+  with_server(() => {
+    (ann, bo) = (sign_up("ann"), sign_up("bo"))
+    path = start_weekly(ann)
+    seat = add_person(ann, path, bo, "contributor")
+    column = commission(ann, path, bo, lead_days: 0)
+    expect ann.delete(seat).status() == 204
+
+    expect bo.put("{column}/instalments/1", ready).status() == 404
+    expect ann.patch(column, `{"words":250}`).status() == 200
+    to_bo = json.object().put("writer", id_of(bo)).finish()
+    expect ann.patch(enter(ann, path, sponsor), to_bo).text_at("field") == "writer"
   })
 }

@@ -40,9 +40,15 @@ fn publish(caller: SignedIn<Text>, request: Request, id: Str, sent: Publication)
 
     for at, commitment_id in chosen {
       var commitment = editor.commitment(state, commitment_id)
-      if list.add(commitment_id, edit commitment) is some(obstacle) {
-        fail error.with_field(refusal(obstacle), "commitments[{at}]")
+
+      // Material that's only expected will do for a plan, but not for an issue that goes out.
+      obstacle: Obstacle? = if commitment.is_ready() {
+        list.add(commitment_id, edit commitment, calendar.today)
+      } else {
+        :material
       }
+
+      if obstacle is some(found) { fail error.with_field(refusal(found), "commitments[{at}]") }
 
       state.commitments.put((id, commitment_id), Private(id, commitment))
     }
@@ -83,6 +89,7 @@ fn refusal(obstacle: Obstacle) -> error.Error {
   match obstacle {
     :not_due => error.conflict("isn't due in this issue, or has expired", code: "not_due")
     :spacing => error.conflict("ran too recently", code: "spacing")
+    :material => error.conflict("has no material ready", code: "material")
     :no_room => error.conflict("would take the issue over its word limit", code: "no_room")
   }
 }
