@@ -7,12 +7,16 @@ import server/verbs { Verbs }
 import /src/access
 import /src/broken_promises { BrokenPromise }
 import /src/calendar { Issue }
+import /src/deadlines { Deadline }
 import /src/planner { PlannedIssue, Postponed }
 import /src/running_list { Item }
 import /src/state { database }
 import ./issues { Horizon }
 
-pub fn add_routes(edit router: http.Router<Text>) { router.read("GET /newsletters/:id/plan", show) }
+pub fn add_routes(edit router: http.Router<Text>) {
+  router.read("GET /newsletters/:id/plan", show)
+  router.read("GET /newsletters/:id/deadlines", list_deadlines)
+}
 
 data IssueView { issue: Flat<Issue>, words: Int, items: List<Item>, postponed: List<Postponed> }
 
@@ -36,5 +40,17 @@ fn show(caller: SignedIn<Text>, request: Request, id: Str, horizon: Horizon) -> 
       issues: plan.issues.map(view),
       broken_promises: broken_promises.find(calendar, plan),
     })
+  })
+}
+
+data DeadlineList is Json { deadlines: List<Deadline> }
+
+fn list_deadlines(caller: SignedIn<Text>, request: Request, id: Str, horizon: Horizon) -> Response {
+  now = Clock.now()
+  database.read(request, state => {
+    viewer = access.viewer_for(state, caller, id)
+    commitments = viewer.commitments(state)
+    plan = planner.plan(viewer.calendar(state, now), commitments, horizon.issues)
+    http.json_of(200, DeadlineList { deadlines: deadlines.find(plan, commitments) })
   })
 }

@@ -1,6 +1,7 @@
 import server/scenarios { day, wait }
 import /src/scenes {
-  book_fair, enter, garden_column, pluck, sign_up, sponsor, start_weekly, with_server,
+  add_person, book_fair, commission, enter, garden_column, id_of, pluck, ready, sign_up, sponsor,
+  start_weekly, with_server,
 }
 
 with scenarios
@@ -38,5 +39,30 @@ test "a notice that goes stale unpublished leaves the plan, and is reported" {
     plan = ann.get("{path}/plan?issues=2")
     expect pluck(plan, "issues", "words") == ["0", "0"]
     expect pluck(plan, "broken_promises", "outcome") == ["expires"]
+  })
+}
+
+test "writers' deadlines follow the plan, and end when the material is ready" {
+  with_server(() => {
+    (ann, bo) = (sign_up("ann"), sign_up("bo"))
+    path = start_weekly(ann)
+    _ = add_person(ann, path, bo, "contributor")
+    _ = enter(ann, path, sponsor)
+    column = commission(ann, path, bo, lead_days: 3)
+    owed = "{path}/deadlines?issues=3"
+
+    // It's too late for today's issue.
+    expect pluck(bo.get(owed), "deadlines", "deadline") == ["2027-03-05", "2027-03-12"]
+    expect bo.get(owed).text_at("deadlines.0.writer") == id_of(bo)
+    expect bo.get("{path}/plan").text_at("broken_promises.0.reason") == "material"
+
+    _ = bo.put("{column}/instalments/1", ready)
+    expect pluck(bo.get(owed), "deadlines", "instalment") == ["2", "3"]
+    expect bo.get("{path}/plan").int_at("broken_promises.size") == 0
+
+    _ = ann.patch("{path}/issues/2027-03-08", `{"is_skipped":true}`)
+    _ = commission(ann, path, ann, lead_days: 11)
+    expect pluck(bo.get(owed), "deadlines", "deadline")
+      == ["2027-03-04", "2027-03-11", "2027-03-12", "2027-03-19"]
   })
 }
