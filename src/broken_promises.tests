@@ -1,4 +1,5 @@
 import ./commitment { Commitment, Spacing }
+import ./model
 import ./samples { every_issues, monday_calendar, notice, promise, skipped, twice_a_month }
 
 // What's broken over three issues, as instalment, count, outcome and reason.
@@ -31,4 +32,18 @@ test "spacing that's wider than the cadence builds a backlog" {
   column = promise(every_issues(1), spacing: Spacing { issues: 2 })
   expect broken(column, monday_calendar())
     == [(2, 1, :runs_late, :spacing), (3, 1, :not_planned, :backlog)]
+}
+
+test "the plan and its broken promises agree with a plain model" (seed: u32) {
+  world = model.random_world(seed)
+  calendar = world.calendar()
+  plan = planner.plan(calendar, world.commitments(), model.issue_count)
+  expected = world.running_lists()
+  expect plan.issues.map(
+    planned => planned.list.items.map(item => (item.commitment, item.instalment))
+  ) == expected
+
+  reported = find(calendar, plan)
+    .flat_map(found => List.filled_by(found.count, i => (found.commitment, found.instalment + i)))
+  expect reported.sorted() == world.not_in_time(expected)
 }
