@@ -1,7 +1,10 @@
 // The small values that the rest of the service is built from. Each is checked as it's read.
 import time { Date }
 
-pub type Title = Text where not it.is_blank() and it.size <= 200, "must be 1 to 200 bytes of text"
+// A plan repeats a title many times, and JSON takes six bytes for each control character.
+pub type Title = Text
+  where not it.is_blank() and it.size <= 200 and it.bytes.all(byte => byte >= ' '),
+    "must be one line of 1 to 200 bytes"
 
 pub type Words = Int where 1 <= it <= 1_000_000
 

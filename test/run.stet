@@ -4,12 +4,18 @@
 import exec
 import json { Json }
 import settings
+import time
 import unix
 import web
 
 data Login is Json { name: Text, password: Text }
 data Joined is Json { token: Text }
 data Saved is Json { id: Text }
+data Item { commitment: Text, title: Text }
+data Published is Json { number: Int, items: List<Item> }
+data History is Json { issues: List<Published> }
+
+const quota = 1000
 
 // Starts the server, and waits until it says that it's ready.
 fn start() -> exec.Child {
@@ -20,16 +26,59 @@ fn start() -> exec.Child {
   server
 }
 
+// Fills a newsletter's quotas of commitments and special editions, and returns its id.
+fn start_largest_newsletter(api: web.Client) -> Text {
+  id = api.post_json<Saved>(
+    "/newsletters",
+    `{"name":"Big","word_limit":1000000,"rhythm":{"days":{"every":1000,"from":"2999-12-31"}}}`,
+  ).id
+
+  daily = json.object().object("days", json.object().put("every", 1).put("from", "2000-01-01"))
+  commitment = json.object()
+    .put("title", "a".repeat(200))
+    .put("words", 1000)
+    .object("cadence", json.object().object("dates", daily))
+    .finish()
+  for i in 0..quota {
+    date = time.Date.of(2900 + i / 12, 1 + i % 12, 1) else panic("every month has a first day")
+    _ = api.post("/newsletters/{id}/issues", :json(json.object().put("date", "{date}").finish()))
+    _ = api.post("/newsletters/{id}/commitments", :json(commitment))
+  }
+
+  id
+}
+
 fn main() {
   url = settings.url("URL") else panic("URL isn't set")
   var api = web.Client { site: web.site(url) }, server = start()
   login = Login { name: "ann", password: "a long password" }
   token = api.post_json<Joined>("/join", json.encode(login)).token
   api.auth = web.bearer_from_secret(copy token, url)
-  _ = api.post_json<Saved>(
-    "/newsletters",
-    `{"name":"The Weekly","word_limit":1000,"rhythm":{"weekly":{"on":[1],"from":"2027-03-01"}}}`,
+  id = start_largest_newsletter(api)
+
+  // Every commitment is years behind, so each runs late in every issue.
+  plan = json.parse(
+    api.request("/newsletters/{id}/plan?issues=60", web.Request { max_body: 1 << 27 }).body
   )
+  if plan.at("issues").item(59).at("words").int() != 1_000_000 {
+    panic("the last issue isn't full")
+  }
+
+  if not plan.at("broken_promises").item(59_999).has_value() { panic("a late item isn't reported") }
+
+  first_date = plan.at("issues").item(0).at("date").text()
+  issue = api.post_json<Published>(
+    "/newsletters/{id}/published",
+    json.object().put("date", first_date).finish(),
+  )
+  if issue.items.size != quota { panic("the published issue isn't full") }
+
+  // The issue is really on the disk.
+  _ = exec.stop(server, :kill, 0s)
+  server = start()
+  if api.get_json<History>("/newsletters/{id}/published").issues != [issue] {
+    panic("the issue is lost")
+  }
 
   // On Windows, :term is a kill.
   stopped = exec.stop(server, :term, 10s)

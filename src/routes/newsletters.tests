@@ -16,6 +16,7 @@ test "bad settings are refused" {
     ann = sign_up("ann")
     for (good, bad, field) in [
       ("The Weekly", " ", "name"),
+      ("The Weekly", `Two\nlines`, "name"),
       ("1000", "0", "word_limit"),
       ("1000", `1000,"time_zone":"Mars"`, "time_zone"),
     ] {
