@@ -39,6 +39,16 @@ fn start_largest_newsletter(api: web.Client) -> Text {
     .put("words", 1000)
     .object("cadence", json.object().object("dates", daily))
     .finish()
+
+  // An issue that's skipped and then restored takes none of the quota.
+  for is_skipped in [true, false] {
+    body = json.object().put("is_skipped", is_skipped).finish()
+    _ = api.request("/newsletters/{id}/issues/2999-12-31", web.Request {
+      method: "PATCH",
+      body: :json(body),
+    })
+  }
+
   for i in 0..quota {
     date = time.Date.of(2900 + i / 12, 1 + i % 12, 1) else panic("every month has a first day")
     _ = api.post("/newsletters/{id}/issues", :json(json.object().put("date", "{date}").finish()))

@@ -76,7 +76,12 @@ fn change(
     Adjustment { is_special, is_skipped, word_limit } = calendar.adjustment(date)
     sent = patch.applied_to(IssueSettings { is_skipped, word_limit })
     adjustment = Adjustment { is_special, is_skipped: sent.is_skipped, word_limit: sent.word_limit }
-    state.adjustments.put((id, date), Private(id, adjustment))
+    if adjustment == Adjustment {} {
+      state.adjustments.remove((id, date))  // so that a restored issue doesn't use up the quota
+    } else {
+      state.adjustments.put((id, date), Private(id, adjustment))
+    }
+
     http.json_of(200, view(date, adjustment))
   })
 }
