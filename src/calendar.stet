@@ -70,6 +70,9 @@ pub fn Calendar.coming(self, count: Size) -> List<Issue> {
   claim every at, issue in result { issue.number == @published.size + at + 1 }
   claim every issue in result { issue.date >= @today }
   claim every issue in result { @adjustments.get(issue.date)?.is_skipped != true }
+  claim every issue in result {
+    issue.word_limit == (@adjustments.get(issue.date)?.word_limit else @word_limit)
+  }
 
   var issues = List<Issue>(), date = @start
   while issues.size < count {

@@ -16,7 +16,7 @@ pub data Plan {
 }
 
 pub fn plan(calendar: Calendar, commitments: Map<Text, Commitment>, issue_count: Size) -> Plan {
-  claim result.issues.size == issue_count
+  claim result.issues.map(planned => planned.list.issue) == calendar.coming(issue_count)
   claim every planned in result.issues {
     planned.list.issue.date >= calendar.today and has_nothing_expired(planned.list, commitments)
   }

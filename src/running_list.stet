@@ -4,7 +4,7 @@ import json { Json }
 import time { Date }
 import server/store
 import ./calendar { Issue }
-import ./commitment { Commitment, Point }
+import ./commitment { Commitment, Point, Window }
 import ./units { Title, Words }
 
 // One instalment of a commitment, in the issue that carries it.
@@ -46,9 +46,17 @@ pub fn RunningList.add(edit self, id: Str, edit commitment: Commitment, today: D
       and @items == old @items + [item]
       and item.commitment == id
       and item.words == commitment.terms.words
+      and (old commitment).window() == Window { due: item.due, latest: item.latest }
       and item.instalment == commitment.runs
       and commitment.runs == (old commitment).runs + 1
   }
+
+  // Nothing is turned away without cause.
+  claim (result is none)
+    == ((old commitment).is_due_in(@issue)
+      and not (old commitment).is_too_soon_for(@issue)
+      and (old commitment).expects_material_for(@issue, today)
+      and old @words + commitment.terms.words <= @issue.word_limit)
 
   if not commitment.is_due_in(@issue) { return :not_due }
   if commitment.is_too_soon_for(@issue) { return :spacing }
