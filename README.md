@@ -79,7 +79,7 @@ A newsletter can have 1,000 people, 1,000 commitments, 1,000 unpublished issues 
 **Proved**
 - No running list, planned or published, has more words than its issue's limit.
 - A plan has no skipped or past issue, and no notice in an issue dated after it expires.
-- Coming issues are numbered without gaps, whatever is skipped. Whether an issue-based item is due depends on the issue's number and not its date, and for a date-based one it's the reverse.
+- Coming issues are numbered without gaps, whatever is skipped. Whether an issue-based item is due depends on the issue's number and not its date, and for one that recurs by dates it's the reverse.
 - Filling an issue leaves each commitment that isn't in it exactly as it was, due point included.
 - A route can open a newsletter's settings, issues and commitments only for one of its people. That trusts sign-in.
 
@@ -88,6 +88,6 @@ A newsletter can have 1,000 people, 1,000 commitments, 1,000 unpublished issues 
 - Only editors change a newsletter, with the two exceptions above.
 
 **Only tested**
-- The order of urgency, spacing, readiness and which promises are reported, against a plain model and by examples.
+- The order of urgency, a notice's first day, spacing, readiness and which promises are reported, against a plain model and by examples.
 - A rhythm's dates, today's date in a time zone, writers' deadlines and the reasons given.
 - Loading the planner's inputs from the store, the routes and their JSON, and what survives races, crashes and disk faults.
