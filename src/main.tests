@@ -5,8 +5,8 @@ import server/request_search
 import server/scenarios { Reply, TestClient, anonymous, as_user, day, kill, start, wait }
 import server/two_worlds
 import ./scenes {
-  add_person, book_fair, commission, enter, garden_column, publish_chosen, publish_plan, ready,
-  sign_up, sponsor, start_weekly, weekly, with_server,
+  add_person, book_fair, commission, enter, garden_column, id_of, publish_chosen, publish_plan,
+  ready, sign_up, sponsor, start_weekly, weekly, with_server,
 }
 
 fn log_in(name: Str) -> TestClient {
@@ -28,7 +28,9 @@ fn set_up_customer(name: Str) -> Customer {
 
   twice_a_week = sponsor.replace("monthly", "weekly").replace("15", "5")
   fortnightly = sponsor.replace(`"monthly":{"on":[1,15]`, `"days":{"every":14`)
-  for body in [garden_column, sponsor, twice_a_week, fortnightly, book_fair] {
+
+  // The access test tries each cadence with the first one's terms, and a notice can't have a delay.
+  for body in [book_fair, garden_column, sponsor, twice_a_week, fortnightly] {
     _ = enter(editor, path, body.replace(`"title":"`, `"title":"` + name))
   }
 
@@ -43,8 +45,10 @@ fn set_up_customer(name: Str) -> Customer {
   expect publish_chosen(editor, path, "2027-03-01", chosen).status() == 201
 
   second_login = log_in(name)
+  reports = "/newsletters/:id/commitments/:commitment_id/instalments/:number"
   Customer {
     people: [editor, writer],
+    refused: [(writer, "POST PUT PATCH DELETE /newsletters/:id/* except {reports}")],
     leavers: [
       (spare, editor.new_request("DELETE", spare_seat, "")),
       (second_login, second_login.new_request("POST", "/logout", "")),
@@ -74,13 +78,24 @@ test "no sequence of requests breaks a rule" (seed: request_search.Seed) with sc
 test "nobody else can tell that Ann has a newsletter" with scenarios {
   set_time_limit(5m)
   two_worlds.run(with_server, worlds => {
-    (ann, bo) = (sign_up("ann"), sign_up("bo"))
-    _ = enter(bo, start_weekly(bo), sponsor)
-    _ = worlds.secretly(owner: ann, outsiders: [bo, anonymous()], () => {
-      path = start_weekly(ann)
+    (ann, bo, cy) = (sign_up("ann"), sign_up("bo"), sign_up("cy"))
+    own = start_weekly(bo)
+    _ = enter(bo, own, sponsor)
+    outsiders = [bo, anonymous()]
+    secret = worlds.secretly(owner: ann, outsiders, () => {
+      started = ann.post("/newsletters", weekly)
+      path = "/newsletters/{started.text_at("id")}"
+      _ = add_person(ann, path, cy, "contributor")
       _ = enter(ann, path, sponsor)
-      publish_plan(ann, path, "2027-03-01")
+      expect publish_plan(ann, path, "2027-03-01").status() == 201
+      started
     })
+
+    // Removing someone takes two ids that agree, which the test can't make up. Cy writes for both.
+    expect bo.delete(add_person(bo, own, cy, "contributor")).status() == 204
+    for outsider in outsiders {
+      _ = outsider.delete("/newsletters/{secret.text_at("id")}/people/{id_of(cy)}")
+    }
   })
 }
 
