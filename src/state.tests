@@ -64,6 +64,10 @@ fn publish(edit state: State, saves_issue: Bool = true, saves_commitment: Bool =
   if saves_commitment { state.commitments.put(("n", "c"), Private("n", commitment)) }
 }
 
+fn publish_empty(edit state: State, number: Int, day: Int) {
+  state.published.put(("n", march(day)), Private("n", RunningList(issue_on(number, day))))
+}
+
 test "a commitment moves on exactly when an editor publishes it" {
   expect is_allowed("ann", state => publish(edit state))
   expect not is_allowed("bo", state => publish(edit state))
@@ -110,6 +114,14 @@ test "a newsletter has at most 1,000 commitments" {
   expect (count == 1000) == is_allowed("ann", state => {
     for i in 1..count { state.commitments.put(("n", "{i}"), row) }
   })
+}
+
+test "a newsletter has at most 20,000 published issues" {
+  var before = sample_state()
+  count = each(20_000, 20_001)
+  for number in 1..count { publish_empty(edit before, number, day: 8 + number) }
+  expect (count == 20_000)
+    == is_allowed_from(before, "ann", state => publish_empty(edit state, count, day: 8 + count))
 }
 
 test "removing a newsletter leaves none of its rows" {
