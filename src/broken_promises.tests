@@ -34,16 +34,9 @@ test "spacing that's wider than the cadence builds a backlog" {
     == [(2, 1, :runs_late, :spacing), (3, 1, :not_planned, :backlog)]
 }
 
-test "the plan and its broken promises agree with a plain model" (seed: u32) {
+test "the broken promises and their reasons agree with a plain model" (seed: u32) {
   world = model.random_world(seed)
   calendar = world.calendar()
   plan = planner.plan(calendar, world.commitments(), model.issue_count)
-  expected = world.running_lists()
-  expect plan.issues.map(
-    planned => planned.list.items.map(item => (item.commitment, item.instalment))
-  ) == expected
-
-  reported = find(calendar, plan)
-    .flat_map(found => List.filled_by(found.count, i => (found.commitment, found.instalment + i)))
-  expect reported.sorted() == world.not_in_time(expected)
+  expect find(calendar, plan).sorted_by(found => found.commitment[..]) == world.broken_promises()
 }

@@ -1,17 +1,25 @@
 // A slow, plain model of planning, for a newsletter that comes out on Mondays. It counts in days of
-// March, and calls the real code only to build that code's inputs.
+// March, and uses the real code only to build that code's inputs and to hold the answers.
 import random
-import ./calendar { Adjustment, Calendar }
-import ./commitment { Cadence, Commitment, Spacing }
+import ./broken_promises { BrokenPromise, Reason }
+import ./calendar { Adjustment, Calendar, Issue }
+import ./commitment { Cadence, Commitment, Material, Point, Spacing }
+import ./deadlines { Deadline }
+import ./planner { Postponed }
 import ./rhythm { EveryDays }
+import ./running_list { Item, Obstacle }
 import ./samples { every_issues, march, monday_calendar, notice, promise }
 
 pub const issue_count = 6
 
 type Kind = by_issues | by_days | notice
 
+// An issue, published or coming.
+data Slot { number: Int, day: Int, limit: Int, is_special: Bool }
+
 data Feature {
   id: Text,
+  title: Text,
   kind: Kind,
   from: Int,
   every: Int,
@@ -19,9 +27,10 @@ data Feature {
   words: Int,
   issues_apart: Int,
   days_apart: Int,
+  writer: Text?,
   lead_days: Int,
-  ready_count: Int,  // the instalments that are ready
-  expected_on: Int,  // for the one after those
+  reports: Map<Int, Material>,  // by instalment
+  runs: List<Slot> = [],
 }
 
 pub type World {
@@ -44,16 +53,25 @@ pub fn random_world(seed: u32) -> World {
     }
   }
 
-  features = List.filled_by(rng.below(7), at => random_feature("{at}", edit rng))
+  features = List.filled_by(rng.below(7), at => random_feature("{at}", "bo", edit rng))
   published: List<Int> = if rng.below(2) == 0 { [1] } else { [] }
-  World { today: 1 + rng.below(12), published, adjustments, features }
+  var world = World { today: 1 + rng.below(12), published, adjustments, features }
+  for slot in world.slots()[..published.size] {
+    for edit feature in world.features {
+      if feature.is_due(slot) and rng.below(2) == 0 { feature.runs.push(slot) }
+    }
+  }
+
+  world
 }
 
-fn random_feature(id: Str, edit rng: random.Rng) -> Feature {
+fn random_feature(id: Str, writer: Str, edit rng: random.Rng) -> Feature {
   kind = Kind.all[rng.below(3)]
   scale = if kind is :by_issues { 4 } else { 20 }
+  reports = List.filled_by(rng.below(5), _ => (1 + rng.below(3), random_material(edit rng)))
   Feature {
     id,
+    title: "Feature {id}",
     kind,
     from: 1 + rng.below(scale),
     every: 1 + rng.below(scale),
@@ -61,10 +79,14 @@ fn random_feature(id: Str, edit rng: random.Rng) -> Feature {
     words: 100 + 100 * rng.below(8),
     issues_apart: rng.below(3),
     days_apart: rng.below(10),
+    writer: if rng.below(4) == 0 { none } else { writer },
     lead_days: rng.below(9),
-    ready_count: rng.below(3),
-    expected_on: rng.below(30),
+    reports: Map.of_pairs(reports),
   }
+}
+
+fn random_material(edit rng: random.Rng) -> Material {
+  if rng.below(2) == 0 { :ready } else { :expected(march(rng.below(30))) }
 }
 
 pub fn World.calendar(self) -> Calendar {
@@ -83,90 +105,198 @@ fn Feature.commitment(self) -> Commitment {
   }
 
   var made = promise(cadence, @words, @delay, Spacing { issues: @issues_apart, days: @days_apart })
-  made.terms.writer = "bo"
+  made.terms.title = @title
+  made.terms.writer = @writer
   made.terms.lead_days = @lead_days
-  for instalment in 1..=@ready_count { made.material[instalment] = :ready }
-  made.material[@ready_count + 1] = :expected(march(@expected_on))
+  made.material = @reports
+  for slot in @runs { made.run_in(slot.issue()) }
   made
 }
 
-data Slot { number: Int, day: Int, limit: Int }
+fn Slot.issue(self) -> Issue {
+  Issue { number: @number, date: march(@day), word_limit: @limit, is_special: @is_special }
+}
+
+fn World.adjustment(self, day: Int) -> Adjustment { @adjustments.get(day) else Adjustment {} }
 
 // Every issue from the first, until long after any of the plan's deadlines.
 fn World.slots(self) -> List<Slot> {
   var slots = List<Slot>()
   for day in 1..300 {
-    adjustment = @adjustments.get(day) else Adjustment {}
-    goes_out =
-      day >= @today and (day % 7 == 1 or adjustment.is_special) and not adjustment.is_skipped
+    Adjustment { is_special, is_skipped, word_limit } = @adjustment(day)
+    goes_out = day >= @today and (day % 7 == 1 or is_special) and not is_skipped
     if goes_out or @published.has(day) {
-      slots.push(Slot { number: slots.size + 1, day, limit: adjustment.word_limit else 1000 })
+      slots.push(Slot { number: slots.size + 1, day, limit: word_limit else 1000, is_special })
     }
   }
 
   slots
 }
 
-// How far past the instalment's due point the slot is, on the feature's own clock.
+fn World.coming(self) -> List<Slot> { copy @slots()[@published.size..] }
+
+// The instalment's due point, on the feature's own clock.
+fn Feature.due(self, instalment: Int) -> Int { @from + (instalment - 1) * @every }
+
+fn Feature.point(self, reading: Int) -> Point {
+  if @kind is :by_issues { :issue(reading) } else { :date(march(reading)) }
+}
+
+// How far past the instalment's due point the slot is.
 fn Feature.lateness(self, instalment: Int, slot: Slot) -> Int {
   clock = if @kind is :by_issues { slot.number } else { slot.day }
-  clock - @from - (instalment - 1) * @every
+  clock - @due(instalment)
 }
 
-fn Feature.can_follow(self, runs: [Slot], slot: Slot, today: Int) -> Bool {
-  arrives = if runs.size == @ready_count { max(today, @expected_on) } else { today }
-  (runs.size < @ready_count or arrives + @lead_days <= slot.day)
-    and runs.all(
-      run => run.number + @issues_apart <= slot.number and run.day + @days_apart <= slot.day
-    )
+fn Feature.next(self) -> Int { @runs.size + 1 }
+
+fn Feature.is_due(self, slot: Slot) -> Bool {
+  lateness = @lateness(@next(), slot)
+  is_over = @kind is :notice and (@next() > 1 or lateness > @delay)
+  lateness >= 0 and not is_over
 }
 
-// Each coming issue's items, as a feature's id and an instalment.
-pub fn World.running_lists(self) -> List<List<(Text, Int)>> {
+fn Feature.is_ready(self, instalment: Int) -> Bool {
+  @writer is none or @reports.get(instalment) is some(:ready)
+}
+
+fn Feature.obstacle(self, slot: Slot, room: Int, today: Int) -> Obstacle? {
+  if @runs.any(
+    run => slot.number < run.number + @issues_apart or slot.day < run.day + @days_apart
+  ) {
+    return :spacing
+  }
+
+  deadline = slot.day - @lead_days
+  comes_late = @reports.get(@next()) is some(:expected(date)) and date > march(deadline)
+  if not @is_ready(@next()) and (comes_late or today > deadline) { return :material }
+  if @words > room { :no_room } else { none }
+}
+
+fn Feature.run(edit self, slot: Slot) -> Item {
+  @runs.push(slot)
+  due = @due(@runs.size)
+  Item {
+    commitment: @id,
+    instalment: @runs.size,
+    title: @title,
+    words: @words,
+    due: @point(due),
+    latest: @point(due + @delay),
+  }
+}
+
+pub data Filled { issue: Issue, items: List<Item> = [], postponed: List<Postponed> = [] }
+
+pub fn World.plan(self) -> List<Filled> {
   slots = @slots()
-  var runs = @features.map(_ => List<Slot>()), lists = List<List<(Text, Int)>>()
-  for slot in slots[@published.size..][..issue_count] {
+  var features = copy @features, plan = List<Filled>()
+  for slot in @coming()[..issue_count] {
     var queue = List<(Int, Int, Int, Int)>()
-    for at, feature in @features {
-      instalment = runs[at].size + 1
-      lateness = feature.lateness(instalment, slot)
-      is_over = feature.kind is :notice and (instalment > 1 or lateness > feature.delay)
-      if lateness < 0 or is_over or not feature.can_follow(runs[at], slot, @today) { continue }
+    for at, feature in features {
+      if not feature.is_due(slot) { continue }
 
-      not_late = slots.count(other => feature.lateness(instalment, other) <= feature.delay)
-      not_due = slots.count(other => feature.lateness(instalment, other) < 0)
+      not_late = slots.count(other => feature.lateness(feature.next(), other) <= feature.delay)
+      not_due = slots.count(other => feature.lateness(feature.next(), other) < 0)
       rank = if feature.kind is :notice and not_late == slot.number { 0 } else { 1 }
       queue.push((rank, not_late, not_due, at))
     }
 
-    var room = slot.limit, list = List<(Text, Int)>()
+    var filled = Filled { issue: slot.issue() }
     for (_, _, _, at) in queue.sorted() {
-      if @features[at].words > room { continue }
-      room -= @features[at].words
-      runs[at].push(slot)
-      list.push((@features[at].id, runs[at].size))
-    }
-
-    lists.push(list)
-  }
-
-  lists
-}
-
-// The instalments that these lists don't carry in time, and for which any later issue is too late.
-pub fn World.not_in_time(self, lists: [List<(Text, Int)>]) -> List<(Text, Int)> {
-  slots = @slots()
-  coming = slots[@published.size..]
-  var missed = List<(Text, Int)>()
-  for feature in @features {
-    last = if feature.kind is :notice { 1 } else { 300 }
-    for instalment in 1..=last {
-      at = lists.find_where(list => list.has((feature.id, instalment))) else lists.size
-      if feature.lateness(instalment, coming[at]) > feature.delay {
-        missed.push((feature.id, instalment))
+      edit feature = features[at]
+      room = slot.limit - filled.items.sum(item => item.words)
+      if feature.obstacle(slot, room, @today) is some(reason) {
+        instalment = feature.next()
+        due = feature.point(feature.due(instalment))
+        filled.postponed.push(Postponed { commitment: feature.id, instalment, due, reason })
+      } else {
+        filled.items.push(feature.run(slot))
       }
     }
+
+    plan.push(filled)
   }
 
-  missed
+  plan
+}
+
+// Which of the plan's issues carries the instalment.
+fn Feature.place_in(self, plan: [Filled], instalment: Int) -> Int? {
+  plan.find_where(filled => {
+    filled.items.any(item => item.commitment == @id and item.instalment == instalment)
+  })
+}
+
+// The instalments that the plan doesn't carry in time, and for which any later issue is too late.
+// They're in the order of their features.
+pub fn World.broken_promises(self) -> List<BrokenPromise> {
+  (plan, coming) = (@plan(), @coming())
+  var broken = List<BrokenPromise>()
+  for feature in @features {
+    last = if feature.kind is :notice { 1 } else { 300 }
+    var left_out = List<BrokenPromise>()
+    for instalment in feature.next()..=last {
+      place = feature.place_in(plan, instalment)
+      slot = coming[place else plan.size]
+      if feature.lateness(instalment, slot) <= feature.delay { continue }
+
+      missed = BrokenPromise {
+        commitment: feature.id,
+        title: feature.title,
+        instalment,
+        due: feature.point(feature.due(instalment)),
+        latest: feature.point(feature.due(instalment) + feature.delay),
+        outcome: if feature.kind is :notice { :expires } else { :not_planned },
+        reason: feature.why_late(instalment, coming, plan),
+      }
+
+      if place is none {
+        left_out.push(missed)
+      } else {
+        broken.push(BrokenPromise { ..missed, outcome: :runs_late, runs_on: march(slot.day) })
+      }
+    }
+
+    if left_out.first() is some(first) {
+      broken.push(BrokenPromise { ..first, count: left_out.size })
+    }
+  }
+
+  broken
+}
+
+fn Feature.why_late(self, instalment: Int, coming: [Slot], plan: [Filled]) -> Reason {
+  last_chance =
+    coming.find_last_where(slot => 0 <= @lateness(instalment, slot) <= @delay) else return :no_issue
+  held = plan[last_chance].postponed.first_where(
+    entry => entry.commitment == @id and entry.instalment == instalment
+  ) else return :backlog
+  Reason.from_name(held.reason.name) else panic("only what's due is postponed")
+}
+
+// They're in the order of their features.
+pub fn World.deadlines(self) -> List<Deadline> {
+  (plan, coming) = (@plan(), @coming())
+  var owed = List<Deadline>()
+  for feature in @features {
+    writer = feature.writer else continue
+    for instalment in feature.next()..feature.next() + issue_count {
+      slot = coming[feature.place_in(plan, instalment) else continue]
+      if feature.is_ready(instalment) { continue }
+
+      owed.push(Deadline {
+        deadline: march(slot.day - feature.lead_days),
+        writer,
+        commitment: feature.id,
+        title: feature.title,
+        instalment,
+        words: feature.words,
+        runs_on: march(slot.day),
+        material: feature.reports.get(instalment),
+      })
+    }
+  }
+
+  owed
 }

@@ -1,4 +1,5 @@
 import ./commitment { Spacing }
+import ./model { Filled }
 import ./samples {
   every_issues, march, monday_calendar, notice, promise, skipped, special, twice_a_month,
 }
@@ -84,4 +85,14 @@ test "material is counted on until its deadline, and after that only if it's rea
   expect outline(monday_calendar(today: 2), [("essay", essay)], 2) == "8: 15:essay"
   essay.material[1] = :ready
   expect outline(monday_calendar(today: 8), [("essay", essay)], 2) == "8:essay 15:"
+}
+
+test "the running lists and what's postponed agree with a plain model" (seed: u32) {
+  world = model.random_world(seed)
+  issues = plan(world.calendar(), world.commitments(), model.issue_count).issues
+  expect world.plan() == issues.map(planned => Filled {
+    issue: planned.list.issue,
+    items: planned.list.items,
+    postponed: planned.postponed,
+  })
 }
