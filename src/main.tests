@@ -1,17 +1,11 @@
 // Tests of the server as a whole: access, crashes and generated requests.
-import tasks
 import server/access_test { Customer }
 import server/request_search
-import server/scenarios { Reply, TestClient, anonymous, as_user, day, kill, start, wait }
+import server/scenarios { anonymous, day, wait }
 import server/two_worlds
 import ./scenes {
-  add_person, book_fair, commission, enter, garden_column, id_of, publish_chosen, publish_plan,
-  ready, sign_up, sponsor, start_weekly, weekly, with_server,
-}
-
-fn log_in(name: Str) -> TestClient {
-  as_user(name)
-    .with_login(anonymous().post("/login", "name={name}&password={name}+password", :form))
+  add_person, book_fair, commission, enter, garden_column, id_of, log_in, publish_chosen,
+  publish_plan, ready, sign_up, sponsor, start_weekly, weekly, with_server,
 }
 
 // The next tests find each route by themselves, and copy the requests that are sent here.

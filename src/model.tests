@@ -12,12 +12,12 @@ import ./samples { every_issues, march, monday_calendar, notice, promise }
 
 pub const issue_count = 6
 
-type Kind = by_issues | by_days | notice
+pub type Kind = by_issues | by_days | notice
 
 // An issue, published or coming.
-data Slot { number: Int, day: Int, limit: Int, is_special: Bool }
+pub data Slot { number: Int, day: Int, limit: Int, is_special: Bool }
 
-data Feature {
+pub data Feature {
   id: Text,
   title: Text,
   kind: Kind,
@@ -33,11 +33,11 @@ data Feature {
   runs: List<Slot> = [],
 }
 
-pub type World {
-  today: Int,
-  published: List<Int>,
-  adjustments: Map<Int, Adjustment>,
-  features: List<Feature>,
+pub data World {
+  today: Int = 1,
+  published: List<Int> = [],
+  adjustments: Map<Int, Adjustment> = Map(),
+  features: List<Feature> = [],
 }
 
 // The numbers are small and round, so that ties and exact fits are common.
@@ -65,7 +65,7 @@ pub fn random_world(seed: u32) -> World {
   world
 }
 
-fn random_feature(id: Str, writer: Str, edit rng: random.Rng) -> Feature {
+pub fn random_feature(id: Str, writer: Str, edit rng: random.Rng) -> Feature {
   kind = Kind.all[rng.below(3)]
   scale = if kind is :by_issues { 4 } else { 20 }
   reports = List.filled_by(rng.below(5), _ => (1 + rng.below(3), random_material(edit rng)))
@@ -85,7 +85,7 @@ fn random_feature(id: Str, writer: Str, edit rng: random.Rng) -> Feature {
   }
 }
 
-fn random_material(edit rng: random.Rng) -> Material {
+pub fn random_material(edit rng: random.Rng) -> Material {
   if rng.below(2) == 0 { :ready } else { :expected(march(rng.below(30))) }
 }
 
@@ -97,14 +97,15 @@ pub fn World.commitments(self) -> Map<Text, Commitment> {
   Map.of(@features, feature => (feature.id, feature.commitment()))
 }
 
-fn Feature.commitment(self) -> Commitment {
+pub fn Feature.commitment(self) -> Commitment {
   cadence: Cadence = match @kind {
     :by_issues => every_issues(@every, @from)
     :by_days => :dates(:days(EveryDays { every: @every, from: march(@from) }))
     :notice => notice(@from, @from + @delay)
   }
 
-  var made = promise(cadence, @words, @delay, Spacing { issues: @issues_apart, days: @days_apart })
+  delay = if @kind is :notice { 0 } else { @delay }
+  var made = promise(cadence, @words, delay, Spacing { issues: @issues_apart, days: @days_apart })
   made.terms.title = @title
   made.terms.writer = @writer
   made.terms.lead_days = @lead_days
@@ -117,7 +118,7 @@ fn Slot.issue(self) -> Issue {
   Issue { number: @number, date: march(@day), word_limit: @limit, is_special: @is_special }
 }
 
-fn World.adjustment(self, day: Int) -> Adjustment { @adjustments.get(day) else Adjustment {} }
+pub fn World.adjustment(self, day: Int) -> Adjustment { @adjustments.get(day) else Adjustment {} }
 
 // Every issue from the first, until long after any of the plan's deadlines.
 fn World.slots(self) -> List<Slot> {
@@ -133,7 +134,7 @@ fn World.slots(self) -> List<Slot> {
   slots
 }
 
-fn World.coming(self) -> List<Slot> { copy @slots()[@published.size..] }
+pub fn World.coming(self) -> List<Slot> { copy @slots()[@published.size..] }
 
 // The instalment's due point, on the feature's own clock.
 fn Feature.due(self, instalment: Int) -> Int { @from + (instalment - 1) * @every }
@@ -148,7 +149,7 @@ fn Feature.lateness(self, instalment: Int, slot: Slot) -> Int {
   clock - @due(instalment)
 }
 
-fn Feature.next(self) -> Int { @runs.size + 1 }
+pub fn Feature.next(self) -> Int { @runs.size + 1 }
 
 fn Feature.is_due(self, slot: Slot) -> Bool {
   lateness = @lateness(@next(), slot)
@@ -184,6 +185,23 @@ fn Feature.run(edit self, slot: Slot) -> Item {
     due: @point(due),
     latest: @point(due + @delay),
   }
+}
+
+// Publishes the next issue with these features, or returns none if one of them can't run in it.
+pub fn World.publish(edit self, ids: [Text]) -> List<Item>? {
+  slot = @coming()[0]
+  var features = copy @features, items = List<Item>()
+  for id in ids {
+    edit feature = try features.first_where(other => other.id == id)
+    room = slot.limit - items.sum(item => item.words)
+    if not feature.is_due(slot) or not feature.is_ready(feature.next()) { return none }
+    if feature.obstacle(slot, room, @today) is not none { return none }
+    items.push(feature.run(slot))
+  }
+
+  @features = features
+  @published.push(slot.day)
+  items
 }
 
 pub data Filled { issue: Issue, items: List<Item> = [], postponed: List<Postponed> = [] }

@@ -10,6 +10,11 @@ pub fn sign_up(name: Str) -> TestClient {
   as_user(name).with_login(anonymous().post("/join", "name={name}&password={name}+password", :form))
 }
 
+pub fn log_in(name: Str) -> TestClient {
+  as_user(name)
+    .with_login(anonymous().post("/login", "name={name}&password={name}+password", :form))
+}
+
 pub const weekly =
   `{"name":"The Weekly","word_limit":1000,"rhythm":{"weekly":{"on":[1],"from":"2027-03-01"}}}`
 

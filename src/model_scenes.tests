@@ -1,0 +1,171 @@
+// Takes the real server and the plain model through the same weeks of editing. That covers what the
+// planner's proofs don't: saving each edit, loading the planner's inputs and sending its answers.
+import json
+import random { Rng }
+import server/scenarios { TestClient, day, kill, start, wait }
+import ./broken_promises { BrokenPromise }
+import ./calendar { Adjustment }
+import ./deadlines { Deadline }
+import ./model { World, issue_count }
+import ./samples { march }
+import ./scenes { id_of, log_in, publish_chosen, publish_plan, sign_up, start_weekly, with_server }
+
+type Step =
+  | enter
+  | withdraw
+  | change_terms
+  | report
+  | adjust_issue
+  | add_special
+  | publish_plan
+  | publish_chosen
+  | wait
+  | restart
+
+// One newsletter, on the server and in the model.
+type Desk { editor: TestClient, path: Text, world: World = World {}, rng: Rng }
+
+test "the server agrees with a plain model after every edit" (seed: u32) with scenarios {
+  set_time_limit(120s)
+  with_server(() => {
+    ann = sign_up("ann")
+    var desk = Desk { editor: ann, path: start_weekly(ann), rng: random.new(seed) }
+    for _ in 0..4 { desk.enter() }
+    for _ in 0..30 {
+      desk.take_step(Step.all[desk.rng.below(Step.all.size)])
+      desk.compare()
+    }
+  })
+}
+
+fn Desk.compare(self) {
+  plan = @editor.get("{@path}/plan?issues={issue_count}")
+  expect plan.int_at("issues.size") == issue_count
+  for at, filled in @world.plan() {
+    expect plan.int_at("issues.{at}.number") == filled.issue.number
+    expect plan.text_at("issues.{at}.date") == "{filled.issue.date}"
+    expect plan.int_at("issues.{at}.word_limit") == filled.issue.word_limit
+    expect plan.int_at("issues.{at}.words") == filled.items.sum(item => item.words)
+    expect plan.json_at("issues.{at}.items") == json.encode(filled.items)
+    expect plan.json_at("issues.{at}.postponed") == json.encode(filled.postponed)
+  }
+
+  // Ids sort in the order in which they were made, which is the model's order.
+  broken = json.decode<List<BrokenPromise>>(plan.json_at("broken_promises"))
+  expect broken.sorted_by(entry => entry.commitment[..]) == @world.broken_promises()
+
+  reply = @editor.get("{@path}/deadlines?issues={issue_count}")
+  owed = json.decode<List<Deadline>>(reply.json_at("deadlines"))
+  expect owed.sorted_by(entry => entry.commitment[..]) == @world.deadlines()
+}
+
+fn Desk.take_step(edit self, step: Step) {
+  at = @rng.below(@world.features.size)
+  match step {
+    :enter => @enter()
+    :withdraw => if @world.features.size > 1 { @withdraw(at) }
+    :change_terms => @change_terms(at)
+    :report => @report(at)
+    :adjust_issue => @adjust_issue()
+    :add_special => @add_special()
+    :publish_plan => @publish(none)
+    :publish_chosen => @publish(@world.features[at..].first_items(@rng.below(3)).map(it => it.id))
+    :wait => {
+      days = 1 + @rng.below(7)
+      wait(day * days)
+      @world.today += days
+      @editor = log_in("ann")  // A session lasts only a month.
+    }
+    :restart => {
+      kill()
+      start([])
+    }
+  }
+}
+
+fn Desk.path_of(self, at: Int) -> Text { "{@path}/commitments/{@world.features[at].id}" }
+
+fn Desk.enter(edit self) {
+  var feature = model.random_feature("{@rng.below(1000)}", id_of(@editor), edit @rng)
+  commitment = feature.commitment()
+  terms = json.encode(commitment.terms).trim_suffix("}")
+  body = terms + `,"cadence":` + json.encode(commitment.cadence) + "}"
+  feature.id = @editor.post("{@path}/commitments", body).text_at("id")
+  feature.reports.clear()
+  @world.features.push(feature)
+}
+
+fn Desk.withdraw(edit self, at: Int) {
+  expect @editor.delete(@path_of(at)).status() == 204
+  @world.features.remove(at)
+}
+
+fn Desk.change_terms(edit self, at: Int) {
+  edit feature = @world.features[at]
+  feature.words = 100 + 100 * @rng.below(8)
+  feature.issues_apart = @rng.below(3)
+  feature.lead_days = @rng.below(9)
+  if feature.kind is not :notice { feature.delay = @rng.below(4) }
+  body = json.encode(feature.commitment().terms)
+  expect @editor.patch(@path_of(at), body).status() == 200
+}
+
+fn Desk.report(edit self, at: Int) {
+  path = @path_of(at)
+  edit feature = @world.features[at]
+  instalment = feature.next() + @rng.below(2)
+  material = model.random_material(edit @rng)
+  body = json.object().put("material", material).finish()
+  status = @editor.put("{path}/instalments/{instalment}", body).status()
+  if feature.writer is none {
+    expect status == 409
+  } else if feature.kind is :notice and instalment > 1 {
+    expect status == 404
+  } else {
+    expect status == 200
+    feature.reports[instalment] = material
+  }
+}
+
+// Skips, restores or resizes an issue that's coming or was adjusted before.
+fn Desk.adjust_issue(edit self) {
+  days = @world.coming()[..issue_count].map(slot => slot.day) + @world.adjustments.keys()
+  chosen = days[@rng.below(days.size)]
+  (is_skipped, word_limit) = (@rng.below(2) == 0, 100 + 100 * @rng.below(10))
+  body = json.object().put("is_skipped", is_skipped).put("word_limit", word_limit).finish()
+  is_open = @world.published.all(earlier => earlier < chosen)
+  status = @editor.patch("{@path}/issues/{march(chosen)}", body).status()
+  expect status == if is_open { 200 } else { 409 }
+  if is_open {
+    @world.adjustments[chosen] = Adjustment { ..@world.adjustment(chosen), is_skipped, word_limit }
+  }
+}
+
+fn Desk.add_special(edit self) {
+  chosen = @world.today + @rng.below(30)
+  is_free = chosen % 7 != 1
+    and not @world.adjustment(chosen).is_special
+    and @world.published.all(earlier => earlier < chosen)
+  body = json.object().put("date", "{march(chosen)}").finish()
+  expect @editor.post("{@path}/issues", body).status() == if is_free { 201 } else { 409 }
+  if is_free { @world.adjustments[chosen] = Adjustment { is_special: true } }
+}
+
+fn Desk.publish(edit self, chosen: List<Text>?) {
+  planned = @world.plan()[0]
+  date = "{planned.issue.date}"
+  reply = match chosen {
+    some(ids) => publish_chosen(@editor, @path, date, ids)
+    none => publish_plan(@editor, @path, date)
+  }
+
+  carried = @world.publish(chosen else planned.items.map(item => item.commitment))
+  expect reply.status() == if carried is none { 409 } else { 201 }
+  if carried is some(items) {
+    history = @editor.get("{@path}/published")
+    expect history.json_at("issues.0") == reply.body
+    expect reply.json_at("items") == json.encode(items)
+    expect reply.int_at("number") == planned.issue.number
+    expect reply.int_at("word_limit") == planned.issue.word_limit
+  }
+}
