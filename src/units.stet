@@ -1,5 +1,5 @@
 // The small values that the rest of the service is built from. Each is checked as it's read.
-import time { Date }
+import time { Date, epoch_day }
 
 // A plan repeats a title many times, and JSON takes six bytes for each control character.
 pub type Title = Text
@@ -12,5 +12,7 @@ pub type Words = Int where 1 <= it <= 1_000_000
 pub type Day = Date where 2000 <= it.year <= 2999, "must be in the years 2000 to 2999"
 
 pub fn add_days(date: Date, days: Int) -> Date {
+  claim epoch_day(result) == epoch_day(date) + days
+
   date.plus_days(days) else panic("the service's dates are far inside Date's range")
 }
