@@ -33,6 +33,18 @@ pub fn Calendar.new(
   take published: List<Date>,
   today: Date,
 ) -> Calendar {
+  claim result.today == today and result.published == old published
+  claim every date: Date {
+    result.limit_on(date) == ((old adjustments).get(date)?.word_limit else newsletter.word_limit)
+  }
+
+  claim every date: Date {
+    result.has_issue_coming(date)
+      == (date >= today
+        and not ((old published).last() is some(last) and date <= last)
+        and goes_out(newsletter.rhythm, (old adjustments).get(date), date))
+  }
+
   Newsletter { rhythm, word_limit, .. } = newsletter
   start = if published.last() is some(last) and last >= today { add_days(last, 1) } else { today }
   var added = List<Date>(), dropped = List<Date>()
@@ -50,12 +62,26 @@ pub fn Calendar.new(
   Calendar { today, published, rhythm, word_limit, adjustments, start, added, dropped }
 }
 
+spec fn goes_out(rhythm: Rhythm, adjustment: Adjustment?, date: Date) -> Bool {
+  (rhythm.falls_on(date) or adjustment?.is_special == true) and adjustment?.is_skipped != true
+}
+
+spec fn Calendar.has_issue_coming(self, date: Date) -> Bool {
+  date >= @start and goes_out(@rhythm, @adjustments.get(date), date)
+}
+
+spec fn Calendar.limit_on(self, date: Date) -> Int {
+  @adjustments.get(date)?.word_limit else @word_limit
+}
+
 pub fn Calendar.adjustment(self, date: Date) -> Adjustment {
   @adjustments.get(date) else Adjustment {}
 }
 
 // Whether this date has a regular issue or a special edition, even one that's skipped.
 pub fn Calendar.is_scheduled(self, date: Date) -> Bool {
+  claim result == (@rhythm.falls_on(date) or @adjustments.get(date)?.is_special == true)
+
   @rhythm.has(date) or @adjustment(date).is_special
 }
 
@@ -70,12 +96,27 @@ pub fn Calendar.coming(self, count: Size) -> List<Issue> {
   claim every at, issue in result { issue.number == @published.size + at + 1 }
   claim every issue in result { issue.date >= @today }
   claim every issue in result { @adjustments.get(issue.date)?.is_skipped != true }
-  claim every issue in result {
-    issue.word_limit == (@adjustments.get(issue.date)?.word_limit else @word_limit)
+  claim every issue in result { issue.word_limit == @limit_on(issue.date) }
+
+  // They're in order, and none is made up or passed over.
+  claim every at in 1..result.size { result[at - 1].date < result[at].date }
+  claim every issue in result { @has_issue_coming(issue.date) }
+  claim every date: Date {
+    if @has_issue_coming(date) and result.last() is some(last) and date <= last.date {
+      result.any(issue => issue.date == date)
+    }
   }
 
   var issues = List<Issue>(), date = @start
   while issues.size < count {
+    invariant date >= @start
+    invariant every issue in issues { issue.date < date and @has_issue_coming(issue.date) }
+    invariant every earlier: Date {
+      if earlier < date and @has_issue_coming(earlier) {
+        issues.any(issue => issue.date == earlier)
+      }
+    }
+
     if @is_scheduled(date) and not @adjustment(date).is_skipped {
       issues.push(@issue(@published.size + issues.size + 1, date))
     }
