@@ -1,6 +1,6 @@
 // What a newsletter has promised to run, and when each instalment of that falls due.
 import json { Json }
-import time { Date }
+import time { Date, epoch_day }
 import server/store
 import ./calendar { Issue }
 import ./rhythm { Interval, Rhythm }
@@ -33,11 +33,46 @@ pub data EveryIssues { every: Interval, from: IssueNumber }
 // A notice runs once, in an issue dated from `from` up to and including `expires`.
 pub data Notice { from: Day, expires: Day } where from <= expires, "can't expire before it starts"
 
+// Claims read both clocks as numbers: an issue's number, or a date's days since 1970.
+pub spec fn Cadence.clock(self, issue: Issue) -> Int {
+  if self is :issues(_) { issue.number } else { epoch_day(issue.date) }
+}
+
+// It's none for a point on the other clock.
+pub spec fn Cadence.reading(self, point: Point) -> Int? {
+  match point {
+    :issue(number) => if self is :issues(_) { number } else { none }
+    :date(date) => if self is :issues(_) { none } else { epoch_day(date) }
+  }
+}
+
+// An instalment's original due point, which depends on nothing but the cadence.
+pub spec fn Cadence.due(self, instalment: Int) -> Int {
+  opaque
+
+  match self {
+    :issues(series) => series.from + (instalment - 1) * series.every
+    :dates(rhythm) => rhythm.day(instalment - 1)
+    :notice(notice) => epoch_day(notice.from)
+  }
+}
+
+// Whether this instalment, if it's the next, wants a place in the issue.
+pub spec fn Cadence.wants_place(self, instalment: Int, issue: Issue) -> Bool {
+  @due(instalment) <= @clock(issue)
+    and not (self is :notice(notice) and (instalment > 1 or notice.expires < issue.date))
+}
+
 // A number of issues or days.
 pub type Span = Int where 0 <= it <= 1000
 
 // The least distance from one run to the next. With `issues: 2`, there's an issue between them.
 pub data Spacing { issues: Span = 0, days: Span = 0 }
+
+pub spec fn Spacing.allows(self, last_run: Issue?, issue: Issue) -> Bool {
+  last = last_run else return true
+  issue.number >= last.number + @issues and epoch_day(issue.date) >= epoch_day(last.date) + @days
+}
 
 // The part of a commitment that editors can change. Nothing here moves a due point.
 pub data Terms is Json {
@@ -74,8 +109,29 @@ pub fn Commitment.next_instalment(self) -> Int { @runs + 1 }
 // An instalment can run from its due point on, and is late after `latest`.
 pub data Window { due: Point, latest: Point }
 
+pub spec fn Commitment.owes(self, instalment: Int) -> Bool {
+  instalment > @runs and (instalment == 1 or @cadence is not :notice(_))
+}
+
+pub spec fn Commitment.latest(self, instalment: Int) -> Int {
+  if @cadence is :notice(notice) { return epoch_day(notice.expires) }
+  @cadence.due(instalment) + @terms.allowed_delay
+}
+
+pub spec fn Commitment.is_late(self, instalment: Int, issue: Issue) -> Bool {
+  @latest(instalment) < @cadence.clock(issue)
+}
+
+pub spec fn Commitment.has_window(self, instalment: Int, due: Point, latest: Point) -> Bool {
+  @cadence.reading(due) == @cadence.due(instalment)
+    and @cadence.reading(latest) == @latest(instalment)
+}
+
 // The next instalment's window, or none for a notice that has run.
 pub fn Commitment.window(self) -> Window? {
+  claim (result is not none) == @owes(@runs + 1)
+  claim if result is some(window) { @has_window(@runs + 1, window.due, window.latest) }
+
   delay = @terms.allowed_delay
   match @cadence {
     :issues(series) => {
@@ -100,6 +156,7 @@ pub spec fn Commitment.has_expired_by(self, date: Date) -> Bool {
 // Whether the next instalment wants a place in this issue. A late one still does, unless it's a
 // notice.
 pub fn Commitment.is_due_in(self, issue: Issue) -> Bool {
+  claim result == @cadence.wants_place(@runs + 1, issue)
   claim if @has_expired_by(issue.date) { not result }
   claim if @cadence is :issues(series) {
     result == (issue.number >= series.from + @runs * series.every)
@@ -113,6 +170,10 @@ pub fn Commitment.is_due_in(self, issue: Issue) -> Bool {
 
 // How many instalments that haven't run are past their allowed delay by this issue.
 pub fn Commitment.count_late_by(self, issue: Issue) -> Size {
+  claim every instalment: Int {
+    (@runs < instalment <= @runs + result) == (@owes(instalment) and @is_late(instalment, issue))
+  }
+
   delay = @terms.allowed_delay
   owed = match @cadence {
     :issues(series) => (issue.number - delay - series.from).ceil_div(series.every)
@@ -124,6 +185,8 @@ pub fn Commitment.count_late_by(self, issue: Issue) -> Size {
 }
 
 pub fn Commitment.is_too_soon_for(self, issue: Issue) -> Bool {
+  claim result == not @terms.spacing.allows(@last_run, issue)
+
   last = @last_run else return false
   issue.number - last.number < @terms.spacing.issues
     or time.days_between(last.date, issue.date) < @terms.spacing.days
@@ -136,8 +199,19 @@ pub fn Commitment.is_ready(self) -> Bool {
   @terms.writer is none or @material.get(@next_instalment()) is some(:ready)
 }
 
+// Whether the material is in hand, or could still come in time for the issue.
+pub spec fn Commitment.can_supply(self, instalment: Int, issue: Issue, today: Date) -> Bool {
+  report = @material.get(instalment)
+  soonest = if report is some(:expected(day)) and day > today { day } else { today }
+  @terms.writer is none
+    or report is some(:ready)
+    or epoch_day(soonest) + @terms.lead_days <= epoch_day(issue.date)
+}
+
 // A plan counts on material that isn't ready yet, for as long as it could still meet its deadline.
 pub fn Commitment.expects_material_for(self, issue: Issue, today: Date) -> Bool {
+  claim result == @can_supply(@runs + 1, issue, today)
+
   if @is_ready() { return true }
   deadline = @terms.deadline_for(issue)
   if @material.get(@next_instalment()) is some(:expected(day)) and day > deadline { return false }
@@ -148,7 +222,19 @@ pub fn Commitment.differs_only_in_material(self, other: Commitment) -> Bool {
   self == Commitment { ..other, material: @material }
 }
 
+// Whether nothing but runs has happened to it since it was `earlier`.
+pub spec fn Commitment.continues(self, earlier: Commitment) -> Bool {
+  @terms == earlier.terms
+    and @cadence == earlier.cadence
+    and @runs >= earlier.runs
+    and every instalment: Int {
+      instalment <= @runs or @material.get(instalment) == earlier.material.get(instalment)
+    }
+}
+
 pub fn Commitment.run_in(edit self, issue: Issue) {
+  claim @continues(old self) and @runs == old @runs + 1 and @last_run == issue
+
   _ = @material.swap_remove(@next_instalment())
   @runs += 1
   @last_run = issue

@@ -99,9 +99,13 @@ pub fn Rhythm.date(self, index: Size) -> Date {
 // How many of the dates are on or before `last`.
 pub fn Rhythm.count_through(self, last: Date) -> Size {
   claim result == max(@tally(last), 0)
-  claim every index: Size { (index < result) == (@day(index) <= epoch_day(last)) }
+  claim every index: Int {
+    if index >= 0 { (index < result) == (@day(index) <= epoch_day(last)) }
+  }
 
-  prove every index: Size { (index < @tally(last)) == (@day(index) <= epoch_day(last)) } by {
+  prove every index: Int {
+    if index >= 0 { (index < @tally(last)) == (@day(index) <= epoch_day(last)) }
+  } by {
     tally_counts_dates(self, index, last)
   }
 
