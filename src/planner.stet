@@ -1,14 +1,24 @@
 // Fills the coming issues by urgency. A plan is never stored, so it can't be out of date.
 import json { Json }
+import time { Date }
 import ./calendar { Calendar, Issue }
 import ./commitment { Commitment, Point }
 import ./running_list { Obstacle, RunningList }
+import ./turn { Turn }
 import ./units { add_days }
 
 // An instalment that was due in an issue, and had to be left out of it.
 pub data Postponed is Json { commitment: Text, instalment: Int, due: Point, reason: Obstacle }
 
 pub data PlannedIssue { list: RunningList, postponed: List<Postponed> }
+
+pub spec fn PlannedIssue.carries(self, id: Str) -> Bool {
+  @list.items.any(item => item.commitment == id)
+}
+
+pub spec fn PlannedIssue.mentions(self, id: Str) -> Int {
+  @list.items.count(item => item.commitment == id) + @postponed.count(held => held.commitment == id)
+}
 
 pub data Plan {
   issues: List<PlannedIssue>,
@@ -21,10 +31,55 @@ pub fn plan(calendar: Calendar, commitments: Map<Text, Commitment>, issue_count:
     planned.list.issue.date >= calendar.today and has_nothing_expired(planned.list, commitments)
   }
 
+  // Every commitment gets its turn in every issue, and nothing else is listed.
+  claim every at, planned in result.issues {
+    every id, commitment in commitments {
+      Turn.after(result.issues[..at], id, commitment).is_honored(planned, calendar.today)
+    }
+  }
+
+  claim every planned in result.issues { lists_only(planned, commitments) }
+  claim every id: Text { result.afterward.has(id) == commitments.has(id) }
+  claim every id, commitment in commitments {
+    Turn.after(result.issues, id, commitment).is_reached_by(result.afterward.get(id))
+  }
+
   var afterward = copy commitments, issues = List<PlannedIssue>()
-  for issue in calendar.coming(issue_count) { issues.push(fill(calendar, issue, edit afterward)) }
+  for issue in calendar.coming(issue_count) {
+    invariant every id: Text { afterward.has(id) == commitments.has(id) }
+    invariant every id, commitment in commitments {
+      Turn.after(issues, id, commitment).is_reached_by(afterward.get(id))
+    }
+
+    invariant every at, planned in issues {
+      every id, commitment in commitments {
+        Turn.after(issues[..at], id, commitment).is_honored(planned, calendar.today)
+      }
+    }
+
+    spec working = afterward
+    filled = fill(calendar, issue, edit afterward)
+    prove every id, commitment in commitments {
+      Turn.after(issues, id, commitment).is_honored(filled, calendar.today)
+        and Turn.after(issues + [filled], id, commitment).is_reached_by(afterward.get(id))
+    } by {
+      turn.working_copy_stands_in(
+        Turn.after(issues, id, commitment),
+        working[id],
+        filled,
+        calendar.today,
+      )
+    }
+
+    issues.push(filled)
+  }
 
   Plan { issues, afterward }
+}
+
+spec fn lists_only(planned: PlannedIssue, commitments: Map<Text, Commitment>) -> Bool {
+  planned.list.items.all(item => commitments.has(item.commitment))
+    and planned.postponed.all(held => commitments.has(held.commitment))
 }
 
 spec fn has_nothing_expired(list: RunningList, commitments: Map<Text, Commitment>) -> Bool {
@@ -49,17 +104,63 @@ fn fill(calendar: Calendar, issue: Issue, edit commitments: Map<Text, Commitment
       or identical(commitments.get(id), (old commitments).get(id))
   }
 
-  var list = RunningList(issue), postponed = List<Postponed>()
-  for id in due_by_urgency(calendar, issue, commitments) {
-    edit commitment = commitments.get(id) else panic("the id came from this map")
-    if list.add(id, edit commitment, calendar.today) is some(reason) {
-      window = commitment.window() else panic("what's due has a window")
-      instalment = commitment.next_instalment()
-      postponed.push(Postponed { commitment: id, instalment, due: window.due, reason })
-    }
+  claim lists_only(result, old commitments)
+  claim every id, commitment in old commitments {
+    Turn.first(id, commitment).is_honored(result, calendar.today)
   }
 
-  PlannedIssue { list, postponed }
+  claim every id, commitment in old commitments {
+    Turn.first(id, commitment).next(result).is_reached_by(commitments.get(id))
+  }
+
+  var planned = PlannedIssue { list: RunningList(issue), postponed: [] }
+  queue = due_by_urgency(calendar, issue, commitments)
+  for at, id in queue {
+    invariant planned.list.issue == issue
+    invariant every other, given in old commitments {
+      if queue[at..].has(other) {
+        planned.mentions(other) == 0 and identical(commitments.get(other), some(given))
+      } else {
+        Turn.first(other, given).is_honored(planned, calendar.today)
+          and Turn.first(other, given).next(planned).is_reached_by(commitments.get(other))
+      }
+    }
+
+    prove queue.count(other => other == id) == 1
+    prove queue[at..].has(id) and not queue[at + 1..].has(id)
+    prove every other: Text {
+      other == id or queue[at..].has(other) == queue[at + 1..].has(other)
+    }
+
+    edit commitment = commitments.get(id) else panic("the id came from this map")
+    planned.offer(id, edit commitment, calendar.today)
+  }
+
+  planned
+}
+
+// Runs or postpones an instalment that's due.
+fn PlannedIssue.offer(edit self, id: Text, edit commitment: Commitment, today: Date) {
+  proved require @mentions(id) == 0
+    and commitment.cadence.wants_place(commitment.runs + 1, @list.issue)
+  claim @list.issue == old @list.issue
+  claim Turn.first(id, old commitment).is_honored(self, today)
+  claim Turn.first(id, old commitment).next(self).is_reached_by(commitment)
+  claim @carries(id) or identical(commitment, old commitment)
+  claim every other: Text {
+    other == id
+      or (@mentions(other) == (old self).mentions(other)
+        and @carries(other) == (old self).carries(other))
+  }
+
+  claim every other: Turn {
+    if other.id != id and other.is_honored(old self, today) { other.is_honored(self, today) }
+  }
+
+  reason = @list.add(id, edit commitment, today) else return
+  window = commitment.window() else panic("what's due has a window")
+  instalment = commitment.next_instalment()
+  @postponed.push(Postponed { commitment: id, instalment, due: window.due, reason })
 }
 
 // The sort is stable, so a tie goes to the commitment that was entered first.
@@ -68,6 +169,12 @@ fn due_by_urgency(
   issue: Issue,
   commitments: Map<Text, Commitment>,
 ) -> List<Text> {
+  claim every id: Text {
+    is_due = commitments.get(id) is some(commitment)
+      and commitment.cadence.wants_place(commitment.runs + 1, issue)
+    result.count(other => other == id) == if is_due { 1 } else { 0 }
+  }
+
   var due = List<(Urgency, Text)>()
   for id, commitment in commitments {
     if commitment.is_due_in(issue) { due.push((urgency(calendar, issue, commitment), id)) }

@@ -17,6 +17,12 @@ pub data Item is Json {
   latest: Point,
 }
 
+pub spec fn Item.is_instalment_of(self, commitment: Commitment) -> Bool {
+  @title == commitment.terms.title
+    and @words == commitment.terms.words
+    and commitment.has_window(@instalment, @due, @latest)
+}
+
 pub type RunningList {
   pub readonly issue: Issue,
   pub readonly items: List<Item> = [],
@@ -32,6 +38,14 @@ pub fn RunningList.new(issue: Issue) -> RunningList { RunningList { issue } }
 // Why a commitment's next instalment can't go in an issue.
 pub type Obstacle = not_due | spacing | material | no_room
 pub Obstacle is Json
+
+spec fn obstacle(list: RunningList, commitment: Commitment, today: Date) -> Obstacle? {
+  instalment = commitment.runs + 1
+  if not commitment.cadence.wants_place(instalment, list.issue) { return :not_due }
+  if not commitment.terms.spacing.allows(commitment.last_run, list.issue) { return :spacing }
+  if not commitment.can_supply(instalment, list.issue, today) { return :material }
+  if list.words + commitment.terms.words > list.issue.word_limit { :no_room } else { none }
+}
 
 // Runs the commitment's next instalment in this issue, or returns what stops that.
 pub fn RunningList.add(edit self, id: Str, edit commitment: Commitment, today: Date) -> Obstacle? {
@@ -49,7 +63,13 @@ pub fn RunningList.add(edit self, id: Str, edit commitment: Commitment, today: D
       and (old commitment).window() == Window { due: item.due, latest: item.latest }
       and item.instalment == commitment.runs
       and commitment.runs == (old commitment).runs + 1
+      and item.is_instalment_of(old commitment)
+      and commitment.continues(old commitment)
+      and commitment.last_run == @issue
   }
+
+  // The obstacle that's given is the first that applies.
+  claim result == obstacle(old self, old commitment, today)
 
   // Nothing is turned away without cause.
   claim (result is none)
