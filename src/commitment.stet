@@ -168,11 +168,18 @@ pub fn Commitment.is_due_in(self, issue: Issue) -> Bool {
   @window() is some(window) and window.due.is_reached_by(issue)
 }
 
+// Whether the next `count` instalments are just the ones that would be late in this issue.
+pub spec fn Commitment.has_backlog(self, count: Int, issue: Issue) -> Bool {
+  opaque
+
+  every instalment: Int {
+    (@runs < instalment <= @runs + count) == (@owes(instalment) and @is_late(instalment, issue))
+  }
+}
+
 // How many instalments that haven't run are past their allowed delay by this issue.
 pub fn Commitment.count_late_by(self, issue: Issue) -> Size {
-  claim every instalment: Int {
-    (@runs < instalment <= @runs + result) == (@owes(instalment) and @is_late(instalment, issue))
-  }
+  claim @has_backlog(result, issue)
 
   delay = @terms.allowed_delay
   owed = match @cadence {

@@ -16,6 +16,10 @@ pub spec fn PlannedIssue.carries(self, id: Str) -> Bool {
   @list.items.any(item => item.commitment == id)
 }
 
+pub spec fn PlannedIssue.runs(self, id: Str, instalment: Int) -> Bool {
+  @list.items.any(item => item.commitment == id and item.instalment == instalment)
+}
+
 pub spec fn PlannedIssue.mentions(self, id: Str) -> Int {
   @list.items.count(item => item.commitment == id) + @postponed.count(held => held.commitment == id)
 }
@@ -26,6 +30,7 @@ pub data Plan {
 }
 
 pub fn plan(calendar: Calendar, commitments: Map<Text, Commitment>, issue_count: Size) -> Plan {
+  claim result.issues.size == issue_count
   claim result.issues.map(planned => planned.list.issue) == calendar.coming(issue_count)
   claim every planned in result.issues {
     planned.list.issue.date >= calendar.today and has_nothing_expired(planned.list, commitments)

@@ -98,3 +98,30 @@ pub proof fn working_copy_stands_in(
     if first.next(planned).is_reached_by(later) { turn.next(planned).is_reached_by(later) }
   }
 }
+
+// The issues run each instalment up to the one whose turn is next, and no other.
+pub proof fn instalments_run_in_order(
+  issues: [PlannedIssue],
+  id: Text,
+  commitment: Commitment,
+  today: Date,
+  instalment: Int,
+) {
+  require every at, planned in issues {
+    Turn.after(issues[..at], id, commitment).is_honored(planned, today)
+  }
+
+  claim issues.any(planned => planned.runs(id, instalment))
+    == (commitment.runs < instalment < Turn.after(issues, id, commitment).instalment)
+  claim every planned in issues {
+    every item in planned.list.items {
+      if item.commitment == id {
+        commitment.owes(item.instalment) and item.is_instalment_of(commitment)
+      }
+    }
+  }
+
+  if issues.size > 0 {
+    instalments_run_in_order(issues[..issues.size - 1], id, commitment, today, instalment)
+  }
+}
