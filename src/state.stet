@@ -145,15 +145,39 @@ fn guard_history(before: State, after: State, edit tx: Tx) {
     after.published.all_old_rows(before.published, row => not after.newsletters.has(row.owner))
   tx.guard_rule("a published issue never changes", is_fixed)
 
+  follows_calendar = after.published.all_changes(before.published, ((id, date), _, row) => {
+    stored = row else return true
+    issue = open(stored).issue
+    issue.date == date and before.limit_on(id, date) == issue.word_limit
+  })
+
+  tx.guard_rule("a published issue isn't skipped, and has its date's word limit", follows_calendar)
+
+  is_numbered = after.published.all_changes(before.published, ((id, _), _, row) => {
+    stored = row else return true
+    number = open(stored).issue.number
+    number == before.published.count_under(id) + 1 and number == after.published.count_under(id)
+  })
+
+  tx.guard_rule("a published issue takes the next number", is_numbered)
+
   runs_once = after.published.all_changes(before.published, ((id, _), _, row) => {
     stored = row else return true
-    open(stored).items.all(item => {
+    items = open(stored).items
+    has_no_repeats(items.map(item => item.commitment)) and items.all(item => {
       before.runs_of(id, item.commitment) == item.instalment - 1
         and after.runs_of(id, item.commitment) == item.instalment
     })
   })
 
   tx.guard_rule("an issue carries only next instalments, and uses them up", runs_once)
+
+  is_fresh = after.published.all_changes(before.published, ((id, date), _, row) => {
+    stored = row else return true
+    open(stored).items.all(item => not before.has_expired(id, item.commitment, date))
+  })
+
+  tx.guard_rule("a published issue has no expired notice", is_fresh)
 
   keeps_due_points = after.commitments.all_changes(before.commitments, (key, old_row, new_row) => {
     (some(old_stored), some(new_stored)) = (old_row, new_row) else return true
@@ -172,6 +196,21 @@ fn open<T: Copy>(row: Private<T>) -> T {
 
 fn State.runs_of(self, newsletter_id: Str, commitment_id: Str) -> Int? {
   open(try @commitments.get((newsletter_id, commitment_id))).runs
+}
+
+// Returns none if that date's issue is skipped.
+fn State.limit_on(self, newsletter_id: Str, date: Date) -> Int? {
+  usual = open(try @newsletters.get(newsletter_id)).word_limit
+  stored = @adjustments.get((newsletter_id, date)) else return usual
+  adjustment = open(stored)
+  if adjustment.is_skipped { none } else { adjustment.word_limit else usual }
+}
+
+fn has_no_repeats(ids: [Text]) -> Bool { Set.of(ids).size == ids.size }
+
+fn State.has_expired(self, newsletter_id: Str, commitment_id: Str, date: Date) -> Bool {
+  stored = @commitments.get((newsletter_id, commitment_id)) else return false
+  open(stored).cadence is :notice(notice) and notice.expires < date
 }
 
 // Whether the commitment's latest run is in a published issue.

@@ -1,6 +1,7 @@
 // These tests break the store's rules on purpose. The routes never do, so nothing else would notice
 // if a rule were weakened or removed.
-import ./samples { every_issues, issue_on, march, mondays, promise, skipped }
+import ./calendar { Issue }
+import ./samples { every_issues, issue_on, march, mondays, notice, promise, skipped }
 
 // Ann edits the newsletter "n", and Bo contributes to it.
 fn sample_state() -> State {
@@ -78,9 +79,63 @@ test "a commitment moves on exactly when an editor publishes it" {
   expect not is_allowed("ann", state => state.commitments.put(("n", "c"), rescheduled))
 }
 
-test "a published issue stays until its newsletter is deleted" {
+test "an instalment can't run twice, in one issue or in two" {
+  expect not is_allowed("ann", state => {
+    publish(edit state, saves_issue: false)
+    var list = RunningList(issue_on(1, day: 1))
+    for _ in 0..2 {
+      var stale = promise(every_issues(3))
+      expect list.add("c", edit stale, march(1)) is none
+    }
+
+    state.published.put(("n", march(1)), Private("n", list))
+  })
+
+  var before = sample_state()
+  var again = RunningList(issue_on(2, day: 15))
+  var stale = promise(every_issues(3))
+  publish(edit before)
+  expect again.add("c", edit stale, march(1)) is none
+  expect not is_allowed_from(
+    before,
+    "ann",
+    state => state.published.put(("n", march(15)), Private("n", again)),
+  )
+}
+
+test "a published issue takes the next number, and isn't skipped" {
+  expect is_allowed("ann", state => publish_empty(edit state, 1, day: 15))
+  expect not is_allowed("ann", state => publish_empty(edit state, 2, day: 15))
+  expect not is_allowed("ann", state => publish_empty(edit state, 1, day: 8))
+  expect not is_allowed("ann", state => for day in [1, 15] { publish_empty(edit state, 1, day) })
+}
+
+test "a published issue has its own date, and that date's word limit" {
+  var before = sample_state()
+  before.adjustments.put(("n", march(15)), Private("n", Adjustment { word_limit: 400 }))
+  (day, dated, word_limit) = (each(1, 15), each(1, 15), each(400, 1000))
+  row = Private("n", RunningList(Issue { ..issue_on(1, dated), word_limit }))
+  expect is_allowed_from(before, "ann", state => state.published.put(("n", march(day)), row))
+    == (dated == day and word_limit == if day == 15 { 400 } else { 1000 })
+}
+
+test "a published issue can't carry a notice that has expired" {
+  var before = sample_state(), fair = promise(notice(1, 15)), stand_in = promise(every_issues(1))
+  before.commitments.put(("n", "c"), Private("n", fair))
+  day = each(15, 16)
+  var list = RunningList(issue_on(1, day))
+  expect list.add("c", edit stand_in, march(1)) is none
+  fair.run_in(list.issue)
+  expect (day == 15) == is_allowed_from(before, "ann", state => {
+    state.commitments.put(("n", "c"), Private("n", fair))
+    state.published.put(("n", march(day)), Private("n", list))
+  })
+}
+
+test "a published issue stays as it is until its newsletter is deleted" {
   var before = sample_state()
   publish(edit before)
+  expect not is_allowed_from(before, "ann", state => publish_empty(edit state, 1, day: 1))
   expect not is_allowed_from(before, "ann", state => state.published.remove(("n", march(1))))
   expect is_allowed_from(before, "ann", state => state.remove_newsletter("n"))
 }
