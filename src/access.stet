@@ -3,6 +3,7 @@
 import error
 import server/http { SignedIn }
 import server/private_rows { Private, Reader }
+import server/saved_state { Tx }
 import ./calendar { Calendar }
 import ./commitment { Commitment }
 import ./newsletter { Newsletter }
@@ -16,14 +17,26 @@ pub fn viewer_for(state: State, caller: SignedIn<Text>, newsletter_id: Str) -> V
   claim succeeds == (state.role(newsletter_id, caller.id) is not none)
   claim if succeeds { result.reader.owner == newsletter_id }
 
-  role = error.found(state.role(newsletter_id, caller.id))
-  Viewer { reader: private_rows.read_as(newsletter_id), member_id: caller.id, role }
+  admit(state, caller.id, newsletter_id)
 }
 
-pub fn editor_for(state: State, caller: SignedIn<Text>, newsletter_id: Str) -> Viewer {
-  claim succeeds == (state.role(newsletter_id, caller.id) is some(:editor))
+// The same, for whoever is making a change. The store's rules know them by `tx.user_id`.
+pub fn author_for(state: State, tx: Tx, newsletter_id: Str) -> Viewer {
+  claim succeeds == (state.role(newsletter_id, tx.user_id) is not none)
+  claim if succeeds { result.reader.owner == newsletter_id }
 
-  viewer = viewer_for(state, caller, newsletter_id)
+  admit(state, tx.user_id, newsletter_id)
+}
+
+fn admit(state: State, member_id: Str, newsletter_id: Str) -> Viewer {
+  role = error.found(state.role(newsletter_id, member_id))
+  Viewer { reader: private_rows.read_as(newsletter_id), member_id, role }
+}
+
+pub fn editor_for(state: State, tx: Tx, newsletter_id: Str) -> Viewer {
+  claim succeeds == (state.role(newsletter_id, tx.user_id) is some(:editor))
+
+  viewer = author_for(state, tx, newsletter_id)
   if viewer.role is not :editor { fail error.forbidden("only an editor may do that") }
   viewer
 }

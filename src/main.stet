@@ -22,7 +22,11 @@ import ./state { database }
 
 // A newsletter's rows can only be opened for one of its people. This trusts sign-in, and doesn't
 // hide keys or counts.
-claim never uses private_rows.read_as except [access.viewer_for, state.State.rules]
+claim never uses private_rows.read_as except [
+  access.viewer_for,
+  access.author_for,
+  state.State.rules,
+]
 
 fn add_routes(edit router: http.Router<Text>) {
   accounts.add_routes(edit router)

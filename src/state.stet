@@ -73,18 +73,48 @@ pub fn State.remove_newsletter(edit self, id: Str) {
 pub fn State.leave_one_newsletter(edit self, edit tx: Tx, _member_id: Str) -> Bool {
   ids = @newsletters_of(tx.user_id)
   id = ids.first() else return false
+  was_editor = @role(id, tx.user_id) is some(:editor)
   @remove_role(id, tx.user_id)
-  if not @has_editor(id) { @remove_newsletter(id) }
+  if was_editor and not @has_editor(id) { @remove_newsletter(id) }
   true
 }
 
 pub State is saved_state.Stored {
   keeps_members = true
 
-  // This runs after every change. If a rule is broken, nothing is saved.
+  // This runs after every change. If a rule is broken, nothing is saved. One that has a
+  // `proved require` is also proved for every route and job.
   fn rules(before: State, after: State, edit tx: Tx) {
-    guard_access(before, after, edit tx)
-    guard_history(before, after, edit tx)
+    kept_owners =
+      tx.keeps_rule("a row belongs to the newsletter in its key", has_true_owners(before, after))
+    proved require kept_owners
+
+    kept_access =
+      tx.keeps_rule("only its editors change a newsletter", is_permitted(before, after, tx.user_id))
+    proved require kept_access
+
+    kept_history = tx.keeps_rule("a published issue never changes", keeps_history(before, after))
+    proved require kept_history
+
+    tx.guard_rule(
+      "a published issue isn't skipped, and has its date's word limit",
+      follows_calendar(before, after),
+    )
+
+    tx.guard_rule("a published issue takes the next number", is_numbered(before, after))
+
+    tx.guard_rule(
+      "an issue carries only next instalments, and uses them up",
+      runs_once(before, after),
+    )
+
+    tx.guard_rule("a published issue has no expired notice", is_fresh(before, after))
+
+    tx.guard_rule(
+      "a due point moves only when its instalment runs",
+      keeps_due_points(before, after),
+    )
+
     guard_quotas(before, after, edit tx)
 
     keeps_editor = after.roles.all_changes(before.roles, ((id, _), _, _) => {
@@ -95,18 +125,19 @@ pub State is saved_state.Stored {
   }
 }
 
-fn guard_access(before: State, after: State, edit tx: Tx) {
+fn has_true_owners(before: State, after: State) -> Bool {
   // A new table won't compile until it's listed here.
-  State { newsletters, adjustments, commitments, published, roles } = after
-
-  true_owners = newsletters.all_changes(before.newsletters, (id, _, row) => belongs_to(row, id))
+  State { newsletters, adjustments, commitments, published, roles: _ } = after
+  newsletters.all_changes(before.newsletters, (id, _, row) => belongs_to(row, id))
     and adjustments.all_changes(before.adjustments, ((id, _), _, row) => belongs_to(row, id))
     and commitments.all_changes(before.commitments, ((id, _), _, row) => belongs_to(row, id))
     and published.all_changes(before.published, ((id, _), _, row) => belongs_to(row, id))
-  tx.guard_rule("a row belongs to the newsletter in its key", true_owners)
+}
 
-  user = tx.user_id
-  by_editors = newsletters.all_changes(before.newsletters, (id, _, _) => before.lets_edit(id, user))
+fn is_permitted(before: State, after: State, user: Str) -> Bool {
+  // A new table won't compile until it's listed here.
+  State { newsletters, adjustments, commitments, published, roles } = after
+  newsletters.all_changes(before.newsletters, (id, _, _) => before.lets_edit(id, user))
     and adjustments.all_changes(before.adjustments, ((id, _), _, _) => before.lets_edit(id, user))
     and commitments.all_changes(before.commitments, ((id, _), old_row, new_row) => {
       before.lets_edit(id, user)
@@ -117,8 +148,6 @@ fn guard_access(before: State, after: State, edit tx: Tx) {
       is_leaving = member == user and role is none
       is_leaving or before.lets_edit(id, user)
     })
-
-  tx.guard_rule("only its editors change a newsletter", by_editors)
 }
 
 fn belongs_to<T>(row: Private<T>?, newsletter_id: Str) -> Bool {
@@ -140,28 +169,30 @@ fn is_writers_report(
   was.terms.writer == member_id and was.differs_only_in_material(open(new_stored))
 }
 
-fn guard_history(before: State, after: State, edit tx: Tx) {
-  is_fixed =
-    after.published.all_old_rows(before.published, row => not after.newsletters.has(row.owner))
-  tx.guard_rule("a published issue never changes", is_fixed)
+fn keeps_history(before: State, after: State) -> Bool {
+  after.published.all_changes(before.published, ((id, _), old_row, new_row) => {
+    old_row is none or (new_row is none and not after.newsletters.has(id))
+  })
+}
 
-  follows_calendar = after.published.all_changes(before.published, ((id, date), _, row) => {
+fn follows_calendar(before: State, after: State) -> Bool {
+  after.published.all_changes(before.published, ((id, date), _, row) => {
     stored = row else return true
     issue = open(stored).issue
     issue.date == date and before.limit_on(id, date) == issue.word_limit
   })
+}
 
-  tx.guard_rule("a published issue isn't skipped, and has its date's word limit", follows_calendar)
-
-  is_numbered = after.published.all_changes(before.published, ((id, _), _, row) => {
+fn is_numbered(before: State, after: State) -> Bool {
+  after.published.all_changes(before.published, ((id, _), _, row) => {
     stored = row else return true
     number = open(stored).issue.number
     number == before.published.count_under(id) + 1 and number == after.published.count_under(id)
   })
+}
 
-  tx.guard_rule("a published issue takes the next number", is_numbered)
-
-  runs_once = after.published.all_changes(before.published, ((id, _), _, row) => {
+fn runs_once(before: State, after: State) -> Bool {
+  after.published.all_changes(before.published, ((id, _), _, row) => {
     stored = row else return true
     items = open(stored).items
     has_no_repeats(items.map(item => item.commitment)) and items.all(item => {
@@ -169,24 +200,22 @@ fn guard_history(before: State, after: State, edit tx: Tx) {
         and after.runs_of(id, item.commitment) == item.instalment
     })
   })
+}
 
-  tx.guard_rule("an issue carries only next instalments, and uses them up", runs_once)
-
-  is_fresh = after.published.all_changes(before.published, ((id, date), _, row) => {
+fn is_fresh(before: State, after: State) -> Bool {
+  after.published.all_changes(before.published, ((id, date), _, row) => {
     stored = row else return true
     open(stored).items.all(item => not before.has_expired(id, item.commitment, date))
   })
+}
 
-  tx.guard_rule("a published issue has no expired notice", is_fresh)
-
-  keeps_due_points = after.commitments.all_changes(before.commitments, (key, old_row, new_row) => {
+fn keeps_due_points(before: State, after: State) -> Bool {
+  after.commitments.all_changes(before.commitments, (key, old_row, new_row) => {
     (some(old_stored), some(new_stored)) = (old_row, new_row) else return true
     (was, now) = (open(old_stored), open(new_stored))
     now.cadence == was.cadence
       and (now.runs == was.runs or (now.runs == was.runs + 1 and after.has_published(key, now)))
   })
-
-  tx.guard_rule("a due point moves only when its instalment runs", keeps_due_points)
 }
 
 // The rules look at every newsletter's rows. A claim in main.stet keeps other code from using this.

@@ -53,7 +53,7 @@ data NewCommitment is Json { terms: Flat<Terms>, cadence: Cadence }
 
 fn create(caller: SignedIn<Text>, request: Request, id: Str, sent: NewCommitment) -> Response {
   database.write(request, caller, (state, tx) => {
-    _ = access.editor_for(state, caller, id)
+    _ = access.editor_for(state, tx, id)
     commitment = Commitment(sent.terms.value, sent.cadence)
     check_delay(commitment)
     check_writer(state, id, commitment.terms)
@@ -86,8 +86,8 @@ fn change(
   commitment_id: Str,
   patch: http.Patch<Terms>,
 ) -> Response {
-  database.write(request, caller, (state, _) => {
-    var commitment = access.editor_for(state, caller, id).commitment(state, commitment_id)
+  database.write(request, caller, (state, tx) => {
+    var commitment = access.editor_for(state, tx, id).commitment(state, commitment_id)
 
     // allow(mass-assignment): editors may change all of the terms.
     terms = patch.applied_to(commitment.terms)
@@ -101,8 +101,8 @@ fn change(
 }
 
 fn withdraw(caller: SignedIn<Text>, request: Request, id: Str, commitment_id: Str) -> Response {
-  database.write(request, caller, (state, _) => {
-    _ = access.editor_for(state, caller, id).commitment(state, commitment_id)
+  database.write(request, caller, (state, tx) => {
+    _ = access.editor_for(state, tx, id).commitment(state, commitment_id)
     state.commitments.remove((id, commitment_id))
     http.empty(204)
   })
@@ -121,8 +121,8 @@ fn report(
   number: Int,
   sent: Report,
 ) -> Response {
-  database.write(request, caller, (state, _) => {
-    viewer = access.viewer_for(state, caller, id)
+  database.write(request, caller, (state, tx) => {
+    viewer = access.author_for(state, tx, id)
     var commitment = viewer.commitment(state, commitment_id)
     writer = commitment.terms.writer
       else fail error.conflict("it has no writer, so it's always ready", code: "no_writer")

@@ -47,7 +47,7 @@ fn add_special(
   sent: SpecialEdition,
 ) -> Response {
   database.write(request, caller, (state, tx) => {
-    calendar = access.editor_for(state, caller, id).calendar(state, tx.now)
+    calendar = access.editor_for(state, tx, id).calendar(state, tx.now)
     check_open(calendar, sent.date)
     if calendar.is_scheduled(sent.date) {
       fail error.conflict("that date already has an issue", code: "date_taken")
@@ -69,7 +69,7 @@ fn change(
   patch: http.Patch<IssueSettings>,
 ) -> Response {
   database.write(request, caller, (state, tx) => {
-    calendar = access.editor_for(state, caller, id).calendar(state, tx.now)
+    calendar = access.editor_for(state, tx, id).calendar(state, tx.now)
     check_open(calendar, date)
     if not calendar.is_scheduled(date) { fail error.not_found("that date has no issue") }
 

@@ -52,8 +52,8 @@ data Changes { name: Title?, rhythm: Rhythm?, word_limit: Words?, time_zone: Tim
 Changes is Json { null_is_none = false }
 
 fn change(caller: SignedIn<Text>, request: Request, id: Str, sent: Changes) -> Response {
-  database.write(request, caller, (state, _) => {
-    current = access.editor_for(state, caller, id).newsletter(state)
+  database.write(request, caller, (state, tx) => {
+    current = access.editor_for(state, tx, id).newsletter(state)
     settings = Newsletter {
       name: sent.name else current.name,
       rhythm: sent.rhythm else current.rhythm,
@@ -67,8 +67,8 @@ fn change(caller: SignedIn<Text>, request: Request, id: Str, sent: Changes) -> R
 }
 
 fn delete(caller: SignedIn<Text>, request: Request, id: Str) -> Response {
-  database.write(request, caller, (state, _) => {
-    _ = access.editor_for(state, caller, id)
+  database.write(request, caller, (state, tx) => {
+    _ = access.editor_for(state, tx, id)
     state.remove_newsletter(id)
     http.empty(204)
   })

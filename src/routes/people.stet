@@ -42,7 +42,7 @@ fn appoint(
   sent: Appointment,
 ) -> Response {
   database.write(request, caller, (state, tx) => {
-    _ = access.editor_for(state, caller, id)
+    _ = access.editor_for(state, tx, id)
     account = error.found(tx.members.get(member))
     state.set_role(id, member, sent.role)
     http.json_of(200, Person { id: member, name: account.name, role: sent.role })
@@ -51,7 +51,7 @@ fn appoint(
 
 fn remove(caller: SignedIn<Text>, request: Request, id: Str, member: Str) -> Response {
   database.write(request, caller, (state, tx) => {
-    access.viewer_for(state, caller, id).permit_acting_for(member)
+    access.author_for(state, tx, id).permit_acting_for(member)
     _ = error.found(state.role(id, member))
     state.remove_role(id, member)
     tx.withhold_stored_responses(member)

@@ -6,12 +6,12 @@ import time { Date }
 import server/http { Created, Reply, Request, Response, SignedIn }
 import server/private_rows { Private }
 import server/verbs { Verbs }
-import /src/access
+import /src/access { Viewer }
 import /src/calendar { Calendar, Issue }
 import /src/commitment { Commitment }
 import /src/planner
 import /src/running_list { Item, Obstacle, RunningList }
-import /src/state { database }
+import /src/state { database, State }
 import /src/units { Day }
 import ./issues { check_open }
 
@@ -32,34 +32,62 @@ Publication is Json { null_is_none = false }
 
 fn publish(caller: SignedIn<Text>, request: Request, id: Str, sent: Publication) -> Response {
   database.write(request, caller, (state, tx) => {
-    editor = access.editor_for(state, caller, id)
+    editor = access.editor_for(state, tx, id)
     calendar = editor.calendar(state, tx.now)
-    var list = RunningList(issue_to_publish(calendar, sent.date))
+    issue = issue_to_publish(calendar, sent.date)
     chosen = sent.commitments else planned_for(sent.date, calendar, editor.commitments(state))
     error.check(Set.of(chosen).size == chosen.size, "a commitment is listed twice")
 
-    for at, commitment_id in chosen {
-      var commitment = editor.commitment(state, commitment_id)
-
-      // Material that's only expected will do for a plan, but not for an issue that goes out.
-      obstacle: Obstacle? = if commitment.is_ready() {
-        list.add(commitment_id, edit commitment, calendar.today)
-      } else {
-        :material
-      }
-
-      if obstacle is some(found) { fail error.with_field(refusal(found), "commitments[{at}]") }
-
-      state.commitments.put((id, commitment_id), Private(id, commitment))
-    }
-
+    list = run_all(edit state, editor, chosen, issue, calendar.today)
     state.published.insert((id, sent.date), Private(id, list))
-    for key in state.adjustments.all().under(id).through((id, sent.date)).keys() {
-      state.adjustments.remove(key)
-    }
-
+    drop_adjustments(edit state, id, through: sent.date)
     Created(view(list)).respond()
   })
+}
+
+// Moves each chosen commitment on by one instalment, and returns those as the issue's list.
+fn run_all(
+  edit state: State,
+  editor: Viewer,
+  chosen: [Text],
+  issue: Issue,
+  today: Date,
+) -> RunningList {
+  claim every key: (Text, Text) {
+    identical(state.commitments.row(key), (old state).commitments.row(key))
+      or (key.0 == editor.newsletter_id() and state.commitments.row(key)?.owner == key.0)
+  }
+
+  id = editor.newsletter_id()
+  var list = RunningList(issue)
+  for at, commitment_id in chosen {
+    var commitment = editor.commitment(state, commitment_id)
+
+    // Material that's only expected will do for a plan, but not for an issue that goes out.
+    obstacle: Obstacle? = if commitment.is_ready() {
+      list.add(commitment_id, edit commitment, today)
+    } else {
+      :material
+    }
+
+    if obstacle is some(found) { fail error.with_field(refusal(found), "commitments[{at}]") }
+
+    state.commitments.put((id, commitment_id), Private(id, commitment))
+  }
+
+  list
+}
+
+// Dates that are closed no longer use up the quota.
+fn drop_adjustments(edit state: State, id: Str, through: Date) {
+  claim every key: (Text, Date) {
+    identical(state.adjustments.row(key), (old state).adjustments.row(key))
+      or (key.0 == id and state.adjustments.row(key) is none)
+  }
+
+  for key in state.adjustments.all().under(id).through((id, through)).keys() {
+    state.adjustments.remove(key)
+  }
 }
 
 // That's the next coming issue, or one whose date passed before anyone recorded it.
