@@ -1,6 +1,7 @@
 // Who may do what. Handlers look inside rows only through a Viewer, and don't test the caller
 // themselves. All of a newsletter's people may read all of it.
 import error
+import time { Date }
 import server/http { SignedIn }
 import server/private_rows { Private, Reader }
 import server/saved_state { Tx }
@@ -62,17 +63,59 @@ pub fn Viewer.newsletter(self, state: State) -> Newsletter {
 }
 
 pub fn Viewer.calendar(self, state: State, now: Moment) -> Calendar {
+  spec id = @newsletter_id()
+  claim result.published.size == state.published.count_in(:under(id))
+  claim every date: Date { result.adjustment(date) == state.adjustment(id, date) }
+  claim every date: Date { state.word_limit(id, date) == result.limit_on(date) }
+
   newsletter = @newsletter(state)
   rows = state.adjustments.all().under(@newsletter_id()).to_list()
   adjustments = Map.of(rows, ((key, row)) => (key.1, @open(row)))
+  prove every (key, row) in rows { key.0 == id and state.adjustments.row(key) == row }
+  prove every date: Date {
+    adjustments.has(date) == rows.any(((key, _)) => key.1 == date)
+  }
+
+  prove every date: Date {
+    adjustments.has(date) == (state.adjustments.row((id, date)) is not none)
+  }
+
+  prove every date, adjustment in adjustments {
+    any (key, row) in rows { key.1 == date and row.read(@reader) == adjustment }
+  }
+
+  prove every date, adjustment in adjustments { adjustment == state.adjustment(id, date) }
   published = state.published.all().under(@newsletter_id()).keys().map(key => key.1)
   Calendar(newsletter, adjustments, published, newsletter.date_at(now))
 }
 
 // The newsletter's commitments by id, in the order in which they were entered.
 pub fn Viewer.commitments(self, state: State) -> Map<Text, Commitment> {
+  claim every id: Text { result.get(id) == state.commitment(@newsletter_id(), id) }
+
   rows = state.commitments.all().under(@newsletter_id()).to_list()
-  Map.of(rows, ((key, row)) => (key.1, @open(row)))
+  commitments = Map.of(rows, ((key, row)) => (key.1, @open(row)))
+  spec owner = @newsletter_id()
+  prove every (key, row) in rows {
+    key.0 == owner and identical(state.commitments.row(key), some(row))
+  }
+
+  prove every id: Text { commitments.has(id) == rows.any(((key, _)) => key.1 == id) }
+  prove every id: Text {
+    commitments.has(id) == (state.commitments.row((owner, id)) is not none)
+  }
+
+  prove every id, commitment in commitments {
+    any (key, row) in rows {
+      key.1 == id and identical(row.read(@reader), some(commitment))
+    }
+  }
+
+  prove every id, commitment in commitments {
+    identical(some(commitment), state.commitment(owner, id))
+  }
+
+  commitments
 }
 
 pub fn Viewer.commitment(self, state: State, id: Str) -> Commitment {

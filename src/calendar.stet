@@ -35,6 +35,10 @@ pub fn Calendar.new(
 ) -> Calendar {
   claim result.today == today and result.published == old published
   claim every date: Date {
+    result.adjustment(date) == ((old adjustments).get(date) else Adjustment {})
+  }
+
+  claim every date: Date {
     result.limit_on(date) == ((old adjustments).get(date)?.word_limit else newsletter.word_limit)
   }
 
@@ -70,7 +74,7 @@ spec fn Calendar.has_issue_coming(self, date: Date) -> Bool {
   date >= @start and goes_out(@rhythm, @adjustments.get(date), date)
 }
 
-spec fn Calendar.limit_on(self, date: Date) -> Int {
+pub spec fn Calendar.limit_on(self, date: Date) -> Int {
   @adjustments.get(date)?.word_limit else @word_limit
 }
 

@@ -96,24 +96,30 @@ pub State is saved_state.Stored {
     kept_history = tx.keeps_rule("a published issue never changes", keeps_history(before, after))
     proved require kept_history
 
-    tx.guard_rule(
+    kept_calendar = tx.keeps_rule(
       "a published issue isn't skipped, and has its date's word limit",
       follows_calendar(before, after),
     )
+    proved require kept_calendar
 
-    tx.guard_rule("a published issue takes the next number", is_numbered(before, after))
+    kept_numbers =
+      tx.keeps_rule("a published issue takes the next number", is_numbered(before, after))
+    proved require kept_numbers
 
-    tx.guard_rule(
+    kept_runs = tx.keeps_rule(
       "an issue carries only next instalments, and uses them up",
       runs_once(before, after),
     )
+    proved require kept_runs
 
-    tx.guard_rule("a published issue has no expired notice", is_fresh(before, after))
+    kept_notices = tx.keeps_rule("a published issue has no expired notice", is_fresh(before, after))
+    proved require kept_notices
 
-    tx.guard_rule(
+    kept_due_points = tx.keeps_rule(
       "a due point moves only when its instalment runs",
       keeps_due_points(before, after),
     )
+    proved require kept_due_points
 
     guard_quotas(before, after, edit tx)
 
@@ -221,6 +227,21 @@ fn keeps_due_points(before: State, after: State) -> Bool {
 // The rules look at every newsletter's rows. A claim in main.stet keeps other code from using this.
 fn open<T: Copy>(row: Private<T>) -> T {
   row.read(private_rows.read_as(row.owner)) else panic("a row's owner can read it")
+}
+
+pub spec fn State.commitment(self, newsletter_id: Str, commitment_id: Str) -> Commitment? {
+  stored = @commitments.row((newsletter_id, commitment_id)) else return none
+  open(stored)
+}
+
+pub spec fn State.adjustment(self, newsletter_id: Str, date: Date) -> Adjustment {
+  stored = @adjustments.row((newsletter_id, date)) else return Adjustment {}
+  open(stored)
+}
+
+pub spec fn State.word_limit(self, newsletter_id: Str, date: Date) -> Int? {
+  stored = @newsletters.row(newsletter_id) else return none
+  @adjustment(newsletter_id, date).word_limit else open(stored).word_limit
 }
 
 fn State.runs_of(self, newsletter_id: Str, commitment_id: Str) -> Int? {

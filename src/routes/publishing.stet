@@ -33,16 +33,38 @@ Publication is Json { null_is_none = false }
 fn publish(caller: SignedIn<Text>, request: Request, id: Str, sent: Publication) -> Response {
   database.write(request, caller, (state, tx) => {
     editor = access.editor_for(state, tx, id)
-    calendar = editor.calendar(state, tx.now)
-    issue = issue_to_publish(calendar, sent.date)
-    chosen = sent.commitments else planned_for(sent.date, calendar, editor.commitments(state))
-    error.check(Set.of(chosen).size == chosen.size, "a commitment is listed twice")
-
-    list = run_all(edit state, editor, chosen, issue, calendar.today)
+    list = compose(edit state, editor, sent, tx.now)
     state.published.insert((id, sent.date), Private(id, list))
     drop_adjustments(edit state, id, through: sent.date)
     Created(view(list)).respond()
   })
+}
+
+// Works out what the issue carries, and moves those commitments on.
+fn compose(edit state: State, editor: Viewer, sent: Publication, now: Moment) -> RunningList {
+  spec id = editor.newsletter_id()
+  claim if succeeds {
+    result.issue.date == sent.date and comes_next(old state, id, result.issue)
+  }
+
+  claim if succeeds {
+    Set.of(result.items.map(item => item.commitment)).size == result.items.size
+  }
+
+  claim if succeeds { has_run_just(old state, state, id, result) }
+
+  calendar = editor.calendar(state, now)
+  issue = issue_to_publish(calendar, sent.date)
+  prove issue.date == sent.date and comes_next(state, id, issue)
+  chosen = sent.commitments else planned_for(sent.date, calendar, editor.commitments(state))
+  error.check(Set.of(chosen).size == chosen.size, "a commitment is listed twice")
+  run_all(edit state, editor, chosen, issue, calendar.today)
+}
+
+spec fn comes_next(state: State, id: Str, issue: Issue) -> Bool {
+  issue.number == state.published.count_in(:under(id)) + 1
+    and not state.adjustment(id, issue.date).is_skipped
+    and state.word_limit(id, issue.date) == issue.word_limit
 }
 
 // Moves each chosen commitment on by one instalment, and returns those as the issue's list.
@@ -53,14 +75,22 @@ fn run_all(
   issue: Issue,
   today: Date,
 ) -> RunningList {
-  claim every key: (Text, Text) {
-    identical(state.commitments.row(key), (old state).commitments.row(key))
-      or (key.0 == editor.newsletter_id() and state.commitments.row(key)?.owner == key.0)
+  proved require every later in 0..chosen.size { not chosen[..later].has(chosen[later]) }
+  claim if succeeds {
+    result.issue == issue and result.items.map(item => item.commitment) == chosen
+  }
+
+  claim if succeeds {
+    has_run_just(old state, state, editor.newsletter_id(), result)
   }
 
   id = editor.newsletter_id()
   var list = RunningList(issue)
   for at, commitment_id in chosen {
+    invariant list.issue == issue and list.items.map(item => item.commitment) == chosen[..at]
+    invariant has_run_just(old state, state, id, list)
+
+    prove every item in list.items { item.commitment != commitment_id }
     var commitment = editor.commitment(state, commitment_id)
 
     // Material that's only expected will do for a plan, but not for an issue that goes out.
@@ -76,6 +106,27 @@ fn run_all(
   }
 
   list
+}
+
+// The list's commitments have each run once, and no other has changed.
+spec fn has_run_just(before: State, after: State, id: Str, list: RunningList) -> Bool {
+  list.items.all(item => has_run(before, after, id, item, list.issue)) and every key: (Text, Text) {
+    identical(after.commitments.row(key), before.commitments.row(key))
+      or (key.0 == id
+        and list.items.any(item => item.commitment == key.1)
+        and after.commitments.row(key)?.owner == id)
+  }
+}
+
+spec fn has_run(before: State, after: State, id: Str, item: Item, issue: Issue) -> Bool {
+  before.commitment(id, item.commitment) is some(was)
+    and after.commitment(id, item.commitment) is some(now)
+    and not was.has_expired_by(issue.date)
+    and item.is_instalment_of(was)
+    and was.runs + 1 == item.instalment
+    and now.runs == item.instalment
+    and now.cadence == was.cadence
+    and now.last_run == issue
 }
 
 // Dates that are closed no longer use up the quota.
