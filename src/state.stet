@@ -96,23 +96,28 @@ pub State is saved_state.Stored {
     kept_history = tx.keeps_rule("a published issue never changes", keeps_history(before, after))
     proved require kept_history
 
+    // The next four rules are about new issues, and would slow the deletion of a long history.
+    adds_none = after.published.all_changes(before.published, (_, _, row) => row is none)
     kept_calendar = tx.keeps_rule(
       "a published issue isn't skipped, and has its date's word limit",
-      follows_calendar(before, after),
+      adds_none or follows_calendar(before, after),
     )
     proved require kept_calendar
 
-    kept_numbers =
-      tx.keeps_rule("a published issue takes the next number", is_numbered(before, after))
+    kept_numbers = tx.keeps_rule(
+      "a published issue takes the next number",
+      adds_none or is_numbered(before, after),
+    )
     proved require kept_numbers
 
     kept_runs = tx.keeps_rule(
       "an issue carries only next instalments, and uses them up",
-      runs_once(before, after),
+      adds_none or runs_once(before, after),
     )
     proved require kept_runs
 
-    kept_notices = tx.keeps_rule("a published issue has no expired notice", is_fresh(before, after))
+    kept_notices =
+      tx.keeps_rule("a published issue has no expired notice", adds_none or is_fresh(before, after))
     proved require kept_notices
 
     kept_due_points = tx.keeps_rule(
