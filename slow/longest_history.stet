@@ -1,0 +1,50 @@
+// Publishes a daily on the built server until it reaches its quota of issues, and then plans and
+// deletes it. That takes about two minutes, so the gate leaves it out. AGENTS.md says how to run it.
+import exec
+import json { Json }
+import settings
+import time
+import web
+
+data Joined is Json { token: Text }
+data Saved is Json { id: Text }
+
+const most_published = 20_000
+
+fn check_longest_history(api: web.Client) {
+  daily = `{"name":"Old","word_limit":1000,"rhythm":{"days":{"every":1,"from":"2900-01-01"}}}`
+  id = api.post_json<Saved>("/newsletters", daily).id
+  column = `{"title":"Column","words":100,"cadence":{"issues":{"every":1,"from":1}}}`
+  for _ in 0..10 { _ = api.post("/newsletters/{id}/commitments", :json(column)) }
+
+  for earlier in 0..=most_published {
+    date = time.Date.of(2900, 1, 1)?.plus_days(earlier) else panic("that's only 55 years")
+    body = json.object().put("date", "{date}").finish()
+    call = web.Request { method: "POST", body: :json(body) }
+    :response(reply) = api.send("/newsletters/{id}/published", call) else panic("there's no reply")
+    if reply.status != if earlier < most_published { 201 } else { 409 } {
+      panic("issue {earlier + 1} got status {reply.status}")
+    }
+  }
+
+  next = json.parse(api.get("/newsletters/{id}/plan").body).at("issues").item(0)
+  if next.at("items").item(0).at("instalment").int() != most_published + 1 {
+    panic("the refused issue moved a commitment on")
+  }
+
+  _ = api.request("/newsletters/{id}", web.Request { method: "DELETE" })
+}
+
+fn main() {
+  program = settings.program("PROGRAM") else panic("PROGRAM isn't set")
+  url = settings.url("URL") else panic("URL isn't set")
+  options = exec.Start { output: :pipe, overrides: exec.any_environment() }
+  :started(server) = exec.start(program, options) else panic("the server didn't start")
+  if Exec.stream(server, :output)?.next() is none { panic("the server didn't start") }
+
+  var api = web.Client { site: web.site(url) }
+  token = api.post_json<Joined>("/join", `{"name":"ann","password":"a long password"}`).token
+  api.auth = web.bearer_from_secret(copy token, url)
+  check_longest_history(api)
+  _ = exec.stop(server, :term, 10s)
+}
