@@ -1,5 +1,6 @@
 // Publishes a daily on the built server until it reaches its quota of issues, and then plans and
-// deletes it. That takes about two minutes, so the gate leaves it out. AGENTS.md says how to run it.
+// deletes it. That takes about two minutes, so the gate leaves it out. AGENTS.md says how to run
+// it.
 import exec
 import json { Json }
 import settings

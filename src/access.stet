@@ -17,6 +17,7 @@ pub check Viewer { reader: Reader, member_id: Text, role: Role }
 pub fn viewer_for(state: State, caller: SignedIn<Text>, newsletter_id: Str) -> Viewer {
   claim succeeds == (state.role(newsletter_id, caller.id) is not none)
   claim if succeeds { result.reader.owner == newsletter_id }
+  claim if fails refusal { identical(refusal, error.not_found()) }
 
   admit(state, caller.id, newsletter_id)
 }
@@ -25,6 +26,7 @@ pub fn viewer_for(state: State, caller: SignedIn<Text>, newsletter_id: Str) -> V
 pub fn author_for(state: State, tx: Tx, newsletter_id: Str) -> Viewer {
   claim succeeds == (state.role(newsletter_id, tx.user_id) is not none)
   claim if succeeds { result.reader.owner == newsletter_id }
+  claim if fails refusal { identical(refusal, error.not_found()) }
 
   admit(state, tx.user_id, newsletter_id)
 }
