@@ -28,6 +28,15 @@ fn is_allowed_from(before: State, user_id: Str, make_edit: fn(edit State)) -> Bo
 test "a row belongs to the newsletter in its key" {
   expect is_allowed("ann", state => state.newsletters.put("m", Private("m", mondays())))
   expect not is_allowed("ann", state => state.newsletters.put("m", Private("n", mondays())))
+
+  owner = each("n", "m")
+  is_true = owner == "n"
+  (commitment, list) = (promise(every_issues(1)), RunningList(issue_on(1, day: 1)))
+  key = ("n", march(1))
+  expect is_true == is_allowed("ann", state => state.adjustments.put(key, Private(owner, skipped)))
+  expect is_true == is_allowed("ann", state => state.published.put(key, Private(owner, list)))
+  expect is_true
+    == is_allowed("ann", state => state.commitments.put(("n", "d"), Private(owner, commitment)))
 }
 
 test "only its editors change a newsletter" {

@@ -42,6 +42,21 @@ test "a notice that goes stale unpublished leaves the plan, and is reported" {
   })
 }
 
+test "a notice expires by the date in the newsletter's time zone" {
+  with_server(() => {
+    ann = sign_up("ann")
+    path = start_weekly(ann)
+    _ = enter(ann, path, book_fair.replace("2027-03-10", "2027-03-08"))
+    wait(day * 7 + 8h)  // It's still March 8 in UTC, and already the 9th in Tokyo.
+    expect pluck(ann.get("{path}/plan"), "issues.0.items", "title") == ["Fair"]
+
+    expect ann.patch(path, `{"time_zone":"Asia/Tokyo"}`).status() == 200
+    plan = ann.get("{path}/plan")
+    expect plan.text_at("today") == "2027-03-09" and plan.int_at("issues.0.items.size") == 0
+    expect pluck(plan, "broken_promises", "outcome") == ["expires"]
+  })
+}
+
 test "writers' deadlines follow the plan, and end when the material is ready" {
   with_server(() => {
     (ann, bo) = (sign_up("ann"), sign_up("bo"))

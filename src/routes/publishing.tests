@@ -78,6 +78,32 @@ test "an issue can be recorded after its date, by listing what it carried" {
   })
 }
 
+test "issues are published in date order, and only on dates that have one" {
+  with_server(() => {
+    ann = sign_up("ann")
+    path = start_weekly(ann)
+    wait(day * 11)
+    expect publish_chosen(ann, path, "2027-03-09", []).status() == 404
+    expect publish_chosen(ann, path, "2027-03-08", []).status() == 201
+    for date in ["2027-03-01", "2027-03-08"] {
+      expect publish_chosen(ann, path, date, []).text_at("error") == "date_closed"
+    }
+  })
+}
+
+test "an editor's own list keeps an item apart from its last published run" {
+  with_server(() => {
+    ann = sign_up("ann")
+    path = start_weekly(ann)
+    column = enter(ann, path, garden_column.replace(`"every":3,"from":3`, `"every":1,"from":1`))
+    expect ann.patch(column, `{"spacing":{"days":8}}`).status() == 200
+    expect publish_chosen(ann, path, "2027-03-01", [column]).status() == 201
+    expect publish_chosen(ann, path, "2027-03-08", [column]).text_at("error") == "spacing"
+    expect ann.patch(column, `{"spacing":{"days":7}}`).status() == 200
+    expect publish_chosen(ann, path, "2027-03-08", [column]).status() == 201
+  })
+}
+
 test "of a skip and two publications at once, just one succeeds" {
   with_server(() => {
     ann = sign_up("ann")
