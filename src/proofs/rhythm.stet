@@ -73,12 +73,6 @@ proof fn months_are_in_order(month: Int, day: Int, last: Date) {
   require month >= 0, 1 <= day <= 31
   claim (day_of_month(month, day) <= epoch_day(last))
     == (month < month_number(last) or (month == month_number(last) and day <= reach(last)))
-
-  (year, in_year) = (month / 12, month % 12 + 1)
-  if year <= 9999 {
-    date = Date { year, month: in_year, day: min(day, month_length(year, in_year)) }
-    time.epoch_day_is_monotonic(last, date)
-  }
 }
 
 // A slot stands for a week or a month, and one of its days.
@@ -86,13 +80,6 @@ proof fn slots_are_in_order(on: [Int], slot: Int, period: Int, last_day: Int) {
   require rises(on), on.size > 0, slot >= 0
   claim (slot < period * on.size + on.count(day => day <= last_day))
     == (slot / on.size < period or (slot / on.size == period and on[slot % on.size] <= last_day))
-
-  early_days_come_first(on, slot % on.size, last_day)
-}
-
-proof fn early_days_come_first(on: [Int], at: Int, last_day: Int) {
-  require rises(on), 0 <= at < on.size
-  claim (at < on.count(day => day <= last_day)) == (on[at] <= last_day)
 }
 
 proof fn tally_rises_on_its_dates(rhythm: Rhythm, eve: Date, date: Date) {
@@ -131,11 +118,9 @@ proof fn monthly_tally_rises(series: Monthly, eve: Date, date: Date) {
   (on, first) = (series.on, series.from.day)
   next_day(eve, date)
   prove series.tally(eve)
-      == series.months_to(date) * on.size
-        + on.count(day => day < date.day)
-        - on.count(day => day < first) by {
-    cases date.day == 1
-  }
+    == series.months_to(date) * on.size
+      + on.count(day => day < date.day)
+      - on.count(day => day < first)
 
   count_rises(on, series.months_to(date), first, date.day, reach(date))
 }
@@ -148,7 +133,6 @@ proof fn next_day(eve: Date, date: Date) {
     month_number(date) == month_number(eve) and date.day == eve.day + 1
   }
 
-  time.epoch_day_is_monotonic(eve, date)
   next = if eve.day < month_length(eve.year, eve.month) {
     Date { ..eve, day: eve.day + 1 }
   } else if eve.month < 12 {
@@ -158,7 +142,6 @@ proof fn next_day(eve: Date, date: Date) {
   }
 
   time.epoch_day_is_monotonic(eve, next)
-  time.epoch_day_is_monotonic(next, date)
 }
 
 // A date stands for the days from `low` to `high` of its week or month.
@@ -168,7 +151,4 @@ proof fn count_rises(on: [Int], period: Int, first: Int, low: Int, high: Int) {
   spec earlier = period * on.size - on.count(day => day < first)
   claim (earlier + on.count(day => day <= high) > max(earlier + on.count(day => day < low), 0))
     == ((period > 0 or (period == 0 and low >= first)) and any day in on { low <= day <= high })
-
-  prove on.count(day => day <= high)
-    == on.count(day => day < low) + on.count(day => low <= day <= high)
 }

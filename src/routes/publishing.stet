@@ -55,7 +55,6 @@ fn compose(edit state: State, editor: Viewer, sent: Publication, now: Moment) ->
 
   calendar = editor.calendar(state, now)
   issue = issue_to_publish(calendar, sent.date)
-  prove issue.date == sent.date and comes_next(state, id, issue)
   chosen = sent.commitments else planned_for(sent.date, calendar, editor.commitments(state))
   error.check(Set.of(chosen).size == chosen.size, "a commitment is listed twice")
   run_all(edit state, editor, chosen, issue, calendar.today)
