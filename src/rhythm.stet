@@ -24,9 +24,7 @@ pub type MonthDays = List<Int>
 pub data Monthly { on: MonthDays, from: Day }
 
 fn rises_to(days: [Int], last: Int) -> Bool {
-  claim if result {
-    rises(days) and days.size > 0 and every day in days { 1 <= day <= last }
-  }
+  claim result == (rises(days) and days.size > 0 and every day in days { 1 <= day <= last })
 
   for i in 1..days.size {
     if days[i - 1] >= days[i] { return false }
