@@ -5,6 +5,7 @@ import time { Date }
 import server/http { SignedIn }
 import server/private_rows { Private, Reader }
 import server/saved_state { Tx }
+import server/store
 import ./calendar { Calendar }
 import ./commitment { Commitment }
 import ./newsletter { Newsletter }
@@ -60,6 +61,28 @@ pub fn Viewer.open<T: Copy>(self, row: Private<T>) -> T {
   row.read(@reader) else panic("a row belongs to the newsletter in its key")
 }
 
+// Opens all of the newsletter's rows in a table, by the second part of their keys.
+fn Viewer.open_all<K: Key + Copy + store.SavedKey, T: Copy + Owned + store.Row>(
+  self,
+  table: store.Table<(Text, K), Private<T>>,
+) -> Map<K, T> {
+  spec id = @newsletter_id()
+  claim every part: K { result.has(part) == (table.row((id, part)) is not none) }
+  claim every part, value in result {
+    table.row((id, part)) is some(row) and identical(row.read(@reader), some(value))
+  }
+
+  rows = table.all().under(@newsletter_id()).to_list()
+  opened = Map.of(rows, ((key, row)) => (key.1, @open(row)))
+  prove every (key, row) in rows { key.0 == id and identical(table.row(key), some(row)) }
+  prove every part: K { opened.has(part) == rows.any(((key, _)) => key.1 == part) }
+  prove every part, value in opened {
+    any (key, row) in rows { key.1 == part and identical(row.read(@reader), some(value)) }
+  }
+
+  opened
+}
+
 pub fn Viewer.newsletter(self, state: State) -> Newsletter {
   @open(state.newsletters.get(@newsletter_id()) else panic("roles go with their newsletter"))
 }
@@ -71,22 +94,7 @@ pub fn Viewer.calendar(self, state: State, now: Moment) -> Calendar {
   claim every date: Date { state.word_limit(id, date) == result.limit_on(date) }
 
   newsletter = @newsletter(state)
-  rows = state.adjustments.all().under(@newsletter_id()).to_list()
-  adjustments = Map.of(rows, ((key, row)) => (key.1, @open(row)))
-  prove every (key, row) in rows { key.0 == id and state.adjustments.row(key) == row }
-  prove every date: Date {
-    adjustments.has(date) == rows.any(((key, _)) => key.1 == date)
-  }
-
-  prove every date: Date {
-    adjustments.has(date) == (state.adjustments.row((id, date)) is not none)
-  }
-
-  prove every date, adjustment in adjustments {
-    any (key, row) in rows { key.1 == date and row.read(@reader) == adjustment }
-  }
-
-  prove every date, adjustment in adjustments { adjustment == state.adjustment(id, date) }
+  adjustments = @open_all(state.adjustments)
   published = state.published.all().under(@newsletter_id()).keys().map(key => key.1)
   Calendar(newsletter, adjustments, published, newsletter.date_at(now))
 }
@@ -95,29 +103,7 @@ pub fn Viewer.calendar(self, state: State, now: Moment) -> Calendar {
 pub fn Viewer.commitments(self, state: State) -> Map<Text, Commitment> {
   claim every id: Text { result.get(id) == state.commitment(@newsletter_id(), id) }
 
-  rows = state.commitments.all().under(@newsletter_id()).to_list()
-  commitments = Map.of(rows, ((key, row)) => (key.1, @open(row)))
-  spec owner = @newsletter_id()
-  prove every (key, row) in rows {
-    key.0 == owner and identical(state.commitments.row(key), some(row))
-  }
-
-  prove every id: Text { commitments.has(id) == rows.any(((key, _)) => key.1 == id) }
-  prove every id: Text {
-    commitments.has(id) == (state.commitments.row((owner, id)) is not none)
-  }
-
-  prove every id, commitment in commitments {
-    any (key, row) in rows {
-      key.1 == id and identical(row.read(@reader), some(commitment))
-    }
-  }
-
-  prove every id, commitment in commitments {
-    identical(some(commitment), state.commitment(owner, id))
-  }
-
-  commitments
+  @open_all(state.commitments)
 }
 
 pub fn Viewer.commitment(self, state: State, id: Str) -> Commitment {
