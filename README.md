@@ -72,22 +72,40 @@ Each issue is offered to what's due in this order: notices that would expire bef
 
 A broken promise's `outcome` is `runs_late`, `expires` or `not_planned`, and its `count` is how many instalments in a row it stands for. Its `reason` is `no_room`, `spacing`, `material`, `backlog` (an earlier instalment was ahead of it) or `no_issue` (no coming issue is in time).
 
+A plan reports only the promises that no issue after it could keep, so look further ahead to see later ones.
+
 A newsletter can have 1,000 people, 1,000 commitments, 1,000 unpublished issues that are skipped, resized or added, and 20,000 published ones. A member can be in 100 newsletters, and report 100 instalments ahead.
 
 ## What's proved, checked and tested
 
-**Proved**
-- No running list, planned or published, has more words than its issue's limit.
-- A plan has no skipped or past issue, and no notice in an issue dated after it expires.
-- Coming issues are numbered without gaps, whatever is skipped. Whether an issue-based item is due depends on the issue's number and not its date, and for one that recurs by dates it's the reverse.
-- Filling an issue leaves each commitment that isn't in it exactly as it was, due point included.
-- A route can open a newsletter's settings, issues and commitments only for one of its people. That trusts sign-in.
+The proofs cover calls that return, and trust the library's store and sign-in.
 
-**Checked on every change to the data,** which is refused otherwise
-- A published issue never changes, no instalment runs twice, and a due point moves only when its instalment is published.
+**Proved of every plan**
+- It has each coming issue in order, with that date's word limit, and no skipped or past one. The issues are numbered without gaps, whatever is skipped.
+- No issue has more words than its limit, or a notice that has expired by its date.
+- Whether an issue-based item is due depends on the issue's number and not its date. For one that recurs by dates, or a notice, it's the reverse.
+- In each issue, a commitment's next instalment is either run or listed as postponed if it's due, and is neither if it isn't.
+- It runs only if its spacing and its material allow. It's postponed only for a reason that's true, so `no_room` means that it wouldn't fit in the finished issue. Which of two items gets the room is only tested.
+- Instalments run in order, and each one that's run or postponed is shown with its original due point.
+- An instalment is among the broken promises exactly if the plan runs it late, or leaves it out when the first issue after the plan would be too late. The rest of that report, such as its outcome and reason, is only tested.
+- Each planned instalment that waits for its writer has a deadline, `lead_days` before its issue, and nothing else has. They're listed soonest first, and none has passed or is before the day that the writer expects to make.
+
+Those are about the planner's answers. It's also proved that the commitments, skips, special editions and word limits that are loaded for it are the saved ones. That it's given the saved rhythm, the published dates and today's date, and that a route sends its answer, is only tested.
+
+**Proved of every route and job,** and also checked on each change to the data
+- A published issue never changes, and goes only when its newsletter is deleted.
+- A new one takes the next number, isn't skipped, keeps to its date's word limit and has no expired notice.
+- It carries only next instalments, each once, and uses them up. A commitment's due point moves only when its instalment is published.
 - Only editors change a newsletter, with the two exceptions above.
 
+**Proved about who sees what**
+- A route can open a newsletter's settings, issues and commitments only for one of its people.
+- That check refuses an outsider in the same way whether or not the newsletter exists. That no route gives away anything else, such as its list of people, is only tested.
+
+**Only checked on each change,** which is refused otherwise
+- The quotas, and that a newsletter keeps an editor.
+
 **Only tested**
-- The order of urgency, a notice's first day, spacing, readiness and which promises are reported, against a plain model and by examples.
-- A rhythm's dates, today's date in a time zone, writers' deadlines and the reasons given.
-- Loading the planner's inputs from the store, the routes and their JSON, and what survives races, crashes and disk faults.
+- The order of urgency, and the details of broken promises. A plain model gives whole plans, reports and deadlines to compare with, both for the planner and for the server as it's edited and restarted.
+- That a valid request is accepted, and that issues are published only in date order, on their dates and with material that's ready.
+- Today's date in a time zone, the routes and their JSON, and what survives races, crashes and disk faults.

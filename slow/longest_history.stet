@@ -1,6 +1,5 @@
 // Publishes a daily on the built server until it reaches its quota of issues, and then plans and
-// deletes it. That takes about two minutes, so the gate leaves it out. AGENTS.md says how to run
-// it.
+// deletes it. That took two minutes in the gate, so it's run by hand, as AGENTS.md says.
 import exec
 import json { Json }
 import settings
