@@ -72,7 +72,7 @@ Each issue is offered to what's due in this order: notices that would expire bef
 
 A broken promise's `outcome` is `runs_late`, `expires` or `not_planned`, and its `count` is how many instalments in a row it stands for. Its `reason` is `no_room`, `spacing`, `material`, `backlog` (an earlier instalment was ahead of it) or `no_issue` (no coming issue is in time).
 
-A plan reports only the promises that no issue after it could keep, so look further ahead to see later ones.
+A plan reports only promises whose time has run out by the first issue after it, so look further ahead to see later ones.
 
 A newsletter can have 1,000 people, 1,000 commitments, 1,000 unpublished issues that are skipped, resized or added, and 20,000 published ones. A member can be in 100 newsletters, and report 100 instalments ahead.
 
