@@ -1,5 +1,5 @@
-// Publishes a daily on the built server until it reaches its quota of issues, and then plans and
-// deletes it. That took two minutes in the gate, so it's run by hand, as AGENTS.md says.
+// Publishes a long history and a heavy one on the built server, and deletes each. That takes
+// minutes and 4 GB of memory, so it's run by hand, as AGENTS.md says.
 import exec
 import json { Json }
 import settings
@@ -11,15 +11,28 @@ data Saved is Json { id: Text }
 
 const most_published = 20_000
 
-fn check_longest_history(api: web.Client) {
+// Returns the id of a daily that carries this many columns in every issue.
+fn start_daily(api: web.Client, columns: Int) -> Text {
   daily = `{"name":"Old","word_limit":1000,"rhythm":{"days":{"every":1,"from":"2900-01-01"}}}`
   id = api.post_json<Saved>("/newsletters", daily).id
-  column = `{"title":"Column","words":100,"cadence":{"issues":{"every":1,"from":1}}}`
-  for _ in 0..10 { _ = api.post("/newsletters/{id}/commitments", :json(column)) }
+  column = `{"title":"TITLE","words":1,"cadence":{"issues":{"every":1,"from":1}}}`.replace(
+    "TITLE",
+    "a".repeat(200),
+  )
+  for _ in 0..columns { _ = api.post("/newsletters/{id}/commitments", :json(column)) }
+  id
+}
 
+// The body that publishes the daily's next issue, after that many earlier ones.
+fn publication(earlier: Int) -> Text {
+  date = time.Date.of(2900, 1, 1)?.plus_days(earlier) else panic("that's only 55 years")
+  json.object().put("date", "{date}").finish()
+}
+
+fn check_longest_history(api: web.Client) {
+  id = start_daily(api, columns: 10)
   for earlier in 0..=most_published {
-    date = time.Date.of(2900, 1, 1)?.plus_days(earlier) else panic("that's only 55 years")
-    body = json.object().put("date", "{date}").finish()
+    body = publication(earlier)
     call = web.Request { method: "POST", body: :json(body) }
     :response(reply) = api.send("/newsletters/{id}/published", call) else panic("there's no reply")
     if reply.status != if earlier < most_published { 201 } else { 409 } {
@@ -30,6 +43,16 @@ fn check_longest_history(api: web.Client) {
   next = json.parse(api.get("/newsletters/{id}/plan").body).at("issues").item(0)
   if next.at("items").item(0).at("instalment").int() != most_published + 1 {
     panic("the refused issue moved a commitment on")
+  }
+
+  _ = api.request("/newsletters/{id}", web.Request { method: "DELETE" })
+}
+
+// This is more than one change has the time to remove.
+fn check_heavy_history(api: web.Client) {
+  id = start_daily(api, columns: 1000)
+  for earlier in 0..9000 {
+    _ = api.post("/newsletters/{id}/published", :json(publication(earlier)))
   }
 
   _ = api.request("/newsletters/{id}", web.Request { method: "DELETE" })
@@ -46,5 +69,6 @@ fn main() {
   token = api.post_json<Joined>("/join", `{"name":"ann","password":"a long password"}`).token
   api.auth = web.bearer_from_secret(copy token, url)
   check_longest_history(api)
+  check_heavy_history(api)
   _ = exec.stop(server, :term, 10s)
 }
