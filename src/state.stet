@@ -32,6 +32,9 @@ pub State is store.Tables
 
 pub const database = saved_state.Database<State>.new()
 
+// Other writers wait for a change, and an issue can have 1,000 items.
+const most_issues_removed = 50
+
 pub fn State.role(self, newsletter_id: Str, member_id: Str) -> Role? {
   @roles.get((newsletter_id, member_id))
 }
@@ -125,6 +128,9 @@ pub State is saved_state.Stored {
       keeps_due_points(before, after),
     )
     proved require kept_due_points
+
+    removed = before.published.size() - after.published.size()
+    tx.guard_rule("issues are removed a batch at a time", removed <= most_issues_removed)
 
     guard_quotas(before, after, edit tx)
 

@@ -149,6 +149,14 @@ test "a published issue stays as it is until its newsletter is deleted" {
   expect is_allowed_from(before, "ann", state => state.remove_newsletter("n"))
 }
 
+test "one change removes at most 50 issues" {
+  var before = State {}
+  count = each(50, 51)
+  for number in 1..=count { publish_empty(edit before, number, day: number) }
+  expect (count == 50)
+    == is_allowed_from(before, "", state => _ = state.published.remove_range(:under("n")))
+}
+
 test "a member is in at most 100 newsletters" {
   count = each(100, 101)
   expect (count == 100) == is_allowed("ann", state => {

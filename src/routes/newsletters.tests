@@ -1,5 +1,6 @@
-import server/scenarios { anonymous }
-import /src/scenes { sign_up, start_weekly, weekly, with_server }
+import server/scenarios { anonymous, becomes_true, kill, start, stored_rows }
+import /src/samples { march }
+import /src/scenes { enter, publish_plan, sign_up, sponsor, start_weekly, weekly, with_server }
 
 with scenarios
 
@@ -35,4 +36,30 @@ test "an editor changes a newsletter and deletes it, and an outsider can't find 
     expect cy.get(path).status() == 404 and cy.delete(path).status() == 404
     expect ann.delete(path).status() == 204 and ann.get(path).status() == 404
   })
+}
+
+test "however a newsletter ends, all of its rows go and no other's do, even across a crash" {
+  (closes_account, issue_count) = (each(false, true), each(0, 50, 101))
+  with_server(() => {
+    (ann, bo) = (sign_up("ann"), sign_up("bo"))
+    (path, other) = (start_weekly(ann), start_weekly(bo))
+    id = ann.get(path).text_at("id")
+    _ = enter(ann, path, sponsor)
+    expect ann.post("{path}/issues", `{"date":"2040-01-01"}`).status() == 201
+    expect publish_plan(bo, other, "2027-03-01").status() == 201
+    for week in 0..issue_count {
+      expect publish_plan(ann, path, "{march(1 + 7 * week)}").status() == 201
+    }
+
+    expect has_rows(id)
+    expect ann.delete(if closes_account { "/me" } else { path }).status() == 204
+    kill()
+    start([])
+    expect becomes_true(1m, () => not has_rows(id))
+    expect bo.get("{other}/published").int_at("issues.size") == 1
+  })
+}
+
+fn has_rows(newsletter_id: Str) -> Bool {
+  stored_rows().any(row => row.key.contains(newsletter_id))
 }
