@@ -19,6 +19,12 @@ RoleIndexes is store.Indexes<(Text, Text), Role> {
   fn add_keys(edit self, key: (Text, Text), _role: Role) { @member.add(key.1) }
 }
 
+data DeletionIndexes { next_batch: store.Due }
+
+DeletionIndexes is store.Indexes<Text, Moment> {
+  fn add_keys(edit self, _id: Text, next_batch: Moment) { @next_batch.add(next_batch) }
+}
+
 // Each key begins with a newsletter's id, which is also the owner of the `Private` row.
 pub type State {
   pub newsletters: store.Table<Text, Private<Newsletter>> = store.Table(),
@@ -26,6 +32,9 @@ pub type State {
   pub commitments: store.Table<(Text, Text), Private<Commitment>> = store.Table(),
   pub published: store.Table<(Text, Date), Private<RunningList>> = store.Table(),
   roles: store.Table<(Text, Text), Role, store.InMemory, RoleIndexes> = store.Table(),
+
+  // Deleted newsletters whose issues are still being removed, and when the next batch is due.
+  deletions: store.Table<Text, Moment, store.InMemory, DeletionIndexes> = store.Table(),
 }
 
 pub State is store.Tables
@@ -61,14 +70,34 @@ pub fn State.newsletters_of(self, member_id: Str) -> List<Text> {
   @roles.all_with_key(it => it.member, member_id).keys().map(key => key.0)
 }
 
-pub fn State.remove_newsletter(edit self, id: Str) {
+// Nobody can reach its published issues after this, and `remove_deleted_issues` clears them away.
+pub fn State.remove_newsletter(edit self, edit tx: Tx, id: Str) {
   // A new table won't compile until it's listed here.
-  State { newsletters: _, adjustments: _, commitments: _, published: _, roles: _ } = self
+  State { newsletters: _, adjustments: _, commitments: _, published: _, roles: _, deletions: _ } =
+    self
   @newsletters.remove(id)
   _ = @adjustments.remove_range(:under(id))
   _ = @commitments.remove_range(:under(id))
-  _ = @published.remove_range(:under(id))
   _ = @roles.remove_range(:under(id))
+  @deletions.put(id, tx.now)
+  tx.allow_when_full()  // It adds a row, but this is how a full store gets its room back.
+}
+
+pub fn State.deletion_times(self) -> store.Times<Text> { @deletions.times(it => it.next_batch) }
+
+// Removes the next batch of a deleted newsletter's issues.
+pub fn State.remove_deleted_issues(edit self, edit tx: Tx, id: Str) {
+  due = @deletions.get(id) else panic("a row that's due is there")
+  if @newsletters.has(id) { panic("a deleted newsletter's id isn't used again") }
+
+  removed = @published.remove_range(:under(id), limit: most_issues_removed)
+  if removed.size < most_issues_removed {
+    @deletions.remove(id)
+  } else {
+    @deletions.put(id, due + 1ms)
+  }
+
+  tx.allow_when_full()
 }
 
 // Takes a member whose account is closed out of one newsletter, and deletes it if they were its
@@ -78,7 +107,7 @@ pub fn State.leave_one_newsletter(edit self, edit tx: Tx, _member_id: Str) -> Bo
   id = ids.first() else return false
   was_editor = @role(id, tx.user_id) is some(:editor)
   @remove_role(id, tx.user_id)
-  if was_editor and not @has_editor(id) { @remove_newsletter(id) }
+  if was_editor and not @has_editor(id) { @remove_newsletter(edit tx, id) }
   true
 }
 
@@ -144,7 +173,7 @@ pub State is saved_state.Stored {
 
 fn has_true_owners(before: State, after: State) -> Bool {
   // A new table won't compile until it's listed here.
-  State { newsletters, adjustments, commitments, published, roles: _ } = after
+  State { newsletters, adjustments, commitments, published, roles: _, deletions: _ } = after
   newsletters.all_changes(before.newsletters, (id, _, row) => belongs_to(row, id))
     and adjustments.all_changes(before.adjustments, ((id, _), _, row) => belongs_to(row, id))
     and commitments.all_changes(before.commitments, ((id, _), _, row) => belongs_to(row, id))
@@ -153,7 +182,7 @@ fn has_true_owners(before: State, after: State) -> Bool {
 
 fn is_permitted(before: State, after: State, user: Str) -> Bool {
   // A new table won't compile until it's listed here.
-  State { newsletters, adjustments, commitments, published, roles } = after
+  State { newsletters, adjustments, commitments, published, roles, deletions } = after
   newsletters.all_changes(before.newsletters, (id, _, _) => before.lets_edit(id, user))
     and adjustments.all_changes(before.adjustments, ((id, _), _, _) => before.lets_edit(id, user))
     and commitments.all_changes(before.commitments, ((id, _), old_row, new_row) => {
@@ -161,6 +190,7 @@ fn is_permitted(before: State, after: State, user: Str) -> Bool {
         or (before.role(id, user) is not none and is_writers_report(old_row, new_row, user))
     })
     and published.all_changes(before.published, ((id, _), _, _) => before.lets_edit(id, user))
+    and deletions.all_changes(before.deletions, (id, _, _) => before.lets_edit(id, user))
     and roles.all_changes(before.roles, ((id, member), _, role) => {
       is_leaving = member == user and role is none
       is_leaving or before.lets_edit(id, user)
@@ -171,7 +201,8 @@ fn belongs_to<T>(row: Private<T>?, newsletter_id: Str) -> Bool {
   if row is some(stored) { stored.owner == newsletter_id } else { true }
 }
 
-// A newsletter that doesn't exist yet is open to the member who is starting it.
+// A newsletter that doesn't exist is open to the member who is starting it, and to the job that
+// clears up after it.
 fn State.lets_edit(self, newsletter_id: Str, member_id: Str) -> Bool {
   @role(newsletter_id, member_id) is some(:editor) or not @newsletters.has(newsletter_id)
 }

@@ -141,12 +141,18 @@ test "a published issue can't carry a notice that has expired" {
   })
 }
 
+fn delete_sample(edit state: State) {
+  var tx = saved_state.fake_tx("ann", Moment.epoch())
+  state.remove_newsletter(edit tx, "n")
+  state.remove_deleted_issues(edit tx, "n")
+}
+
 test "a published issue stays as it is until its newsletter is deleted" {
   var before = sample_state()
   publish(edit before)
   expect not is_allowed_from(before, "ann", state => publish_empty(edit state, 1, day: 1))
   expect not is_allowed_from(before, "ann", state => state.published.remove(("n", march(1))))
-  expect is_allowed_from(before, "ann", state => state.remove_newsletter("n"))
+  expect is_allowed_from(before, "ann", state => delete_sample(edit state))
 }
 
 test "one change removes at most 50 issues" {
@@ -199,7 +205,8 @@ test "a newsletter has at most 20,000 published issues" {
 test "removing a newsletter leaves none of its rows" {
   var state = sample_state()
   publish(edit state)
-  state.remove_newsletter("n")
+  delete_sample(edit state)
   expect state.newsletters.size() == 0 and state.roles.size() == 0 and state.published.size() == 0
   expect state.adjustments.size() == 0 and state.commitments.size() == 0
+  expect state.deletions.size() == 0
 }

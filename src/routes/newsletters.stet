@@ -2,6 +2,7 @@
 import format { Flat }
 import json { Json }
 import server/http { Created, Reply, Request, Response, SignedIn }
+import server/jobs
 import server/private_rows { Private }
 import server/verbs { Verbs }
 import /src/access
@@ -17,6 +18,9 @@ pub fn add_routes(edit router: http.Router<Text>) {
   router.read("GET /newsletters/:id", show)
   router.write("PATCH /newsletters/:id", change)
   router.write("DELETE /newsletters/:id", delete)
+  router.background(
+    () => jobs.when_due(database, State.deletion_times, State.remove_deleted_issues)
+  )
 }
 
 data NewsletterView is Json { id: Text, settings: Flat<Newsletter> }
@@ -69,7 +73,7 @@ fn change(caller: SignedIn<Text>, request: Request, id: Str, sent: Changes) -> R
 fn delete(caller: SignedIn<Text>, request: Request, id: Str) -> Response {
   database.write(request, caller, (state, tx) => {
     _ = access.editor_for(state, tx, id)
-    state.remove_newsletter(id)
+    state.remove_newsletter(edit tx, id)
     http.empty(204)
   })
 }
