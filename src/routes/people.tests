@@ -1,6 +1,6 @@
 import tasks
 import server/scenarios { wait }
-import /src/scenes { add_person, id_of, sign_up, start_weekly, with_server }
+import /src/scenes { add_person, commission, id_of, ready, sign_up, start_weekly, with_server }
 
 with scenarios
 
@@ -40,5 +40,22 @@ test "closing an account deletes just the newsletters that it leaves without an 
     expect bo.get(alone).status() == 404
     expect bo.get("{together}/people").int_at("people.size") == 1
     expect bo.delete("{together}/people/{id_of(bo)}").status() == 409
+  })
+}
+
+test "a repeated request shows nothing of a newsletter that its sender has lost" {
+  with_server(() => {
+    (ann, bo) = (sign_up("ann"), sign_up("bo"))
+    path = start_weekly(ann)
+    _ = add_person(ann, path, bo, "contributor")
+    first = "{commission(ann, path, bo, lead_days: 0)}/instalments/1"
+    retrying = bo.with_header("idempotency-key", "first report")
+    for _ in 0..2 {
+      expect retrying.put(first, ready).text_at("title") == "By bo"
+    }
+
+    expect ann.delete(path).status() == 204
+    repeat = retrying.put(first, ready)
+    expect repeat.status() == 409 and not repeat.contains("By bo")
   })
 }
