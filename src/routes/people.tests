@@ -43,18 +43,29 @@ test "closing an account deletes just the newsletters that it leaves without an 
   })
 }
 
+type Parting = is_dismissed | leaves | newsletter_is_deleted | last_editor_closes_account
+
 test "a repeated request shows nothing of a newsletter that its sender has lost" {
+  parting = each(Parting.all)
   with_server(() => {
     (ann, bo) = (sign_up("ann"), sign_up("bo"))
     path = start_weekly(ann)
-    _ = add_person(ann, path, bo, "contributor")
+    seat = add_person(ann, path, bo, "contributor")
     first = "{commission(ann, path, bo, lead_days: 0)}/instalments/1"
     retrying = bo.with_header("idempotency-key", "first report")
     for _ in 0..2 {
       expect retrying.put(first, ready).text_at("title") == "By bo"
     }
 
-    expect ann.delete(path).status() == 204
+    reply = match parting {
+      :is_dismissed => ann.delete(seat)
+      :leaves => bo.delete(seat)
+      :newsletter_is_deleted => ann.delete(path)
+      :last_editor_closes_account => ann.delete("/me")
+    }
+
+    expect reply.status() == 204
+    wait(1m)
     repeat = retrying.put(first, ready)
     expect repeat.status() == 409 and not repeat.contains("By bo")
   })
