@@ -52,8 +52,9 @@ pub fn State.set_role(edit self, newsletter_id: Str, member_id: Str, role: Role)
   @roles.put((newsletter_id, member_id), role)
 }
 
-pub fn State.remove_role(edit self, newsletter_id: Str, member_id: Str) {
+pub fn State.remove_role(edit self, edit tx: Tx, newsletter_id: Str, member_id: Str) {
   @roles.remove((newsletter_id, member_id))
+  tx.withhold_stored_responses(member_id)  // or a repeated request would still show them its rows
 }
 
 // Each person's member id and role.
@@ -78,7 +79,7 @@ pub fn State.remove_newsletter(edit self, edit tx: Tx, id: Str) {
   @newsletters.remove(id)
   _ = @adjustments.remove_range(:under(id))
   _ = @commitments.remove_range(:under(id))
-  _ = @roles.remove_range(:under(id))
+  for (member_id, _) in @people_of(id) { @remove_role(edit tx, id, member_id) }
   @deletions.put(id, tx.now)
   tx.allow_when_full()  // It adds a row, but this is how a full store gets its room back.
 }
@@ -106,7 +107,7 @@ pub fn State.leave_one_newsletter(edit self, edit tx: Tx, _member_id: Str) -> Bo
   ids = @newsletters_of(tx.user_id)
   id = ids.first() else return false
   was_editor = @role(id, tx.user_id) is some(:editor)
-  @remove_role(id, tx.user_id)
+  @remove_role(edit tx, id, tx.user_id)
   if was_editor and not @has_editor(id) { @remove_newsletter(edit tx, id) }
   true
 }

@@ -34,7 +34,10 @@ test "an editor changes a newsletter and deletes it, and an outsider can't find 
     expect ann.patch(path, `{"word_limit":700}`).text_at("name") == "The Weekly"
     expect ann.get("/newsletters").int_at("newsletters.0.word_limit") == 700
     expect cy.get(path).status() == 404 and cy.delete(path).status() == 404
-    expect ann.delete(path).status() == 204 and ann.get(path).status() == 404
+    retrying = ann.with_header("idempotency-key", "the end")
+    for _ in 0..2 {
+      expect retrying.delete(path).status() == 204 and ann.get(path).status() == 404
+    }
   })
 }
 

@@ -53,8 +53,7 @@ fn remove(caller: SignedIn<Text>, request: Request, id: Str, member: Str) -> Res
   database.write(request, caller, (state, tx) => {
     access.author_for(state, tx, id).permit_acting_for(member)
     _ = error.found(state.role(id, member))
-    state.remove_role(id, member)
-    tx.withhold_stored_responses(member)
+    state.remove_role(edit tx, id, member)
     http.empty(204)
   })
 }
