@@ -90,6 +90,16 @@ fn main() {
     panic("the issue is lost")
   }
 
+  // Each of these small requests stores 400 KB, so they can't go on, even after a restart.
+  for earlier in 1..=10 {
+    body = json.object().put("date", plan.at("issues").item(earlier).at("date").text()).finish()
+    call = web.Request { method: "POST", body: :json(body) }
+    :response(reply) = api.send("/newsletters/{id}/published", call) else panic("there's no reply")
+    if reply.status != if earlier < 10 { 201 } else { 429 } {
+      panic("full issue {earlier + 1} of the day got status {reply.status}")
+    }
+  }
+
   // On Windows, :term is a kill.
   stopped = exec.stop(server, :term, 10s)
   if stopped is not :exited(0) and Process.system() is not :windows {
