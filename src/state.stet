@@ -5,6 +5,7 @@ import time { Date }
 import server/private_rows { Private }
 import server/saved_state { Tx }
 import server/store
+import ./allowance { Tally }
 import ./calendar { Adjustment }
 import ./commitment { Commitment }
 import ./newsletter { Newsletter }
@@ -31,6 +32,7 @@ pub type State {
   pub adjustments: store.Table<(Text, Date), Private<Adjustment>> = store.Table(),
   pub commitments: store.Table<(Text, Text), Private<Commitment>> = store.Table(),
   pub published: store.Table<(Text, Date), Private<RunningList>> = store.Table(),
+  pub tallies: store.Table<Text, Tally> = store.Table(),
   roles: store.Table<(Text, Text), Role, store.InMemory, RoleIndexes> = store.Table(),
 
   // Deleted newsletters whose issues are still being removed, and when the next batch is due.
@@ -57,6 +59,8 @@ pub fn State.remove_role(edit self, edit tx: Tx, newsletter_id: Str, member_id: 
   tx.withhold_stored_responses(member_id)  // or a repeated request would still show them its rows
 }
 
+pub fn State.tally(self, newsletter_id: Str) -> Tally { @tallies.get(newsletter_id) else Tally() }
+
 // Each person's member id and role.
 pub fn State.people_of(self, newsletter_id: Str) -> List<(Text, Role)> {
   @roles.all().under(newsletter_id).to_list().map(((key, role)) => (key.1, role))
@@ -74,9 +78,18 @@ pub fn State.newsletters_of(self, member_id: Str) -> List<Text> {
 // Nobody can reach its published issues after this, and `remove_deleted_issues` clears them away.
 pub fn State.remove_newsletter(edit self, edit tx: Tx, id: Str) {
   // A new table won't compile until it's listed here.
-  State { newsletters: _, adjustments: _, commitments: _, published: _, roles: _, deletions: _ } =
-    self
+  State {
+    newsletters: _,
+    adjustments: _,
+    commitments: _,
+    published: _,
+    tallies: _,
+    roles: _,
+    deletions: _,
+  } = self
+
   @newsletters.remove(id)
+  @tallies.remove(id)
   _ = @adjustments.remove_range(:under(id))
   _ = @commitments.remove_range(:under(id))
   for (member_id, _) in @people_of(id) { @remove_role(edit tx, id, member_id) }
@@ -129,7 +142,7 @@ pub State is saved_state.Stored {
     kept_history = tx.keeps_rule("a published issue never changes", keeps_history(before, after))
     proved require kept_history
 
-    // The next four rules are about new issues, and would slow the deletion of a long history.
+    // The next five rules are about new issues, and would slow the removal of a batch.
     adds_none = after.published.all_changes(before.published, (_, _, row) => row is none)
     kept_calendar = tx.keeps_rule(
       "a published issue isn't skipped, and has its date's word limit",
@@ -153,6 +166,12 @@ pub State is saved_state.Stored {
       tx.keeps_rule("a published issue has no expired notice", adds_none or is_fresh(before, after))
     proved require kept_notices
 
+    kept_tallies = tx.keeps_rule(
+      "published items count against the day's allowance",
+      adds_none or is_tallied(before, after, tx.now),
+    )
+    proved require kept_tallies
+
     kept_due_points = tx.keeps_rule(
       "a due point moves only when its instalment runs",
       keeps_due_points(before, after),
@@ -174,7 +193,8 @@ pub State is saved_state.Stored {
 
 fn has_true_owners(before: State, after: State) -> Bool {
   // A new table won't compile until it's listed here.
-  State { newsletters, adjustments, commitments, published, roles: _, deletions: _ } = after
+  State { newsletters, adjustments, commitments, published, tallies: _, roles: _, deletions: _ } =
+    after
   newsletters.all_changes(before.newsletters, (id, _, row) => belongs_to(row, id))
     and adjustments.all_changes(before.adjustments, ((id, _), _, row) => belongs_to(row, id))
     and commitments.all_changes(before.commitments, ((id, _), _, row) => belongs_to(row, id))
@@ -183,7 +203,7 @@ fn has_true_owners(before: State, after: State) -> Bool {
 
 fn is_permitted(before: State, after: State, user: Str) -> Bool {
   // A new table won't compile until it's listed here.
-  State { newsletters, adjustments, commitments, published, roles, deletions } = after
+  State { newsletters, adjustments, commitments, published, tallies, roles, deletions } = after
   newsletters.all_changes(before.newsletters, (id, _, _) => before.lets_edit(id, user))
     and adjustments.all_changes(before.adjustments, ((id, _), _, _) => before.lets_edit(id, user))
     and commitments.all_changes(before.commitments, ((id, _), old_row, new_row) => {
@@ -191,6 +211,7 @@ fn is_permitted(before: State, after: State, user: Str) -> Bool {
         or (before.role(id, user) is not none and is_writers_report(old_row, new_row, user))
     })
     and published.all_changes(before.published, ((id, _), _, _) => before.lets_edit(id, user))
+    and tallies.all_changes(before.tallies, (id, _, _) => before.lets_edit(id, user))
     and deletions.all_changes(before.deletions, (id, _, _) => before.lets_edit(id, user))
     and roles.all_changes(before.roles, ((id, member), _, role) => {
       is_leaving = member == user and role is none
@@ -255,6 +276,13 @@ fn is_fresh(before: State, after: State) -> Bool {
   after.published.all_changes(before.published, ((id, date), _, row) => {
     stored = row else return true
     open(stored).items.all(item => not before.has_expired(id, item.commitment, date))
+  })
+}
+
+fn is_tallied(before: State, after: State, now: Moment) -> Bool {
+  after.published.all_changes(before.published, ((id, _), _, row) => {
+    stored = row else return true
+    after.tally(id).items_at(now) == before.tally(id).items_at(now) + open(stored).items.size
   })
 }
 

@@ -1,5 +1,6 @@
 // These tests break the store's rules on purpose. The routes never do, so nothing else would notice
 // if a rule were weakened or removed.
+import ./allowance { Allowance }
 import ./calendar { Issue }
 import ./samples { every_issues, issue_on, march, mondays, notice, promise, skipped }
 
@@ -66,11 +67,22 @@ test "a contributor can change only the material of what they write" {
   ) == (user == "bo" and writer == "bo" and not is_lengthened)
 }
 
+// Saves the issue under its date, and counts its items.
+fn save_issue(edit state: State, list: RunningList) {
+  state.published.put(("n", list.issue.date), Private("n", list))
+  tally = state.tally("n")
+      .plus(list.items.size, Moment.epoch(), Allowance { items_per_day: 10 }) catch _ {
+    panic("these tests publish only a few items")
+  }
+
+  state.tallies.put("n", tally)
+}
+
 // Runs the sample's commitment in issue 1, and saves either or both of the rows that this changes.
 fn publish(edit state: State, saves_issue: Bool = true, saves_commitment: Bool = true) {
   var list = RunningList(issue_on(1, day: 1)), commitment = promise(every_issues(3))
   expect list.add("c", edit commitment, march(1)) is none
-  if saves_issue { state.published.put(("n", march(1)), Private("n", list)) }
+  if saves_issue { save_issue(edit state, list) }
   if saves_commitment { state.commitments.put(("n", "c"), Private("n", commitment)) }
 }
 
@@ -88,6 +100,13 @@ test "a commitment moves on exactly when an editor publishes it" {
   expect not is_allowed("ann", state => state.commitments.put(("n", "c"), rescheduled))
 }
 
+test "a published issue's items have to be counted" {
+  expect not is_allowed("ann", state => {
+    publish(edit state)
+    state.tallies.remove("n")
+  })
+}
+
 test "an instalment can't run twice, in one issue or in two" {
   expect not is_allowed("ann", state => {
     publish(edit state, saves_issue: false)
@@ -97,7 +116,7 @@ test "an instalment can't run twice, in one issue or in two" {
       expect list.add("c", edit stale, march(1)) is none
     }
 
-    state.published.put(("n", march(1)), Private("n", list))
+    save_issue(edit state, list)
   })
 
   var before = sample_state()
@@ -105,11 +124,7 @@ test "an instalment can't run twice, in one issue or in two" {
   var stale = promise(every_issues(3))
   publish(edit before)
   expect again.add("c", edit stale, march(1)) is none
-  expect not is_allowed_from(
-    before,
-    "ann",
-    state => state.published.put(("n", march(15)), Private("n", again)),
-  )
+  expect not is_allowed_from(before, "ann", state => save_issue(edit state, again))
 }
 
 test "a published issue takes the next number, and isn't skipped" {
@@ -137,7 +152,7 @@ test "a published issue can't carry a notice that has expired" {
   fair.run_in(list.issue)
   expect (day == 15) == is_allowed_from(before, "ann", state => {
     state.commitments.put(("n", "c"), Private("n", fair))
-    state.published.put(("n", march(day)), Private("n", list))
+    save_issue(edit state, list)
   })
 }
 
@@ -208,5 +223,5 @@ test "removing a newsletter leaves none of its rows" {
   delete_sample(edit state)
   expect state.newsletters.size() == 0 and state.roles.size() == 0 and state.published.size() == 0
   expect state.adjustments.size() == 0 and state.commitments.size() == 0
-  expect state.deletions.size() == 0
+  expect state.tallies.size() == 0 and state.deletions.size() == 0
 }
