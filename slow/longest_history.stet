@@ -61,7 +61,12 @@ fn check_heavy_history(api: web.Client) {
 fn main() {
   program = settings.program("PROGRAM") else panic("PROGRAM isn't set")
   url = settings.url("URL") else panic("URL isn't set")
-  options = exec.Start { output: :pipe, overrides: exec.any_environment() }
+  options = exec.Start {
+    output: :pipe,
+    settings: [exec.EnvVar { name: "ITEMS_PER_DAY", value: "20000000" }],
+    overrides: exec.any_environment(),
+  }
+
   :started(server) = exec.start(program, options) else panic("the server didn't start")
   if Exec.stream(server, :output)?.next() is none { panic("the server didn't start") }
 

@@ -11,6 +11,7 @@ import server/members
 import server/private_rows
 import server/saved_state
 import ./access
+import ./allowance { Allowance }
 import ./routes/accounts
 import ./routes/newsletters
 import ./routes/people
@@ -49,6 +50,9 @@ fn main() {
   host = settings.host("HOST") else "127.0.0.1"
   port = settings.port("PORT") else 8080
 
+  // It has to leave room for the largest issue.
+  items_per_day = settings.int("ITEMS_PER_DAY", min: 1000) else 10_000
+
   http_config = http.Config {
     max_body: 65_536,
     logged_params: ["id"],  // The log shows each write's :id, so it mustn't be a secret.
@@ -59,15 +63,17 @@ fn main() {
   with saved_state.Store = database.open() {
     // Up to four cores serve requests, and share the store.
     cores.each(config.core_count(port), _ => {
-      http.serve(
-        host,
-        port,
-        http_config,
-        sign_in,
-        http.coded_errors,
-        add_routes,
-        store: database.upkeep(),
-      )
+      with settings.Given = settings.give(Allowance { items_per_day }) {
+        http.serve(
+          host,
+          port,
+          http_config,
+          sign_in,
+          http.coded_errors,
+          add_routes,
+          store: database.upkeep(),
+        )
+      }
     })
   }
 }

@@ -2,11 +2,13 @@
 import error
 import format { Flat }
 import json { Json }
+import settings
 import time { Date }
 import server/http { Created, Reply, Request, Response, SignedIn }
 import server/private_rows { Private }
 import server/verbs { Verbs }
 import /src/access { Viewer }
+import /src/allowance { Allowance }
 import /src/calendar { Calendar, Issue }
 import /src/commitment { Commitment }
 import /src/planner
@@ -31,9 +33,11 @@ data Publication { date: Day, commitments: List<Text>? }
 Publication is Json { null_is_none = false }
 
 fn publish(caller: SignedIn<Text>, request: Request, id: Str, sent: Publication) -> Response {
+  daily = settings.Given<Allowance>.get()
   database.write(request, caller, (state, tx) => {
     editor = access.editor_for(state, tx, id)
     list = compose(edit state, editor, sent, tx.now)
+    state.tallies.put(id, state.tally(id).plus(list.items.size, tx.now, daily))
     state.published.insert((id, sent.date), Private(id, list))
     drop_adjustments(edit state, id, through: sent.date)
     Created(view(list)).respond()

@@ -1,8 +1,9 @@
 import tasks
 import server/scenarios { TestClient, day, wait }
+import /src/samples { march }
 import /src/scenes {
-  book_fair, enter, garden_column, pluck, publish_chosen, publish_plan, sign_up, sponsor,
-  start_weekly, with_server,
+  add_person, book_fair, enter, garden_column, pluck, publish_chosen, publish_plan, sign_up,
+  sponsor, start_weekly, with_server,
 }
 
 with scenarios
@@ -137,5 +138,30 @@ test "whatever fails, an acknowledged issue is kept and a retry doesn't run anyt
 
     expect publish_plan(retrying, path, "2027-03-01").status() == 201
     expect ann.get(ad).int_at("next.instalment") == 2
+  })
+}
+
+test "editors share a newsletter's daily allowance, and go on when it says to retry" {
+  set_time_limit(120s)
+  with_server(() => {
+    (ann, bo) = (sign_up("ann"), sign_up("bo"))
+    (path, other) = (start_weekly(ann), start_weekly(ann))
+    _ = add_person(ann, path, bo, "editor")
+    brief = `{"title":"Brief","words":1,"cadence":{"issues":{"every":1,"from":1}}}`
+    briefs = List.filled_by(100, _ => enter(ann, path, brief))
+    for week in 0..100 {
+      expect publish_plan(ann, path, "{march(1 + 7 * week)}").status() == 201
+    }
+
+    next = "{march(701)}"
+    refused = publish_plan(bo, path, next)
+    expect refused.status() == 429 and ann.get(briefs[0]).int_at("next.instalment") == 101
+    _ = enter(ann, other, brief)
+    expect publish_plan(ann, other, "2027-03-01").status() == 201
+
+    wait(
+      Duration.from_seconds(refused.header("retry-after").to_int() else panic("it's in seconds"))
+    )
+    expect publish_plan(bo, path, next).int_at("items.size") == 100
   })
 }
