@@ -84,3 +84,21 @@ test "a writer who has left keeps their commitments, but can't be given more" {
     expect ann.patch(enter(ann, path, sponsor), to_bo).text_at("field") == "writer"
   })
 }
+
+test "a new writer isn't held to the old one's delay, and what's ready stays ready" {
+  with_server(() => {
+    (ann, bo, cy) = (sign_up("ann"), sign_up("bo"), sign_up("cy"))
+    path = start_weekly(ann)
+    for person in [bo, cy] { _ = add_person(ann, path, person, "contributor") }
+    column = commission(ann, path, bo, lead_days: 0)
+    expect bo.put("{column}/instalments/1", `{"material":{"expected":"2027-12-01"}}`).status()
+      == 200
+    expect bo.put("{column}/instalments/2", ready).status() == 200
+    owed = "{path}/deadlines?issues=3"
+    expect ann.patch(column, `{"words":250}`).status() == 200
+    expect cy.get(owed).int_at("deadlines.size") == 0
+
+    expect ann.patch(column, json.object().put("writer", id_of(cy)).finish()).status() == 200
+    expect pluck(cy.get(owed), "deadlines", "deadline") == ["2027-03-01", "2027-03-15"]
+  })
+}
