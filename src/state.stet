@@ -178,6 +178,8 @@ pub State is saved_state.Stored {
     )
     proved require kept_due_points
 
+    tx.guard_rule("a new writer inherits no delay", passes_on_no_delay(before, after))
+
     removed = before.published.size() - after.published.size()
     tx.guard_rule("issues are removed a batch at a time", removed <= most_issues_removed)
 
@@ -292,6 +294,15 @@ fn keeps_due_points(before: State, after: State) -> Bool {
     (was, now) = (open(old_stored), open(new_stored))
     now.cadence == was.cadence
       and (now.runs == was.runs or (now.runs == was.runs + 1 and after.has_published(key, now)))
+  })
+}
+
+fn passes_on_no_delay(before: State, after: State) -> Bool {
+  after.commitments.all_changes(before.commitments, (_, old_row, new_row) => {
+    (some(old_stored), some(new_stored)) = (old_row, new_row) else return true
+    now = open(new_stored)
+    now.terms.writer == open(old_stored).terms.writer
+      or not now.material.any((_, report) => report is :expected(_))
   })
 }
 

@@ -67,6 +67,19 @@ test "a contributor can change only the material of what they write" {
   ) == (user == "bo" and writer == "bo" and not is_lengthened)
 }
 
+test "an expected date can't be kept for another writer" {
+  var before = sample_state(), commitment = promise(every_issues(3))
+  commitment.terms.writer = "bo"
+  commitment.material[1] = :expected(march(20))
+  before.commitments.put(("n", "c"), Private("n", commitment))
+
+  writer = each("bo", "ann")
+  commitment.terms.writer = writer
+  row = Private("n", commitment)
+  expect is_allowed_from(before, "ann", state => state.commitments.put(("n", "c"), row))
+    == (writer == "bo")
+}
+
 // Saves the issue under its date, and counts its items.
 fn save_issue(edit state: State, list: RunningList) {
   state.published.put(("n", list.issue.date), Private("n", list))
