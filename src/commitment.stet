@@ -104,6 +104,12 @@ pub fn Commitment.new(take terms: Terms, take cadence: Cadence) -> Commitment {
   Commitment { terms, cadence }
 }
 
+// An expected date is one writer's word, so it goes with them. What's ready is already in hand.
+pub fn Commitment.change_terms(edit self, take terms: Terms) {
+  if terms.writer != @terms.writer { @material.retain((_, report) => report is :ready) }
+  @terms = terms
+}
+
 pub fn Commitment.next_instalment(self) -> Int { @runs + 1 }
 
 // An instalment can run from its due point on, and is late after `latest`.

@@ -92,7 +92,7 @@ fn change(
     // allow(mass-assignment): editors may change all of the terms.
     terms = patch.applied_to(commitment.terms)
     if terms.writer != commitment.terms.writer { check_writer(state, id, terms) }
-    commitment.terms = terms
+    commitment.change_terms(terms)
     check_delay(commitment)
 
     state.commitments.put((id, commitment_id), Private(id, commitment))
