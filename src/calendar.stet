@@ -70,7 +70,7 @@ spec fn goes_out(rhythm: Rhythm, adjustment: Adjustment?, date: Date) -> Bool {
   (rhythm.falls_on(date) or adjustment?.is_special == true) and adjustment?.is_skipped != true
 }
 
-spec fn Calendar.has_issue_coming(self, date: Date) -> Bool {
+pub spec fn Calendar.has_issue_coming(self, date: Date) -> Bool {
   date >= @start and goes_out(@rhythm, @adjustments.get(date), date)
 }
 

@@ -142,7 +142,7 @@ pub State is saved_state.Stored {
     kept_history = tx.keeps_rule("a published issue never changes", keeps_history(before, after))
     proved require kept_history
 
-    // The next five rules are about new issues, and would slow the removal of a batch.
+    // The next six rules are about new issues, and would slow the removal of a batch.
     adds_none = after.published.all_changes(before.published, (_, _, row) => row is none)
     kept_calendar = tx.keeps_rule(
       "a published issue isn't skipped, and has its date's word limit",
@@ -155,6 +155,8 @@ pub State is saved_state.Stored {
       adds_none or is_numbered(before, after),
     )
     proved require kept_numbers
+
+    tx.guard_rule("issues are published in date order", adds_none or is_latest(before, after))
 
     kept_runs = tx.keeps_rule(
       "an issue carries only next instalments, and uses them up",
@@ -260,6 +262,12 @@ fn is_numbered(before: State, after: State) -> Bool {
     stored = row else return true
     number = open(stored).issue.number
     number == before.published.count_under(id) + 1 and number == after.published.count_under(id)
+  })
+}
+
+fn is_latest(before: State, after: State) -> Bool {
+  after.published.all_changes(before.published, ((id, date), _, row) => {
+    row is none or after.published.all().under(id).after((id, date)).count() == 0
   })
 }
 

@@ -147,6 +147,14 @@ test "a published issue takes the next number, and isn't skipped" {
   expect not is_allowed("ann", state => for day in [1, 15] { publish_empty(edit state, 1, day) })
 }
 
+test "an issue can't be dated before its newsletter's latest" {
+  var before = sample_state()
+  publish_empty(edit before, 1, day: 15)
+  before.published.put(("o", march(29)), Private("o", RunningList(issue_on(1, day: 29))))
+  day = each(14, 16)
+  expect is_allowed_from(before, "ann", state => publish_empty(edit state, 2, day)) == (day == 16)
+}
+
 test "a published issue has its own date, and that date's word limit" {
   var before = sample_state()
   before.adjustments.put(("n", march(15)), Private("n", Adjustment { word_limit: 400 }))

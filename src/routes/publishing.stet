@@ -125,6 +125,9 @@ spec fn has_run(before: State, after: State, id: Str, item: Item, issue: Issue) 
   before.commitment(id, item.commitment) is some(was)
     and after.commitment(id, item.commitment) is some(now)
     and not was.has_expired_by(issue.date)
+    and was.cadence.wants_place(item.instalment, issue)
+    and was.terms.spacing.allows(was.last_run, issue)
+    and (was.terms.writer is none or was.material.get(item.instalment) is some(:ready))
     and item.is_instalment_of(was)
     and was.runs + 1 == item.instalment
     and now.runs == item.instalment
@@ -146,6 +149,16 @@ fn drop_adjustments(edit state: State, id: Str, through: Date) {
 
 // That's the next coming issue, or one whose date passed before anyone recorded it.
 fn issue_to_publish(calendar: Calendar, date: Date) -> Issue {
+  claim if succeeds {
+    calendar.is_scheduled(date) and not (calendar.published.last() is some(last) and date <= last)
+  }
+
+  claim if succeeds {
+    every coming: Date {
+      if calendar.has_issue_coming(coming) { date <= coming }
+    }
+  }
+
   check_open(calendar, date)
   if not calendar.is_scheduled(date) { fail error.not_found("that date has no issue") }
   if calendar.adjustment(date).is_skipped {
