@@ -56,7 +56,7 @@ api $N/published --json '{"date":"2030-04-01"}'
 | `POST N/published` | Records that the issue of `{date}` went out as planned, or with a list of `commitments` ids |
 | `GET N/published` | Lists published issues, newest first. For more, pass the reply's `next` as `?from=` |
 
-The issues, the plan and the deadlines look 8 issues ahead, or up to `?issues=60`. An error is `{error, message, field?}`.
+The issues, the plan and the deadlines look 8 issues ahead, or up to `?issues=60`. An error is `{error, message, field?}`. If an item can't be published, the field `commitments[2]` is the third that was listed, or with no list, the third of that issue's planned `items`.
 
 ## Commitments
 
@@ -66,15 +66,17 @@ A **cadence** is `{"issues":{"every":3,"from":NUMBER}}`, `{"dates":RHYTHM}` or `
 
 - `allowed_delay` is how long an instalment may wait before it's late, in its cadence's issues or days. It's 0 by default.
 - `spacing` is `{issues?, days?}`, the least distance from one run to the next.
-- `writer` is a member's id, and their deadline is `lead_days` before the issue. A plan counts on their material until the deadline passes, or they say that it's expected later. Only material that's ready can be published. With no writer, it's always ready.
+- `writer` is a member's id, and their deadline is `lead_days` before the issue. A plan counts on their material until the deadline passes, or they say that it's expected later. Only material that's ready can be published. With no writer, it's always ready. Changing the writer drops their expected dates, and keeps what's ready.
 
-Each issue is offered to what's due in this order: notices that would expire before the next issue, then whatever runs out of time soonest, then what has waited longest, then what was entered first. What doesn't fit is postponed.
+Each issue is offered to what's due in this order: notices that would expire before the next issue, then whatever runs out of time soonest, then what has waited longest, then what was entered first. Time is counted in issues here, so two dates between the same issues are a tie. What doesn't fit is postponed.
 
 A broken promise's `outcome` is `runs_late`, `expires` or `not_planned`, and its `count` is how many instalments in a row it stands for. Its `reason` is `no_room`, `spacing`, `material`, `backlog` (an earlier instalment was ahead of it) or `no_issue` (no coming issue is in time).
 
 A plan reports only promises whose time has run out by the first issue after it, so look further ahead to see later ones.
 
 A newsletter can have 1,000 people, 1,000 commitments, 1,000 unpublished issues that are skipped, resized or added, and 20,000 published ones. A member can be in 100 newsletters, and report 100 instalments ahead.
+
+A newsletter can publish 10,000 items in a day, which is 24 hours from the first issue that counts toward it. Past that it gets 429, with a `Retry-After`. To enter a long history at once, start the server with a higher `ITEMS_PER_DAY`. All data is kept in memory, at up to 400 bytes for each published item.
 
 ## What's proved, checked and tested
 
@@ -96,7 +98,12 @@ Those are about the planner's answers. It's also proved that the commitments, sk
 - A published issue never changes, and goes only when its newsletter is deleted.
 - A new one takes the next number, isn't skipped, keeps to its date's word limit and has no expired notice.
 - It carries only next instalments, each once, and uses them up. A commitment's due point moves only when its instalment is published.
+- Every published item is counted against the day's allowance. That the route applies the right limit is only tested.
 - Only editors change a newsletter, with the two exceptions above.
+
+**Proved of the code that publishes,** which a new route could go around
+- Each item is due, keeps its spacing, and has its material ready if it has a writer.
+- The check on the date accepts only one that has an issue, is after the latest published one, and passes over no coming issue. That the route gives it the saved rhythm and today's date is only tested.
 
 **Proved about who sees what**
 - A route can open a newsletter's settings, issues and commitments only for one of its people.
@@ -104,8 +111,10 @@ Those are about the planner's answers. It's also proved that the commitments, sk
 
 **Only checked on each change,** which is refused otherwise
 - The quotas, and that a newsletter keeps an editor.
+- Issues are published in date order, and a new writer inherits no expected date.
+- One change removes at most 50 of a deleted newsletter's issues.
 
 **Only tested**
 - The order of urgency, and the details of broken promises. A plain model gives whole plans, reports and deadlines to compare with, both for the planner and for the server as it's edited and restarted.
-- That a valid request is accepted, and that issues are published only in date order, on their dates and with material that's ready.
+- That a valid request is accepted, that all of a deleted newsletter's rows go, and that a repeated request shows nothing to someone who has lost the newsletter.
 - Today's date in a time zone, the routes and their JSON, and what survives races, crashes and disk faults.
