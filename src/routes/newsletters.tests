@@ -1,4 +1,4 @@
-import server/scenarios { anonymous, becomes_true, kill, start, stored_rows }
+import server/scenarios { anonymous, becomes_true, kill, set_disk_fault, start, stored_rows, wait }
 import /src/samples { march }
 import /src/scenes { enter, publish_plan, sign_up, sponsor, start_weekly, weekly, with_server }
 
@@ -60,6 +60,24 @@ test "however a newsletter ends, all of its rows go and no other's do, even acro
     start([])
     expect becomes_true(1m, () => not has_rows(id))
     expect bo.get("{other}/published").int_at("issues.size") == 1
+  })
+}
+
+test "a deletion that the disk refuses loses nothing, and works once there's room" {
+  with_server(() => {
+    ann = sign_up("ann")
+    path = start_weekly(ann)
+    id = ann.get(path).text_at("id")
+    expect publish_plan(ann, path, "2027-03-01").status() == 201
+
+    set_disk_fault(:full)
+    expect ann.delete(path).status() == 507
+    set_disk_fault(:ok)
+    wait(1m)
+    expect ann.get("{path}/published").int_at("issues.size") == 1
+
+    expect ann.delete(path).status() == 204
+    expect becomes_true(1m, () => not has_rows(id))
   })
 }
 
