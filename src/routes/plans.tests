@@ -1,7 +1,11 @@
-import server/scenarios { day, wait }
+import json
+import server/scenarios { TestClient, day, wait }
+import /src/commitment { Commitment }
+import /src/rhythm { Monthly }
+import /src/samples { every_issues, march, notice, promise }
 import /src/scenes {
-  add_person, book_fair, commission, enter, garden_column, id_of, pluck, ready, sign_up, sponsor,
-  start_weekly, with_server,
+  add_person, book_fair, commission, enter, garden_column, id_of, pluck, publish_plan, ready,
+  sign_up, sponsor, start_weekly, with_server,
 }
 
 with scenarios
@@ -79,5 +83,102 @@ test "writers' deadlines follow the plan, and end when the material is ready" {
     _ = commission(ann, path, ann, lead_days: 11)
     expect pluck(bo.get(owed), "deadlines", "deadline")
       == ["2027-03-04", "2027-03-11", "2027-03-12", "2027-03-19"]
+  })
+}
+
+// Starts a weekly with these titles and commitments, and returns its path.
+fn start_with(editor: TestClient, commitments: [(Text, Commitment)]) -> Text {
+  path = start_weekly(editor)
+  for (title, commitment) in commitments {
+    body = json.object()
+      .put("title", title)
+      .put("words", commitment.terms.words)
+      .put("allowed_delay", commitment.terms.allowed_delay)
+      .put("cadence", commitment.cadence)
+    _ = enter(editor, path, body.finish())
+  }
+
+  path
+}
+
+fn resize(editor: TestClient, path: Str, day_of_march: Int, word_limit: Int) {
+  body = json.object().put("word_limit", word_limit).finish()
+  expect editor.patch("{path}/issues/{march(day_of_march)}", body).status() == 200
+}
+
+// Each issue's day and titles, and then what's broken, as in "01:Fair 08: Garden/expires/no_room".
+fn outline(client: TestClient, path: Str, issue_count: Int = 3) -> Text {
+  plan = client.get("{path}/plan?issues={issue_count}")
+  issues = List.filled_by(issue_count, at => {
+    titles = pluck(plan, "issues.{at}.items", "title")
+    "{plan.text_at("issues.{at}.date").last_bytes(2)}:{titles.join(",")}"
+  })
+
+  broken = List.filled_by(plan.int_at("broken_promises.size"), at => {
+    ["title", "outcome", "reason"]
+      .map(field => plan.text_at("broken_promises.{at}.{field}"))
+      .join("/")
+  })
+
+  (issues + broken).join(" ")
+}
+
+test "a notice waits for a special edition only if that's big enough for it" {
+  with_server(() => {
+    ann = sign_up("ann")
+    path = start_with(ann, [
+      ("Garden", promise(every_issues(3), words: 600)),
+      ("Fair", promise(notice(1, 5), words: 500)),
+    ])
+    expect ann.post("{path}/issues", `{"date":"2027-03-03","word_limit":100}`).status() == 201
+    expect outline(ann, path) == "01:Fair 03: 08:Garden Garden/runs_late/no_room"
+
+    resize(ann, path, 3, word_limit: 499)
+    expect outline(ann, path) == "01:Fair 03: 08:Garden Garden/runs_late/no_room"
+    resize(ann, path, 3, word_limit: 500)
+    expect outline(ann, path) == "01:Garden 03:Fair 08:"
+  })
+}
+
+test "small issues past the end of the plan count, and so they do for publishing" {
+  with_server(() => {
+    ann = sign_up("ann")
+    path = start_with(ann, [
+      ("Garden", promise(every_issues(3), words: 600)),
+      ("Fair", promise(notice(1, 16), words: 500)),
+    ])
+    for small in [8, 15] { resize(ann, path, small, word_limit: 300) }
+    expect outline(ann, path, issue_count: 1) == "01:Fair Garden/not_planned/no_room"
+
+    plan = ann.get("{path}/plan?issues=1")
+    expect pluck(plan, "issues.0.postponed", "reason") == ["no_room"]
+    expect plan.text_at("issues.0.postponed.0.commitment")
+      == plan.text_at("broken_promises.0.commitment")
+    expect pluck(publish_plan(ann, path, "2027-03-01"), "items", "title") == ["Fair"]
+  })
+}
+
+test "a sponsor doesn't wait for a special edition that's too small for it" {
+  with_server(() => {
+    ann = sign_up("ann")
+    monthly = Monthly { on: [1], from: march(1) }
+    path = start_with(ann, [
+      ("Garden", promise(every_issues(3), words: 500, delay: 1)),
+      ("Sponsor", promise(:dates(:monthly(monthly)), words: 600, delay: 3)),
+    ])
+    expect ann.post("{path}/issues", `{"date":"2027-03-03","word_limit":500}`).status() == 201
+    expect outline(ann, path) == "01:Sponsor 03:Garden 08:"
+  })
+}
+
+test "a column doesn't wait for a regular issue that's too small for it" {
+  with_server(() => {
+    ann = sign_up("ann")
+    path = start_with(ann, [
+      ("Recipe", promise(every_issues(3), words: 500, delay: 1)),
+      ("Garden", promise(every_issues(3), words: 600, delay: 1)),
+    ])
+    resize(ann, path, 8, word_limit: 500)
+    expect outline(ann, path) == "01:Garden 08:Recipe 15:"
   })
 }
