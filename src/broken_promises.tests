@@ -35,7 +35,7 @@ test "spacing that's wider than the cadence builds a backlog" {
 }
 
 test "the broken promises and their reasons agree with a plain model" (seed: u32) {
-  world = model.random_world(seed)
+  world = model.random_world(seed, size: each(6, 30))
   calendar = world.calendar()
   plan = planner.plan(calendar, world.commitments(), model.issue_count)
   expect find(calendar, plan).sorted_by(found => found.commitment[..]) == world.broken_promises()

@@ -40,10 +40,11 @@ pub data World {
   features: List<Feature> = [],
 }
 
-// The numbers are small and round, so that ties and exact fits are common.
-pub fn random_world(seed: u32) -> World {
+// The numbers are small and round, so that ties and exact fits are common. `size` limits the
+// adjustments and the features, and it takes many of both for an issue's size to decide anything.
+pub fn random_world(seed: u32, size: Int = 6) -> World {
   var rng = random.new(seed), adjustments = Map<Int, Adjustment>()
-  for _ in 0..rng.below(6) {
+  for _ in 0..rng.below(size) {
     is_special = rng.below(2) == 0
     day = if is_special { 2 + rng.below(45) } else { 8 + 7 * rng.below(6) }
     adjustments[day] = Adjustment {
@@ -53,7 +54,7 @@ pub fn random_world(seed: u32) -> World {
     }
   }
 
-  features = List.filled_by(rng.below(7), at => random_feature("{at}", "bo", edit rng))
+  features = List.filled_by(rng.below(size + 1), at => random_feature(at.zero_pad(2), "bo", edit rng))
   published: List<Int> = if rng.below(2) == 0 { [1] } else { [] }
   var world = World { today: 1 + rng.below(12), published, adjustments, features }
   for slot in world.slots()[..published.size] {
@@ -214,10 +215,12 @@ pub fn World.plan(self) -> List<Filled> {
     for at, feature in features {
       if not feature.is_due(slot) { continue }
 
-      not_late = slots.count(other => feature.lateness(feature.next(), other) <= feature.delay)
+      in_time = slots.filter(other => feature.lateness(feature.next(), other) <= feature.delay)
+      usable = in_time.filter(other => other.number >= slot.number and other.limit >= feature.words)
+      runs_out = usable.last()?.number else in_time.size
       not_due = slots.count(other => feature.lateness(feature.next(), other) < 0)
-      rank = if feature.kind is :notice and not_late == slot.number { 0 } else { 1 }
-      queue.push((rank, not_late, not_due, at))
+      rank = if feature.kind is :notice and runs_out == slot.number { 0 } else { 1 }
+      queue.push((rank, runs_out, not_due, at))
     }
 
     var filled = Filled { issue: slot.issue() }

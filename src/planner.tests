@@ -1,3 +1,4 @@
+import ./calendar { Adjustment }
 import ./commitment { Spacing }
 import ./model { Filled }
 import ./samples {
@@ -88,11 +89,51 @@ test "material is counted on until its deadline, and after that only if it's rea
 }
 
 test "the running lists and what's postponed agree with a plain model" (seed: u32) {
-  world = model.random_world(seed)
+  world = model.random_world(seed, size: each(6, 30))
   issues = plan(world.calendar(), world.commitments(), model.issue_count).issues
   expect world.plan() == issues.map(planned => Filled {
     issue: planned.list.issue,
     items: planned.list.items,
     postponed: planned.postponed,
   })
+}
+
+// Whether one of these issues is both in time for the next instalment and big enough for it.
+fn has_chance_in(issues: [Issue], commitment: Commitment) -> Bool {
+  window = commitment.window() else return false
+  issues.any(issue => {
+    issue.word_limit >= commitment.terms.words and not window.latest.is_passed_by(issue)
+  })
+}
+
+test "nothing loses its last chance to something that had another" (seed: u32) {
+  world = model.random_world(seed, size: each(6, 30))
+  calendar = world.calendar()
+  coming = calendar.coming(40)
+  var commitments = world.commitments()
+  for at, planned in plan(calendar, commitments, model.issue_count).issues {
+    PlannedIssue { list, postponed } = planned
+    later = coming[at + 1..]
+    cannot_wait = list.items.filter(item => not has_chance_in(later, commitments[item.commitment]))
+    room = list.issue.word_limit - cannot_wait.sum(item => item.words)
+    for held in postponed.filter(entry => entry.reason is :no_room) {
+      commitment = commitments[held.commitment]
+      expect commitment.terms.words > room or has_chance_in(later, commitment)
+    }
+
+    for item in list.items { commitments[item.commitment].run_in(list.issue) }
+  }
+}
+
+// Commitments that count issues are left out, since even the smallest issue moves their clock.
+test "a special edition that's too small for anything doesn't change an earlier issue" (seed: u32) {
+  var world = model.random_world(seed, size: 12)
+  world.features.retain(feature => feature.kind is not :by_issues)
+  expected = plan(world.calendar(), world.commitments(), 1).issues[0].list
+  for day in world.coming()[0].day + 1..45 {
+    if world.calendar().is_scheduled(march(day)) { continue }
+
+    world.adjustments[day] = Adjustment { is_special: true, word_limit: 99 }
+    expect plan(world.calendar(), world.commitments(), 1).issues[0].list == expected
+  }
 }
