@@ -3,7 +3,7 @@
 ## Open questions
 - **Does a special edition count as an issue?** Here it does. It takes a number, advances issue-based clocks and may carry anything that's due.
 - **When is the next instalment due after a late one?** Here, where it always was, so a sponsor still gets every slot. Missed instalments are made up oldest first, and the spacing rule keeps them apart. There's no way to waive one, short of withdrawing the commitment. So one skip makes a weekly's weekly sponsor late in every later issue, until a special edition lets it catch up. The alternative is to let an editor waive an instalment.
-- **What gives way when space is short?** Here a notice that will have expired by the next issue goes first, since anything else can still run late. Sponsors have no priority over columns. Whether it would fit in that next issue isn't looked at, so adding a 100-word special edition can cost a longer notice its place, and it's then reported as expiring. The alternative is to count only issues that are big enough for it.
+- **What gives way when space is short?** Here a notice that has no later issue goes first, since anything else can still run late. Sponsors have no priority over columns.
 - **Who may sign up, and how much may they store?** Here anyone who can reach the server may. The limits slow a member down, but the quotas still allow 8 GB for a newsletter, and once memory is full nobody can add anything. The alternative is sign-up by invitation, or a total for each member.
 - **Should a member have to agree to join a newsletter?** Here they don't. So anyone who has seen their id can use up their 100 places, and they can't start or join another until they leave one. The alternative is an invitation that they accept.
 - **What becomes of a skip when the rhythm changes?** Here skips, limits and special editions stay on their dates. So a cancelled special edition skips a regular issue that moves onto its date. A skip or a limit whose date no longer has an issue isn't listed and can't be undone, and counts toward the 1,000 until a later issue is published. The alternative is to drop both kinds when the rhythm changes.
@@ -16,6 +16,7 @@
 5. No promise is broken silently: whatever the plan can't run in time is reported.
 6. A published issue never changes, and no instalment runs twice.
 7. Only a newsletter's people see it. Only its editors change it, except that a writer reports on their own material.
+8. An instalment never gives up its place on account of a later issue that is too small for it.
 
 ## Other rules
 - Any editor who knows a member's id can add them, and then sees their name. Ids can't be guessed, and anyone can leave, except a newsletter's last editor.

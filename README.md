@@ -68,11 +68,13 @@ A **cadence** is `{"issues":{"every":3,"from":NUMBER}}`, `{"dates":RHYTHM}` or `
 - `spacing` is `{issues?, days?}`, the least distance from one run to the next.
 - `writer` is a member's id, and their deadline is `lead_days` before the issue. A plan counts on their material until the deadline passes, or they say that it's expected later. Only material that's ready can be published. With no writer, it's always ready. Changing the writer drops their expected dates, and keeps what's ready.
 
-Each issue is offered to what's due in this order: notices that would expire before the next issue, then whatever runs out of time soonest, then what has waited longest, then what was entered first. Time is counted in issues here, so two dates between the same issues are a tie. What doesn't fit is postponed.
+Each issue is offered to what's due in this order: notices whose time runs out in it, then whatever runs out of time soonest, then what has waited longest, then what was entered first. Time is counted in issues here, so two dates between the same issues are a tie. What doesn't fit is postponed.
+
+An instalment's time runs out in the last issue, from the one being filled on, that's both in time for it and has a word limit of at least its words. That issue may be past the end of the plan, and its other items, spacing and material aren't looked at. If there's no such issue, as for something that's already late, it's the last one that's in time.
 
 A broken promise's `outcome` is `runs_late`, `expires` or `not_planned`, and its `count` is how many instalments in a row it stands for. Its `reason` is `no_room`, `spacing`, `material`, `backlog` (an earlier instalment was ahead of it) or `no_issue` (no coming issue is in time).
 
-A plan reports only promises whose time has run out by the first issue after it, so look further ahead to see later ones.
+A plan reports only promises for which the first issue after it would be too late, so look further ahead to see later ones.
 
 A newsletter can have 1,000 people, 1,000 commitments, 1,000 unpublished issues that are skipped, resized or added, and 20,000 published ones. A member can be in 100 newsletters, and report 100 instalments ahead.
 
@@ -116,5 +118,6 @@ Those are about the planner's answers. It's also proved that the commitments, sk
 
 **Only tested**
 - The order of urgency, and the details of broken promises. A plain model gives whole plans, reports and deadlines to compare with, both for the planner and for the server as it's edited and restarted.
+- That nothing gives up its place for a later issue that's too small for it, on drawn plans.
 - That a valid request is accepted, that all of a deleted newsletter's rows go, and that a repeated request shows nothing to someone who has lost the newsletter.
 - Today's date in a time zone, the routes and their JSON, and what survives races, crashes and disk faults.

@@ -5,6 +5,7 @@ import time { Date }
 import ./newsletter { Newsletter }
 import ./rhythm { Rhythm }
 import ./units { add_days, Words }
+import ./word_limits { WordLimits }
 
 // How the editors have changed one date from what the newsletter's settings give it.
 pub data Adjustment {
@@ -149,6 +150,17 @@ pub fn Calendar.last_number_by(self, date: Date) -> Int {
   if date < @start { return count_through(@published, date) }
   regular = @rhythm.count_through(date) - @rhythm.count_before(@start)
   @published.size + regular + count_through(@added, date) - count_through(@dropped, date)
+}
+
+// The limits of all the coming issues. One that's set for a date with no such issue has no effect.
+pub fn Calendar.word_limits(self) -> WordLimits {
+  resized = @adjustments.filter_map((date, adjustment) => {
+    word_limit = try adjustment.word_limit
+    if date < @start or adjustment.is_skipped or not @is_scheduled(date) { return none }
+    (@last_number_by(date), word_limit)
+  })
+
+  WordLimits(@word_limit, resized.sorted())
 }
 
 fn count_through(dates: [Date], last: Date) -> Int { dates.partition_point(date => date <= last) }

@@ -36,3 +36,17 @@ test "counting the issues up to a date agrees with listing them" (
     expect calendar.last_number_by(day) == dates.count(date => date <= day)
   }
 }
+
+test "the word limits by number are those of the coming issues" (
+  adjustments: [(DayOfMarch, Adjustment)],
+  published: [DayOfMarch],
+  today: DayOfMarch,
+) {
+  days = Set.of(published.map(day => Int(day))).keys().sorted()
+  calendar = monday_calendar(adjustments.map(((day, change)) => (Int(day), change)), days, today)
+  limits = calendar.word_limits()
+  for Issue { number, word_limit, .. } in calendar.coming(40) {
+    expect limits.last_big_enough(word_limit, number, number) == number
+    expect limits.last_big_enough(word_limit + 1, number, number) is none
+  }
+}

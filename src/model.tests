@@ -54,7 +54,8 @@ pub fn random_world(seed: u32, size: Int = 6) -> World {
     }
   }
 
-  features = List.filled_by(rng.below(size + 1), at => random_feature(at.zero_pad(2), "bo", edit rng))
+  features =
+    List.filled_by(rng.below(size + 1), at => random_feature(at.zero_pad(2), "bo", edit rng))
   published: List<Int> = if rng.below(2) == 0 { [1] } else { [] }
   var world = World { today: 1 + rng.below(12), published, adjustments, features }
   for slot in world.slots()[..published.size] {

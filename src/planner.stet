@@ -6,6 +6,7 @@ import ./commitment { Commitment, Point }
 import ./running_list { Obstacle, RunningList }
 import ./turn { Turn }
 import ./units { add_days }
+import ./word_limits { WordLimits }
 
 // An instalment that was due in an issue, and had to be left out of it.
 pub data Postponed is Json { commitment: Text, instalment: Int, due: Point, reason: Obstacle }
@@ -49,6 +50,7 @@ pub fn plan(calendar: Calendar, commitments: Map<Text, Commitment>, issue_count:
     Turn.after(result.issues, id, commitment).is_reached_by(result.afterward.get(id))
   }
 
+  limits = calendar.word_limits()
   var afterward = copy commitments, issues = List<PlannedIssue>()
   for issue in calendar.coming(issue_count) {
     invariant every id: Text { afterward.has(id) == commitments.has(id) }
@@ -63,7 +65,7 @@ pub fn plan(calendar: Calendar, commitments: Map<Text, Commitment>, issue_count:
     }
 
     spec working = afterward
-    filled = fill(calendar, issue, edit afterward)
+    filled = fill(calendar, limits, issue, edit afterward)
     prove every id, commitment in commitments {
       Turn.after(issues, id, commitment).is_honored(filled, calendar.today)
         and Turn.after(issues + [filled], id, commitment).is_reached_by(afterward.get(id))
@@ -96,7 +98,12 @@ spec fn has_nothing_expired(list: RunningList, commitments: Map<Text, Commitment
 
 // Offers each due instalment a place, most urgent first. A short one may take room that a longer
 // and more urgent one couldn't use.
-fn fill(calendar: Calendar, issue: Issue, edit commitments: Map<Text, Commitment>) -> PlannedIssue {
+fn fill(
+  calendar: Calendar,
+  limits: WordLimits,
+  issue: Issue,
+  edit commitments: Map<Text, Commitment>,
+) -> PlannedIssue {
   claim result.list.issue == issue
   claim has_nothing_expired(result.list, old commitments)
   claim every id: Text {
@@ -119,7 +126,7 @@ fn fill(calendar: Calendar, issue: Issue, edit commitments: Map<Text, Commitment
   }
 
   var planned = PlannedIssue { list: RunningList(issue), postponed: [] }
-  queue = due_by_urgency(calendar, issue, commitments)
+  queue = due_by_urgency(calendar, limits, issue, commitments)
   for at, id in queue {
     invariant planned.list.issue == issue
     invariant every other, given in old commitments {
@@ -171,6 +178,7 @@ fn PlannedIssue.offer(edit self, id: Text, edit commitment: Commitment, today: D
 // The sort is stable, so a tie goes to the commitment that was entered first.
 fn due_by_urgency(
   calendar: Calendar,
+  limits: WordLimits,
   issue: Issue,
   commitments: Map<Text, Commitment>,
 ) -> List<Text> {
@@ -182,7 +190,7 @@ fn due_by_urgency(
 
   var due = List<(Urgency, Text)>()
   for id, commitment in commitments {
-    if commitment.is_due_in(issue) { due.push((urgency(calendar, issue, commitment), id)) }
+    if commitment.is_due_in(issue) { due.push((urgency(calendar, limits, issue, commitment), id)) }
   }
 
   due.sort_by(entry => entry.0)
@@ -192,19 +200,26 @@ fn due_by_urgency(
 // The least of these is the most urgent. Dates are turned into issue numbers, so that the two
 // clocks can be compared.
 data Urgency {
-  can_run_later: Bool,  // false for a notice that will have expired by the next issue
-  last_in_time: Int,
+  can_run_later: Bool,  // false for a notice whose time runs out in this issue
+  runs_out: Int,  // the last issue that's in time and big enough, or else the last that's in time
   first_due: Int,
 }
 
 Urgency is Ordered
 
-fn urgency(calendar: Calendar, issue: Issue, commitment: Commitment) -> Urgency {
+fn urgency(
+  calendar: Calendar,
+  limits: WordLimits,
+  issue: Issue,
+  commitment: Commitment,
+) -> Urgency {
   window = commitment.window() else panic("what's due has a window")
   last_in_time = last_issue_by(calendar, window.latest)
+  runs_out =
+    limits.last_big_enough(commitment.terms.words, issue.number, last_in_time) else last_in_time
   Urgency {
-    can_run_later: commitment.cadence is not :notice(_) or last_in_time > issue.number,
-    last_in_time,
+    can_run_later: commitment.cadence is not :notice(_) or runs_out > issue.number,
+    runs_out,
     first_due: first_issue_from(calendar, window.due),
   }
 }

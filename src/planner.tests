@@ -51,6 +51,18 @@ test "skipping a notice's last issue brings the notice forward" {
   expect outline(monday_calendar([(8, skipped)]), commitments, 2) == "1:fair 15:essay"
 }
 
+test "a notice that lasts for centuries waits only if one of those issues is big enough" {
+  commitments: List<(Text, Commitment)> = [
+    ("essay", promise(every_issues(9), words: 600)),
+    ("fair", promise(notice(1, 350_000), words: 1500)),
+  ]
+  roomy = Adjustment { word_limit: 2000 }
+  expect outline(monday_calendar([(1, roomy)]), commitments, 2) == "1:fair 8:essay"
+  expect outline(monday_calendar([(1, roomy), (349_994, roomy)]), commitments, 2) == "1:essay 8:"
+  expect outline(monday_calendar([(1, roomy), (350_001, roomy)]), commitments, 2)
+    == "1:fair 8:essay"
+}
+
 test "an issue is filled to the word, with a short item after one that didn't fit" {
   commitments: List<(Text, Commitment)> = [
     ("a", promise(notice(1, 1), words: 600)),

@@ -26,7 +26,7 @@ fn start() -> exec.Child {
   server
 }
 
-// Fills a newsletter's quotas of commitments and special editions, and returns its id.
+// Fills a newsletter's quotas of commitments and resized special editions, and returns its id.
 fn start_largest_newsletter(api: web.Client) -> Text {
   id = api.post_json<Saved>(
     "/newsletters",
@@ -51,7 +51,8 @@ fn start_largest_newsletter(api: web.Client) -> Text {
 
   for i in 0..quota {
     date = time.Date.of(2900 + i / 12, 1 + i % 12, 1) else panic("every month has a first day")
-    _ = api.post("/newsletters/{id}/issues", :json(json.object().put("date", "{date}").finish()))
+    special = json.object().put("date", "{date}").put("word_limit", 1_000_000).finish()
+    _ = api.post("/newsletters/{id}/issues", :json(special))
     _ = api.post("/newsletters/{id}/commitments", :json(commitment))
   }
 
