@@ -1,4 +1,4 @@
-// A slow, plain model of planning, for a newsletter that comes out on Mondays. It counts in days of
+// A slow, plain model of planning, for a newsletter with a weekly rhythm. It counts in days of
 // March, and uses the real code only to build that code's inputs and to hold the answers.
 import random
 import ./broken_promises { BrokenPromise, Reason }
@@ -8,7 +8,7 @@ import ./deadlines { Deadline }
 import ./planner { Postponed }
 import ./rhythm { EveryDays }
 import ./running_list { Item, Obstacle }
-import ./samples { every_issues, march, monday_calendar, notice, promise }
+import ./samples { every_issues, march, notice, promise, weekly_on }
 
 pub const issue_count = 6
 
@@ -35,6 +35,7 @@ pub data Feature {
 
 pub data World {
   today: Int = 1,
+  weekdays: List<Int> = [1],
   published: List<Int> = [],
   adjustments: Map<Int, Adjustment> = Map(),
   features: List<Feature> = [],
@@ -92,7 +93,8 @@ pub fn random_material(edit rng: random.Rng) -> Material {
 }
 
 pub fn World.calendar(self) -> Calendar {
-  monday_calendar(@adjustments.map((day, adjustment) => (day, adjustment)), @published, @today)
+  by_date = Map.of_pairs(@adjustments.map((day, adjustment) => (march(day), adjustment)))
+  Calendar(weekly_on(@weekdays), by_date, @published.map(march), march(@today))
 }
 
 pub fn World.commitments(self) -> Map<Text, Commitment> {
@@ -122,12 +124,36 @@ fn Slot.issue(self) -> Issue {
 
 pub fn World.adjustment(self, day: Int) -> Adjustment { @adjustments.get(day) else Adjustment {} }
 
+fn weekday(day: Int) -> Int { (day - 1) % 7 + 1 }
+
+// Whether the day has a regular issue or a special edition, even one that's skipped.
+pub fn World.has_issue(self, day: Int) -> Bool {
+  @weekdays.has(weekday(day)) or @adjustment(day).is_special
+}
+
+fn World.is_to_come(self, day: Int) -> Bool {
+  @has_issue(day) and day >= @today and @published.all(earlier => earlier < day)
+}
+
+pub fn World.skipped(self) -> List<Int> {
+  @adjustments.keys().sorted().filter(day => @is_to_come(day) and @adjustment(day).is_skipped)
+}
+
+pub fn World.change_rhythm(edit self, weekdays: List<Int>) {
+  gained = weekdays.filter(on => not @weekdays.has(on))
+  @adjustments.retain((day, adjustment) => {
+    not (adjustment.is_special and adjustment.is_skipped and gained.has(weekday(day)))
+  })
+
+  @weekdays = weekdays
+}
+
 // Every issue from the first, until long after any of the plan's deadlines.
 fn World.slots(self) -> List<Slot> {
   var slots = List<Slot>()
   for day in 1..300 {
     Adjustment { is_special, is_skipped, word_limit } = @adjustment(day)
-    goes_out = day >= @today and (day % 7 == 1 or is_special) and not is_skipped
+    goes_out = @is_to_come(day) and not is_skipped
     if goes_out or @published.has(day) {
       slots.push(Slot { number: slots.size + 1, day, limit: word_limit else 1000, is_special })
     }

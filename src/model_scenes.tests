@@ -7,7 +7,7 @@ import ./broken_promises { BrokenPromise }
 import ./calendar { Adjustment }
 import ./deadlines { Deadline }
 import ./model { World, issue_count }
-import ./samples { march }
+import ./samples { march, weekly_on }
 import ./scenes { id_of, log_in, publish_chosen, publish_plan, sign_up, start_weekly, with_server }
 
 type Step =
@@ -17,6 +17,7 @@ type Step =
   | report
   | adjust_issue
   | add_special
+  | change_rhythm
   | publish_plan
   | publish_chosen
   | wait
@@ -27,12 +28,22 @@ type Desk { editor: TestClient, path: Text, world: World = World {}, rng: Rng }
 
 test "the server agrees with a plain model after every edit" (seed: u32) with scenarios {
   set_time_limit(120s)
+  compare_after_each(Step.all, seed)
+}
+
+// Among all the other steps, a rhythm would seldom meet a cancelled special edition.
+test "the server agrees with a plain model as the rhythm changes" (seed: u32) with scenarios {
+  set_time_limit(120s)
+  compare_after_each([:add_special, :adjust_issue, :adjust_issue, :change_rhythm], seed)
+}
+
+fn compare_after_each(steps: [Step], seed: u32) {
   with_server(() => {
     ann = sign_up("ann")
     var desk = Desk { editor: ann, path: start_weekly(ann), rng: random.new(seed) }
     for _ in 0..4 { desk.enter() }
     for _ in 0..30 {
-      desk.take_step(Step.all[desk.rng.below(Step.all.size)])
+      desk.take_step(steps[desk.rng.below(steps.size)])
       desk.compare()
     }
   })
@@ -45,10 +56,14 @@ fn Desk.compare(self) {
     expect plan.int_at("issues.{at}.number") == filled.issue.number
     expect plan.text_at("issues.{at}.date") == "{filled.issue.date}"
     expect plan.int_at("issues.{at}.word_limit") == filled.issue.word_limit
+    expect plan.json_at("issues.{at}.is_special") == "{filled.issue.is_special}"
     expect plan.int_at("issues.{at}.words") == filled.items.sum(item => item.words)
     expect plan.json_at("issues.{at}.items") == json.encode(filled.items)
     expect plan.json_at("issues.{at}.postponed") == json.encode(filled.postponed)
   }
+
+  expect @editor.get("{@path}/issues").json_at("skipped")
+    == json.encode(@world.skipped().map(march))
 
   // Ids sort in the order in which they were made, which is the model's order.
   broken = json.decode<List<BrokenPromise>>(plan.json_at("broken_promises"))
@@ -68,6 +83,7 @@ fn Desk.take_step(edit self, step: Step) {
     :report => @report(at)
     :adjust_issue => @adjust_issue()
     :add_special => @add_special()
+    :change_rhythm => @change_rhythm()
     :publish_plan => @publish(none)
     :publish_chosen => @publish(@world.features[at..].first_items(@rng.below(3)).map(it => it.id))
     :wait => {
@@ -135,20 +151,25 @@ fn Desk.adjust_issue(edit self) {
   body = json.object().put("is_skipped", is_skipped).put("word_limit", word_limit).finish()
   is_open = @world.published.all(earlier => earlier < chosen)
   status = @editor.patch("{@path}/issues/{march(chosen)}", body).status()
-  expect status == if is_open { 200 } else { 409 }
-  if is_open {
+  expect status == if not is_open { 409 } else if @world.has_issue(chosen) { 200 } else { 404 }
+  if status == 200 {
     @world.adjustments[chosen] = Adjustment { ..@world.adjustment(chosen), is_skipped, word_limit }
   }
 }
 
 fn Desk.add_special(edit self) {
   chosen = @world.today + @rng.below(30)
-  is_free = chosen % 7 != 1
-    and not @world.adjustment(chosen).is_special
-    and @world.published.all(earlier => earlier < chosen)
+  is_free = not @world.has_issue(chosen) and @world.published.all(earlier => earlier < chosen)
   body = json.object().put("date", "{march(chosen)}").finish()
   expect @editor.post("{@path}/issues", body).status() == if is_free { 201 } else { 409 }
   if is_free { @world.adjustments[chosen] = Adjustment { is_special: true } }
+}
+
+fn Desk.change_rhythm(edit self) {
+  weekdays = Set.of(List.filled_by(1 + @rng.below(3), _ => 1 + @rng.below(7))).keys().sorted()
+  body = json.object().put("rhythm", weekly_on(weekdays).rhythm).finish()
+  expect @editor.patch(@path, body).status() == 200
+  @world.change_rhythm(weekdays)
 }
 
 fn Desk.publish(edit self, chosen: List<Text>?) {

@@ -13,19 +13,21 @@ pub fn march(day: Int) -> Date {
   date("2027-03-01").plus_days(day - 1) else panic("that's too far")
 }
 
-// A newsletter of 1,000 words that comes out on Mondays.
-pub fn mondays() -> Newsletter {
+// A newsletter of 1,000 words that comes out on these weekdays.
+pub fn weekly_on(on: List<Int>) -> Newsletter {
   Newsletter {
     name: "The Weekly",
-    rhythm: :weekly(Weekly { on: [1], from: march(1) }),
+    rhythm: :weekly(Weekly { on, from: march(1) }),
     word_limit: 1000,
   }
 }
 
+pub fn mondays() -> Newsletter { weekly_on([1]) }
+
 pub const skipped = Adjustment { is_skipped: true }
 pub const special = Adjustment { is_special: true }
 
-// That newsletter's calendar. Each Int is a day of March.
+// The Monday newsletter's calendar. Each Int is a day of March.
 pub fn monday_calendar(
   adjustments: [(Int, Adjustment)] = [],
   published: [Int] = [],

@@ -180,6 +180,12 @@ pub State is saved_state.Stored {
     )
     proved require kept_due_points
 
+    kept_new_issues = tx.keeps_rule(
+      "a new rhythm's issues inherit no cancellation",
+      inherits_no_cancellation(before, after),
+    )
+    proved require kept_new_issues
+
     tx.guard_rule("a new writer inherits no delay", passes_on_no_delay(before, after))
 
     removed = before.published.size() - after.published.size()
@@ -302,6 +308,18 @@ fn keeps_due_points(before: State, after: State) -> Bool {
     (was, now) = (open(old_stored), open(new_stored))
     now.cadence == was.cadence
       and (now.runs == was.runs or (now.runs == was.runs + 1 and after.has_published(key, now)))
+  })
+}
+
+// A regular issue that a change brings to a special edition's date isn't skipped on its account.
+fn inherits_no_cancellation(before: State, after: State) -> Bool {
+  after.newsletters.all_changes(before.newsletters, (id, old_row, new_row) => {
+    (some(old_stored), some(new_stored)) = (old_row, new_row) else return true
+    (was, now) = (open(old_stored).rhythm, open(new_stored).rhythm)
+    after.adjustments.all().under(id).to_list().all((((_, date), row)) => {
+      is_new = now.has(date) and not was.has(date)
+      not (is_new and open(row).is_special and open(row).is_skipped)
+    })
   })
 }
 

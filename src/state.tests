@@ -2,7 +2,7 @@
 // if a rule were weakened or removed.
 import ./allowance { Allowance }
 import ./calendar { Issue }
-import ./samples { every_issues, issue_on, march, mondays, notice, promise, skipped }
+import ./samples { every_issues, issue_on, march, mondays, notice, promise, skipped, weekly_on }
 
 // Ann edits the newsletter "n", and Bo contributes to it.
 fn sample_state() -> State {
@@ -78,6 +78,15 @@ test "an expected date can't be kept for another writer" {
   row = Private("n", commitment)
   expect is_allowed_from(before, "ann", state => state.commitments.put(("n", "c"), row))
     == (writer == "bo")
+}
+
+test "a new rhythm can't take over a cancelled special edition" {
+  var before = sample_state()
+  (day, is_special, is_skipped) = (each(10, 11, 15), each(false, true), each(false, true))
+  before.adjustments.put(("n", march(day)), Private("n", Adjustment { is_special, is_skipped }))
+  row = Private("n", weekly_on([1, 3]))
+  expect is_allowed_from(before, "ann", state => state.newsletters.put("n", row))
+    == not (day == 10 and is_special and is_skipped)
 }
 
 // Saves the issue under its date, and counts its items.
