@@ -6,7 +6,7 @@
 - **What gives way when space is short?** Here a notice that has no later issue goes first, since anything else can still run late. Sponsors have no priority over columns.
 - **Who may sign up, and how much may they store?** Here anyone who can reach the server may. The limits slow a member down, but the quotas still allow 8 GB for a newsletter, and once memory is full nobody can add anything. The alternative is sign-up by invitation, or a total for each member.
 - **Should a member have to agree to join a newsletter?** Here they don't. So anyone who has seen their id can use up their 100 places, and they can't start or join another until they leave one. The alternative is an invitation that they accept.
-- **What becomes of a skip when the rhythm changes?** Here skips, limits and special editions stay on their dates. So a cancelled special edition skips a regular issue that moves onto its date. A skip or a limit whose date no longer has an issue isn't listed and can't be undone, and counts toward the 1,000 until a later issue is published. The alternative is to drop both kinds when the rhythm changes.
+- **What becomes of a skip when the rhythm changes?** Here skips, limits and special editions stay on their dates. README.md gives the one exception. A skip or a limit whose date no longer has an issue isn't listed and can't be undone, and counts toward the 1,000 until a later issue is published. The alternative is to drop those when the rhythm changes.
 
 ## What must always hold
 1. No issue is planned or published with more words than its limit.
@@ -17,13 +17,15 @@
 6. A published issue never changes, and no instalment runs twice.
 7. Only a newsletter's people see it. Only its editors change it, except that a writer reports on their own material.
 8. An instalment never gives up its place on account of a later issue that is too small for it.
+9. Cancelling a special edition never skips a regular issue that a later change of rhythm brings to its date.
 
 ## Other rules
 - Any editor who knows a member's id can add them, and then sees their name. Ids can't be guessed, and anyone can leave, except a newsletter's last editor.
 - Closing an account deletes each newsletter that it leaves without an editor.
 - A deleted newsletter is out of reach at once, and its published issues are cleared away in the background.
 - Once a member loses a newsletter, a repeat of any of their earlier writes under its idempotency key gets 409, and isn't done again.
-- There's at most one issue a day. To move one, skip it and add a special edition. To cancel a special edition, skip it.
+- There's at most one issue a day. To move one, skip it and add a special edition. To cancel a special edition, skip it. If the rhythm has its date by then, that skips the regular issue too.
+- A regular issue that's stored as skipped stays skipped until an editor restores it, even if an older version skipped it for a cancelled special edition.
 - An issue whose date passes unpublished, in the newsletter's time zone, is treated as skipped.
 - Nothing runs before it's due, and a commitment has at most one instalment in an issue. So one that's due on a date with no issue needs an allowed delay that reaches the next.
 - Issues are filled one at a time, with no search for the best packing, so a promise may be reported that another arrangement would have kept.

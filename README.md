@@ -62,6 +62,8 @@ The issues, the plan and the deadlines look 8 issues ahead, or up to `?issues=60
 
 A **rhythm** is `{"days":{"every":14,"from":DATE}}`, `{"weekly":{"on":[2,5],"from":DATE}}` (1 is Monday) or `{"monthly":{"on":[1,15],"from":DATE}}` (31 is any month's last day).
 
+When a newsletter's rhythm changes, its skips, word limits and special editions stay on their dates. The exception is a cancelled special edition on a date that the new rhythm has and the old one didn't. That's forgotten, with its word limit, and the date has an ordinary regular issue.
+
 A **cadence** is `{"issues":{"every":3,"from":NUMBER}}`, `{"dates":RHYTHM}` or `{"notice":{"from":DATE,"expires":DATE}}`. Issues are numbered from 1, and a skipped one gets no number. A notice runs once, and may still run on the day that it expires.
 
 - `allowed_delay` is how long an instalment may wait before it's late, in its cadence's issues or days. It's 0 by default.
@@ -101,11 +103,15 @@ Those are about the planner's answers. It's also proved that the commitments, sk
 - A new one takes the next number, isn't skipped, keeps to its date's word limit and has no expired notice.
 - It carries only next instalments, each once, and uses them up. A commitment's due point moves only when its instalment is published.
 - Every published item is counted against the day's allowance. That the route applies the right limit is only tested.
+- A change of rhythm leaves no cancelled special edition on a date that it adds.
 - Only editors change a newsletter, with the two exceptions above.
 
 **Proved of the code that publishes,** which a new route could go around
 - Each item is due, keeps its spacing, and has its material ready if it has a writer.
 - The check on the date accepts only one that has an issue, is after the latest published one, and passes over no coming issue. That the route gives it the saved rhythm and today's date is only tested.
+
+**Proved of the code that forgets cancelled special editions**
+- It removes just those on dates that the new rhythm adds, and leaves every other skip, limit and special edition as it was. That the route removes nothing else is only tested.
 
 **Proved about who sees what**
 - A route can open a newsletter's settings, issues and commitments only for one of its people.

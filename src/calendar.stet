@@ -14,6 +14,8 @@ pub data Adjustment {
   word_limit: Words? = none,
 }
 
+pub fn Adjustment.is_cancelled_special(self) -> Bool { @is_special and @is_skipped }
+
 pub data Issue is Json { number: Int, date: Date, word_limit: Words, is_special: Bool }
 
 pub type Calendar {

@@ -9,6 +9,7 @@ import ./allowance { Tally }
 import ./calendar { Adjustment }
 import ./commitment { Commitment }
 import ./newsletter { Newsletter }
+import ./rhythm { Rhythm }
 import ./running_list { RunningList }
 
 pub type Role = editor | contributor
@@ -313,14 +314,30 @@ fn keeps_due_points(before: State, after: State) -> Bool {
 
 // A regular issue that a change brings to a special edition's date isn't skipped on its account.
 fn inherits_no_cancellation(before: State, after: State) -> Bool {
+  claim result or any id: Text {
+    before.rhythm(id) is some(was) and after.rhythm(id) is some(now) and any date: Date {
+      after.adjustment(id, date).is_cancelled_special()
+        and now.falls_on(date)
+        and not was.falls_on(date)
+    }
+  }
+
   after.newsletters.all_changes(before.newsletters, (id, old_row, new_row) => {
     (some(old_stored), some(new_stored)) = (old_row, new_row) else return true
     (was, now) = (open(old_stored).rhythm, open(new_stored).rhythm)
-    after.adjustments.all().under(id).to_list().all((((_, date), row)) => {
-      is_new = now.has(date) and not was.has(date)
-      not (is_new and open(row).is_special and open(row).is_skipped)
-    })
+    after.cancelled_specials(id).all(date => was.has(date) or not now.has(date))
   })
+}
+
+fn State.cancelled_specials(self, newsletter_id: Str) -> List<Date> {
+  claim every date in result { @adjustment(newsletter_id, date).is_cancelled_special() }
+
+  rows = @adjustments.all().under(newsletter_id).to_list()
+  prove every (key, row) in rows {
+    key.0 == newsletter_id and identical(@adjustments.row(key), some(row))
+  }
+
+  rows.filter(((_, row)) => open(row).is_cancelled_special()).map(((key, _)) => key.1)
 }
 
 fn passes_on_no_delay(before: State, after: State) -> Bool {
@@ -345,6 +362,11 @@ pub spec fn State.commitment(self, newsletter_id: Str, commitment_id: Str) -> Co
 pub spec fn State.adjustment(self, newsletter_id: Str, date: Date) -> Adjustment {
   stored = @adjustments.row((newsletter_id, date)) else return Adjustment {}
   open(stored)
+}
+
+pub spec fn State.rhythm(self, newsletter_id: Str) -> Rhythm? {
+  stored = @newsletters.row(newsletter_id) else return none
+  open(stored).rhythm
 }
 
 pub spec fn State.word_limit(self, newsletter_id: Str, date: Date) -> Int? {

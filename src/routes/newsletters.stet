@@ -1,11 +1,13 @@
 // Starting a newsletter, and changing its settings.
 import format { Flat }
 import json { Json }
+import time { Date }
 import server/http { Created, Reply, Request, Response, SignedIn }
 import server/jobs
 import server/private_rows { Private }
 import server/verbs { Verbs }
-import /src/access
+import /src/access { Viewer }
+import /src/calendar { Adjustment }
 import /src/newsletter { Newsletter, TimeZone }
 import /src/rhythm { Rhythm }
 import /src/state { database, State }
@@ -57,7 +59,8 @@ Changes is Json { null_is_none = false }
 
 fn change(caller: SignedIn<Text>, request: Request, id: Str, sent: Changes) -> Response {
   database.write(request, caller, (state, tx) => {
-    current = access.editor_for(state, tx, id).newsletter(state)
+    editor = access.editor_for(state, tx, id)
+    current = editor.newsletter(state)
     settings = Newsletter {
       name: sent.name else current.name,
       rhythm: sent.rhythm else current.rhythm,
@@ -65,9 +68,52 @@ fn change(caller: SignedIn<Text>, request: Request, id: Str, sent: Changes) -> R
       time_zone: sent.time_zone else current.time_zone,
     }
 
+    forget_cancelled_specials(edit state, editor, was: current.rhythm, now: settings.rhythm)
     state.newsletters.put(id, Private(id, settings))
     http.json_of(200, NewsletterView { id, settings: Flat(settings) })
   })
+}
+
+// Cancelling one leaves a skip on its date, which isn't meant for a regular issue that moves there.
+fn forget_cancelled_specials(edit state: State, editor: Viewer, was: Rhythm, now: Rhythm) {
+  spec id = editor.newsletter_id()
+  claim every key: (Text, Date) {
+    if key.0 == id and is_forgotten((old state).adjustment(id, key.1), key.1, was, now) {
+      state.adjustments.row(key) is none
+    } else {
+      identical(state.adjustments.row(key), (old state).adjustments.row(key))
+    }
+  }
+
+  rows = state.adjustments.all().under(editor.newsletter_id()).to_list()
+  prove every (key, row) in rows {
+    key.0 == id and identical(state.adjustments.row(key), some(row))
+  }
+
+  prove every key: (Text, Date) {
+    if key.0 == id and state.adjustments.row(key) is not none { rows.any(entry => entry.0 == key) }
+  }
+
+  for at, (key, row) in rows {
+    invariant every other: (Text, Date) {
+      if rows[..at].any(entry => entry.0 == other)
+          and is_forgotten((old state).adjustment(id, other.1), other.1, was, now) {
+        state.adjustments.row(other) is none
+      } else {
+        identical(state.adjustments.row(other), (old state).adjustments.row(other))
+      }
+    }
+
+    adjustment = editor.open(row)
+    prove adjustment == (old state).adjustment(id, key.1)
+    if adjustment.is_cancelled_special() and now.has(key.1) and not was.has(key.1) {
+      state.adjustments.remove(key)
+    }
+  }
+}
+
+spec fn is_forgotten(adjustment: Adjustment, date: Date, was: Rhythm, now: Rhythm) -> Bool {
+  adjustment.is_special and adjustment.is_skipped and now.falls_on(date) and not was.falls_on(date)
 }
 
 fn delete(caller: SignedIn<Text>, request: Request, id: Str) -> Response {
