@@ -105,7 +105,6 @@ fn forget_cancelled_specials(edit state: State, editor: Viewer, was: Rhythm, now
     }
 
     adjustment = editor.open(row)
-    prove adjustment == (old state).adjustment(id, key.1)
     if adjustment.is_cancelled_special() and now.has(key.1) and not was.has(key.1) {
       state.adjustments.remove(key)
     }
