@@ -1,12 +1,7 @@
 # Notes
 
 ## Open questions
-- **Does a special edition count as an issue?** Here it does. It takes a number, advances issue-based clocks and may carry anything that's due.
-- **When is the next instalment due after a late one?** Here, where it always was, so a sponsor still gets every slot. Missed instalments are made up oldest first, and the spacing rule keeps them apart. There's no way to waive one, short of withdrawing the commitment. So one skip makes a weekly's weekly sponsor late in every later issue, until a special edition lets it catch up. The alternative is to let an editor waive an instalment.
-- **What gives way when space is short?** Here a notice that has no later issue goes first, since anything else can still run late. Sponsors have no priority over columns.
-- **Who may sign up, and how much may they store?** Here anyone who can reach the server may. The limits slow a member down, but the quotas still allow 8 GB for a newsletter, and once memory is full nobody can add anything. The alternative is sign-up by invitation, or a total for each member.
-- **Should a member have to agree to join a newsletter?** Here they don't. So anyone who has seen their id can use up their 100 places, and they can't start or join another until they leave one. The alternative is an invitation that they accept.
-- **What becomes of a skip when the rhythm changes?** Here skips, limits and special editions stay on their dates. README.md gives the one exception. A skip or a limit whose date no longer has an issue isn't listed and can't be undone, and counts toward the 1,000 until a later issue is published. The alternative is to drop those when the rhythm changes.
+None.
 
 ## What must always hold
 1. No issue is planned or published with more words than its limit.
@@ -20,14 +15,19 @@
 9. Cancelling a special edition never skips a regular issue that a later change of rhythm brings to its date.
 
 ## Other rules
-- Any editor who knows a member's id can add them, and then sees their name. Ids can't be guessed, and anyone can leave, except a newsletter's last editor.
+- Anyone who can reach the server may sign up.
+- Any editor who knows a member's id can add them without their agreement, and then sees their name. Ids can't be guessed, and anyone can leave, except a newsletter's last editor.
 - Closing an account deletes each newsletter that it leaves without an editor.
 - A deleted newsletter is out of reach at once, and its published issues are cleared away in the background.
 - Once a member loses a newsletter, a repeat of any of their earlier writes under its idempotency key gets 409, and isn't done again.
-- There's at most one issue a day. To move one, skip it and add a special edition. To cancel a special edition, skip it. If the rhythm has its date by then, that skips the regular issue too.
+- A special edition counts as an issue. It takes a number, advances issue-based clocks and may carry anything that's due.
+- There's at most one issue a day. To move one, skip it and add a special edition. To cancel a special edition, skip it. If the rhythm has its date by then, that skips the regular issue too, until the rhythm leaves that date and returns.
+- A skip or a limit whose date loses its issue is kept, and applies again if the rhythm returns to that date. Meanwhile it isn't listed and can't be undone, though a special edition on that date replaces it. It counts toward the 1,000 until a later issue is published.
 - A regular issue that's stored as skipped stays skipped until an editor restores it, even if an older version skipped it for a cancelled special edition.
 - An issue whose date passes unpublished, in the newsletter's time zone, is treated as skipped.
 - Nothing runs before it's due, and a commitment has at most one instalment in an issue. So one that's due on a date with no issue needs an allowed delay that reaches the next.
+- A late run doesn't move later due points. Missed instalments are made up oldest first, as far apart as their spacing asks, and can't be waived short of withdrawing the commitment. So one skip makes a weekly's weekly sponsor late in every later issue, until a special edition lets it catch up.
+- Sponsors have no priority over columns.
 - Issues are filled one at a time, with no search for the best packing, so a promise may be reported that another arrangement would have kept.
 - A commitment may start in the past, and then owes every instalment since. An expired notice is reported until it's withdrawn.
 - The next issue may be published ahead of its date. One that passed unpublished may be recorded later, as of its own date, until a later one is published. Publishing can't be undone.

@@ -2,6 +2,11 @@
 
 An HTTP service that plans a newsletter's coming issues. Editors enter commitments, such as a column every third issue, a sponsor twice a month or an event notice, and writers say when their material is ready. The service returns running lists, writers' deadlines and the promises that no longer fit. It works the plan out afresh each time, so a skipped issue or a special edition shows at once.
 
+**The server is meant for a network of trusted people.** Anyone who can reach it may sign up, and an editor may add a member without their agreement. So a stranger who could reach it could:
+- Make any number of accounts and newsletters, and fill its memory, after which nobody can add anything. The quotas allow about 8 GB for each newsletter.
+- Add any member whose id they've seen to their own newsletters. That shows them the member's name, and can use up the member's 100 places, so that they can't start or join another newsletter until they leave one.
+- Slow it down for everyone, by asking for many large plans at once.
+
 ## Running it
 
     stet build
