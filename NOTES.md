@@ -8,11 +8,14 @@ None.
 2. An expired notice is never in a plan, nor in an issue dated after it expired.
 3. A skipped issue advances date-based clocks, and leaves issue-based clocks alone.
 4. A postponed item keeps its original due point until it actually runs.
-5. No promise is broken silently: whatever the plan can't run in time is reported.
+5. No promise is broken silently: whatever is owed, and the plan can't run in time, is reported.
 6. A published issue never changes, and no instalment runs twice.
 7. Only a newsletter's people see it. Only its editors change it, except that a writer reports on their own material.
 8. An instalment never gives up its place on account of a later issue that is too small for it.
 9. Cancelling a special edition never skips a regular issue that a later change of rhythm brings to its date.
+10. Each instalment up to a commitment's end is exactly one of published, waived and owed, and only an owed one can run.
+11. Waiving or ending never changes any instalment's number or due point.
+12. Undoing a waiver, with nothing else changed, gives back the same plan and deadlines.
 
 ## Other rules
 - Anyone who can reach the server may sign up.
@@ -26,9 +29,14 @@ None.
 - A regular issue that's stored as skipped stays skipped until an editor restores it, even if an older version skipped it for a cancelled special edition.
 - An issue whose date passes unpublished, in the newsletter's time zone, is treated as skipped.
 - Nothing runs before it's due, and a commitment has at most one instalment in an issue. So one that's due on a date with no issue needs an allowed delay that reaches the next.
-- A late run doesn't move later due points. Missed instalments are made up oldest first, as far apart as their spacing asks, and can't be waived short of withdrawing the commitment. So one skip makes a weekly's weekly sponsor late in every later issue, until a special edition lets it catch up.
+- A late run doesn't move later due points. Missed instalments are made up oldest first, as far apart as their spacing asks. So one skip makes a weekly's weekly sponsor late in every later issue, until an editor waives an instalment or a special edition lets it catch up.
 - Sponsors have no priority over columns.
 - Issues are filled one at a time, with no search for the best packing, so a promise may be reported that another arrangement would have kept.
-- A commitment may start in the past, and then owes every instalment since. An expired notice is reported until it's withdrawn.
+- A commitment may start in the past, and then owes every instalment since. An expired notice is reported until it's waived or withdrawn.
 - The next issue may be published ahead of its date. One that passed unpublished may be recorded later, as of its own date, until a later one is published. Publishing can't be undone.
 - A commitment keeps its writer when they leave, and waits for material until an editor reports it or changes the writer.
+- A point in a pause or an end is an issue from 1 to 1,000,000 or a date in the years 2000 to 2999, as in a cadence.
+- A notice is due on its `from` date, so a pause waives it only if it includes that day.
+- An end may come before the first instalment, and then nothing is owed. A commitment that owes nothing counts toward the 1,000 until it's withdrawn.
+- Publishing a commitment that an end or a waiver has left with nothing owed gets `not_due`, even if it has a writer.
+- Waivers that are overtaken or past the end count toward the 200, and reports that are left out of `reported` count toward the 1,000. A change of writer drops the expected dates among those too.
