@@ -18,7 +18,7 @@ pub data BrokenPromise is Json {
   commitment: Text,
   title: Title,
   instalment: Int,
-  // this instalment, and those after it that miss their time and aren't planned either
+  // this instalment, and those in a row after it that are owed, late and not planned either
   count: Int = 1,
   due: Point,
   latest: Point,
@@ -79,31 +79,45 @@ fn left_out(
   first_unplanned: Issue,
   obstacles: Obstacles,
 ) -> List<BrokenPromise> {
-  claim every entry in result {
-    plan.afterward.get(entry.commitment) is some(commitment)
-      and commitment.has_backlog(entry.count, first_unplanned)
-      and entry.instalment == commitment.runs + 1
+  claim every id: Text {
+    every instalment: Int {
+      reports(result, id, instalment) == is_left_late(plan, first_unplanned, id, instalment)
+    }
   }
 
-  claim every id, commitment in plan.afterward {
-    commitment.has_backlog(0, first_unplanned) or result.any(entry => entry.commitment == id)
+  var broken = List<BrokenPromise>()
+  for id, commitment in plan.afterward {
+    broken.append(backlog(calendar, id, commitment, first_unplanned, obstacles))
   }
 
-  plan.afterward.filter_map((id, commitment) => {
-    window = try commitment.window()
-    count = commitment.count_late_by(first_unplanned)
-    if count == 0 { return none }
+  broken
+}
 
-    instalment = commitment.next_instalment()
+// One entry for each stretch of late instalments that no waiver interrupts.
+fn backlog(
+  calendar: Calendar,
+  id: Text,
+  commitment: Commitment,
+  first_unplanned: Issue,
+  obstacles: Obstacles,
+) -> List<BrokenPromise> {
+  claim every entry in result { entry.commitment == id }
+  claim every instalment: Int {
+    reports(result, id, instalment)
+      == (commitment.owes(instalment) and commitment.is_late(instalment, first_unplanned))
+  }
+
+  commitment.late_by(first_unplanned).map(stretch => {
+    window = commitment.window_of(stretch.first)
     BrokenPromise {
       commitment: id,
       title: commitment.terms.title,
-      instalment,
-      count,
+      instalment: stretch.first,
+      count: stretch.count,
       due: window.due,
       latest: window.latest,
       outcome: if commitment.cadence is :notice(_) { :expires } else { :not_planned },
-      reason: explain(calendar, obstacles, id, instalment, window),
+      reason: explain(calendar, obstacles, id, stretch.first, window),
     }
   })
 }

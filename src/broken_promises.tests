@@ -1,6 +1,6 @@
 import ./commitment { Commitment, Spacing }
 import ./model
-import ./samples { every_issues, monday_calendar, notice, promise, skipped, twice_a_month }
+import ./samples { every_issues, monday_calendar, notice, promise, skipped, twice_a_month, waiving }
 
 // What's broken over three issues, as instalment, count, outcome and reason.
 fn broken(commitment: Commitment, calendar: Calendar) -> List<(Int, Int, Outcome, Reason)> {
@@ -32,6 +32,14 @@ test "spacing that's wider than the cadence builds a backlog" {
   column = promise(every_issues(1), spacing: Spacing { issues: 2 })
   expect broken(column, monday_calendar())
     == [(2, 1, :runs_late, :spacing), (3, 1, :not_planned, :backlog)]
+}
+
+test "a count stops at a waived instalment" {
+  column = promise(every_issues(1), words: 1001)
+  expect broken(waiving(column, [(2, 2)]), monday_calendar())
+    == [(1, 1, :not_planned, :no_room), (3, 1, :not_planned, :backlog)]
+  expect broken(waiving(column, [(1, 1), (4, 9)]), monday_calendar())
+    == [(2, 2, :not_planned, :no_room)]
 }
 
 test "the broken promises and their reasons agree with a plain model" (seed: u32) {

@@ -5,6 +5,7 @@ import server/store
 import ./calendar { Issue }
 import ./rhythm { Interval, Rhythm }
 import ./units { add_days, Day, Title, Words }
+import ./waivers { Stretch, Waiver, Waivers }
 
 // A reading of one of the two clocks.
 pub type Point = issue(Int) | date(Date)
@@ -88,15 +89,21 @@ pub data Terms is Json {
 pub type Material = ready | expected(Day)
 pub Material is Json
 
-// Instalments are numbered from 1 and run in order. A due point is never stored: it follows from
-// the cadence and the number of runs, so only a run can move it.
+// Instalments are numbered from 1, and those that aren't waived run in order. A due point is never
+// stored: it follows from the cadence and the instalment's number.
 pub type Commitment {
   pub terms: Terms,
   pub readonly cadence: Cadence,
   pub readonly runs: Size = 0,
   pub readonly last_run: Issue? = none,
   pub material: Map<Int, Material> = Map(),  // by instalment, for those that haven't run
+  pub readonly waivers: Waivers = Waivers(),
+
+  // How many instalments before the next one are waived, which saves a plan from counting them.
+  passed_over: Size = 0,
 }
+  claim not @waivers.covers(@runs + @passed_over + 1)
+  claim @passed_over == @waivers.waived_through(@runs + @passed_over)
 
 pub Commitment is store.Row
 
@@ -110,13 +117,20 @@ pub fn Commitment.change_terms(edit self, take terms: Terms) {
   @terms = terms
 }
 
-pub fn Commitment.next_instalment(self) -> Int { @runs + 1 }
+// The first that's neither published nor waived, even if the commitment doesn't go that far.
+pub fn Commitment.next_instalment(self) -> Int { @runs + @passed_over + 1 }
+
+pub spec fn Commitment.has_run(self, instalment: Int) -> Bool {
+  1 <= instalment < @next_instalment() and not @waivers.covers(instalment)
+}
 
 // An instalment can run from its due point on, and is late after `latest`.
 pub data Window { due: Point, latest: Point }
 
 pub spec fn Commitment.owes(self, instalment: Int) -> Bool {
-  instalment > @runs and (instalment == 1 or @cadence is not :notice(_))
+  instalment >= @next_instalment()
+    and not @waivers.covers(instalment)
+    and (instalment == 1 or @cadence is not :notice(_))
 }
 
 pub spec fn Commitment.latest(self, instalment: Int) -> Int {
@@ -133,26 +147,30 @@ pub spec fn Commitment.has_window(self, instalment: Int, due: Point, latest: Poi
     and @cadence.reading(latest) == @latest(instalment)
 }
 
-// The next instalment's window, or none for a notice that has run.
-pub fn Commitment.window(self) -> Window? {
-  claim (result is not none) == @owes(@runs + 1)
-  claim if result is some(window) { @has_window(@runs + 1, window.due, window.latest) }
+pub fn Commitment.window_of(self, instalment: Int) -> Window {
+  claim @has_window(instalment, result.due, result.latest)
 
   delay = @terms.allowed_delay
   match @cadence {
     :issues(series) => {
-      due = series.from + @runs * series.every
+      due = series.from + (instalment - 1) * series.every
       Window { due: :issue(due), latest: :issue(due + delay) }
     }
     :dates(rhythm) => {
-      due = rhythm.date(@runs)
+      due = rhythm.date(instalment - 1)
       Window { due: :date(due), latest: :date(add_days(due, delay)) }
     }
-    :notice(notice) => {
-      if @runs > 0 { return none }
-      Window { due: :date(notice.from), latest: :date(notice.expires) }
-    }
+    :notice(notice) => Window { due: :date(notice.from), latest: :date(notice.expires) }
   }
+}
+
+// The next instalment's window, or none if nothing is owed.
+pub fn Commitment.window(self) -> Window? {
+  claim (result is not none) == @owes(@next_instalment())
+  claim if result is some(window) { @has_window(@next_instalment(), window.due, window.latest) }
+
+  if @cadence is :notice(_) and @next_instalment() > 1 { return none }
+  @window_of(@next_instalment())
 }
 
 pub spec fn Commitment.has_expired_by(self, date: Date) -> Bool {
@@ -162,39 +180,40 @@ pub spec fn Commitment.has_expired_by(self, date: Date) -> Bool {
 // Whether the next instalment wants a place in this issue. A late one still does, unless it's a
 // notice.
 pub fn Commitment.is_due_in(self, issue: Issue) -> Bool {
-  claim result == @cadence.wants_place(@runs + 1, issue)
+  claim result == @cadence.wants_place(@next_instalment(), issue)
   claim if @has_expired_by(issue.date) { not result }
   claim if @cadence is :issues(series) {
-    result == (issue.number >= series.from + @runs * series.every)
+    result == (issue.number >= series.from + (@next_instalment() - 1) * series.every)
   }
 
-  claim if @cadence is :dates(rhythm) { result == (issue.date >= rhythm.date(@runs)) }
+  claim if @cadence is :dates(rhythm) {
+    result == (issue.date >= rhythm.date(@next_instalment() - 1))
+  }
 
   if @cadence is :notice(notice) and issue.date > notice.expires { return false }
   @window() is some(window) and window.due.is_reached_by(issue)
 }
 
-// Whether the next `count` instalments are just the ones that would be late in this issue.
-pub spec fn Commitment.has_backlog(self, count: Int, issue: Issue) -> Bool {
-  opaque
-
+// Whether these are just the owed instalments that would be late in this issue.
+pub spec fn Commitment.has_backlog(self, stretches: [Stretch], issue: Issue) -> Bool {
   every instalment: Int {
-    (@runs < instalment <= @runs + count) == (@owes(instalment) and @is_late(instalment, issue))
+    stretches.any(stretch => stretch.covers(instalment))
+      == (@owes(instalment) and @is_late(instalment, issue))
   }
 }
 
-// How many instalments that haven't run are past their allowed delay by this issue.
-pub fn Commitment.count_late_by(self, issue: Issue) -> Size {
+// The owed instalments that are past their allowed delay by this issue.
+pub fn Commitment.late_by(self, issue: Issue) -> List<Stretch> {
   claim @has_backlog(result, issue)
 
   delay = @terms.allowed_delay
-  owed = match @cadence {
+  last = match @cadence {
     :issues(series) => (issue.number - delay - series.from).ceil_div(series.every)
     :dates(rhythm) => rhythm.count_before(add_days(issue.date, -delay))
     :notice(notice) => if notice.expires < issue.date { 1 } else { 0 }
   }
 
-  max(owed - @runs, 0)
+  @waivers.kept_stretches(@next_instalment(), last)
 }
 
 pub fn Commitment.is_too_soon_for(self, issue: Issue) -> Bool {
@@ -223,7 +242,7 @@ pub spec fn Commitment.can_supply(self, instalment: Int, issue: Issue, today: Da
 
 // A plan counts on material that isn't ready yet, for as long as it could still meet its deadline.
 pub fn Commitment.expects_material_for(self, issue: Issue, today: Date) -> Bool {
-  claim result == @can_supply(@runs + 1, issue, today)
+  claim result == @can_supply(@next_instalment(), issue, today)
 
   if @is_ready() { return true }
   deadline = @terms.deadline_for(issue)
@@ -239,16 +258,42 @@ pub fn Commitment.differs_only_in_material(self, other: Commitment) -> Bool {
 pub spec fn Commitment.continues(self, earlier: Commitment) -> Bool {
   @terms == earlier.terms
     and @cadence == earlier.cadence
+    and identical(@material, earlier.material)
+    and @waivers == earlier.waivers
     and @runs >= earlier.runs
-    and every instalment: Int {
-      instalment <= @runs or @material.get(instalment) == earlier.material.get(instalment)
-    }
 }
 
 pub fn Commitment.run_in(edit self, issue: Issue) {
+  proved require @owes(@next_instalment())
   claim @continues(old self) and @runs == old @runs + 1 and @last_run == issue
+  claim @next_instalment() == @waivers.after((old self).next_instalment())
 
-  _ = @material.swap_remove(@next_instalment())
+  next = @waivers.first_kept_from(@next_instalment() + 1)
   @runs += 1
+  @passed_over = next - @runs - 1
   @last_run = issue
+}
+
+// Why a change to what's owed is refused.
+pub type Conflict = has_run | waived | overtaken
+
+pub fn Commitment.waive(edit self, waiver: Waiver) {
+  Waiver { first, last, .. } = waiver
+  next = @next_instalment()
+  if @waivers.first_kept_from(first) <= min(last, next - 1) { fail Conflict.has_run }
+  if @waivers.has_any(first, last) { fail Conflict.waived }
+
+  @waivers = @waivers.plus(waiver)
+  @passed_over = @waivers.first_kept_from(next) - @runs - 1
+}
+
+// Undoes the waiver that begins with this instalment, or returns false if none does.
+pub fn Commitment.undo_waiver(edit self, first: Int) -> Bool {
+  rest = @waivers.minus(first) else return false
+  next = @next_instalment()
+  if @waivers.first_kept_from(first) < next { fail Conflict.overtaken }
+
+  @waivers = rest
+  @passed_over = min(first, next) - @runs - 1
+  true
 }

@@ -1,4 +1,4 @@
-import ./samples { every_issues, issue_on, march, notice, promise, twice_a_month }
+import ./samples { every_issues, issue_on, march, notice, promise, twice_a_month, waiving }
 
 test "running late doesn't move the due points that follow" {
   var column = promise(every_issues(3, from: 2), delay: 1)
@@ -26,4 +26,19 @@ test "both spacing rules have to be met, from the issue in which it really ran" 
   expect column.is_too_soon_for(issue_on(4, day: 20))
   expect column.is_too_soon_for(issue_on(5, day: 19))
   expect not column.is_too_soon_for(issue_on(5, day: 20))
+}
+
+test "a waiver can be undone until a later instalment runs" {
+  var column = waiving(promise(every_issues(2)), [(2, 3), (4, 4)])
+  column.run_in(issue_on(1, day: 1))
+  expect column.next_instalment() == 5 and column.window()?.due == :issue(9)
+
+  expect not column.undo_waiver(3)
+  expect column.undo_waiver(4)
+  expect column.next_instalment() == 4 and column.window()?.due == :issue(7)
+
+  column.run_in(issue_on(7, day: 43))
+  expect column.undo_waiver(2) fails :overtaken
+  expect column.waive(Waiver { first: 2, last: 3 }) fails :waived
+  expect column.waive(Waiver { first: 2, last: 4 }) fails :has_run
 }

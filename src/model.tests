@@ -9,6 +9,7 @@ import ./planner { Postponed }
 import ./rhythm { EveryDays }
 import ./running_list { Item, Obstacle }
 import ./samples { every_issues, march, notice, promise, weekly_on }
+import ./waivers { Waiver }
 
 pub const issue_count = 6
 
@@ -29,8 +30,9 @@ pub data Feature {
   days_apart: Int,
   writer: Text?,
   lead_days: Int,
-  reports: Map<Int, Material>,  // by instalment
-  runs: List<Slot> = [],
+  reports: Map<Int, Material>,   // by instalment
+  runs: Map<Int, Slot> = Map(),  // by instalment
+  waivers: List<Waiver> = [],
 }
 
 pub data World {
@@ -59,9 +61,13 @@ pub fn random_world(seed: u32, size: Int = 6) -> World {
     List.filled_by(rng.below(size + 1), at => random_feature(at.zero_pad(2), "bo", edit rng))
   published: List<Int> = if rng.below(2) == 0 { [1] } else { [] }
   var world = World { today: 1 + rng.below(12), published, adjustments, features }
+  for edit feature in world.features {
+    for _ in 0..rng.below(4) { _ = feature.waive(feature.random_waiver(edit rng)) }
+  }
+
   for slot in world.slots()[..published.size] {
     for edit feature in world.features {
-      if feature.is_due(slot) and rng.below(2) == 0 { feature.runs.push(slot) }
+      if feature.is_due(slot) and rng.below(2) == 0 { _ = feature.run(slot) }
     }
   }
 
@@ -92,6 +98,11 @@ pub fn random_material(edit rng: random.Rng) -> Material {
   if rng.below(2) == 0 { :ready } else { :expected(march(rng.below(30))) }
 }
 
+pub fn Feature.random_waiver(self, edit rng: random.Rng) -> Waiver {
+  first = 1 + rng.below(if @kind is :notice { 2 } else { @next() + 6 })
+  Waiver { first, last: first + rng.below(3) }
+}
+
 pub fn World.calendar(self) -> Calendar {
   by_date = Map.of_pairs(@adjustments.map((day, adjustment) => (march(day), adjustment)))
   Calendar(weekly_on(@weekdays), by_date, @published.map(march), march(@today))
@@ -114,7 +125,11 @@ pub fn Feature.commitment(self) -> Commitment {
   made.terms.writer = @writer
   made.terms.lead_days = @lead_days
   made.material = @reports
-  for slot in @runs { made.run_in(slot.issue()) }
+  for waiver in @waivers {
+    made.waive(waiver) catch _ { panic("the model allowed that waiver") }
+  }
+
+  for _, slot in @runs { made.run_in(slot.issue()) }
   made
 }
 
@@ -177,12 +192,35 @@ fn Feature.lateness(self, instalment: Int, slot: Slot) -> Int {
   clock - @due(instalment)
 }
 
-pub fn Feature.next(self) -> Int { @runs.size + 1 }
+pub fn Feature.is_waived(self, instalment: Int) -> Bool {
+  @waivers.any(waiver => waiver.first <= instalment <= waiver.last)
+}
+
+pub fn Feature.owes(self, instalment: Int) -> Bool {
+  not (@runs.has(instalment) or @is_waived(instalment) or (@kind is :notice and instalment > 1))
+}
+
+// The first instalment that's neither published nor waived.
+pub fn Feature.next(self) -> Int {
+  var instalment = 1
+  while @runs.has(instalment) or @is_waived(instalment) { instalment += 1 }
+  instalment
+}
+
+// Returns the error's code if it's refused.
+pub fn Feature.waive(edit self, waiver: Waiver) -> Text? {
+  covered = List.filled_by(waiver.last - waiver.first + 1, at => waiver.first + at)
+  if @kind is :notice and covered != [1] { return "bad_request" }
+  if covered.any(instalment => @runs.has(instalment)) { return "has_run" }
+  if covered.any(instalment => @is_waived(instalment)) { return "waived" }
+  @waivers.push(waiver)
+  none
+}
 
 fn Feature.is_due(self, slot: Slot) -> Bool {
   lateness = @lateness(@next(), slot)
-  is_over = @kind is :notice and (@next() > 1 or lateness > @delay)
-  lateness >= 0 and not is_over
+  has_expired = @kind is :notice and lateness > @delay
+  @owes(@next()) and lateness >= 0 and not has_expired
 }
 
 fn Feature.is_ready(self, instalment: Int) -> Bool {
@@ -191,7 +229,7 @@ fn Feature.is_ready(self, instalment: Int) -> Bool {
 
 fn Feature.obstacle(self, slot: Slot, room: Int, today: Int) -> Obstacle? {
   if @runs.any(
-    run => slot.number < run.number + @issues_apart or slot.day < run.day + @days_apart
+    (_, run) => slot.number < run.number + @issues_apart or slot.day < run.day + @days_apart
   ) {
     return :spacing
   }
@@ -203,11 +241,12 @@ fn Feature.obstacle(self, slot: Slot, room: Int, today: Int) -> Obstacle? {
 }
 
 fn Feature.run(edit self, slot: Slot) -> Item {
-  @runs.push(slot)
-  due = @due(@runs.size)
+  instalment = @next()
+  @runs[instalment] = slot
+  due = @due(instalment)
   Item {
     commitment: @id,
-    instalment: @runs.size,
+    instalment,
     title: @title,
     words: @words,
     due: @point(due),
@@ -282,9 +321,10 @@ pub fn World.broken_promises(self) -> List<BrokenPromise> {
   (plan, coming) = (@plan(), @coming())
   var broken = List<BrokenPromise>()
   for feature in @features {
-    last = if feature.kind is :notice { 1 } else { 300 }
     var left_out = List<BrokenPromise>()
-    for instalment in feature.next()..=last {
+    for instalment in 1..=300 {
+      if not feature.owes(instalment) { continue }
+
       place = feature.place_in(plan, instalment)
       slot = coming[place else plan.size]
       if feature.lateness(instalment, slot) <= feature.delay { continue }
@@ -299,16 +339,16 @@ pub fn World.broken_promises(self) -> List<BrokenPromise> {
         reason: feature.why_late(instalment, coming, plan),
       }
 
-      if place is none {
-        left_out.push(missed)
-      } else {
+      if place is not none {
         broken.push(BrokenPromise { ..missed, outcome: :runs_late, runs_on: march(slot.day) })
+      } else if left_out.last() is some(entry) and entry.instalment + entry.count == instalment {
+        left_out[left_out.size - 1].count += 1
+      } else {
+        left_out.push(missed)
       }
     }
 
-    if left_out.first() is some(first) {
-      broken.push(BrokenPromise { ..first, count: left_out.size })
-    }
+    broken.append(left_out)
   }
 
   broken
@@ -329,7 +369,7 @@ pub fn World.deadlines(self) -> List<Deadline> {
   var owed = List<Deadline>()
   for feature in @features {
     writer = feature.writer else continue
-    for instalment in feature.next()..feature.next() + issue_count {
+    for instalment in 1..=300 {
       slot = coming[feature.place_in(plan, instalment) else continue]
       if feature.is_ready(instalment) { continue }
 

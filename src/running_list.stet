@@ -40,7 +40,7 @@ pub type Obstacle = not_due | spacing | material | no_room
 pub Obstacle is Json
 
 spec fn obstacle(list: RunningList, commitment: Commitment, today: Date) -> Obstacle? {
-  instalment = commitment.runs + 1
+  instalment = commitment.next_instalment()
   if not commitment.cadence.wants_place(instalment, list.issue) { return :not_due }
   if not commitment.terms.spacing.allows(commitment.last_run, list.issue) { return :spacing }
   if not commitment.can_supply(instalment, list.issue, today) { return :material }
@@ -61,7 +61,9 @@ pub fn RunningList.add(edit self, id: Str, edit commitment: Commitment, today: D
       and item.commitment == id
       and item.words == commitment.terms.words
       and (old commitment).window() == Window { due: item.due, latest: item.latest }
-      and item.instalment == commitment.runs
+      and item.instalment == (old commitment).next_instalment()
+      and (old commitment).owes(item.instalment)
+      and commitment.next_instalment() == commitment.waivers.after(item.instalment)
       and commitment.runs == (old commitment).runs + 1
       and item.is_instalment_of(old commitment)
       and commitment.continues(old commitment)

@@ -4,6 +4,7 @@ import ./calendar { Adjustment, Calendar, Issue }
 import ./commitment { Cadence, Commitment, EveryIssues, Notice, Spacing, Terms }
 import ./newsletter { Newsletter }
 import ./rhythm { Monthly, Weekly }
+import ./waivers { Waiver }
 
 pub fn date(text: Str) -> Date { Date.parse(text) else panic("that's not a date") }
 
@@ -52,6 +53,15 @@ pub fn promise(
   spacing: Spacing = Spacing {},
 ) -> Commitment {
   Commitment(Terms { title: "A title", words, allowed_delay: delay, spacing }, cadence)
+}
+
+// Each range is a waiver's first and last instalments.
+pub fn waiving(take commitment: Commitment, ranges: [(Int, Int)]) -> Commitment {
+  for (first, last) in ranges {
+    commitment.waive(Waiver { first, last }) catch _ { panic("that can't be waived") }
+  }
+
+  commitment
 }
 
 pub fn issue_on(number: Int, day: Int) -> Issue {

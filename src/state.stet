@@ -176,7 +176,7 @@ pub State is saved_state.Stored {
     proved require kept_tallies
 
     kept_due_points = tx.keeps_rule(
-      "a due point moves only when its instalment runs",
+      "no due point moves, and an instalment runs only in a published issue",
       keeps_due_points(before, after),
     )
     proved require kept_due_points
@@ -283,10 +283,18 @@ fn runs_once(before: State, after: State) -> Bool {
     stored = row else return true
     items = open(stored).items
     has_no_repeats(items.map(item => item.commitment)) and items.all(item => {
-      before.runs_of(id, item.commitment) == item.instalment - 1
-        and after.runs_of(id, item.commitment) == item.instalment
+      key: (Text, Text) = (id, item.commitment)
+      uses_up(before.commitments.get(key), after.commitments.get(key), item.instalment)
     })
   })
+}
+
+fn uses_up(old_row: Private<Commitment>?, new_row: Private<Commitment>?, instalment: Int) -> Bool {
+  (some(old_stored), some(new_stored)) = (old_row, new_row) else return false
+  (was, now) = (open(old_stored), open(new_stored))
+  was.next_instalment() == instalment
+    and now.next_instalment() > instalment
+    and now.runs == was.runs + 1
 }
 
 fn is_fresh(before: State, after: State) -> Bool {
@@ -308,7 +316,8 @@ fn keeps_due_points(before: State, after: State) -> Bool {
     (some(old_stored), some(new_stored)) = (old_row, new_row) else return true
     (was, now) = (open(old_stored), open(new_stored))
     now.cadence == was.cadence
-      and (now.runs == was.runs or (now.runs == was.runs + 1 and after.has_published(key, now)))
+      and (now.runs == was.runs
+        or (now.runs == was.runs + 1 and after.has_published(key, now, was.next_instalment())))
   })
 }
 
@@ -374,10 +383,6 @@ pub spec fn State.word_limit(self, newsletter_id: Str, date: Date) -> Int? {
   @adjustment(newsletter_id, date).word_limit else open(stored).word_limit
 }
 
-fn State.runs_of(self, newsletter_id: Str, commitment_id: Str) -> Int? {
-  open(try @commitments.get((newsletter_id, commitment_id))).runs
-}
-
 // Returns none if that date's issue is skipped.
 fn State.limit_on(self, newsletter_id: Str, date: Date) -> Int? {
   usual = open(try @newsletters.get(newsletter_id)).word_limit
@@ -393,15 +398,13 @@ fn State.has_expired(self, newsletter_id: Str, commitment_id: Str, date: Date) -
   open(stored).cadence is :notice(notice) and notice.expires < date
 }
 
-// Whether the commitment's latest run is in a published issue.
-fn State.has_published(self, key: (Text, Text), commitment: Commitment) -> Bool {
+// Whether the commitment's latest run is in a published issue, as this instalment.
+fn State.has_published(self, key: (Text, Text), commitment: Commitment, instalment: Int) -> Bool {
   (newsletter_id, commitment_id) = key
   issue = commitment.last_run else return false
   is_listed = @published.read((newsletter_id, issue.date), row => {
     row.read(private_rows.read_as(newsletter_id)) is some(list)
-      and list.items.any(
-        item => item.commitment == commitment_id and item.instalment == commitment.runs
-      )
+      and list.items.any(item => item.commitment == commitment_id and item.instalment == instalment)
   })
 
   is_listed == true

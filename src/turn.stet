@@ -8,13 +8,14 @@ import ./planner { PlannedIssue }
 pub spec data Turn { id: Text, commitment: Commitment, instalment: Int, last_run: Issue? }
 
 pub spec fn Turn.first(id: Text, commitment: Commitment) -> Turn {
-  Turn { id, commitment, instalment: commitment.runs + 1, last_run: commitment.last_run }
+  Turn { id, commitment, instalment: commitment.next_instalment(), last_run: commitment.last_run }
 }
 
 // Only an issue that carries a commitment moves it on to its next instalment.
 pub spec fn Turn.after(issues: [PlannedIssue], id: Text, commitment: Commitment) -> Turn {
   claim result.id == id and identical(result.commitment, commitment)
-  claim result.instalment > commitment.runs
+  claim result.instalment >= commitment.next_instalment()
+  claim not commitment.waivers.covers(result.instalment)
 
   last = issues.last() else return Turn.first(id, commitment)
   Turn.after(issues[..issues.size - 1], id, commitment).next(last)
@@ -22,7 +23,7 @@ pub spec fn Turn.after(issues: [PlannedIssue], id: Text, commitment: Commitment)
 
 pub spec fn Turn.next(self, planned: PlannedIssue) -> Turn {
   if not planned.carries(@id) { return self }
-  Turn { ..self, instalment: @instalment + 1, last_run: planned.list.issue }
+  Turn { ..self, instalment: @commitment.waivers.after(@instalment), last_run: planned.list.issue }
 }
 
 // If the instalment is due, it's either in the issue or postponed, once. Otherwise it's neither.
@@ -79,7 +80,7 @@ pub spec fn Turn.is_honored(self, planned: PlannedIssue, today: Date) -> Bool {
 pub spec fn Turn.is_reached_by(self, working: Commitment?) -> Bool {
   working is some(commitment)
     and commitment.continues(@commitment)
-    and commitment.runs + 1 == @instalment
+    and commitment.next_instalment() == @instalment
     and commitment.last_run == @last_run
 }
 
@@ -99,7 +100,7 @@ pub proof fn working_copy_stands_in(
   }
 }
 
-// The issues run each instalment up to the one whose turn is next, and no other.
+// The issues run each instalment that isn't waived, up to the one whose turn is next, and no other.
 pub proof fn instalments_run_in_order(
   issues: [PlannedIssue],
   id: Text,
@@ -112,7 +113,8 @@ pub proof fn instalments_run_in_order(
   }
 
   claim issues.any(planned => planned.runs(id, instalment))
-    == (commitment.runs < instalment < Turn.after(issues, id, commitment).instalment)
+    == (commitment.next_instalment() <= instalment < Turn.after(issues, id, commitment).instalment
+      and not commitment.waivers.covers(instalment))
   claim every planned in issues {
     every item in planned.list.items {
       if item.commitment == id {

@@ -25,6 +25,8 @@ pub spec fn Waivers.covers(self, instalment: Int) -> Bool {
   any waiver in @list.value { waiver.covers(instalment) }
 }
 
+pub spec fn Waivers.waived_through(self, last: Int) -> Int { waived_through(@list.value, last) }
+
 // How many of the instalments from 1 through this one aren't waived. If it isn't waived itself,
 // that says which run it is.
 pub spec fn Waivers.rank(self, instalment: Int) -> Int {

@@ -1,4 +1,4 @@
-// Recording that an issue went out, which is the only thing that moves a commitment on.
+// Recording that an issue went out, which is the only thing that runs an instalment.
 import error
 import format { Flat }
 import json { Json }
@@ -95,6 +95,7 @@ fn run_all(
 
     prove every item in list.items { item.commitment != commitment_id }
     var commitment = editor.commitment(state, commitment_id)
+    instalment = commitment.next_instalment()
 
     // Material that's only expected will do for a plan, but not for an issue that goes out.
     obstacle: Obstacle? = if commitment.is_ready() {
@@ -105,6 +106,8 @@ fn run_all(
 
     if obstacle is some(found) { fail error.with_field(refusal(found), "commitments[{at}]") }
 
+    // This is left out of `add`, since a plan would repeat it for every item.
+    commitment.material.retain((number, _) => number > instalment)
     state.commitments.put((id, commitment_id), Private(id, commitment))
   }
 
@@ -129,8 +132,11 @@ spec fn has_run(before: State, after: State, id: Str, item: Item, issue: Issue) 
     and was.terms.spacing.allows(was.last_run, issue)
     and (was.terms.writer is none or was.material.get(item.instalment) is some(:ready))
     and item.is_instalment_of(was)
-    and was.runs + 1 == item.instalment
-    and now.runs == item.instalment
+    and was.next_instalment() == item.instalment
+    and was.owes(item.instalment)
+    and now.next_instalment() > item.instalment
+    and now.runs == was.runs + 1
+    and now.waivers == was.waivers
     and now.cadence == was.cadence
     and now.last_run == issue
 }
