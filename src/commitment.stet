@@ -47,6 +47,8 @@ pub spec fn Cadence.reading(self, point: Point) -> Int? {
   }
 }
 
+pub spec fn Cadence.has(self, instalment: Int) -> Bool { instalment == 1 or self is not :notice(_) }
+
 // An instalment's original due point, which depends on nothing but the cadence.
 pub spec fn Cadence.due(self, instalment: Int) -> Int {
   opaque
@@ -62,6 +64,32 @@ pub spec fn Cadence.due(self, instalment: Int) -> Int {
 pub spec fn Cadence.wants_place(self, instalment: Int, issue: Issue) -> Bool {
   @due(instalment) <= @clock(issue)
     and not (self is :notice(notice) and (instalment > 1 or notice.expires < issue.date))
+}
+
+// How many instalments are due by this point, or none if it's on the other clock.
+pub fn Cadence.count_through(self, point: Point) -> Size? {
+  claim (result is none) == (@reading(point) is none)
+  claim if result is some(count) and @reading(point) is some(reading) {
+    every instalment: Int {
+      if instalment >= 1 {
+        (instalment <= count) == (@has(instalment) and @due(instalment) <= reading)
+      }
+    }
+  }
+
+  match (self, point) {
+    (:issues(series), :issue(number)) => max((number - series.from).floor_div(series.every) + 1, 0)
+    (:dates(rhythm), :date(date)) => rhythm.count_through(date)
+    (:notice(notice), :date(date)) => if notice.from <= date { 1 } else { 0 }
+    else => none
+  }
+}
+
+// The last instalment that's due by the year 2999 or issue 1,000,000.
+pub fn Cadence.last_waivable(self) -> Size {
+  last_day = Date { year: 2999, month: 12, day: 31 }
+  horizon: Point = if self is :issues(_) { :issue(1_000_000) } else { :date(last_day) }
+  @count_through(horizon) else panic("that's on the cadence's own clock")
 }
 
 // A number of issues or days.
@@ -128,9 +156,23 @@ pub spec fn Commitment.has_run(self, instalment: Int) -> Bool {
 pub data Window { due: Point, latest: Point }
 
 pub spec fn Commitment.owes(self, instalment: Int) -> Bool {
+  instalment >= @next_instalment() and not @waivers.covers(instalment) and @cadence.has(instalment)
+}
+
+pub fn Commitment.is_owed(self, instalment: Int) -> Bool {
+  claim result == @owes(instalment)
+
   instalment >= @next_instalment()
-    and not @waivers.covers(instalment)
+    and not @waivers.has(instalment)
     and (instalment == 1 or @cadence is not :notice(_))
+}
+
+// How many would be owed if this were the last instalment.
+pub fn Commitment.count_owed_through(self, last: Int) -> Int { @waivers.count_kept(last) - @runs }
+
+// It's none if there's no end to them.
+pub fn Commitment.count_owed(self) -> Int? {
+  if @cadence is :notice(_) { @count_owed_through(1) } else { none }
 }
 
 pub spec fn Commitment.latest(self, instalment: Int) -> Int {

@@ -5,7 +5,7 @@ import server/scenarios { anonymous, day, wait }
 import server/two_worlds
 import ./scenes {
   add_person, book_fair, commission, enter, garden_column, id_of, log_in, publish_chosen,
-  publish_plan, ready, sign_up, sponsor, start_weekly, weekly, with_server,
+  publish_plan, ready, sign_up, sponsor, start_weekly, waive, weekly, with_server,
 }
 
 // The next tests find each route by themselves, and copy the requests that are sent here.
@@ -35,6 +35,7 @@ fn set_up_customer(name: Str) -> Customer {
   expect writer.put("{column}/instalments/1", ready).status() == 200
   expect writer.put("{column}/instalments/2", `{"material":{"expected":"2027-03-05"}}`).status()
     == 200
+  expect waive(editor, column, 3, 4).status() == 201
   chosen = [column, enter(editor, path, sponsor)]
   expect publish_chosen(editor, path, "2027-03-01", chosen).status() == 201
 

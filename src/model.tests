@@ -217,6 +217,14 @@ pub fn Feature.waive(edit self, waiver: Waiver) -> Text? {
   none
 }
 
+// Returns the status.
+pub fn Feature.undo_waiver(edit self, first: Int) -> Int {
+  at = @waivers.find_where(waiver => waiver.first == first) else return 404
+  if @runs.any((instalment, _) => instalment > first) { return 409 }
+  @waivers.remove(at)
+  204
+}
+
 fn Feature.is_due(self, slot: Slot) -> Bool {
   lateness = @lateness(@next(), slot)
   has_expired = @kind is :notice and lateness > @delay

@@ -2,24 +2,30 @@
 // planner's proofs don't: saving each edit, loading the planner's inputs and sending its answers.
 import json
 import random { Rng }
-import server/scenarios { TestClient, day, kill, start, wait }
+import server/scenarios { Reply, TestClient, day, kill, start, wait }
 import ./broken_promises { BrokenPromise }
 import ./calendar { Adjustment }
 import ./deadlines { Deadline }
 import ./model { World, issue_count }
 import ./samples { march, weekly_on }
-import ./scenes { id_of, log_in, publish_chosen, publish_plan, sign_up, start_weekly, with_server }
+import ./scenes {
+  id_of, log_in, publish_chosen, publish_plan, ready, sign_up, start_weekly, with_server,
+}
+import ./waivers { Waiver }
 
 type Step =
   | enter
   | withdraw
   | change_terms
   | report
+  | waive
+  | undo_waiver
   | adjust_issue
   | add_special
   | change_rhythm
   | publish_plan
   | publish_chosen
+  | hand_in_and_publish
   | wait
   | restart
 
@@ -35,6 +41,11 @@ test "the server agrees with a plain model after every edit" (seed: u32) with sc
 test "the server agrees with a plain model as the rhythm changes" (seed: u32) with scenarios {
   set_time_limit(120s)
   compare_after_each([:add_special, :adjust_issue, :adjust_issue, :change_rhythm], seed)
+}
+
+test "the server agrees with a plain model as what's owed changes" (seed: u32) with scenarios {
+  set_time_limit(120s)
+  compare_after_each([:waive, :waive, :undo_waiver, :report, :hand_in_and_publish], seed)
 }
 
 fn compare_after_each(steps: [Step], seed: u32) {
@@ -72,6 +83,25 @@ fn Desk.compare(self) {
   reply = @editor.get("{@path}/deadlines?issues={issue_count}")
   owed = json.decode<List<Deadline>>(reply.json_at("deadlines"))
   expect owed.sorted_by(entry => entry.commitment[..]) == @world.deadlines()
+  @compare_commitments()
+}
+
+data Numbered { instalment: Int }
+data Progress is json.Json { waivers: List<Waiver>, runs: Int, owed: Int?, next: Numbered? }
+
+fn Desk.compare_commitments(self) {
+  listed = @editor.get("{@path}/commitments").json_at("commitments")
+  expect json.decode<List<Progress>>(listed) == @world.features.map(feature => {
+    owed = List
+      .filled_by(300, at => Numbered { instalment: at + 1 })
+      .filter(it => feature.owes(it.instalment))
+    Progress {
+      waivers: feature.waivers.sorted_by(waiver => waiver.first),
+      runs: feature.runs.size,
+      owed: if feature.kind is :notice { owed.size } else { none },
+      next: owed.first(),
+    }
+  })
 }
 
 fn Desk.take_step(edit self, step: Step) {
@@ -81,11 +111,14 @@ fn Desk.take_step(edit self, step: Step) {
     :withdraw => if @world.features.size > 1 { @withdraw(at) }
     :change_terms => @change_terms(at)
     :report => @report(at)
+    :waive => @waive(at)
+    :undo_waiver => @undo_waiver(at)
     :adjust_issue => @adjust_issue()
     :add_special => @add_special()
     :change_rhythm => @change_rhythm()
     :publish_plan => @publish(none)
     :publish_chosen => @publish(@world.features[at..].first_items(@rng.below(3)).map(it => it.id))
+    :hand_in_and_publish => @hand_in_and_publish()
     :wait => {
       days = 1 + @rng.below(7)
       wait(day * days)
@@ -133,14 +166,32 @@ fn Desk.report(edit self, at: Int) {
   material = model.random_material(edit @rng)
   body = json.object().put("material", material).finish()
   status = @editor.put("{path}/instalments/{instalment}", body).status()
-  if feature.writer is none {
+  if feature.writer is none or feature.is_waived(instalment) {
     expect status == 409
-  } else if feature.kind is :notice and instalment > 1 {
+  } else if not feature.owes(instalment) {
     expect status == 404
   } else {
     expect status == 200
     feature.reports[instalment] = material
   }
+}
+
+fn Desk.waive(edit self, at: Int) {
+  waiver = @world.features[at].random_waiver(edit @rng)
+  reply = @editor.post("{@path_of(at)}/waivers", json.encode(waiver))
+  expect error_in(reply) == @world.features[at].waive(waiver)
+}
+
+fn error_in(reply: Reply) -> Text? {
+  if reply.status() < 300 { none } else { reply.text_at("error") }
+}
+
+fn Desk.undo_waiver(edit self, at: Int) {
+  firsts: List<Int> =
+    @world.features[at].waivers.map(waiver => Int(waiver.first)) + [1 + @rng.below(6)]
+  first = firsts[@rng.below(firsts.size)]
+  status = @editor.delete("{@path_of(at)}/waivers/{first}").status()
+  expect status == @world.features[at].undo_waiver(first)
 }
 
 // Skips, restores or resizes an issue that's coming or was adjusted before.
@@ -170,6 +221,19 @@ fn Desk.change_rhythm(edit self) {
   body = json.object().put("rhythm", weekly_on(weekdays).rhythm).finish()
   expect @editor.patch(@path, body).status() == 200
   @world.change_rhythm(weekdays)
+}
+
+// Otherwise most plans would be refused for their material, and few instalments would run.
+fn Desk.hand_in_and_publish(edit self) {
+  for edit feature in @world.features {
+    next = feature.next()
+    if feature.writer is none or not feature.owes(next) { continue }
+
+    expect @editor.put("{@path}/commitments/{feature.id}/instalments/{next}", ready).status() == 200
+    feature.reports[next] = :ready
+  }
+
+  @publish(none)
 }
 
 fn Desk.publish(edit self, chosen: List<Text>?) {

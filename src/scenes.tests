@@ -81,3 +81,30 @@ pub fn commission(editor: TestClient, newsletter: Str, writer: TestClient, lead_
 }
 
 pub const ready = `{"material":"ready"}`
+
+pub const letter = `{"title":"Letter","words":200,"cadence":{"issues":{"every":1,"from":1}}}`
+
+pub fn waive(editor: TestClient, commitment: Str, first: Int, last: Int) -> Reply {
+  editor.post("{commitment}/waivers", json.object().put("first", first).put("last", last).finish())
+}
+
+// The day of each of the next four issues, and its instalments, as in "01:1 08: 15:3 22:4".
+pub fn running(client: TestClient, newsletter: Str) -> Text {
+  plan = client.get("{newsletter}/plan?issues=4")
+  issues = List.filled_by(4, at => {
+    instalments = pluck(plan, "issues.{at}.items", "instalment")
+    "{plan.text_at("issues.{at}.date").last_bytes(2)}:{instalments.join(",")}"
+  })
+
+  issues.join(" ")
+}
+
+// That plan's broken promises, each as instalment/count/outcome/reason.
+pub fn broken(client: TestClient, newsletter: Str) -> List<Text> {
+  plan = client.get("{newsletter}/plan?issues=4")
+  List.filled_by(plan.int_at("broken_promises.size"), at => {
+    ["instalment", "count", "outcome", "reason"]
+      .map(field => plan.text_at("broken_promises.{at}.{field}"))
+      .join("/")
+  })
+}

@@ -447,6 +447,15 @@ fn guard_quotas(before: State, after: State, edit tx: Tx) {
   )
 
   tx.guard_rule(
+    "the quota of waivers",
+    after.commitments.all_changes(before.commitments, (_, _, row) => {
+      stored = row else return true
+      open(stored).waivers.list.size <= 200
+    }),
+    message: "A commitment can have at most 200 waivers.",
+  )
+
+  tx.guard_rule(
     "the quota of published issues",
     after.published.all_new_values(
       before.published,

@@ -7,8 +7,9 @@ import server/private_rows { Private }
 import server/verbs { Verbs }
 import /src/access
 import /src/calendar { Issue }
-import /src/commitment { Cadence, Commitment, Material, Point, Terms }
+import /src/commitment { Cadence, Commitment, Conflict, Material, Point, Terms }
 import /src/state { database, State }
+import /src/waivers { Waiver }
 
 pub fn add_routes(edit router: http.Router<Text>) {
   // allow(mass-assignment): the terms and the cadence are all the editor's to choose.
@@ -22,24 +23,30 @@ pub fn add_routes(edit router: http.Router<Text>) {
   router.write("PUT /newsletters/:id/commitments/:commitment_id/instalments/:number", report)
 }
 
-data NextInstalment { instalment: Int, due: Point, latest: Point }
-data Reported { instalment: Int, material: Material }
+internal data NextInstalment { instalment: Int, due: Point, latest: Point }
+internal data Reported { instalment: Int, material: Material }
 
-data CommitmentView is Json {
+internal data CommitmentView is Json {
   id: Text,
   terms: Flat<Terms>,
   cadence: Cadence,
+  waivers: List<Waiver>,
+  runs: Int,
+  owed: Int?,
   last_run: Issue?,
   next: NextInstalment?,
   reported: List<Reported>,
 }
 
-fn view(id: Str, commitment: Commitment) -> CommitmentView {
+internal fn view(id: Str, commitment: Commitment) -> CommitmentView {
   instalment = commitment.next_instalment()
   CommitmentView {
     id,
     terms: Flat(commitment.terms),
     cadence: commitment.cadence,
+    waivers: commitment.waivers.list.value,
+    runs: commitment.runs,
+    owed: commitment.count_owed(),
     last_run: commitment.last_run,
     next: commitment.window()
       .map(window => NextInstalment { instalment, due: window.due, latest: window.latest }),
@@ -110,7 +117,7 @@ fn withdraw(caller: SignedIn<Text>, request: Request, id: Str, commitment_id: St
 
 data Report is Json { material: Material }
 
-// How many instalments ahead a writer can report, which bounds the size of a commitment's row.
+// How many owed instalments ahead a writer can report.
 const most_reported = 100
 
 fn report(
@@ -128,16 +135,27 @@ fn report(
       else fail error.conflict("it has no writer, so it's always ready", code: "no_writer")
     viewer.permit_acting_for(writer)
 
-    last = if commitment.cadence is :notice(_) { 1 } else { commitment.runs + most_reported }
-    if not 1 <= number <= last { fail error.not_found("there's no such instalment coming up") }
-    if number <= commitment.runs {
-      fail error.conflict("that instalment has run", code: "has_run")
-    }
-
+    check_reportable(commitment, number)
     commitment.material[number] = sent.material
     state.commitments.put((id, commitment_id), Private(id, commitment))
     http.json_of(200, view(commitment_id, commitment))
   })
+}
+
+fn check_reportable(commitment: Commitment, number: Int) {
+  if commitment.waivers.has(number) { fail refusal(:waived) }
+  if 1 <= number < commitment.next_instalment() { fail refusal(:has_run) }
+  if not commitment.is_owed(number) or commitment.count_owed_through(number) > most_reported {
+    fail error.not_found("there's no such instalment coming up")
+  }
+}
+
+internal fn refusal(conflict: Conflict) -> error.Error {
+  match conflict {
+    :has_run => error.conflict("that instalment has run", code: "has_run")
+    :waived => error.conflict("that instalment is waived", code: "waived")
+    :overtaken => error.conflict("a later instalment has run", code: "overtaken")
+  }
 }
 
 fn check_writer(state: State, newsletter_id: Str, terms: Terms) {

@@ -1,0 +1,66 @@
+// Waiving a commitment's instalments, and undoing that.
+import error
+import json { Json }
+import server/http { Created, Reply, Request, Response, SignedIn }
+import server/private_rows { Private }
+import server/verbs { Verbs }
+import /src/access
+import /src/commitment { Cadence }
+import /src/state { database }
+import /src/units { Title }
+import /src/waivers { Waiver }
+import ./commitments { refusal, view }
+
+pub fn add_routes(edit router: http.Router<Text>) {
+  router.write("POST /newsletters/:id/commitments/:commitment_id/waivers", create)
+  router.write("DELETE /newsletters/:id/commitments/:commitment_id/waivers/:first", undo)
+}
+
+data NewWaiver is Json { first: Int, last: Int?, note: Title? }
+
+fn NewWaiver.waiver_for(self, cadence: Cadence) -> Waiver {
+  (first, last) = (@first, @last else @first)
+  error.check(first <= last, "it's backwards, or covers no instalment")
+  error.check(
+    first >= 1 and last <= cadence.last_waivable(),
+    "it reaches an instalment that isn't due by the year 2999 or issue 1,000,000",
+  )
+
+  Waiver { first, last, note: @note }
+}
+
+fn create(
+  caller: SignedIn<Text>,
+  request: Request,
+  id: Str,
+  commitment_id: Str,
+  sent: NewWaiver,
+) -> Response {
+  database.write(request, caller, (state, tx) => {
+    var commitment = access.editor_for(state, tx, id).commitment(state, commitment_id)
+    waiver = sent.waiver_for(commitment.cadence)
+    commitment.waive(waiver) catch conflict { fail refusal(conflict) }
+
+    state.commitments.put((id, commitment_id), Private(id, commitment))
+    Created(view(commitment_id, commitment)).respond()
+  })
+}
+
+fn undo(
+  caller: SignedIn<Text>,
+  request: Request,
+  id: Str,
+  commitment_id: Str,
+  first: Int,
+) -> Response {
+  database.write(request, caller, (state, tx) => {
+    var commitment = access.editor_for(state, tx, id).commitment(state, commitment_id)
+    was_found = commitment.undo_waiver(first) catch conflict { fail refusal(conflict) }
+    if not was_found {
+      fail error.not_found("no waiver begins with that instalment")
+    }
+
+    state.commitments.put((id, commitment_id), Private(id, commitment))
+    http.empty(204)
+  })
+}

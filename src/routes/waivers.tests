@@ -1,0 +1,120 @@
+import tasks
+import server/scenarios { kill, start }
+import /src/scenes {
+  add_person, book_fair, broken, commission, enter, letter, pluck, publish_chosen, publish_plan,
+  ready, running, sign_up, start_weekly, waive, with_server,
+}
+
+with scenarios
+
+test "waiving a missed instalment lets a column catch up, and can be undone until the next runs" {
+  with_server(() => {
+    ann = sign_up("ann")
+    path = start_weekly(ann)
+    column = enter(ann, path, letter)
+    expect publish_chosen(ann, path, "2027-03-01", []).status() == 201
+    expect broken(ann, path).size == 5
+    behind = ann.get("{path}/plan").body
+
+    no_room = `{"first":1,"note":"No room"}`
+    reply = ann.post("{column}/waivers", no_room)
+    expect reply.status() == 201
+    expect reply.json_at("waivers") == `[{"first":1,"last":1,"note":"No room"}]`
+    expect reply.int_at("runs") == 0 and not reply.body.contains(`"owed"`)
+    expect reply.int_at("next.instalment") == 2 and reply.int_at("next.due.issue") == 2
+    expect running(ann, path) == "08:2 15:3 22:4 29:5" and broken(ann, path) == []
+
+    expect ann.delete("{column}/waivers/2").status() == 404
+    expect ann.delete("{column}/waivers/1").status() == 204
+    expect ann.get("{path}/plan").body == behind
+
+    expect ann.post("{column}/waivers", no_room).status() == 201
+    expect publish_plan(ann, path, "2027-03-08").int_at("items.0.instalment") == 2
+    for (refused, code) in [
+      (ann.delete("{column}/waivers/1"), "overtaken"),
+      (waive(ann, column, 1, 1), "waived"),
+      (waive(ann, column, 1, 3), "has_run"),
+    ] {
+      expect refused.status() == 409 and refused.text_at("error") == code
+    }
+
+    kill()
+    start([])
+    saved = ann.get(column)
+    expect saved.int_at("runs") == 1 and saved.int_at("next.instalment") == 3
+    expect saved.json_at("waivers") == reply.json_at("waivers")
+  })
+}
+
+test "a notice can be waived, even once it has expired" {
+  with_server(() => {
+    ann = sign_up("ann")
+    path = start_weekly(ann)
+    body = book_fair.replace("-05", "-02").replace("-10", "-05")
+    fair = enter(ann, path, body.replace("2027-03", each("2027-03", "2027-02")))
+    expect broken(ann, path) == ["1/1/expires/no_issue"] and ann.get(fair).int_at("owed") == 1
+    expect waive(ann, fair, 1, 2).status() == 400
+
+    expect waive(ann, fair, 1, 1).status() == 201
+    listed = ann.get("{path}/commitments")
+    expect listed.int_at("commitments.0.owed") == 0 and not listed.body.contains(`"next"`)
+    expect broken(ann, path) == []
+  })
+}
+
+test "a waiver that makes no sense is refused, before any conflict" {
+  with_server(() => {
+    ann = sign_up("ann")
+    path = start_weekly(ann)
+    column = enter(ann, path, letter)
+    expect publish_plan(ann, path, "2027-03-01").status() == 201
+    for body in [
+      `{}`,
+      `{"last":2}`,
+      `{"first":0,"last":2}`,
+      `{"first":3,"last":2}`,
+      `{"first":1,"last":1000001}`,
+      `{"first":-9223372036854775808,"last":9223372036854775807}`,
+      `{"first":2,"note":" "}`,
+      `{"first":2,"note":"two\nlines"}`,
+    ] {
+      expect ann.post("{column}/waivers", body).status() == 400
+    }
+
+    expect waive(ann, column, 2, 1_000_000).int_at("next.due.issue") == 1_000_001
+  })
+}
+
+test "a commitment holds at most 200 waivers" {
+  with_server(() => {
+    ann = sign_up("ann")
+    column = enter(ann, start_weekly(ann), letter)
+    for number in 1..=201 {
+      expect waive(ann, column, number, number).status() == if number <= 200 { 201 } else { 409 }
+    }
+
+    expect waive(ann, column, 7, 7).text_at("error") == "waived"
+    expect ann.delete("{column}/waivers/7").status() == 204
+    expect waive(ann, column, 201, 201).int_at("next.instalment") == 7
+  })
+}
+
+test "an instalment that's published and waived twice, all at once, ends up just one of those" {
+  with_server(() => {
+    ann = sign_up("ann")
+    path = start_weekly(ann)
+    column = enter(ann, path, letter)
+    statuses = simulate(only: [], () => tasks.map_index(3, i => {
+      if i == 0 {
+        return publish_chosen(ann, path, "2027-03-01", [column]).status()
+      }
+
+      waive(ann, column, 1, 1).status()
+    }))
+
+    expect statuses.sorted() == [201, 409, 409]
+    (saved, runs) = (ann.get(column), if statuses[0] == 201 { 1 } else { 0 })
+    expect saved.int_at("runs") == runs and saved.int_at("waivers.size") == 1 - runs
+    expect saved.int_at("next.instalment") == 2
+  })
+}
