@@ -124,7 +124,7 @@ pub type Commitment {
   pub readonly cadence: Cadence,
   pub readonly runs: Size = 0,
   pub readonly last_run: Issue? = none,
-  pub material: Map<Int, Material> = Map(),  // by instalment, for those that haven't run
+  pub material: Map<Int, Material> = Map(),  // by instalment, for those after the last run
   pub readonly waivers: Waivers = Waivers(),
 
   // How many instalments before the next one are waived, which saves a plan from counting them.

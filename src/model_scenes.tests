@@ -87,7 +87,14 @@ fn Desk.compare(self) {
 }
 
 data Numbered { instalment: Int }
-data Progress is json.Json { waivers: List<Waiver>, runs: Int, owed: Int?, next: Numbered? }
+
+data Progress is json.Json {
+  waivers: List<Waiver>,
+  runs: Int,
+  owed: Int?,
+  next: Numbered?,
+  reported: List<Numbered>,
+}
 
 fn Desk.compare_commitments(self) {
   listed = @editor.get("{@path}/commitments").json_at("commitments")
@@ -100,6 +107,7 @@ fn Desk.compare_commitments(self) {
       runs: feature.runs.size,
       owed: if feature.kind is :notice { owed.size } else { none },
       next: owed.first(),
+      reported: owed.filter(it => feature.reports.has(it.instalment)),
     }
   })
 }

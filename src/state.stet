@@ -456,6 +456,15 @@ fn guard_quotas(before: State, after: State, edit tx: Tx) {
   )
 
   tx.guard_rule(
+    "the quota of reports",
+    after.commitments.all_changes(before.commitments, (_, _, row) => {
+      stored = row else return true
+      open(stored).material.size <= 1000
+    }),
+    message: "A commitment can have at most 1,000 reports.",
+  )
+
+  tx.guard_rule(
     "the quota of published issues",
     after.published.all_new_values(
       before.published,

@@ -52,6 +52,7 @@ internal fn view(id: Str, commitment: Commitment) -> CommitmentView {
       .map(window => NextInstalment { instalment, due: window.due, latest: window.latest }),
     reported: commitment.material
       .map((number, material) => Reported { instalment: number, material })
+      .filter(reported => commitment.is_owed(reported.instalment))
       .sorted_by(reported => reported.instalment),
   }
 }

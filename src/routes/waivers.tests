@@ -1,8 +1,9 @@
+import json
 import tasks
 import server/scenarios { kill, start }
 import /src/scenes {
-  add_person, book_fair, broken, commission, enter, letter, pluck, publish_chosen, publish_plan,
-  ready, running, sign_up, start_weekly, waive, with_server,
+  add_person, book_fair, broken, commission, enter, id_of, letter, pluck, publish_chosen,
+  publish_plan, ready, running, sign_up, start_weekly, waive, with_server,
 }
 
 with scenarios
@@ -43,6 +44,60 @@ test "waiving a missed instalment lets a column catch up, and can be undone unti
     saved = ann.get(column)
     expect saved.int_at("runs") == 1 and saved.int_at("next.instalment") == 3
     expect saved.json_at("waivers") == reply.json_at("waivers")
+  })
+}
+
+test "a report is set aside while its instalment is waived, and comes back with it" {
+  with_server(() => {
+    (ann, bo) = (sign_up("ann"), sign_up("bo"))
+    path = start_weekly(ann)
+    _ = add_person(ann, path, bo, "contributor")
+    column = commission(ann, path, bo, lead_days: 2)
+    expect bo.put("{column}/instalments/1", ready).status() == 200
+    expect waive(bo, column, 1, 1).status() == 403
+
+    expect waive(ann, column, 1, 1).json_at("reported") == "[]"
+    expect running(ann, path) == "01: 08:2 15:3 22:4"
+    owed = bo.get("{path}/deadlines?issues=4")
+    expect pluck(owed, "deadlines", "instalment") == ["2", "3", "4"]
+    expect pluck(owed, "deadlines", "deadline") == ["2027-03-06", "2027-03-13", "2027-03-20"]
+    expect bo.put("{column}/instalments/1", ready).text_at("error") == "waived"
+    expect bo.put("{column}/instalments/101", ready).status() == 200
+    for number in [102, Int.max_value(), Int.min_value()] {
+      expect bo.put("{column}/instalments/{number}", ready).status() == 404
+    }
+
+    expect bo.delete("{column}/waivers/1").status() == 403
+    expect ann.delete("{column}/waivers/1").status() == 204
+    expect pluck(bo.get(column), "reported", "instalment") == ["1", "101"]
+    expect publish_plan(ann, path, "2027-03-01").int_at("items.0.instalment") == 1
+  })
+}
+
+test "reports that are set aside count toward the 1,000, until a later instalment is published" {
+  set_time_limit(120s)
+  with_server(() => {
+    ann = sign_up("ann")
+    path = start_weekly(ann)
+    daily =
+      `{"title":"Tip","words":50,"cadence":{"dates":{"days":{"every":1,"from":"2000-01-01"}}}}`
+    tip = enter(ann, path, daily)
+    expect ann.patch(tip, json.object().put("writer", id_of(ann)).finish()).status() == 200
+    for number in 1..=1000 {
+      expect ann.put("{tip}/instalments/{number}", ready).status() == 200
+      if number % 100 == 0 and number < 1000 {
+        expect waive(ann, tip, number - 99, number).status() == 201
+      }
+    }
+
+    expect waive(ann, tip, 901, 998).int_at("reported.size") == 2
+    expect ann.put("{tip}/instalments/1001", ready).status() == 409
+    expect ann.put("{tip}/instalments/1000", ready).status() == 200
+
+    expect publish_plan(ann, path, "2027-03-01").int_at("items.0.instalment") == 999
+    for number in 1001..1100 {
+      expect ann.put("{tip}/instalments/{number}", ready).int_at("reported.size") == number - 999
+    }
   })
 }
 
