@@ -11,6 +11,18 @@ import ./waivers { Stretch, Waiver, Waivers }
 pub type Point = issue(Int) | date(Date)
 pub Point is Json
 
+// A point that a caller may send.
+pub type GivenPoint = Point
+  where it.is_in_range(),
+    "must be an issue from 1 to 1,000,000, or a date in the years 2000 to 2999"
+
+fn Point.is_in_range(self) -> Bool {
+  match self {
+    :issue(number) => IssueNumber.of(number) is not none
+    :date(date) => Day.of(date) is not none
+  }
+}
+
 pub fn Point.is_reached_by(self, issue: Issue) -> Bool {
   match self {
     :issue(number) => number <= issue.number
@@ -83,6 +95,28 @@ pub fn Cadence.count_through(self, point: Point) -> Size? {
     (:notice(notice), :date(date)) => if notice.from <= date { 1 } else { 0 }
     else => none
   }
+}
+
+// The first and last instalments that are due between these points, inclusive. They're backwards if
+// there are none, and it's none if a point is on the other clock.
+pub fn Cadence.due_between(self, from: Point, through: Point) -> (Int, Int)? {
+  claim (result is none) == (@reading(from) is none or @reading(through) is none)
+  claim if result is some((first, last))
+      and @reading(from) is some(start)
+      and @reading(through) is some(end) {
+    every instalment: Int {
+      (first <= instalment <= last)
+        == (instalment >= 1 and @has(instalment) and start <= @due(instalment) <= end)
+    }
+  }
+
+  eve: Point = match from {
+    :issue(number) => :issue(number - 1)
+    :date(date) => :date(add_days(date, -1))
+  }
+
+  earlier = try @count_through(eve)
+  (earlier + 1, try @count_through(through))
 }
 
 // The last instalment that's due by the year 2999 or issue 1,000,000.

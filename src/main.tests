@@ -36,7 +36,15 @@ fn set_up_customer(name: Str) -> Customer {
   expect writer.put("{column}/instalments/2", `{"material":{"expected":"2027-03-05"}}`).status()
     == 200
   expect waive(editor, column, 3, 4).status() == 201
-  chosen = [column, enter(editor, path, sponsor)]
+  ad = enter(editor, path, sponsor)
+  for (paused, body) in [
+    (column, `{"from":{"issue":6},"through":{"issue":7}}`),
+    (ad, `{"from":{"date":"2027-04-01"},"through":{"date":"2027-04-30"},"note":"Closed"}`),
+  ] {
+    expect editor.post("{paused}/waivers", body).status() == 201
+  }
+
+  chosen = [column, ad]
   expect publish_chosen(editor, path, "2027-03-01", chosen).status() == 201
 
   second_login = log_in(name)

@@ -84,6 +84,9 @@ pub const ready = `{"material":"ready"}`
 
 pub const letter = `{"title":"Letter","words":200,"cadence":{"issues":{"every":1,"from":1}}}`
 
+pub const weekly_ad =
+  `{"title":"Ad","words":100,"cadence":{"dates":{"weekly":{"on":[1],"from":"2027-03-01"}}}}`
+
 pub fn waive(editor: TestClient, commitment: Str, first: Int, last: Int) -> Reply {
   editor.post("{commitment}/waivers", json.object().put("first", first).put("last", last).finish())
 }

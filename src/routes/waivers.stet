@@ -1,11 +1,11 @@
-// Waiving a commitment's instalments, and undoing that.
+// Waiving a commitment's instalments, by their numbers or as a pause, and undoing that.
 import error
 import json { Json }
 import server/http { Created, Reply, Request, Response, SignedIn }
 import server/private_rows { Private }
 import server/verbs { Verbs }
 import /src/access
-import /src/commitment { Cadence }
+import /src/commitment { Cadence, GivenPoint }
 import /src/state { database }
 import /src/units { Title }
 import /src/waivers { Waiver }
@@ -16,10 +16,26 @@ pub fn add_routes(edit router: http.Router<Text>) {
   router.write("DELETE /newsletters/:id/commitments/:commitment_id/waivers/:first", undo)
 }
 
-data NewWaiver is Json { first: Int, last: Int?, note: Title? }
+data NewWaiver is Json {
+  first: Int?,
+  last: Int?,
+  from: GivenPoint?,
+  through: GivenPoint?,
+  note: Title?,
+}
+
+// The first and last instalments that it asks for.
+fn NewWaiver.range_in(self, cadence: Cadence) -> (Int, Int) {
+  match (@first, @last, @from, @through) {
+    (some(first), last, none, none) => (first, last else first)
+    (none, none, some(from), some(through)) => cadence.due_between(from, through)
+      else fail error.bad_request("a pause has to be on the commitment's own clock")
+    else => fail error.bad_request("give either first and perhaps last, or from and through")
+  }
+}
 
 fn NewWaiver.waiver_for(self, cadence: Cadence) -> Waiver {
-  (first, last) = (@first, @last else @first)
+  (first, last) = @range_in(cadence)
   error.check(first <= last, "it's backwards, or covers no instalment")
   error.check(
     first >= 1 and last <= cadence.last_waivable(),

@@ -1,12 +1,24 @@
 import json
 import tasks
-import server/scenarios { kill, start }
+import server/scenarios { TestClient, kill, start }
+import /src/commitment { Point }
+import /src/samples { date, march }
 import /src/scenes {
   add_person, book_fair, broken, commission, enter, id_of, letter, pluck, publish_chosen,
-  publish_plan, ready, running, sign_up, start_weekly, waive, with_server,
+  publish_plan, ready, running, sign_up, start_weekly, waive, weekly_ad, with_server,
 }
 
 with scenarios
+
+const daily_tip =
+  `{"title":"Tip","words":50,"cadence":{"dates":{"days":{"every":1,"from":"2000-01-01"}}}}`
+
+fn pause(editor: TestClient, commitment: Str, from: Point, through: Point) -> scenarios.Reply {
+  editor.post(
+    "{commitment}/waivers",
+    json.object().put("from", from).put("through", through).finish(),
+  )
+}
 
 test "waiving a missed instalment lets a column catch up, and can be undone until the next runs" {
   with_server(() => {
@@ -47,6 +59,49 @@ test "waiving a missed instalment lets a column catch up, and can be undone unti
   })
 }
 
+test "a pause waives what's due in it, and spacing counts from the last real run" {
+  with_server(() => {
+    ann = sign_up("ann")
+    path = start_weekly(ann)
+    ad = enter(ann, path, weekly_ad.replace(`"words"`, `"spacing":{"days":14},"words"`))
+    expect pause(ann, ad, :date(march(2)), :date(march(15))).json_at("waivers")
+      == `[{"first":2,"last":3}]`
+    expect running(ann, path) == "01:1 08: 15: 22:4" and broken(ann, path) == []
+    expect pluck(ann.get("{path}/plan?issues=4"), "issues", "postponed.size")
+      == ["0", "0", "0", "0"]
+    expect pause(ann, ad, :date(march(23)), :date(march(28))).status() == 400
+    expect pause(ann, ad, :issue(5), :issue(6)).status() == 400
+  })
+}
+
+test "a skipped issue leaves a paused column's clock alone" {
+  with_server(() => {
+    ann = sign_up("ann")
+    path = start_weekly(ann)
+    garden =
+      enter(ann, path, `{"title":"Garden","words":600,"cadence":{"issues":{"every":2,"from":1}}}`)
+    expect pause(ann, garden, :issue(1), :issue(2)).json_at("waivers") == `[{"first":1,"last":1}]`
+    expect running(ann, path) == "01: 08: 15:2 22:"
+
+    expect ann.patch("{path}/issues/2027-03-08", `{"is_skipped":true}`).status() == 200
+    expect running(ann, path) == "01: 15: 22:2 29:" and broken(ann, path) == []
+    expect ann.get("{path}/plan").int_at("issues.2.items.0.due.issue") == 3
+  })
+}
+
+test "a pause can last a thousand years" {
+  with_server(() => {
+    ann = sign_up("ann")
+    path = start_weekly(ann)
+    tip = enter(ann, path, daily_tip)
+    paused = pause(ann, tip, :date(date("2000-01-01")), :date(date("2999-12-31")))
+    expect paused.json_at("waivers") == `[{"first":1,"last":365243}]`
+    expect paused.text_at("next.due.date") == "3000-01-01"
+    expect running(ann, path) == "01: 08: 15: 22:" and broken(ann, path) == []
+    expect waive(ann, tip, 365_244, 365_244).status() == 400
+  })
+}
+
 test "a report is set aside while its instalment is waived, and comes back with it" {
   with_server(() => {
     (ann, bo) = (sign_up("ann"), sign_up("bo"))
@@ -79,9 +134,7 @@ test "reports that are set aside count toward the 1,000, until a later instalmen
   with_server(() => {
     ann = sign_up("ann")
     path = start_weekly(ann)
-    daily =
-      `{"title":"Tip","words":50,"cadence":{"dates":{"days":{"every":1,"from":"2000-01-01"}}}}`
-    tip = enter(ann, path, daily)
+    tip = enter(ann, path, daily_tip)
     expect ann.patch(tip, json.object().put("writer", id_of(ann)).finish()).status() == 200
     for number in 1..=1000 {
       expect ann.put("{tip}/instalments/{number}", ready).status() == 200
@@ -109,6 +162,7 @@ test "a notice can be waived, even once it has expired" {
     fair = enter(ann, path, body.replace("2027-03", each("2027-03", "2027-02")))
     expect broken(ann, path) == ["1/1/expires/no_issue"] and ann.get(fair).int_at("owed") == 1
     expect waive(ann, fair, 1, 2).status() == 400
+    expect pause(ann, fair, :date(march(3)), :date(march(5))).status() == 400
 
     expect waive(ann, fair, 1, 1).status() == 201
     listed = ann.get("{path}/commitments")
@@ -130,6 +184,13 @@ test "a waiver that makes no sense is refused, before any conflict" {
       `{"first":3,"last":2}`,
       `{"first":1,"last":1000001}`,
       `{"first":-9223372036854775808,"last":9223372036854775807}`,
+      `{"from":{"issue":1}}`,
+      `{"first":1,"through":{"issue":2}}`,
+      `{"last":2,"from":{"issue":1},"through":{"issue":2}}`,
+      `{"from":{"issue":2},"through":{"issue":1}}`,
+      `{"from":{"issue":0},"through":{"issue":2}}`,
+      `{"from":{"issue":1},"through":{"issue":1000001}}`,
+      `{"from":{"issue":1},"through":{"date":"2027-03-08"}}`,
       `{"first":2,"note":" "}`,
       `{"first":2,"note":"two\nlines"}`,
     ] {
