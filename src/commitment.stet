@@ -126,6 +126,19 @@ pub fn Cadence.last_waivable(self) -> Size {
   @count_through(horizon) else panic("that's on the cadence's own clock")
 }
 
+// A commitment ends once it has run so many times, or with the last instalment that's due by a
+// point.
+pub type End = runs(RunCount) | issue(IssueNumber) | date(Day)
+pub End is Json
+
+pub type RunCount = Int where 1 <= it <= 1_000_000
+
+pub table can_end(cadence: Cadence, end: End) -> Bool {
+  :issues(_) | :runs(_) or :issue(_) => true
+  :dates(_)  | :runs(_) or :date(_)  => true
+  _          | _                     => false
+}
+
 // A number of issues or days.
 pub type Span = Int where 0 <= it <= 1000
 
@@ -160,10 +173,12 @@ pub type Commitment {
   pub readonly last_run: Issue? = none,
   pub material: Map<Int, Material> = Map(),  // by instalment, for those after the last run
   pub readonly waivers: Waivers = Waivers(),
+  pub readonly ends: End? = none,
 
   // How many instalments before the next one are waived, which saves a plan from counting them.
   passed_over: Size = 0,
 }
+  claim if @ends is some(end) { can_end(@cadence, end) }
   claim not @waivers.covers(@runs + @passed_over + 1)
   claim @passed_over == @waivers.waived_through(@runs + @passed_over)
 
@@ -189,8 +204,40 @@ pub spec fn Commitment.has_run(self, instalment: Int) -> Bool {
 // An instalment can run from its due point on, and is late after `latest`.
 pub data Window { due: Point, latest: Point }
 
+pub spec fn Commitment.is_past_end(self, instalment: Int) -> Bool {
+  match @ends {
+    none => false
+    some(:runs(most)) => @waivers.rank(instalment) > most
+    some(:issue(number)) => @cadence.due(instalment) > number
+    some(:date(date)) => @cadence.due(instalment) > epoch_day(date)
+  }
+}
+
+pub spec fn Commitment.wants_place(self, instalment: Int, issue: Issue) -> Bool {
+  @cadence.wants_place(instalment, issue) and not @is_past_end(instalment)
+}
+
 pub spec fn Commitment.owes(self, instalment: Int) -> Bool {
-  instalment >= @next_instalment() and not @waivers.covers(instalment) and @cadence.has(instalment)
+  instalment >= @next_instalment()
+    and not @waivers.covers(instalment)
+    and @cadence.has(instalment)
+    and not @is_past_end(instalment)
+}
+
+// The last instalment that this end would allow.
+fn Commitment.last_by(self, end: End) -> Int {
+  last: Int? = match end {
+    :runs(most) => @waivers.nth_kept(most)
+    :issue(number) => @cadence.count_through(:issue(number))
+    :date(date) => @cadence.count_through(:date(date))
+  }
+
+  last else panic("an end is on its commitment's clock")
+}
+
+// It's none if the commitment goes on for ever.
+fn Commitment.last_instalment(self) -> Int? {
+  if @cadence is :notice(_) { 1 } else { @last_by(try @ends) }
 }
 
 pub fn Commitment.is_owed(self, instalment: Int) -> Bool {
@@ -198,15 +245,18 @@ pub fn Commitment.is_owed(self, instalment: Int) -> Bool {
 
   instalment >= @next_instalment()
     and not @waivers.has(instalment)
-    and (instalment == 1 or @cadence is not :notice(_))
+    and not (@last_instalment() is some(last) and last < instalment)
 }
 
 // How many would be owed if this were the last instalment.
 pub fn Commitment.count_owed_through(self, last: Int) -> Int { @waivers.count_kept(last) - @runs }
 
 // It's none if there's no end to them.
-pub fn Commitment.count_owed(self) -> Int? {
-  if @cadence is :notice(_) { @count_owed_through(1) } else { none }
+pub fn Commitment.count_owed(self) -> Int? { @count_owed_through(try @last_instalment()) }
+
+// Whether an end or a waiver has left it with nothing to run.
+pub fn Commitment.is_called_off(self) -> Bool {
+  @window() is none and (@ends is not none or not @waivers.list.is_empty())
 }
 
 pub spec fn Commitment.latest(self, instalment: Int) -> Int {
@@ -246,7 +296,15 @@ pub fn Commitment.window(self) -> Window? {
   claim if result is some(window) { @has_window(@next_instalment(), window.due, window.latest) }
 
   if @cadence is :notice(_) and @next_instalment() > 1 { return none }
-  @window_of(@next_instalment())
+  window = @window_of(@next_instalment())
+  has_ended = match (@ends, window.due) {
+    (some(:runs(most)), _) => @runs >= most
+    (some(:issue(last)), :issue(due)) => due > last
+    (some(:date(last)), :date(due)) => due > last
+    else => false
+  }
+
+  if has_ended { none } else { window }
 }
 
 pub spec fn Commitment.has_expired_by(self, date: Date) -> Bool {
@@ -256,13 +314,13 @@ pub spec fn Commitment.has_expired_by(self, date: Date) -> Bool {
 // Whether the next instalment wants a place in this issue. A late one still does, unless it's a
 // notice.
 pub fn Commitment.is_due_in(self, issue: Issue) -> Bool {
-  claim result == @cadence.wants_place(@next_instalment(), issue)
+  claim result == @wants_place(@next_instalment(), issue)
   claim if @has_expired_by(issue.date) { not result }
-  claim if @cadence is :issues(series) {
+  claim if @cadence is :issues(series) and @owes(@next_instalment()) {
     result == (issue.number >= series.from + (@next_instalment() - 1) * series.every)
   }
 
-  claim if @cadence is :dates(rhythm) {
+  claim if @cadence is :dates(rhythm) and @owes(@next_instalment()) {
     result == (issue.date >= rhythm.date(@next_instalment() - 1))
   }
 
@@ -283,13 +341,13 @@ pub fn Commitment.late_by(self, issue: Issue) -> List<Stretch> {
   claim @has_backlog(result, issue)
 
   delay = @terms.allowed_delay
-  last = match @cadence {
+  last_late = match @cadence {
     :issues(series) => (issue.number - delay - series.from).ceil_div(series.every)
     :dates(rhythm) => rhythm.count_before(add_days(issue.date, -delay))
     :notice(notice) => if notice.expires < issue.date { 1 } else { 0 }
   }
 
-  @waivers.kept_stretches(@next_instalment(), last)
+  @waivers.kept_stretches(@next_instalment(), min(last_late, @last_instalment() else last_late))
 }
 
 pub fn Commitment.is_too_soon_for(self, issue: Issue) -> Bool {
@@ -336,6 +394,7 @@ pub spec fn Commitment.continues(self, earlier: Commitment) -> Bool {
     and @cadence == earlier.cadence
     and identical(@material, earlier.material)
     and @waivers == earlier.waivers
+    and @ends == earlier.ends
     and @runs >= earlier.runs
 }
 
@@ -372,4 +431,11 @@ pub fn Commitment.undo_waiver(edit self, first: Int) -> Bool {
   @waivers = rest
   @passed_over = min(first, next) - @runs - 1
   true
+}
+
+pub fn Commitment.set_end(edit self, ends: End?) {
+  require if ends is some(end) { can_end(@cadence, end) }
+
+  if ends is some(end) and @waivers.count_kept(@last_by(end)) < @runs { fail Conflict.has_run }
+  @ends = ends
 }

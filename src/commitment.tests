@@ -42,3 +42,15 @@ test "a waiver can be undone until a later instalment runs" {
   expect column.waive(Waiver { first: 2, last: 3 }) fails :waived
   expect column.waive(Waiver { first: 2, last: 4 }) fails :has_run
 }
+
+test "a waived instalment is made good by an end in runs, and not by one at a point" {
+  var column = waiving(promise(every_issues(1)), [(2, 2), (9, 9)])
+  (end, owed) = each((End.runs(3), 3), (End.issue(3), 2), (End.issue(2), 1))
+  column.set_end(end)
+  for run in 0..owed {
+    expect column.count_owed() == owed - run and column.is_due_in(issue_on(20 + run, day: 1))
+    column.run_in(issue_on(20 + run, day: 1))
+  }
+
+  expect column.count_owed() == 0 and column.window() is none
+}

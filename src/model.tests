@@ -3,7 +3,7 @@
 import random
 import ./broken_promises { BrokenPromise, Reason }
 import ./calendar { Adjustment, Calendar, Issue }
-import ./commitment { Cadence, Commitment, Material, Point, Spacing }
+import ./commitment { Cadence, Commitment, End, Material, Point, Spacing }
 import ./deadlines { Deadline }
 import ./planner { Postponed }
 import ./rhythm { EveryDays }
@@ -33,6 +33,7 @@ pub data Feature {
   reports: Map<Int, Material>,   // by instalment
   runs: Map<Int, Slot> = Map(),  // by instalment
   waivers: List<Waiver> = [],
+  ends: End? = none,
 }
 
 pub data World {
@@ -61,8 +62,14 @@ pub fn random_world(seed: u32, size: Int = 6) -> World {
     List.filled_by(rng.below(size + 1), at => random_feature(at.zero_pad(2), "bo", edit rng))
   published: List<Int> = if rng.below(2) == 0 { [1] } else { [] }
   var world = World { today: 1 + rng.below(12), published, adjustments, features }
+
+  // Waivers and ends thin a plan out, so each world is also tried without them.
+  has_waivers_and_ends = each(false, true)
   for edit feature in world.features {
+    if not has_waivers_and_ends { break }
+
     for _ in 0..rng.below(4) { _ = feature.waive(feature.random_waiver(edit rng)) }
+    _ = feature.set_end(feature.random_end(edit rng))
   }
 
   for slot in world.slots()[..published.size] {
@@ -103,6 +110,16 @@ pub fn Feature.random_waiver(self, edit rng: random.Rng) -> Waiver {
   Waiver { first, last: first + rng.below(3) }
 }
 
+pub fn Feature.random_end(self, edit rng: random.Rng) -> End? {
+  reading = 1 + rng.below(@due(@next() + 4))
+  match rng.below(4) {
+    0 => :runs(1 + rng.below(@runs.size + 3))
+    1 => :issue(reading)
+    2 => :date(march(reading))
+    else => none
+  }
+}
+
 pub fn World.calendar(self) -> Calendar {
   by_date = Map.of_pairs(@adjustments.map((day, adjustment) => (march(day), adjustment)))
   Calendar(weekly_on(@weekdays), by_date, @published.map(march), march(@today))
@@ -130,6 +147,7 @@ pub fn Feature.commitment(self) -> Commitment {
   }
 
   for _, slot in @runs { made.run_in(slot.issue()) }
+  made.set_end(@ends) catch _ { panic("the model allowed that end") }
   made
 }
 
@@ -196,8 +214,25 @@ pub fn Feature.is_waived(self, instalment: Int) -> Bool {
   @waivers.any(waiver => waiver.first <= instalment <= waiver.last)
 }
 
+fn Feature.is_past(self, ends: End?, instalment: Int) -> Bool {
+  match ends {
+    none => @kind is :notice and instalment > 1
+    some(:issue(number)) => @due(instalment) > number
+    some(:date(date)) => march(@due(instalment)) > date
+    some(:runs(most)) => {
+      var left: Int = most, last = 0
+      while left > 0 {
+        last += 1
+        if not @is_waived(last) { left -= 1 }
+      }
+
+      instalment > last
+    }
+  }
+}
+
 pub fn Feature.owes(self, instalment: Int) -> Bool {
-  not (@runs.has(instalment) or @is_waived(instalment) or (@kind is :notice and instalment > 1))
+  not (@runs.has(instalment) or @is_waived(instalment) or @is_past(@ends, instalment))
 }
 
 // The first instalment that's neither published nor waived.
@@ -223,6 +258,21 @@ pub fn Feature.undo_waiver(edit self, first: Int) -> Int {
   if @runs.any((instalment, _) => instalment > first) { return 409 }
   @waivers.remove(at)
   204
+}
+
+// Returns the error's code if it's refused.
+pub fn Feature.set_end(edit self, ends: End?) -> Text? {
+  fits = match ends {
+    none => true
+    some(:runs(_)) => @kind is not :notice
+    some(:issue(_)) => @kind is :by_issues
+    some(:date(_)) => @kind is :by_days
+  }
+
+  if not fits { return "bad_request" }
+  if @runs.any((instalment, _) => @is_past(ends, instalment)) { return "has_run" }
+  @ends = ends
+  none
 }
 
 fn Feature.is_due(self, slot: Slot) -> Bool {

@@ -154,7 +154,7 @@ fn fill(
 // Runs or postpones an instalment that's due.
 fn PlannedIssue.offer(edit self, id: Text, edit commitment: Commitment, today: Date) {
   proved require @mentions(id) == 0
-    and commitment.cadence.wants_place(commitment.next_instalment(), @list.issue)
+    and commitment.wants_place(commitment.next_instalment(), @list.issue)
   claim @list.issue == old @list.issue
   claim Turn.first(id, old commitment).is_honored(self, today)
   claim Turn.first(id, old commitment).next(self).is_reached_by(commitment)
@@ -184,7 +184,7 @@ fn due_by_urgency(
 ) -> List<Text> {
   claim every id: Text {
     is_due = commitments.get(id) is some(commitment)
-      and commitment.cadence.wants_place(commitment.next_instalment(), issue)
+      and commitment.wants_place(commitment.next_instalment(), issue)
     result.count(other => other == id) == if is_due { 1 } else { 0 }
   }
 

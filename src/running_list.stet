@@ -41,7 +41,7 @@ pub Obstacle is Json
 
 spec fn obstacle(list: RunningList, commitment: Commitment, today: Date) -> Obstacle? {
   instalment = commitment.next_instalment()
-  if not commitment.cadence.wants_place(instalment, list.issue) { return :not_due }
+  if not commitment.wants_place(instalment, list.issue) { return :not_due }
   if not commitment.terms.spacing.allows(commitment.last_run, list.issue) { return :spacing }
   if not commitment.can_supply(instalment, list.issue, today) { return :material }
   if list.words + commitment.terms.words > list.issue.word_limit { :no_room } else { none }

@@ -29,7 +29,7 @@ pub spec fn Turn.next(self, planned: PlannedIssue) -> Turn {
 // If the instalment is due, it's either in the issue or postponed, once. Otherwise it's neither.
 pub spec fn Turn.is_accounted_for(self, planned: PlannedIssue) -> Bool {
   planned.mentions(@id)
-    == if @commitment.cadence.wants_place(@instalment, planned.list.issue) { 1 } else { 0 }
+    == if @commitment.wants_place(@instalment, planned.list.issue) { 1 } else { 0 }
 }
 
 // However long it has waited, it's shown with its own number and its original due point.

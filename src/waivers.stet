@@ -127,6 +127,33 @@ pub fn Waivers.count_kept(self, last: Int) -> Int {
   last - @list.sum(waiver => max(min(waiver.last, last) - waiver.first + 1, 0))
 }
 
+// The instalment that a commitment's run with this number carries.
+pub fn Waivers.nth_kept(self, run: Int) -> Int {
+  require run >= 1
+  claim result >= 1 and @rank(result) == run and not @covers(result)
+
+  proof none_overlap(@list.value)
+  var kept = run
+  for at, waiver in @list.value {
+    invariant kept >= run
+    invariant every earlier in @list[..at] { earlier.last < kept }
+    invariant every last: Int {
+      if last >= kept { waived_through(@list[..at], last) == kept - run }
+    }
+
+    if waiver.first > kept {
+      prove waived_through(@list[at..], kept) == 0
+      prove waived_through(@list.value, kept) == waived_through(@list[..at], kept)
+      break
+    }
+
+    kept += waiver.last - waiver.first + 1
+  }
+
+  proof rank_is_what_ranges_leave(self, kept)
+  kept
+}
+
 // Instalments in a row.
 pub data Stretch { first: Int, count: Int }
 

@@ -18,11 +18,12 @@ test "ranges answer as a plain set of instalments does" (
     waived.extend(covered)
   }
 
-  kept = List.filled_by(30, at => at + 1).filter(number => not waived.has(number))
+  kept = List.filled_by(50, at => at + 1).filter(number => not waived.has(number))
   for last in 1..=25 {
     expect waivers.has(last) == waived.has(last)
     expect kept.first_where(number => number >= last) == waivers.first_kept_from(last)
     expect waivers.count_kept(last) == kept.count(number => number <= last)
+    expect waivers.nth_kept(last) == kept[last - 1]
 
     wanted = kept.filter(number => from <= number <= last)
     stretches = waivers.kept_stretches(from, last)

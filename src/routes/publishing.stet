@@ -97,8 +97,9 @@ fn run_all(
     var commitment = editor.commitment(state, commitment_id)
     instalment = commitment.next_instalment()
 
-    // Material that's only expected will do for a plan, but not for an issue that goes out.
-    obstacle: Obstacle? = if commitment.is_ready() {
+    // Material that's only expected will do for a plan, but not for an issue that goes out. What's
+    // called off needs none, and `add` refuses it as not due.
+    obstacle: Obstacle? = if commitment.is_ready() or commitment.is_called_off() {
       list.add(commitment_id, edit commitment, today)
     } else {
       :material
@@ -128,7 +129,7 @@ spec fn has_run(before: State, after: State, id: Str, item: Item, issue: Issue) 
   before.commitment(id, item.commitment) is some(was)
     and after.commitment(id, item.commitment) is some(now)
     and not was.has_expired_by(issue.date)
-    and was.cadence.wants_place(item.instalment, issue)
+    and was.wants_place(item.instalment, issue)
     and was.terms.spacing.allows(was.last_run, issue)
     and (was.terms.writer is none or was.material.get(item.instalment) is some(:ready))
     and item.is_instalment_of(was)
