@@ -44,6 +44,7 @@ fn set_up_customer(name: Str) -> Customer {
     expect editor.post("{paused}/waivers", body).status() == 201
   }
 
+  expect editor.patch(column, `{"ends":{"runs":6}}`).status() == 200
   chosen = [column, ad]
   expect publish_chosen(editor, path, "2027-03-01", chosen).status() == 201
 

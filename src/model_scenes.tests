@@ -5,6 +5,7 @@ import random { Rng }
 import server/scenarios { Reply, TestClient, day, kill, start, wait }
 import ./broken_promises { BrokenPromise }
 import ./calendar { Adjustment }
+import ./commitment { End }
 import ./deadlines { Deadline }
 import ./model { World, issue_count }
 import ./samples { march, weekly_on }
@@ -20,6 +21,7 @@ type Step =
   | report
   | waive
   | undo_waiver
+  | set_end
   | adjust_issue
   | add_special
   | change_rhythm
@@ -45,7 +47,7 @@ test "the server agrees with a plain model as the rhythm changes" (seed: u32) wi
 
 test "the server agrees with a plain model as what's owed changes" (seed: u32) with scenarios {
   set_time_limit(120s)
-  compare_after_each([:waive, :waive, :undo_waiver, :report, :hand_in_and_publish], seed)
+  compare_after_each([:waive, :waive, :undo_waiver, :set_end, :report, :hand_in_and_publish], seed)
 }
 
 fn compare_after_each(steps: [Step], seed: u32) {
@@ -89,6 +91,7 @@ fn Desk.compare(self) {
 data Numbered { instalment: Int }
 
 data Progress is json.Json {
+  ends: End?,
   waivers: List<Waiver>,
   runs: Int,
   owed: Int?,
@@ -103,9 +106,10 @@ fn Desk.compare_commitments(self) {
       .filled_by(300, at => Numbered { instalment: at + 1 })
       .filter(it => feature.owes(it.instalment))
     Progress {
+      ends: feature.ends,
       waivers: feature.waivers.sorted_by(waiver => waiver.first),
       runs: feature.runs.size,
-      owed: if feature.kind is :notice { owed.size } else { none },
+      owed: if feature.kind is :notice or feature.ends is not none { owed.size } else { none },
       next: owed.first(),
       reported: owed.filter(it => feature.reports.has(it.instalment)),
     }
@@ -121,6 +125,7 @@ fn Desk.take_step(edit self, step: Step) {
     :report => @report(at)
     :waive => @waive(at)
     :undo_waiver => @undo_waiver(at)
+    :set_end => @set_end(at)
     :adjust_issue => @adjust_issue()
     :add_special => @add_special()
     :change_rhythm => @change_rhythm()
@@ -200,6 +205,12 @@ fn Desk.undo_waiver(edit self, at: Int) {
   first = firsts[@rng.below(firsts.size)]
   status = @editor.delete("{@path_of(at)}/waivers/{first}").status()
   expect status == @world.features[at].undo_waiver(first)
+}
+
+fn Desk.set_end(edit self, at: Int) {
+  ends = @world.features[at].random_end(edit @rng)
+  reply = @editor.patch(@path_of(at), `{"ends":` + json.encode(ends) + "}")
+  expect error_in(reply) == @world.features[at].set_end(ends)
 }
 
 // Skips, restores or resizes an issue that's coming or was adjusted before.

@@ -1,4 +1,4 @@
-// Entering a commitment, changing its terms and withdrawing it.
+// Entering a commitment, changing its terms or its end, and withdrawing it.
 import error
 import format { Flat }
 import json { Json }
@@ -7,12 +7,12 @@ import server/private_rows { Private }
 import server/verbs { Verbs }
 import /src/access
 import /src/calendar { Issue }
-import /src/commitment { Cadence, Commitment, Conflict, Material, Point, Terms }
+import /src/commitment { Cadence, can_end, Commitment, Conflict, End, Material, Point, Terms }
 import /src/state { database, State }
 import /src/waivers { Waiver }
 
 pub fn add_routes(edit router: http.Router<Text>) {
-  // allow(mass-assignment): the terms and the cadence are all the editor's to choose.
+  // allow(mass-assignment): the terms, the cadence and the end are all the editor's to choose.
   router.write("POST /newsletters/:id/commitments", create)
   router.read("GET /newsletters/:id/commitments", list)
   router.read("GET /newsletters/:id/commitments/:commitment_id", show)
@@ -30,6 +30,7 @@ internal data CommitmentView is Json {
   id: Text,
   terms: Flat<Terms>,
   cadence: Cadence,
+  ends: End?,
   waivers: List<Waiver>,
   runs: Int,
   owed: Int?,
@@ -44,6 +45,7 @@ internal fn view(id: Str, commitment: Commitment) -> CommitmentView {
     id,
     terms: Flat(commitment.terms),
     cadence: commitment.cadence,
+    ends: commitment.ends,
     waivers: commitment.waivers.list.value,
     runs: commitment.runs,
     owed: commitment.count_owed(),
@@ -57,14 +59,15 @@ internal fn view(id: Str, commitment: Commitment) -> CommitmentView {
   }
 }
 
-data NewCommitment is Json { terms: Flat<Terms>, cadence: Cadence }
+data NewCommitment is Json { terms: Flat<Terms>, cadence: Cadence, ends: End? }
 
 fn create(caller: SignedIn<Text>, request: Request, id: Str, sent: NewCommitment) -> Response {
   database.write(request, caller, (state, tx) => {
     _ = access.editor_for(state, tx, id)
-    commitment = Commitment(sent.terms.value, sent.cadence)
+    var commitment = Commitment(sent.terms.value, sent.cadence)
     check_delay(commitment)
     check_writer(state, id, commitment.terms)
+    set_end(edit commitment, sent.ends)
 
     commitment_id = tx.new_id()
     state.commitments.insert((id, commitment_id), Private(id, commitment))
@@ -87,21 +90,27 @@ fn show(caller: SignedIn<Text>, request: Request, id: Str, commitment_id: Str) -
   })
 }
 
+// A patch would merge a new end into the old one, and so couldn't change its kind. So it's applied
+// to no end, and `ends` stays none unless it's sent.
+data Changes is Json { terms: Flat<Terms>, ends: End?? = none }
+
 fn change(
   caller: SignedIn<Text>,
   request: Request,
   id: Str,
   commitment_id: Str,
-  patch: http.Patch<Terms>,
+  patch: http.Patch<Changes>,
 ) -> Response {
   database.write(request, caller, (state, tx) => {
     var commitment = access.editor_for(state, tx, id).commitment(state, commitment_id)
 
     // allow(mass-assignment): editors may change all of the terms.
-    terms = patch.applied_to(commitment.terms)
+    changes = patch.applied_to(Changes { terms: Flat(commitment.terms) })
+    terms = changes.terms.value
     if terms.writer != commitment.terms.writer { check_writer(state, id, terms) }
     commitment.change_terms(terms)
     check_delay(commitment)
+    if changes.ends is some(ends) { set_end(edit commitment, ends) }
 
     state.commitments.put((id, commitment_id), Private(id, commitment))
     http.json_of(200, view(commitment_id, commitment))
@@ -141,6 +150,22 @@ fn report(
     state.commitments.put((id, commitment_id), Private(id, commitment))
     http.json_of(200, view(commitment_id, commitment))
   })
+}
+
+fn set_end(edit commitment: Commitment, ends: End?) {
+  if ends is some(end) and not can_end(commitment.cadence, end) {
+    fail error.with_field(
+      error.bad_request("is only for a recurring commitment, in runs or on its own clock"),
+      "ends",
+    )
+  }
+
+  commitment.set_end(ends) catch _ {
+    fail error.with_field(
+      error.conflict("would cut off a published instalment", code: "has_run"),
+      "ends",
+    )
+  }
 }
 
 fn check_reportable(commitment: Commitment, number: Int) {

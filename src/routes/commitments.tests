@@ -1,7 +1,8 @@
 import server/scenarios
 import /src/scenes {
-  add_person, book_fair, commission, enter, id_of, pluck, garden_column, publish_plan, ready,
-  sign_up, sponsor, start_weekly, with_server,
+  add_person, book_fair, broken, commission, enter, id_of, letter, pluck, garden_column,
+  publish_chosen, publish_plan, ready, running, sign_up, sponsor, start_weekly, waive, weekly_ad,
+  with_server,
 }
 
 with scenarios
@@ -100,5 +101,120 @@ test "a new writer isn't held to the old one's delay, and what's ready stays rea
 
     expect ann.patch(column, json.object().put("writer", id_of(cy)).finish()).status() == 200
     expect pluck(cy.get(owed), "deadlines", "deadline") == ["2027-03-01", "2027-03-15"]
+  })
+}
+
+fn with_end(commitment: Str, end: Str) -> Text {
+  commitment.replace(`"words"`, `"ends":` + end + `,"words"`)
+}
+
+test "a sponsor's waived ad is made good at the end, unless it ends on a date" {
+  with_server(() => {
+    ann = sign_up("ann")
+    path = start_weekly(ann)
+    ad = enter(ann, path, with_end(weekly_ad, `{"runs":3}`))
+    expect ann.patch("{path}/issues/2027-03-08", `{"is_skipped":true}`).status() == 200
+    expect running(ann, path) == "01:1 15:2 22:3 29:"
+    expect broken(ann, path) == ["2/1/runs_late/no_issue", "3/1/runs_late/backlog"]
+
+    expect waive(ann, ad, 2, 2).int_at("owed") == 3
+    expect running(ann, path) == "01:1 15:3 22:4 29:" and broken(ann, path) == []
+
+    expect ann.patch(ad, `{"ends":{"date":"2027-03-15"}}`).int_at("owed") == 2
+    expect running(ann, path) == "01:1 15:3 22: 29:"
+
+    for date in ["2027-03-01", "2027-03-15"] {
+      expect publish_plan(ann, path, date).status() == 201
+    }
+
+    ended = ann.get(ad)
+    expect ended.int_at("runs") == 2 and ended.int_at("owed") == 0
+    expect not ended.body.contains(`"next"`)
+    expect publish_chosen(ann, path, "2027-03-22", [ad]).text_at("error") == "not_due"
+    for body in [`{"ends":{"runs":1}}`, `{"words":5,"ends":{"date":"2027-03-14"}}`] {
+      refused = ann.patch(ad, body)
+      expect refused.status() == 409 and refused.text_at("error") == "has_run"
+    }
+
+    expect ann.get(ad).body == ended.body
+    expect not ann.patch(ad, `{"ends":null}`).body.contains(`"ends"`)
+    expect running(ann, path) == "22:4 29:5 05:6 12:7"
+  })
+}
+
+test "what's owed by an end may still run after it" {
+  with_server(() => {
+    ann = sign_up("ann")
+    path = start_weekly(ann)
+    column = enter(ann, path, letter.replace("200", "1200"))
+    expect waive(ann, column, 2, 2).status() == 201
+    expect pluck(ann.get("{path}/plan?issues=4"), "issues", "postponed.0.instalment")
+      == ["1", "1", "1", "1"]
+    expect broken(ann, path) == ["1/1/not_planned/no_room", "3/2/not_planned/backlog"]
+
+    expect ann.patch(column, `{"ends":{"issue":3}}`).status() == 200
+    expect broken(ann, path) == ["1/1/not_planned/no_room", "3/1/not_planned/backlog"]
+
+    for date in ["2027-03-01", "2027-03-08", "2027-03-15"] {
+      expect publish_chosen(ann, path, date, []).status() == 201
+    }
+
+    expect ann.patch(column, `{"words":200}`).json_at("ends") == `{"issue":3}`
+    expect running(ann, path) == "22:1 29:3 05: 12:"
+  })
+}
+
+test "an end has to be in range, and suit its commitment" {
+  with_server(() => {
+    ann = sign_up("ann")
+    path = start_weekly(ann)
+    for (body, end) in [
+      (book_fair, `{"runs":1}`),
+      (book_fair, `{"date":"2027-03-10"}`),
+      (letter, `{"date":"2027-03-10"}`),
+      (letter, `{"runs":0}`),
+      (letter, `{"runs":1000001}`),
+      (letter, `{"issue":0}`),
+      (letter, `{"runs":2,"issue":2}`),
+      (letter, `{}`),
+      (weekly_ad, `{"issue":3}`),
+      (weekly_ad, `{"date":"3000-01-01"}`),
+    ] {
+      expect ann.post("{path}/commitments", with_end(body, end)).status() == 400
+      expect ann.patch(enter(ann, path, body), `{"ends":` + end + "}").status() == 400
+    }
+
+    // Its last instalment is due long after the last date that can be written.
+    ad = enter(ann, path, with_end(weekly_ad, `{"runs":1000000}`))
+    expect ann.get(ad).int_at("owed") == 1_000_000 and ann.get("{path}/plan").status() == 200
+    expect ann.patch(ad, `{"ends":{"date":"2000-01-01"}}`).int_at("owed") == 0
+  })
+}
+
+test "a writer owes nothing past the end, and their report returns if it's lifted" {
+  with_server(() => {
+    (ann, bo) = (sign_up("ann"), sign_up("bo"))
+    path = start_weekly(ann)
+    _ = add_person(ann, path, bo, "contributor")
+    column = commission(ann, path, bo, lead_days: 0)
+    for number in [1, 2] {
+      expect bo.put("{column}/instalments/{number}", ready).status() == 200
+    }
+
+    once = `{"ends":{"runs":1}}`
+    expect bo.patch(column, once).status() == 403
+    expect pluck(ann.patch(column, once), "reported", "instalment") == ["1"]
+    expect bo.get("{path}/deadlines").json_at("deadlines") == "[]"
+
+    expect waive(ann, column, 500, 500).status() == 201
+    expect bo.put("{column}/instalments/500", ready).text_at("error") == "waived"
+    expect bo.put("{column}/instalments/2", ready).status() == 404
+    expect pluck(ann.patch(column, `{"ends":{"runs":2}}`), "reported", "instalment") == ["1", "2"]
+
+    for date in ["2027-03-01", "2027-03-08"] {
+      expect publish_plan(ann, path, date).int_at("items.size") == 1
+    }
+
+    expect publish_chosen(ann, path, "2027-03-15", [column]).text_at("error") == "not_due"
   })
 }
