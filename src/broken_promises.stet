@@ -87,6 +87,13 @@ fn left_out(
 
   var broken = List<BrokenPromise>()
   for id, commitment in plan.afterward {
+    invariant every other: Text {
+      every instalment: Int {
+        reports(broken, other, instalment)
+          == (not _rest.has(other) and is_left_late(plan, first_unplanned, other, instalment))
+      }
+    }
+
     broken.append(backlog(calendar, id, commitment, first_unplanned, obstacles))
   }
 

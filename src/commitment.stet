@@ -7,6 +7,8 @@ import ./rhythm { Interval, Rhythm }
 import ./units { add_days, Day, Title, Words }
 import ./waivers { Stretch, Waiver, Waivers }
 
+part proofs/commitment
+
 // A reading of one of the two clocks.
 pub type Point = issue(Int) | date(Date)
 pub Point is Json
@@ -204,13 +206,16 @@ pub spec fn Commitment.has_run(self, instalment: Int) -> Bool {
 // An instalment can run from its due point on, and is late after `latest`.
 pub data Window { due: Point, latest: Point }
 
-pub spec fn Commitment.is_past_end(self, instalment: Int) -> Bool {
-  match @ends {
-    none => false
-    some(:runs(most)) => @waivers.rank(instalment) > most
-    some(:issue(number)) => @cadence.due(instalment) > number
-    some(:date(date)) => @cadence.due(instalment) > epoch_day(date)
+pub spec fn Commitment.is_past(self, end: End, instalment: Int) -> Bool {
+  match end {
+    :runs(most) => @waivers.rank(instalment) > most
+    :issue(number) => @cadence.due(instalment) > number
+    :date(date) => @cadence.due(instalment) > epoch_day(date)
   }
+}
+
+pub spec fn Commitment.is_past_end(self, instalment: Int) -> Bool {
+  @ends is some(end) and @is_past(end, instalment)
 }
 
 pub spec fn Commitment.wants_place(self, instalment: Int, issue: Issue) -> Bool {
@@ -226,6 +231,15 @@ pub spec fn Commitment.owes(self, instalment: Int) -> Bool {
 
 // The last instalment that this end would allow.
 fn Commitment.last_by(self, end: End) -> Int {
+  proved require can_end(@cadence, end)
+  claim result >= 0
+  claim every instalment: Int {
+    if instalment >= 1 and not @waivers.covers(instalment) {
+      (instalment > result) == @is_past(end, instalment)
+    }
+  }
+
+  proof ranks_are_in_order(@waivers)
   last: Int? = match end {
     :runs(most) => @waivers.nth_kept(most)
     :issue(number) => @cadence.count_through(:issue(number))
@@ -296,6 +310,7 @@ pub fn Commitment.window(self) -> Window? {
   claim if result is some(window) { @has_window(@next_instalment(), window.due, window.latest) }
 
   if @cadence is :notice(_) and @next_instalment() > 1 { return none }
+  proof runs_are_counted(self)
   window = @window_of(@next_instalment())
   has_ended = match (@ends, window.due) {
     (some(:runs(most)), _) => @runs >= most
@@ -404,6 +419,8 @@ pub fn Commitment.run_in(edit self, issue: Issue) {
   claim @next_instalment() == @waivers.after((old self).next_instalment())
 
   next = @waivers.first_kept_from(@next_instalment() + 1)
+  proof runs_are_counted(self)
+  proof waivers.rank_is_what_ranges_leave(@waivers, next - 1)
   @runs += 1
   @passed_over = next - @runs - 1
   @last_run = issue
@@ -418,7 +435,10 @@ pub fn Commitment.waive(edit self, waiver: Waiver) {
   if @waivers.first_kept_from(first) <= min(last, next - 1) { fail Conflict.has_run }
   if @waivers.has_any(first, last) { fail Conflict.waived }
 
+  proof runs_are_counted(self)
   @waivers = @waivers.plus(waiver)
+  proof waivers.ranks_agree(old @waivers, @waivers, next - 1)
+  proof waivers.rank_is_what_ranges_leave(@waivers, @waivers.after(next - 1) - 1)
   @passed_over = @waivers.first_kept_from(next) - @runs - 1
 }
 
@@ -428,6 +448,9 @@ pub fn Commitment.undo_waiver(edit self, first: Int) -> Bool {
   next = @next_instalment()
   if @waivers.first_kept_from(first) < next { fail Conflict.overtaken }
 
+  proof runs_are_counted(self)
+  proof waivers.ranks_agree(@waivers, rest, min(first, next) - 1)
+  proof waivers.rank_is_what_ranges_leave(rest, min(first, next) - 1)
   @waivers = rest
   @passed_over = min(first, next) - @runs - 1
   true

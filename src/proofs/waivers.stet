@@ -14,7 +14,7 @@ spec fn waived_through(list: [Waiver], last: Int) -> Int {
   list.sum(waiver => max(min(waiver.last, last) - waiver.first + 1, 0))
 }
 
-proof fn rank_is_what_ranges_leave(waivers: Waivers, last: Int) {
+pub proof fn rank_is_what_ranges_leave(waivers: Waivers, last: Int) {
   require last >= 0
   claim waivers.rank(last) == last - waived_through(waivers.list.value, last)
 
@@ -29,4 +29,18 @@ proof fn at_most_one_covers(list: [Waiver], instalment: Int) {
 
   none_overlap(list)
   if list.size > 0 { at_most_one_covers(list[..list.size - 1], instalment) }
+}
+
+pub proof fn rank_rises(waivers: Waivers, earlier: Int, later: Int) {
+  require 0 <= earlier < later
+  claim waivers.rank(earlier) + (if waivers.covers(later) { 0 } else { 1 }) <= waivers.rank(later)
+
+  if earlier < later - 1 { rank_rises(waivers, earlier, later - 1) }
+}
+
+pub proof fn ranks_agree(one: Waivers, other: Waivers, last: Int) {
+  require every instalment in 1..=last { one.covers(instalment) == other.covers(instalment) }
+  claim one.rank(last) == other.rank(last)
+
+  if last > 0 { ranks_agree(one, other, last - 1) }
 }
