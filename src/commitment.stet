@@ -206,6 +206,33 @@ pub spec fn Commitment.has_run(self, instalment: Int) -> Bool {
 // An instalment can run from its due point on, and is late after `latest`.
 pub data Window { due: Point, latest: Point }
 
+pub fn Commitment.has_run_all(self, stretch: Stretch) -> Bool {
+  require stretch.count >= 1
+  claim result == every instalment: Int { not stretch.covers(instalment) or @has_run(instalment) }
+
+  last = stretch.first + stretch.count - 1
+  prove stretch.covers(stretch.first) and stretch.covers(last)
+  prove every waiver in @waivers.list.value {
+    if stretch.first <= waiver.last and waiver.first <= last {
+      stretch.covers(max(waiver.first, stretch.first))
+        and not @has_run(max(waiver.first, stretch.first))
+    }
+  }
+
+  stretch.first >= 1 and last < @next_instalment() and not @waivers.has_any(stretch.first, last)
+}
+
+// No due point has moved, nothing that's published has been taken back or cut off, and nothing has
+// become published unless it was owed and has run.
+spec fn Commitment.keeps_history_of(self, was: Commitment) -> Bool {
+  @cadence == was.cadence and every instalment: Int {
+    has_just_run = @runs > was.runs and instalment == was.next_instalment() and was.owes(instalment)
+    is_cut_off = @is_past_end(instalment) and not was.is_past_end(instalment)
+    @has_run(instalment) == (was.has_run(instalment) or has_just_run)
+      and not (@has_run(instalment) and is_cut_off)
+  }
+}
+
 pub spec fn Commitment.is_past(self, end: End, instalment: Int) -> Bool {
   match end {
     :runs(most) => @waivers.rank(instalment) > most
@@ -415,6 +442,7 @@ pub spec fn Commitment.continues(self, earlier: Commitment) -> Bool {
 
 pub fn Commitment.run_in(edit self, issue: Issue) {
   proved require @owes(@next_instalment())
+  claim @keeps_history_of(old self)
   claim @continues(old self) and @runs == old @runs + 1 and @last_run == issue
   claim @next_instalment() == @waivers.after((old self).next_instalment())
 
@@ -430,6 +458,22 @@ pub fn Commitment.run_in(edit self, issue: Issue) {
 pub type Conflict = has_run | waived | overtaken
 
 pub fn Commitment.waive(edit self, waiver: Waiver) {
+  claim @keeps_history_of(old self)
+
+  spec covers_run = any instalment in waiver.first..=waiver.last { (old self).has_run(instalment) }
+  spec overlaps = any other in (old @waivers).list.value {
+    waiver.first <= other.last and other.first <= waiver.last
+  }
+
+  claim if covers_run { fails :has_run } else if overlaps { fails :waived } else { succeeds }
+  claim if fails { identical(self, old self) }
+  claim if succeeds {
+    every instalment: Int {
+      @waivers.covers(instalment)
+        == ((old @waivers).covers(instalment) or waiver.covers(instalment))
+    }
+  }
+
   Waiver { first, last, .. } = waiver
   next = @next_instalment()
   if @waivers.first_kept_from(first) <= min(last, next - 1) { fail Conflict.has_run }
@@ -437,6 +481,7 @@ pub fn Commitment.waive(edit self, waiver: Waiver) {
 
   proof runs_are_counted(self)
   @waivers = @waivers.plus(waiver)
+  proof ranks_are_in_order(@waivers)
   proof waivers.ranks_agree(old @waivers, @waivers, next - 1)
   proof waivers.rank_is_what_ranges_leave(@waivers, @waivers.after(next - 1) - 1)
   @passed_over = @waivers.first_kept_from(next) - @runs - 1
@@ -444,6 +489,12 @@ pub fn Commitment.waive(edit self, waiver: Waiver) {
 
 // Undoes the waiver that begins with this instalment, or returns false if none does.
 pub fn Commitment.undo_waiver(edit self, first: Int) -> Bool {
+  claim @keeps_history_of(old self)
+
+  spec is_found = any waiver in (old @waivers).list.value { waiver.first == first }
+  spec is_overtaken = any instalment: Int { instalment > first and (old self).has_run(instalment) }
+  claim if is_found and is_overtaken { fails :overtaken } else { succeeds and result == is_found }
+
   rest = @waivers.minus(first) else return false
   next = @next_instalment()
   if @waivers.first_kept_from(first) < next { fail Conflict.overtaken }
@@ -458,7 +509,39 @@ pub fn Commitment.undo_waiver(edit self, first: Int) -> Bool {
 
 pub fn Commitment.set_end(edit self, ends: End?) {
   require if ends is some(end) { can_end(@cadence, end) }
+  claim @keeps_history_of(old self)
+  claim fails
+    == (ends is some(end)
+      and any instalment: Int { @has_run(instalment) and @is_past(end, instalment) })
+  claim @ends == if succeeds { ends } else { old @ends }
 
-  if ends is some(end) and @waivers.count_kept(@last_by(end)) < @runs { fail Conflict.has_run }
+  proof runs_are_counted(self)
+  proof ranks_are_in_order(@waivers)
+  if ends is some(end) and @runs > 0 and @last_by(end) < @waivers.nth_kept(@runs) {
+    fail Conflict.has_run
+  }
+
   @ends = ends
+}
+
+pub proof fn is_published_waived_or_owed(commitment: Commitment, instalment: Int) {
+  require instalment >= 1,
+    commitment.cadence.has(instalment),
+    not commitment.is_past_end(instalment)
+  claim [
+    commitment.has_run(instalment),
+    commitment.waivers.covers(instalment),
+    commitment.owes(instalment),
+  ].count_of(true) == 1
+}
+
+// A plan and its deadlines come from nothing but the calendar and the commitments, so they're
+// restored too. This is only here to be proved, and nothing calls it.
+pub fn undoing_a_waiver_restores(commitment: Commitment, waiver: Waiver) -> ProofOnly<Bool> {
+  claim result
+
+  var changed = copy commitment
+  changed.waive(waiver) catch _ { return proof_only(true) }
+  was_undone = changed.undo_waiver(waiver.first) catch _ { false }
+  proof_only(was_undone and identical(changed, commitment))
 }

@@ -160,7 +160,7 @@ pub State is saved_state.Stored {
     tx.guard_rule("issues are published in date order", adds_none or is_latest(before, after))
 
     kept_runs = tx.keeps_rule(
-      "an issue carries only next instalments, and uses them up",
+      "an issue carries only next owed instalments, and uses them up",
       adds_none or runs_once(before, after),
     )
     proved require kept_runs
@@ -180,6 +180,12 @@ pub State is saved_state.Stored {
       keeps_due_points(before, after),
     )
     proved require kept_due_points
+
+    kept_published = tx.keeps_rule(
+      "a published instalment is never waived or owed again",
+      keeps_runs(before, after),
+    )
+    proved require kept_published
 
     kept_new_issues = tx.keeps_rule(
       "a new rhythm's issues inherit no cancellation",
@@ -293,6 +299,7 @@ fn uses_up(old_row: Private<Commitment>?, new_row: Private<Commitment>?, instalm
   (some(old_stored), some(new_stored)) = (old_row, new_row) else return false
   (was, now) = (open(old_stored), open(new_stored))
   was.next_instalment() == instalment
+    and was.is_owed(instalment)
     and now.next_instalment() > instalment
     and now.runs == was.runs + 1
 }
@@ -319,6 +326,20 @@ fn keeps_due_points(before: State, after: State) -> Bool {
       and (now.runs == was.runs
         or (now.runs == was.runs + 1 and after.has_published(key, now, was.next_instalment())))
   })
+}
+
+fn keeps_runs(before: State, after: State) -> Bool {
+  after.commitments.all_changes(before.commitments, (_, old_row, new_row) => {
+    (some(old_stored), some(new_stored)) = (old_row, new_row) else return true
+    has_every_run(open(old_stored), open(new_stored))
+  })
+}
+
+fn has_every_run(was: Commitment, now: Commitment) -> Bool {
+  claim result == every instalment: Int { not was.has_run(instalment) or now.has_run(instalment) }
+
+  published = was.waivers.kept_stretches(1, was.next_instalment() - 1)
+  published.all(stretch => now.has_run_all(stretch))
 }
 
 // A regular issue that a change brings to a special edition's date isn't skipped on its account.

@@ -2,7 +2,9 @@
 // if a rule were weakened or removed.
 import ./allowance { Allowance }
 import ./calendar { Issue }
-import ./samples { every_issues, issue_on, march, mondays, notice, promise, skipped, weekly_on }
+import ./samples {
+  every_issues, issue_on, march, mondays, notice, promise, skipped, waiving, weekly_on,
+}
 
 // Ann edits the newsletter "n", and Bo contributes to it.
 fn sample_state() -> State {
@@ -65,6 +67,22 @@ test "a contributor can change only the material of what they write" {
     user,
     state => state.commitments.put(("n", "c"), Private("n", commitment)),
   ) == (user == "bo" and writer == "bo" and not is_lengthened)
+}
+
+test "a writer can't waive or end what they write" {
+  var before = sample_state(), commitment = promise(every_issues(3))
+  commitment.terms.writer = "bo"
+  before.commitments.put(("n", "c"), Private("n", commitment))
+
+  if each(false, true) {
+    commitment = waiving(commitment, [(2, 2)])
+  } else {
+    commitment.set_end(:runs(1))
+  }
+
+  (user, row) = (each("ann", "bo"), Private("n", commitment))
+  expect is_allowed_from(before, user, state => state.commitments.put(("n", "c"), row))
+    == (user == "ann")
 }
 
 test "an expected date can't be kept for another writer" {
@@ -147,6 +165,31 @@ test "an instalment can't run twice, in one issue or in two" {
   publish(edit before)
   expect again.add("c", edit stale, march(1)) is none
   expect not is_allowed_from(before, "ann", state => save_issue(edit state, again))
+}
+
+test "an instalment that's waived or past the end can't be published" {
+  var ended = promise(every_issues(3, from: 2))
+  ended.set_end(:issue(1))
+  owed = promise(every_issues(3, from: 2))
+  stored = each(owed, ended, waiving(owed, [(1, 1)]))
+  var before = sample_state(), has_run = copy owed
+  before.commitments.put(("n", "c"), Private("n", stored))
+  has_run.run_in(issue_on(1, day: 1))
+  expect (stored == owed) == is_allowed_from(before, "ann", state => {
+    publish(edit state, saves_commitment: false)
+    state.commitments.put(("n", "c"), Private("n", has_run))
+  })
+}
+
+test "a published instalment can't turn into a waived one" {
+  var before = sample_state()
+  publish(edit before)
+  waived = each(1, 2)
+  var rebuilt = waiving(promise(every_issues(3)), [(waived, waived)])
+  rebuilt.run_in(issue_on(1, day: 1))
+  row = Private("n", rebuilt)
+  expect is_allowed_from(before, "ann", state => state.commitments.put(("n", "c"), row))
+    == (waived == 2)
 }
 
 test "a published issue takes the next number, and isn't skipped" {

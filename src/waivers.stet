@@ -161,6 +161,7 @@ pub spec fn Stretch.covers(self, instalment: Int) -> Bool { @first <= instalment
 
 // The instalments from `first` through `last` that aren't waived.
 pub fn Waivers.kept_stretches(self, first: Int, last: Int) -> List<Stretch> {
+  claim every stretch in result { stretch.count >= 1 }
   claim every instalment: Int {
     result.any(stretch => stretch.covers(instalment))
       == (first <= instalment <= last and not @covers(instalment))

@@ -40,7 +40,7 @@ pub proof fn rank_rises(waivers: Waivers, earlier: Int, later: Int) {
 
 pub proof fn ranks_agree(one: Waivers, other: Waivers, last: Int) {
   require every instalment in 1..=last { one.covers(instalment) == other.covers(instalment) }
-  claim one.rank(last) == other.rank(last)
+  claim every instalment in 0..=last { one.rank(instalment) == other.rank(instalment) }
 
   if last > 0 { ranks_agree(one, other, last - 1) }
 }
