@@ -14,7 +14,12 @@ import /src/waivers { Waiver }
 pub fn add_routes(edit router: http.Router<Text>) {
   // allow(mass-assignment): the terms, the cadence and the end are all the editor's to choose.
   router.write("POST /newsletters/:id/commitments", create)
-  router.read("GET /newsletters/:id/commitments", list)
+
+  // With every waiver and report that they can hold, the list is 140 MB of JSON.
+  router.with(
+    http.Options { memory: 1 << 30 },
+    group => group.read("GET /newsletters/:id/commitments", list),
+  )
   router.read("GET /newsletters/:id/commitments/:commitment_id", show)
   router.write("PATCH /newsletters/:id/commitments/:commitment_id", change)
   router.write("DELETE /newsletters/:id/commitments/:commitment_id", withdraw)
@@ -77,10 +82,13 @@ fn create(caller: SignedIn<Text>, request: Request, id: Str, sent: NewCommitment
 
 data CommitmentList is Json { commitments: List<CommitmentView> }
 
-fn list(caller: SignedIn<Text>, request: Request, id: Str) -> CommitmentList {
+fn list(caller: SignedIn<Text>, request: Request, id: Str) -> Response {
   database.read(request, state => {
     commitments = access.viewer_for(state, caller, id).commitments(state)
-    CommitmentList { commitments: commitments.map((key, commitment) => view(key, commitment)) }
+    views = commitments.map((key, commitment) => view(key, commitment))
+
+    // A long list is slow to encode, and other requests are served while that's done in here.
+    http.json_of(200, CommitmentList { commitments: views })
   })
 }
 

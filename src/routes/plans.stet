@@ -14,7 +14,11 @@ import /src/state { database }
 import ./issues { Horizon }
 
 pub fn add_routes(edit router: http.Router<Text>) {
-  router.read("GET /newsletters/:id/plan", show)
+  // Each waiver can add a broken promise, so the largest plan is 150 MB of JSON.
+  router.with(
+    http.Options { memory: 1 << 30 },
+    group => group.read("GET /newsletters/:id/plan", show),
+  )
   router.read("GET /newsletters/:id/deadlines", list_deadlines)
 }
 
