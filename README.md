@@ -1,6 +1,6 @@
 # Newsletter Features Falling Due
 
-An HTTP service that plans a newsletter's coming issues. Editors enter commitments, such as a column every third issue, a sponsor twice a month or an event notice, and writers say when their material is ready. The service returns running lists, writers' deadlines and the promises that no longer fit. It works the plan out afresh each time, so a skipped issue or a special edition shows at once.
+An HTTP service that plans a newsletter's coming issues. Editors enter commitments, such as a column every third issue, a sponsor twice a month or an event notice, and writers say when their material is ready. The service returns running lists, writers' deadlines and the promises that no longer fit. It works the plan out afresh each time, so a skipped issue, a special edition or a waived instalment shows at once.
 
 **The server is meant for a network of trusted people.** Anyone who can reach it may sign up, and an editor may add a member without their agreement. So a stranger who could reach it could:
 - Make any number of accounts and newsletters, and fill its memory, after which nobody can add anything. The quotas allow about 8 GB for each newsletter.
@@ -53,8 +53,10 @@ api $N/published --json '{"date":"2030-04-01"}'
 | `GET N/issues` | Lists the coming issues, and the skipped dates |
 | `POST N/issues` | Adds a special edition: `{date, word_limit?}` |
 | `PATCH N/issues/:date` | Skips, restores or resizes an issue: `{is_skipped?, word_limit?}` |
-| `POST`, `GET N/commitments` | Enters `{title, words, cadence, allowed_delay?, spacing?, writer?, lead_days?}`, or lists them |
+| `POST`, `GET N/commitments` | Enters `{title, words, cadence, ends?, allowed_delay?, spacing?, writer?, lead_days?}`, or lists them |
 | `GET`, `PATCH`, `DELETE N/commitments/:c` | Shows it, changes anything but its cadence, or withdraws it |
+| `POST N/commitments/:c/waivers` | Waives instalments `{first, last?}`, or pauses `{from, through}`, each with a `note?` |
+| `DELETE N/commitments/:c/waivers/:first` | Undoes the waiver that begins with that instalment |
 | `PUT N/commitments/:c/instalments/:number` | Reports `{"material":"ready"}` or `{"material":{"expected":DATE}}`. Instalments count from 1 |
 | `GET N/plan` | Returns each coming issue's `items` and what's `postponed`, and the `broken_promises` |
 | `GET N/deadlines` | Lists what writers still owe for that plan, soonest first |
@@ -79,11 +81,25 @@ Each issue is offered to what's due in this order: notices whose time runs out i
 
 An instalment's time runs out in the last issue, from the one being filled on, that's both in time for it and has a word limit of at least its words. That issue may be past the end of the plan, and its other items, spacing and material aren't looked at. If there's no such issue, as for something that's already late, it's the last one that's in time.
 
-A broken promise's `outcome` is `runs_late`, `expires` or `not_planned`, and its `count` is how many instalments in a row it stands for. Its `reason` is `no_room`, `spacing`, `material`, `backlog` (an earlier instalment was ahead of it) or `no_issue` (no coming issue is in time).
+A broken promise's `outcome` is `runs_late`, `expires` or `not_planned`, and its `count` is how many instalments in a row it stands for, so a waiver splits it in two. Its `reason` is `no_room`, `spacing`, `material`, `backlog` (an earlier instalment was ahead of it) or `no_issue` (no coming issue is in time).
 
 A plan reports only promises for which the first issue after it would be too late, so look further ahead to see later ones.
 
-A newsletter can have 1,000 people, 1,000 commitments, 1,000 unpublished issues that are skipped, resized or added, and 20,000 published ones. A member can be in 100 newsletters, and report 100 instalments ahead.
+## Waiving, pausing and ending
+
+An instalment is **owed** unless it's published, waived or past the end. Only owed ones are planned, postponed, published, given deadlines or reported as broken. No instalment's number or due point ever changes, and spacing counts from the last real run. A commitment shows its `ends`, its `waivers`, its `runs` so far, its `next` owed instalment and, if it has an end or is a notice, how many are still `owed`.
+
+A **point** is `{"issue":NUMBER}` or `{"date":DATE}`, on the commitment's own clock.
+
+A **waiver** covers instalments that are overdue or still to come. A pause waives each one that's due between two points, inclusive. It gets 400 if it covers none, or reaches one that the cadence lacks or that's due after the year 2999 or issue 1,000,000. It gets 409 `has_run` if it covers a published instalment, or else `waived` if it overlaps another waiver. Once a later instalment is published, undoing it gets 409 `overtaken`.
+
+A recurring commitment's `ends` is `{"runs":6}`, so that each waived instalment is made good at the end, or a point, which ends it with the last instalment due by then. What's owed may still run late, after that point. An end that would cut off a published instalment gets 409 `has_run`, and `null` removes an end.
+
+A writer may report on the next 100 owed instalments, and gets 409 `waived` for a waived one. A report is left out of `reported` while its instalment isn't owed, and is dropped once a later one is published.
+
+## Limits
+
+A newsletter can have 1,000 people, 1,000 commitments, 1,000 unpublished issues that are skipped, resized or added, and 20,000 published ones. A member can be in 100 newsletters. A commitment can hold 200 waivers and 1,000 reports. With all of those, a plan or the list of commitments is up to 150 MB, so each may use 1 GiB of memory.
 
 A newsletter can publish 10,000 items in a day, which is 24 hours from the first issue that counts toward it. Past that it gets 429, with a `Retry-After`. To enter a long history at once, start the server with a higher `ITEMS_PER_DAY`. All data is kept in memory, at up to 400 bytes for each published item.
 
@@ -95,10 +111,10 @@ The proofs cover calls that return, and trust the library's store and sign-in.
 - It has each coming issue in order, with that date's word limit, and no skipped or past one. The issues are numbered without gaps, whatever is skipped.
 - No issue has more words than its limit, or a notice that has expired by its date.
 - Whether an issue-based item is due depends on the issue's number and not its date. For one that recurs by dates, or a notice, it's the reverse.
-- In each issue, a commitment's next instalment is either run or listed as postponed if it's due, and is neither if it isn't.
+- In each issue, a commitment's next owed instalment is either run or listed as postponed if it's due, and is neither if it isn't.
 - It runs only if its spacing and its material allow. It's postponed only for a reason that's true, so `no_room` means that it wouldn't fit in the finished issue. Which of two items gets the room is only tested.
-- Instalments run in order, and each one that's run or postponed is shown with its original due point.
-- An instalment is among the broken promises exactly if the plan runs it late, or leaves it out when the first issue after the plan would be too late. The rest of that report, such as its outcome and reason, is only tested.
+- Only owed instalments run. They run in order, and each one that's run or postponed is shown with its original due point.
+- An instalment is among the broken promises exactly if it's owed and the plan runs it late, or leaves it out when the first issue after the plan would be too late. The rest of that report, such as its outcome, its reason and how it's grouped, is only tested.
 - Each planned instalment that waits for its writer has a deadline, `lead_days` before its issue, and nothing else has. They're listed soonest first, and none has passed or is before the day that the writer expects to make.
 
 Those are about the planner's answers. It's also proved that the commitments, skips, special editions and word limits that are loaded for it are the saved ones. That it's given the saved rhythm, the published dates and today's date, and that a route sends its answer, is only tested.
@@ -106,7 +122,8 @@ Those are about the planner's answers. It's also proved that the commitments, sk
 **Proved of every route and job,** and also checked on each change to the data
 - A published issue never changes, and goes only when its newsletter is deleted.
 - A new one takes the next number, isn't skipped, keeps to its date's word limit and has no expired notice.
-- It carries only next instalments, each once, and uses them up. A commitment's due point moves only when its instalment is published.
+- It carries only next owed instalments, each once, and uses them up. Nothing else adds to a commitment's runs.
+- No instalment's due point changes, and a published instalment is never waived or owed again.
 - Every published item is counted against the day's allowance. That the route applies the right limit is only tested.
 - A change of rhythm leaves no cancelled special edition on a date that it adds.
 - Only editors change a newsletter, with the two exceptions above.
@@ -114,6 +131,12 @@ Those are about the planner's answers. It's also proved that the commitments, sk
 **Proved of the code that publishes,** which a new route could go around
 - Each item is due, keeps its spacing, and has its material ready if it has a writer.
 - The check on the date accepts only one that has an issue, is after the latest published one, and passes over no coming issue. That the route gives it the saved rhythm and today's date is only tested.
+
+**Proved of the code that waives, undoes and ends**
+- Each instalment up to the end is exactly one of published, waived and owed. None of the three changes which are published, or cuts one off.
+- A pause's range has just the instalments that are due between its points, and a waiver waives just its range.
+- `has_run`, `waived` and `overtaken` are given exactly when they apply. The 400s, and that a route sends the right error, are only tested.
+- Undoing a waiver straight away succeeds, and leaves the commitment exactly as it was. That the server then sends the same plan is only tested.
 
 **Proved of the code that forgets cancelled special editions**
 - It removes just those on dates that the new rhythm adds, and leaves every other skip, limit and special edition as it was. That the route removes nothing else is only tested.
@@ -129,6 +152,7 @@ Those are about the planner's answers. It's also proved that the commitments, sk
 
 **Only tested**
 - The order of urgency, and the details of broken promises. A plain model gives whole plans, reports and deadlines to compare with, both for the planner and for the server as it's edited and restarted.
+- The number shown as `owed`, which instalments a writer may report on, and which reports are shown or dropped.
 - That nothing gives up its place for a later issue that's too small for it, on drawn plans.
 - That a valid request is accepted, that all of a deleted newsletter's rows go, and that a repeated request shows nothing to someone who has lost the newsletter.
 - Today's date in a time zone, the routes and their JSON, and what survives races, crashes and disk faults.
