@@ -203,9 +203,6 @@ pub spec fn Commitment.has_run(self, instalment: Int) -> Bool {
   1 <= instalment < @next_instalment() and not @waivers.covers(instalment)
 }
 
-// An instalment can run from its due point on, and is late after `latest`.
-pub data Window { due: Point, latest: Point }
-
 pub fn Commitment.has_run_all(self, stretch: Stretch) -> Bool {
   require stretch.count >= 1
   claim result == every instalment: Int { not stretch.covers(instalment) or @has_run(instalment) }
@@ -266,7 +263,6 @@ fn Commitment.last_by(self, end: End) -> Int {
     }
   }
 
-  proof ranks_are_in_order(@waivers)
   last: Int? = match end {
     :runs(most) => @waivers.nth_kept(most)
     :issue(number) => @cadence.count_through(:issue(number))
@@ -299,6 +295,9 @@ pub fn Commitment.count_owed(self) -> Int? { @count_owed_through(try @last_insta
 pub fn Commitment.is_called_off(self) -> Bool {
   @window() is none and (@ends is not none or not @waivers.list.is_empty())
 }
+
+// An instalment can run from its due point on, and is late after `latest`.
+pub data Window { due: Point, latest: Point }
 
 pub spec fn Commitment.latest(self, instalment: Int) -> Int {
   if @cadence is :notice(notice) { return epoch_day(notice.expires) }
@@ -481,7 +480,6 @@ pub fn Commitment.waive(edit self, waiver: Waiver) {
 
   proof runs_are_counted(self)
   @waivers = @waivers.plus(waiver)
-  proof ranks_are_in_order(@waivers)
   proof waivers.ranks_agree(old @waivers, @waivers, next - 1)
   proof waivers.rank_is_what_ranges_leave(@waivers, @waivers.after(next - 1) - 1)
   @passed_over = @waivers.first_kept_from(next) - @runs - 1

@@ -53,6 +53,7 @@ pub fn plan(calendar: Calendar, commitments: Map<Text, Commitment>, issue_count:
   limits = calendar.word_limits()
   var afterward = copy commitments, issues = List<PlannedIssue>()
   for issue in calendar.coming(issue_count) {
+    // The working copies have got just as far as the issues so far have taken them.
     invariant every id: Text { afterward.has(id) == commitments.has(id) }
     invariant every id, commitment in commitments {
       Turn.after(issues, id, commitment).is_reached_by(afterward.get(id))

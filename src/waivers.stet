@@ -53,14 +53,12 @@ fn Waivers.position_of(self, instalment: Int) -> Size {
   claim result <= @list.size
   claim every at, waiver in @list.value { (at < result) == (waiver.last < instalment) }
 
-  proof none_overlap(@list.value)
   @list.partition_point(waiver => waiver.last < instalment)
 }
 
 pub fn Waivers.has_any(self, first: Int, last: Int) -> Bool {
   claim result == any waiver in @list.value { first <= waiver.last and waiver.first <= last }
 
-  proof none_overlap(@list.value)
   @list.get(@position_of(first)) is some(waiver) and waiver.first <= last
 }
 
@@ -103,11 +101,8 @@ pub fn Waivers.minus(self, first: Int) -> Waivers? {
 pub fn Waivers.first_kept_from(self, instalment: Int) -> Int {
   claim result == @after(instalment - 1)
 
-  proof none_overlap(@list.value)
   var kept = instalment
   for at in @position_of(instalment)..@list.size {
-    invariant kept >= instalment
-    invariant every passed in instalment..kept { @covers(passed) }
     invariant every other, waiver in @list.value { (other < at) == (waiver.last < kept) }
 
     waiver = @list[at]
@@ -135,15 +130,12 @@ pub fn Waivers.nth_kept(self, run: Int) -> Int {
   proof none_overlap(@list.value)
   var kept = run
   for at, waiver in @list.value {
-    invariant kept >= run
-    invariant every earlier in @list[..at] { earlier.last < kept }
     invariant every last: Int {
       if last >= kept { waived_through(@list[..at], last) == kept - run }
     }
 
     if waiver.first > kept {
       prove waived_through(@list[at..], kept) == 0
-      prove waived_through(@list.value, kept) == waived_through(@list[..at], kept)
       break
     }
 
@@ -167,7 +159,6 @@ pub fn Waivers.kept_stretches(self, first: Int, last: Int) -> List<Stretch> {
       == (first <= instalment <= last and not @covers(instalment))
   }
 
-  proof none_overlap(@list.value)
   var stretches = List<Stretch>(), start = first
   for at in @position_of(first)..@list.size {
     invariant start >= first

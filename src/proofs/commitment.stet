@@ -16,7 +16,5 @@ proof fn ranks_are_in_order(given: Waivers) {
         given.rank(earlier) + (if given.covers(later) { 0 } else { 1 }) <= given.rank(later)
       }
     }
-  } by {
-    waivers.rank_rises(given, earlier, later)
   }
 }

@@ -31,13 +31,6 @@ proof fn at_most_one_covers(list: [Waiver], instalment: Int) {
   if list.size > 0 { at_most_one_covers(list[..list.size - 1], instalment) }
 }
 
-pub proof fn rank_rises(waivers: Waivers, earlier: Int, later: Int) {
-  require 0 <= earlier < later
-  claim waivers.rank(earlier) + (if waivers.covers(later) { 0 } else { 1 }) <= waivers.rank(later)
-
-  if earlier < later - 1 { rank_rises(waivers, earlier, later - 1) }
-}
-
 pub proof fn ranks_agree(one: Waivers, other: Waivers, last: Int) {
   require every instalment in 1..=last { one.covers(instalment) == other.covers(instalment) }
   claim every instalment in 0..=last { one.rank(instalment) == other.rank(instalment) }
