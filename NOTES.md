@@ -1,7 +1,7 @@
 # Notes
 
 ## Open questions
-None.
+- May a published notice be corrected to expire before the issue that carried it? The ticket allows any date from its `from` on, even once it's published. But that would leave it in an issue dated after it expired, against rule 2, and the issue can't change, by rule 6. So for now just those dates get 409 `has_run`. If rule 2 only means the date as it stood on publishing, that refusal can go.
 
 ## What must always hold
 1. No issue is planned or published with more words than its limit.
@@ -16,6 +16,8 @@ None.
 10. Each instalment up to a commitment's end is exactly one of published, waived and owed, and only an owed one can run.
 11. Waiving or ending never changes any instalment's number or due point.
 12. Undoing a waiver, with nothing else changed, gives back the same plan and deadlines.
+13. A notice that hasn't run, and whose expiry is corrected, is planned just as if it had been entered with the new date.
+14. Correcting a notice's expiry and then putting it back, with nothing else changed, gives back the same plan and deadlines.
 
 ## Other rules
 - Anyone who can reach the server may sign up.
@@ -32,7 +34,7 @@ None.
 - A late run doesn't move later due points. Missed instalments are made up oldest first, as far apart as their spacing asks. So one skip makes a weekly's weekly sponsor late in every later issue, until an editor waives an instalment or a special edition lets it catch up.
 - Sponsors have no priority over columns.
 - Issues are filled one at a time, with no search for the best packing, so a promise may be reported that another arrangement would have kept.
-- A commitment may start in the past, and then owes every instalment since. An expired notice is reported until it's waived or withdrawn.
+- A commitment may start in the past, and then owes every instalment since. An expired notice is reported until it's waived, withdrawn or corrected to a date that it can meet.
 - The next issue may be published ahead of its date. One that passed unpublished may be recorded later, as of its own date, until a later one is published. Publishing can't be undone.
 - A commitment keeps its writer when they leave, and waits for material until an editor reports it or changes the writer.
 - A point in a pause or an end is an issue from 1 to 1,000,000 or a date in the years 2000 to 2999, as in a cadence.
