@@ -522,6 +522,15 @@ pub fn Commitment.set_end(edit self, ends: End?) {
   @ends = ends
 }
 
+// A published issue can't change, so a notice can't expire before the one that carried it.
+pub fn Commitment.set_expiry(edit self, expires: Day) {
+  require @cadence is :notice(notice) and notice.from <= expires
+
+  :notice(notice) = @cadence else panic("only a notice expires")
+  if @last_run is some(issue) and expires < issue.date { fail Conflict.has_run }
+  @cadence = :notice(Notice { from: notice.from, expires })
+}
+
 pub proof fn is_published_waived_or_owed(commitment: Commitment, instalment: Int) {
   require instalment >= 1,
     commitment.cadence.has(instalment),

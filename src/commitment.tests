@@ -54,3 +54,22 @@ test "a waived instalment is made good by an end in runs, and not by one at a po
 
   expect column.count_owed() == 0 and column.window() is none
 }
+
+test "a corrected notice is just as if it had been entered with that date" {
+  var fair = promise(notice(8, 15))
+  day = each(8, 14, 15, 300)
+  fair.set_expiry(march(day))
+  expect fair == promise(notice(8, day))
+}
+
+test "a notice that has run can't expire before its issue, and isn't owed again" {
+  var fair = promise(notice(1, 15))
+  fair.run_in(issue_on(2, day: 8))
+  expect fair.set_expiry(march(7)) fails :has_run
+  expect fair.cadence == notice(1, 15)
+
+  day = each(8, 30)
+  fair.set_expiry(march(day))
+  expect fair.cadence == notice(1, day) and fair.has_run_all(Stretch { first: 1, count: 1 })
+  expect fair.count_owed() == 0 and fair.window() is none
+}
