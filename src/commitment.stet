@@ -74,6 +74,13 @@ pub spec fn Cadence.due(self, instalment: Int) -> Int {
   }
 }
 
+pub fn Cadence.differs_only_in_expiry(self, other: Cadence) -> Bool {
+  match (self, other) {
+    (:notice(notice), :notice(other_notice)) => notice.from == other_notice.from
+    else => self == other
+  }
+}
+
 // Whether this instalment, if it's the next, wants a place in the issue.
 pub spec fn Cadence.wants_place(self, instalment: Int, issue: Issue) -> Bool {
   @due(instalment) <= @clock(issue)

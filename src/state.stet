@@ -187,6 +187,12 @@ pub State is saved_state.Stored {
     )
     proved require kept_published
 
+    kept_expiries = tx.keeps_rule(
+      "a notice isn't made to expire before the issue that carried it",
+      expires_after_runs(before, after),
+    )
+    proved require kept_expiries
+
     kept_new_issues = tx.keeps_rule(
       "a new rhythm's issues inherit no cancellation",
       inherits_no_cancellation(before, after),
@@ -322,7 +328,7 @@ fn keeps_due_points(before: State, after: State) -> Bool {
   after.commitments.all_changes(before.commitments, (key, old_row, new_row) => {
     (some(old_stored), some(new_stored)) = (old_row, new_row) else return true
     (was, now) = (open(old_stored), open(new_stored))
-    now.cadence == was.cadence
+    now.cadence.differs_only_in_expiry(was.cadence)
       and (now.runs == was.runs
         or (now.runs == was.runs + 1 and after.has_published(key, now, was.next_instalment())))
   })
@@ -340,6 +346,15 @@ fn has_every_run(was: Commitment, now: Commitment) -> Bool {
 
   published = was.waivers.kept_stretches(1, was.next_instalment() - 1)
   published.all(stretch => now.has_run_all(stretch))
+}
+
+fn expires_after_runs(before: State, after: State) -> Bool {
+  after.commitments.all_changes(before.commitments, (_, old_row, new_row) => {
+    (some(old_stored), some(new_stored)) = (old_row, new_row) else return true
+    now = open(new_stored)
+    (:notice(notice), some(issue)) = (now.cadence, now.last_run) else return true
+    now.cadence == open(old_stored).cadence or issue.date <= notice.expires
+  })
 }
 
 // A regular issue that a change brings to a special edition's date isn't skipped on its account.

@@ -229,6 +229,34 @@ test "a published issue can't carry a notice that has expired" {
   })
 }
 
+test "an editor can change a notice's expiry, and nothing else of its cadence" {
+  var before = sample_state(), fair = promise(notice(1, 15))
+  fair.terms.writer = "bo"
+  before.commitments.put(("n", "c"), Private("n", fair))
+
+  (cadence, keeps_due_point) = each(
+    (notice(1, 8), true),
+    (notice(1, 22), true),
+    (notice(2, 15), false),
+    (every_issues(1), false),
+  )
+
+  (user, row) = (each("ann", "bo"), Private("n", Commitment(fair.terms, cadence)))
+  expect is_allowed_from(before, user, state => state.commitments.put(("n", "c"), row))
+    == (user == "ann" and keeps_due_point)
+}
+
+test "a published notice can't be made to expire before its issue" {
+  day = each(14, 15, 16)
+  var before = sample_state(), fair = promise(notice(1, 22)), rebuilt = promise(notice(1, day))
+  fair.run_in(issue_on(1, day: 15))
+  rebuilt.run_in(issue_on(1, day: 15))
+  before.commitments.put(("n", "c"), Private("n", fair))
+  row = Private("n", rebuilt)
+  expect is_allowed_from(before, "ann", state => state.commitments.put(("n", "c"), row))
+    == (day >= 15)
+}
+
 fn delete_sample(edit state: State) {
   var tx = saved_state.fake_tx("ann", Moment.epoch())
   state.remove_newsletter(edit tx, "n")
