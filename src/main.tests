@@ -45,6 +45,7 @@ fn set_up_customer(name: Str) -> Customer {
   }
 
   expect editor.patch(column, `{"ends":{"runs":6}}`).status() == 200
+  expect editor.patch(enter(editor, path, book_fair), `{"expires":"2027-03-17"}`).status() == 200
   chosen = [column, ad]
   expect publish_chosen(editor, path, "2027-03-01", chosen).status() == 201
 

@@ -1,4 +1,4 @@
-// Entering a commitment, changing its terms or its end, and withdrawing it.
+// Entering a commitment, changing its terms, its end or its expiry, and withdrawing it.
 import error
 import format { Flat }
 import json { Json }
@@ -9,6 +9,7 @@ import /src/access
 import /src/calendar { Issue }
 import /src/commitment { Cadence, can_end, Commitment, Conflict, End, Material, Point, Terms }
 import /src/state { database, State }
+import /src/units { Day }
 import /src/waivers { Waiver }
 
 pub fn add_routes(edit router: http.Router<Text>) {
@@ -100,7 +101,11 @@ fn show(caller: SignedIn<Text>, request: Request, id: Str, commitment_id: Str) -
 
 // A patch would merge a new end into the old one, and so couldn't change its kind. So it's applied
 // to no end, and `ends` stays none unless it's sent.
-data Changes is Json { terms: Flat<Terms>, ends: End?? = none }
+data Changes is Json {
+  terms: Flat<Terms>,
+  ends: End?? = none,
+  expires: Day?? = none,  // A null is refused, so it has to be told from no date.
+}
 
 fn change(
   caller: SignedIn<Text>,
@@ -118,6 +123,7 @@ fn change(
     if terms.writer != commitment.terms.writer { check_writer(state, id, terms) }
     commitment.change_terms(terms)
     check_delay(commitment)
+    if changes.expires is some(expires) { set_expiry(edit commitment, expires) }
     if changes.ends is some(ends) { set_end(edit commitment, ends) }
 
     state.commitments.put((id, commitment_id), Private(id, commitment))
@@ -172,6 +178,22 @@ fn set_end(edit commitment: Commitment, ends: End?) {
     fail error.with_field(
       error.conflict("would cut off a published instalment", code: "has_run"),
       "ends",
+    )
+  }
+}
+
+fn set_expiry(edit commitment: Commitment, sent: Day?) {
+  expires = error.check_field("expires", sent, "must be a date")
+  :notice(notice) = commitment.cadence
+    else fail error.with_field(error.bad_request("is only for a notice"), "expires")
+  if expires < notice.from {
+    fail error.with_field(error.bad_request("can't be before the notice starts"), "expires")
+  }
+
+  commitment.set_expiry(expires) catch _ {
+    fail error.with_field(
+      error.conflict("can't be before the issue that carried the notice", code: "has_run"),
+      "expires",
     )
   }
 }
