@@ -275,6 +275,14 @@ pub fn Feature.set_end(edit self, ends: End?) -> Text? {
   none
 }
 
+// Returns the error's code if it's refused.
+pub fn Feature.set_expiry(edit self, day: Int) -> Text? {
+  if @kind is not :notice or day < @from { return "bad_request" }
+  if @runs.any((_, slot) => slot.day > day) { return "has_run" }
+  @delay = day - @from
+  none
+}
+
 fn Feature.is_due(self, slot: Slot) -> Bool {
   lateness = @lateness(@next(), slot)
   has_expired = @kind is :notice and lateness > @delay

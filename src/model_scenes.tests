@@ -5,7 +5,7 @@ import random { Rng }
 import server/scenarios { Reply, TestClient, day, kill, start, wait }
 import ./broken_promises { BrokenPromise }
 import ./calendar { Adjustment }
-import ./commitment { End }
+import ./commitment { Cadence, End }
 import ./deadlines { Deadline }
 import ./model { World, issue_count }
 import ./samples { march, weekly_on }
@@ -22,6 +22,7 @@ type Step =
   | waive
   | undo_waiver
   | set_end
+  | set_expiry
   | adjust_issue
   | add_special
   | change_rhythm
@@ -48,6 +49,11 @@ test "the server agrees with a plain model as the rhythm changes" (seed: u32) wi
 test "the server agrees with a plain model as what's owed changes" (seed: u32) with scenarios {
   set_time_limit(120s)
   compare_after_each([:waive, :waive, :undo_waiver, :set_end, :report, :hand_in_and_publish], seed)
+}
+
+test "the server agrees with a plain model as notices are corrected" (seed: u32) with scenarios {
+  set_time_limit(120s)
+  compare_after_each([:set_expiry, :set_expiry, :enter, :report, :hand_in_and_publish], seed)
 }
 
 fn compare_after_each(steps: [Step], seed: u32) {
@@ -91,6 +97,7 @@ fn Desk.compare(self) {
 data Numbered { instalment: Int }
 
 data Progress is json.Json {
+  cadence: Cadence,
   ends: End?,
   waivers: List<Waiver>,
   runs: Int,
@@ -106,6 +113,7 @@ fn Desk.compare_commitments(self) {
       .filled_by(300, at => Numbered { instalment: at + 1 })
       .filter(it => feature.owes(it.instalment))
     Progress {
+      cadence: feature.commitment().cadence,
       ends: feature.ends,
       waivers: feature.waivers.sorted_by(waiver => waiver.first),
       runs: feature.runs.size,
@@ -126,6 +134,7 @@ fn Desk.take_step(edit self, step: Step) {
     :waive => @waive(at)
     :undo_waiver => @undo_waiver(at)
     :set_end => @set_end(at)
+    :set_expiry => @set_expiry(at)
     :adjust_issue => @adjust_issue()
     :add_special => @add_special()
     :change_rhythm => @change_rhythm()
@@ -211,6 +220,13 @@ fn Desk.set_end(edit self, at: Int) {
   ends = @world.features[at].random_end(edit @rng)
   reply = @editor.patch(@path_of(at), `{"ends":` + json.encode(ends) + "}")
   expect error_in(reply) == @world.features[at].set_end(ends)
+}
+
+// Half of the dates are close to the feature's first, where they're likeliest to be refused.
+fn Desk.set_expiry(edit self, at: Int) {
+  chosen = @world.features[at].from - 1 + @rng.below(if @rng.below(2) == 0 { 5 } else { 60 })
+  reply = @editor.patch(@path_of(at), json.object().put("expires", "{march(chosen)}").finish())
+  expect error_in(reply) == @world.features[at].set_expiry(chosen)
 }
 
 // Skips, restores or resizes an issue that's coming or was adjusted before.
