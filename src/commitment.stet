@@ -75,6 +75,16 @@ pub spec fn Cadence.due(self, instalment: Int) -> Int {
 }
 
 pub fn Cadence.differs_only_in_expiry(self, other: Cadence) -> Bool {
+  claim if result {
+    every issue: Issue { @clock(issue) == other.clock(issue) }
+  }
+
+  claim if result {
+    every instalment: Int {
+      @has(instalment) == other.has(instalment) and @due(instalment) == other.due(instalment)
+    }
+  }
+
   match (self, other) {
     (:notice(notice), :notice(other_notice)) => notice.from == other_notice.from
     else => self == other
@@ -532,6 +542,22 @@ pub fn Commitment.set_end(edit self, ends: End?) {
 // A published issue can't change, so a notice can't expire before the one that carried it.
 pub fn Commitment.set_expiry(edit self, expires: Day) {
   require @cadence is :notice(notice) and notice.from <= expires
+  claim fails == (@last_run is some(issue) and expires < issue.date)
+  claim if fails { identical(self, old self) }
+
+  // It keeps no trace of the old date, so it's planned as if it had been entered with the new one.
+  claim if succeeds {
+    (old @cadence) is :notice(was) and identical(self, Commitment {
+      ..old self,
+      cadence: :notice(Notice { from: was.from, expires }),
+    })
+  }
+
+  // Nothing that's published or waived is owed again, and nothing that's owed is let off.
+  claim every instalment: Int {
+    @has_run(instalment) == (old self).has_run(instalment)
+      and @owes(instalment) == (old self).owes(instalment)
+  }
 
   :notice(notice) = @cadence else panic("only a notice expires")
   if @last_run is some(issue) and expires < issue.date { fail Conflict.has_run }
@@ -558,4 +584,18 @@ pub fn undoing_a_waiver_restores(commitment: Commitment, waiver: Waiver) -> Proo
   changed.waive(waiver) catch _ { return proof_only(true) }
   was_undone = changed.undo_waiver(waiver.first) catch _ { false }
   proof_only(was_undone and identical(changed, commitment))
+}
+
+// This too is only here to be proved. The store's rules see to it that no saved notice ran after it
+// expired.
+pub fn putting_an_expiry_back_restores(commitment: Commitment, expires: Day) -> ProofOnly<Bool> {
+  require commitment.cadence is :notice(notice) and notice.from <= expires
+  proved require not (commitment.last_run is some(issue) and commitment.has_expired_by(issue.date))
+  claim result
+
+  :notice(was) = commitment.cadence else panic("only a notice expires")
+  var changed = copy commitment
+  changed.set_expiry(expires) catch _ { return proof_only(true) }
+  changed.set_expiry(was.expires) catch _ { return proof_only(false) }
+  proof_only(identical(changed, commitment))
 }
