@@ -54,7 +54,7 @@ api $N/published --json '{"date":"2030-04-01"}'
 | `POST N/issues` | Adds a special edition: `{date, word_limit?}` |
 | `PATCH N/issues/:date` | Skips, restores or resizes an issue: `{is_skipped?, word_limit?}` |
 | `POST`, `GET N/commitments` | Enters `{title, words, cadence, ends?, allowed_delay?, spacing?, writer?, lead_days?}`, or lists them |
-| `GET`, `PATCH`, `DELETE N/commitments/:c` | Shows it, changes anything but its cadence, or withdraws it |
+| `GET`, `PATCH`, `DELETE N/commitments/:c` | Shows it, changes anything but its cadence, corrects a notice's `expires`, or withdraws it |
 | `POST N/commitments/:c/waivers` | Waives instalments `{first, last?}`, or pauses `{from, through}`, each with a `note?` |
 | `DELETE N/commitments/:c/waivers/:first` | Undoes the waiver that begins with that instalment |
 | `PUT N/commitments/:c/instalments/:number` | Reports `{"material":"ready"}` or `{"material":{"expected":DATE}}`. Instalments count from 1 |
@@ -76,6 +76,8 @@ A **cadence** is `{"issues":{"every":3,"from":NUMBER}}`, `{"dates":RHYTHM}` or `
 - `allowed_delay` is how long an instalment may wait before it's late, in its cadence's issues or days. It's 0 by default.
 - `spacing` is `{issues?, days?}`, the least distance from one run to the next.
 - `writer` is a member's id, and their deadline is `lead_days` before the issue. A plan counts on their material until the deadline passes, or they say that it's expected later. Only material that's ready can be published. With no writer, it's always ready. Changing the writer drops their expected dates, and keeps what's ready.
+
+To **correct a notice's expiry**, PATCH it with `{"expires":DATE}`, alone or with other fields. That works even once it's expired, waived or published. It keeps its `from` date, its report, its waiver and its place in the order of entry, and a published issue keeps the old date. A date before `from` or outside the years 2000 to 2999, a `null` or a recurring commitment gets 400. A date before the issue that carried it gets 409 `has_run`.
 
 Each issue is offered to what's due in this order: notices whose time runs out in it, then whatever runs out of time soonest, then what has waited longest, then what was entered first. Time is counted in issues here, so two dates between the same issues are a tie. What doesn't fit is postponed.
 
@@ -124,6 +126,7 @@ Those are about the planner's answers. It's also proved that the commitments, sk
 - A new one takes the next number, isn't skipped, keeps to its date's word limit and has no expired notice.
 - It carries only next owed instalments, each once, and uses them up. Nothing else adds to a commitment's runs.
 - No instalment's due point changes, and a published instalment is never waived or owed again.
+- A notice's expiry is never moved to before its `last_run`.
 - Every published item is counted against the day's allowance. That the route applies the right limit is only tested.
 - A change of rhythm leaves no cancelled special edition on a date that it adds.
 - Only editors change a newsletter, with the two exceptions above.
@@ -137,6 +140,12 @@ Those are about the planner's answers. It's also proved that the commitments, sk
 - A pause's range has just the instalments that are due between its points, and a waiver waives just its range.
 - `has_run`, `waived` and `overtaken` are given exactly when they apply. The 400s, and that a route sends the right error, are only tested.
 - Undoing a waiver straight away succeeds, and leaves the commitment exactly as it was. That the server then sends the same plan is only tested.
+
+**Proved of the code that corrects an expiry**
+- It changes the date and nothing else, so the planner can't tell the notice from one that was entered with that date. What was published or owed still is.
+- It's refused exactly if the date is before the notice's `last_run`, and then nothing changes.
+- Putting the date back straight away succeeds, and leaves the commitment exactly as it was.
+- The 400s, that the route saves the date that was sent and keeps the order of entry, and that the server then sends the right plan and deadlines, are only tested.
 
 **Proved of the code that forgets cancelled special editions**
 - It removes just those on dates that the new rhythm adds, and leaves every other skip, limit and special edition as it was. That the route removes nothing else is only tested.
