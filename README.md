@@ -107,7 +107,9 @@ A newsletter can publish 10,000 items in a day, which is 24 hours from the first
 
 ## What's proved, checked and tested
 
-The proofs cover calls that return, and trust the library's store and sign-in.
+The proofs cover calls that return, and trust the library's store and sign-in. Two things are only tested, for all of the rules below:
+- That a route acts on just what was sent, and sends back the right answer or error. That includes every 400.
+- That changing a commitment's terms or end, or reporting on it, keeps its `last_run`. The rules about spacing and about correcting an expiry go by that.
 
 **Proved of every plan**
 - It has each coming issue in order, with that date's word limit, and no skipped or past one. The issues are numbered without gaps, whatever is skipped.
@@ -119,7 +121,7 @@ The proofs cover calls that return, and trust the library's store and sign-in.
 - An instalment is among the broken promises exactly if it's owed and the plan runs it late, or leaves it out when the first issue after the plan would be too late. The rest of that report, such as its outcome, its reason and how it's grouped, is only tested.
 - Each planned instalment that waits for its writer has a deadline, `lead_days` before its issue, and nothing else has. They're listed soonest first, and none has passed or is before the day that the writer expects to make.
 
-Those are about the planner's answers. It's also proved that the commitments, skips, special editions and word limits that are loaded for it are the saved ones. That it's given the saved rhythm, the published dates and today's date, and that a route sends its answer, is only tested.
+Those are about the planner's answers. It's also proved that the commitments, skips, special editions and word limits that are loaded for it are the saved ones. That it's given the saved rhythm, the published dates, today's date and the commitments' order of entry is only tested.
 
 **Proved of every route and job,** and also checked on each change to the data
 - A published issue never changes, and goes only when its newsletter is deleted.
@@ -127,32 +129,33 @@ Those are about the planner's answers. It's also proved that the commitments, sk
 - It carries only next owed instalments, each once, and uses them up. Nothing else adds to a commitment's runs.
 - No instalment's due point changes, and a published instalment is never waived or owed again.
 - A notice's expiry is never moved to before its `last_run`.
-- Every published item is counted against the day's allowance. That the route applies the right limit is only tested.
+- Every published item is counted against the day's allowance. That the right limit applies, and that a day lasts 24 hours, is only tested.
 - A change of rhythm leaves no cancelled special edition on a date that it adds.
-- Only editors change a newsletter, with the two exceptions above.
+- Only editors change a newsletter, except that anyone can leave, and a writer can report on their own material.
 
 **Proved of the code that publishes,** which a new route could go around
-- Each item is due, keeps its spacing, and has its material ready if it has a writer.
+- Each item is due, keeps its spacing, and has its material ready if it has a writer. That the items are the ones that were planned or listed is only tested.
 - The check on the date accepts only one that has an issue, is after the latest published one, and passes over no coming issue. That the route gives it the saved rhythm and today's date is only tested.
 
 **Proved of the code that waives, undoes and ends**
-- Each instalment up to the end is exactly one of published, waived and owed. None of the three changes which are published, or cuts one off.
+- Each instalment up to the end is exactly one of published, waived and owed. Waiving, undoing and ending never change which are published, or put a published one past the end.
 - A pause's range has just the instalments that are due between its points, and a waiver waives just its range.
-- `has_run`, `waived` and `overtaken` are given exactly when they apply. The 400s, and that a route sends the right error, are only tested.
-- Undoing a waiver straight away succeeds, and leaves the commitment exactly as it was. That the server then sends the same plan is only tested.
+- A valid waiver, undo or end is refused exactly when `has_run`, `waived` or `overtaken` applies, apart from the quota of waivers.
+- Undoing a waiver straight away succeeds, and leaves the commitment exactly as it was.
 
 **Proved of the code that corrects an expiry**
 - It changes the date and nothing else, so the planner can't tell the notice from one that was entered with that date. What was published or owed still is.
-- It's refused exactly if the date is before the notice's `last_run`, and then nothing changes.
+- A valid date is refused exactly if it's before the notice's `last_run`, and then nothing changes.
 - Putting the date back straight away succeeds, and leaves the commitment exactly as it was.
-- The 400s, that the route saves the date that was sent and keeps the order of entry, and that the server then sends the right plan and deadlines, are only tested.
 
 **Proved of the code that forgets cancelled special editions**
 - It removes just those on dates that the new rhythm adds, and leaves every other skip, limit and special edition as it was. That the route removes nothing else is only tested.
 
 **Proved about who sees what**
-- A route can open a newsletter's settings, issues and commitments only for one of its people.
-- That check refuses an outsider in the same way whether or not the newsletter exists. That no route gives away anything else, such as its list of people, is only tested.
+- A route can read a newsletter's settings, its commitments and what's in its issues only for one of its people.
+- That check refuses an outsider in the same way whether or not the newsletter exists.
+
+That an outsider learns nothing else, such as who its people are or the dates of its issues, is only tested.
 
 **Only checked on each change,** which is refused otherwise
 - The quotas, and that a newsletter keeps an editor.
