@@ -23,6 +23,15 @@ pub fn start_weekly(editor: TestClient) -> Text {
   "/newsletters/{editor.post("/newsletters", weekly).text_at("id")}"
 }
 
+// A day of April 2030, whose Mondays are the 1st, 8th, 15th, 22nd and 29th.
+pub fn april(day: Int) -> Text { "2030-04-{day.zero_pad(2)}" }
+
+// Returns the path of a new weekly, whose first issue is on that April 1.
+pub fn start_in_april(editor: TestClient) -> Text {
+  started = editor.post("/newsletters", weekly.replace("2027-03-01", april(1)))
+  "/newsletters/{started.text_at("id")}"
+}
+
 pub fn id_of(member: TestClient) -> Text { member.get("/me").text_at("id") }
 
 // Returns the person's path.

@@ -4,21 +4,13 @@ import json
 import tasks
 import server/scenarios { Reply, TestClient, kill, start }
 import /src/scenes {
-  add_person, enter, id_of, pluck, publish_chosen, publish_plan, sign_up, waive, weekly, weekly_ad,
-  with_server,
+  add_person, april, enter, id_of, pluck, publish_chosen, publish_plan, sign_up, start_in_april,
+  waive, weekly_ad, with_server,
 }
 
 with scenarios
 
 const garden = `{"title":"Garden","words":600,"cadence":{"issues":{"every":3,"from":1}}}`
-
-fn april(day: Int) -> Text { "2030-04-{day.zero_pad(2)}" }
-
-// Returns the new newsletter's path.
-fn start_in_april(editor: TestClient) -> Text {
-  started = editor.post("/newsletters", weekly.replace("2027-03-01", april(1)))
-  "/newsletters/{started.text_at("id")}"
-}
 
 fn fair_between(from: Int, expires: Int) -> Text {
   notice = json.object().put("from", april(from)).put("expires", april(expires))

@@ -1,6 +1,9 @@
 import tasks
 import server/scenarios { wait }
-import /src/scenes { add_person, commission, id_of, ready, sign_up, start_weekly, with_server }
+import /src/scenes {
+  add_person, april, commission, id_of, publish_plan, ready, sign_up, start_in_april, start_weekly,
+  with_server,
+}
 
 with scenarios
 
@@ -40,6 +43,42 @@ test "closing an account deletes just the newsletters that it leaves without an 
     expect bo.get(alone).status() == 404
     expect bo.get("{together}/people").int_at("people.size") == 1
     expect bo.delete("{together}/people/{id_of(bo)}").status() == 409
+  })
+}
+
+test "an editor can't leave or step down just after the other has closed their account" {
+  (steps_down, others) = (each(false, true), each(0, 99))
+  with_server(() => {
+    (ann, bo, cy) = (sign_up("ann"), sign_up("bo"), sign_up("cy"))
+    for _ in 0..others { _ = start_in_april(ann) }
+    path = start_in_april(ann)
+    seat = add_person(ann, path, bo, "editor")
+    _ = add_person(ann, path, cy, "contributor")
+    expect publish_plan(ann, path, april(1)).status() == 201
+
+    expect ann.delete("/me").status() == 204
+    reply = if steps_down { bo.put(seat, `{"role":"contributor"}`) } else { bo.delete(seat) }
+    expect reply.status() == 409 and reply.contains("A newsletter needs an editor")
+    wait(1m)
+    for reader in [bo, cy] {
+      expect reader.get("{path}/published").text_at("issues.0.date") == april(1)
+    }
+  })
+}
+
+test "an editor who names a successor can leave just after the other has closed their account" {
+  with_server(() => {
+    (ann, bo, cy) = (sign_up("ann"), sign_up("bo"), sign_up("cy"))
+    path = start_in_april(ann)
+    seat = add_person(ann, path, bo, "editor")
+    successor = add_person(ann, path, cy, "contributor")
+    expect publish_plan(ann, path, april(1)).status() == 201
+
+    expect ann.delete("/me").status() == 204
+    expect bo.put(successor, `{"role":"editor"}`).status() == 200
+    expect bo.delete(seat).status() == 204
+    wait(1m)
+    expect cy.get("{path}/published").text_at("issues.0.date") == april(1)
   })
 }
 
