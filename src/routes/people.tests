@@ -1,9 +1,12 @@
+import json
+import random
 import tasks
 import server/scenarios { wait }
 import /src/scenes {
   add_person, april, commission, id_of, publish_plan, ready, sign_up, start_in_april, start_weekly,
   with_server,
 }
+import /src/state { Role }
 
 with scenarios
 
@@ -79,6 +82,65 @@ test "an editor who names a successor can leave just after the other has closed 
     expect bo.delete(seat).status() == 204
     wait(1m)
     expect cy.get("{path}/published").text_at("issues.0.date") == april(1)
+  })
+}
+
+// Nothing waits between these requests, so they arrive before a closed account is cleared away.
+test "a newsletter goes only when its last editor closes their account" (seed: u32) {
+  with_server(() => {
+    people = ["ann", "bo", "cy", "di"].map(name => sign_up(name))
+    path = start_weekly(people[0])
+    seats = people.map(person => add_person(people[0], path, person, "editor"))
+
+    // The roles of those who are in the newsletter and have an account, by their place in `people`.
+    var roles = Map.of([0, 1, 2, 3], at => (at, Role.editor)), rng = random.new(seed)
+    for _ in 0..12 {
+      editors = roles.keys().filter(at => roles[at] is :editor)
+      actor = rng.choice(editors) else break
+      if rng.below(4) == 0 {
+        expect people[actor].delete("/me").status() == 204
+        roles.retain((at, _) => at != actor)
+        continue
+      }
+
+      target = roles.keys()[rng.below(roles.size)]
+      role: Role? = if rng.below(3) == 0 { none } else { Role.all[rng.below(2)] }
+      reply = match role {
+        some(given) => people[actor].put(seats[target], json.object().put("role", given).finish())
+        none => people[actor].delete(seats[target])
+      }
+
+      if editors == [target] and role is not some(:editor) {
+        expect reply.status() == 409
+      } else if role is some(given) {
+        expect reply.status() == 200
+        roles[target] = given
+      } else {
+        expect reply.status() == 204
+        roles.retain((at, _) => at != target)
+      }
+    }
+
+    wait(1m)
+    is_kept = roles.any((_, role) => role is :editor)
+    for at, _ in roles {
+      expect people[at].get(path).status() == if is_kept { 200 } else { 404 }
+    }
+  })
+}
+
+test "when one editor leaves as the other closes their account, it goes only if he left first" {
+  with_server(() => {
+    (ann, bo, cy) = (sign_up("ann"), sign_up("bo"), sign_up("cy"))
+    path = start_weekly(ann)
+    seat = add_person(ann, path, bo, "editor")
+    _ = add_person(ann, path, cy, "contributor")
+    statuses = simulate(only: [], () => tasks.map_index(2, i => {
+      if i == 0 { ann.delete("/me").status() } else { bo.delete(seat).status() }
+    }))
+
+    wait(1m)
+    expect statuses + [cy.get(path).status()] is [204, 204, 404] | [204, 409, 200]
   })
 }
 
