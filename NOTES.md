@@ -18,11 +18,12 @@
 12. Undoing a waiver, with nothing else changed, gives back the same plan and deadlines.
 13. A notice that hasn't run, and whose expiry is corrected, is planned just as if it had been entered with the new date.
 14. Correcting a notice's expiry and then putting it back, with nothing else changed, gives back the same plan and deadlines.
+15. Leaving or stepping down never deletes a newsletter, whatever the timing.
 
 ## Other rules
 - Anyone who can reach the server may sign up.
 - Any editor who knows a member's id can add them without their agreement, and then sees their name. Ids can't be guessed, and anyone can leave, except a newsletter's last editor.
-- Closing an account deletes each newsletter that it leaves without an editor.
+- Closing an account deletes each newsletter that it leaves without an editor. A closed account stops counting as an editor at once, so the one who remains can't leave or step down.
 - A deleted newsletter is out of reach at once, and its published issues are cleared away in the background.
 - Once a member loses a newsletter, a repeat of any of their earlier writes under its idempotency key gets 409, and isn't done again.
 - A special edition counts as an issue. It takes a number, advances issue-based clocks and may carry anything that's due.

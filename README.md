@@ -158,7 +158,7 @@ Those are about the planner's answers. It's also proved that the commitments, sk
 That an outsider learns nothing else, such as who its people are or the dates of its issues, is only tested.
 
 **Only checked on each change,** which is refused otherwise
-- The quotas, and that a newsletter keeps an editor.
+- The quotas, and that a newsletter keeps an editor. An editor can leave or step down only if another has an account that's still open.
 - Issues are published in date order, and a new writer inherits no expected date.
 - One change removes at most 50 of a deleted newsletter's issues.
 

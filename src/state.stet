@@ -2,6 +2,7 @@
 // synced to a log on disk before its response is sent.
 import json { Json }
 import time { Date }
+import server/members { Members }
 import server/private_rows { Private }
 import server/saved_state { Tx }
 import server/store
@@ -71,6 +72,12 @@ fn State.has_editor(self, newsletter_id: Str) -> Bool {
   @people_of(newsletter_id).any(((_, role)) => role is :editor)
 }
 
+// A closed account keeps its roles until `leave_one_newsletter` gets to them, but no longer counts.
+fn State.has_active_editor(self, newsletter_id: Str, accounts: Members) -> Bool {
+  @people_of(newsletter_id)
+    .any(((member_id, role)) => role is :editor and accounts.get(member_id) is not none)
+}
+
 // The ids of the newsletters in which this member has a role.
 pub fn State.newsletters_of(self, member_id: Str) -> List<Text> {
   @roles.all_with_key(it => it.member, member_id).keys().map(key => key.0)
@@ -122,7 +129,7 @@ pub fn State.leave_one_newsletter(edit self, edit tx: Tx, _member_id: Str) -> Bo
   id = ids.first() else return false
   was_editor = @role(id, tx.user_id) is some(:editor)
   @remove_role(edit tx, id, tx.user_id)
-  if was_editor and not @has_editor(id) { @remove_newsletter(edit tx, id) }
+  if was_editor and not @has_active_editor(id, tx.members) { @remove_newsletter(edit tx, id) }
   true
 }
 
@@ -206,8 +213,14 @@ pub State is saved_state.Stored {
 
     guard_quotas(before, after, edit tx)
 
-    keeps_editor = after.roles.all_changes(before.roles, ((id, _), _, _) => {
-      after.has_editor(id) or not after.newsletters.has(id)
+    // A contributor can still go while the last editor's closed account waits to be cleared away.
+    keeps_editor = after.roles.all_changes(before.roles, ((id, _), old_role, _) => {
+      if not after.newsletters.has(id) { return true }
+      if old_role is some(:editor) {
+        after.has_active_editor(id, tx.members)
+      } else {
+        after.has_editor(id)
+      }
     })
 
     tx.guard_rule("an editor stays", keeps_editor, message: "A newsletter needs an editor.")

@@ -85,6 +85,16 @@ test "an editor who names a successor can leave just after the other has closed 
   })
 }
 
+test "a contributor can leave just after the last editor has closed their account" {
+  with_server(() => {
+    (ann, bo) = (sign_up("ann"), sign_up("bo"))
+    path = start_weekly(ann)
+    seat = add_person(ann, path, bo, "contributor")
+    expect ann.delete("/me").status() == 204
+    expect bo.delete(seat).status() == 204
+  })
+}
+
 // Nothing waits between these requests, so they arrive before a closed account is cleared away.
 test "a newsletter goes only when its last editor closes their account" (seed: u32) {
   with_server(() => {
