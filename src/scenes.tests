@@ -89,6 +89,24 @@ pub fn commission(editor: TestClient, newsletter: Str, writer: TestClient, lead_
   enter(editor, newsletter, terms.object("cadence", cadence).finish())
 }
 
+// Enters a notice of 100 words, whose writer is the editor.
+pub fn commission_notice(
+  editor: TestClient,
+  newsletter: Str,
+  title: Str,
+  from: Str,
+  expires: Str,
+  lead_days: Int = 0,
+) -> Text {
+  cadence = json.object().object("notice", json.object().put("from", from).put("expires", expires))
+  terms = json.object()
+    .put("title", title)
+    .put("words", 100)
+    .put("writer", id_of(editor))
+    .put("lead_days", lead_days)
+  enter(editor, newsletter, terms.object("cadence", cadence).finish())
+}
+
 pub const ready = `{"material":"ready"}`
 
 pub const letter = `{"title":"Letter","words":200,"cadence":{"issues":{"every":1,"from":1}}}`

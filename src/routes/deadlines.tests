@@ -1,0 +1,59 @@
+// Which deadlines are listed, when an issue is a long way after its deadline.
+import json
+import server/scenarios { TestClient }
+import /src/scenes { april, commission_notice, pluck, ready, sign_up, start_in_april, with_server }
+
+with scenarios
+
+// Returns the path of a new newsletter, which has an issue every so many days.
+fn start_every(editor: TestClient, days: Int, from: Str) -> Text {
+  path = start_in_april(editor)
+  rhythm = json.object().object("days", json.object().put("every", days).put("from", from))
+  expect editor.patch(path, json.object().object("rhythm", rhythm).finish()).status() == 200
+  path
+}
+
+// Each deadline's title, its date and its issue's date.
+fn listed(client: TestClient, newsletter: Str, query: Str = "") -> List<(Text, Text, Text)> {
+  reply = client.get("{newsletter}/deadlines{query}")
+  (dates, issues) = (pluck(reply, "deadlines", "deadline"), pluck(reply, "deadlines", "runs_on"))
+  titles = pluck(reply, "deadlines", "title")
+  List.filled_by(titles.size, at => (titles[at], dates[at], issues[at]))
+}
+
+test "a deadline in view is listed even if its issue isn't, and the earlier issue wins a tie" {
+  with_server(() => {
+    ann = sign_up("ann")
+    path = start_every(ann, days: 1, from: april(1))
+    fair = commission_notice(ann, path, "Fair", april(11), april(11), lead_days: 10)
+    _ = commission_notice(ann, path, "Fete", april(18), april(18), lead_days: 10)
+    _ = commission_notice(ann, path, "Gala", april(19), april(19), lead_days: 10)
+    _ = commission_notice(ann, path, "Quiz", april(8), april(8))
+    owed: List<(Text, Text, Text)> = [
+      ("Fair", april(1), april(11)),
+      ("Quiz", april(8), april(8)),
+      ("Fete", april(8), april(18)),
+      ("Gala", april(9), april(19)),
+    ]
+
+    expect listed(ann, path) == owed[..3]
+    expect listed(ann, path, "?issues=9") == owed
+    expect listed(ann, path, "?issues=1") == owed[..1]
+    expect ann.put("{fair}/instalments/1", ready).status() == 200
+    expect listed(ann, path, "?issues=1").is_empty()
+  })
+}
+
+test "the deadlines look 120 issues ahead, and no further" {
+  with_server(() => {
+    ann = sign_up("ann")
+    path = start_every(ann, days: 1, from: april(1))
+    _ = commission_notice(ann, path, "Fair", "2030-07-29", "2030-07-29", lead_days: 119)
+    _ = commission_notice(ann, path, "Fete", "2030-07-30", "2030-07-30", lead_days: 120)
+    for query in ["", "?issues=60"] {
+      expect listed(ann, path, query) == [("Fair", april(1), "2030-07-29")]
+    }
+
+    expect ann.get("{path}/deadlines?issues=61").status() == 400
+  })
+}
