@@ -339,10 +339,10 @@ pub fn World.publish(edit self, ids: [Text]) -> List<Item>? {
 
 pub data Filled { issue: Issue, items: List<Item> = [], postponed: List<Postponed> = [] }
 
-pub fn World.plan(self) -> List<Filled> {
+pub fn World.plan(self, count: Int = issue_count) -> List<Filled> {
   slots = @slots()
   var features = copy @features, plan = List<Filled>()
-  for slot in @coming()[..issue_count] {
+  for slot in @coming().first_items(count) {
     var queue = List<(Int, Int, Int, Int)>()
     for at, feature in features {
       if not feature.is_due(slot) { continue }
@@ -429,18 +429,20 @@ fn Feature.why_late(self, instalment: Int, coming: [Slot], plan: [Filled]) -> Re
   Reason.from_name(held.reason.name) else panic("only what's due is postponed")
 }
 
-// They're in the order of their features.
+// Those that fall by the last issue in view, in the order of their features. No feature has over 8
+// lead days, and there's at most one issue a day, so 8 more issues are as good as 120.
 pub fn World.deadlines(self) -> List<Deadline> {
-  (plan, coming) = (@plan(), @coming())
+  (plan, coming) = (@plan(issue_count + 8), @coming())
   var owed = List<Deadline>()
   for feature in @features {
     writer = feature.writer else continue
     for instalment in 1..=300 {
       slot = coming[feature.place_in(plan, instalment) else continue]
-      if feature.is_ready(instalment) { continue }
+      deadline = slot.day - feature.lead_days
+      if feature.is_ready(instalment) or deadline > coming[issue_count - 1].day { continue }
 
       owed.push(Deadline {
-        deadline: march(slot.day - feature.lead_days),
+        deadline: march(deadline),
         writer,
         commitment: feature.id,
         title: feature.title,

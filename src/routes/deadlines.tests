@@ -1,6 +1,8 @@
 // Which deadlines are listed, when an issue is a long way after its deadline.
 import json
+import random
 import server/scenarios { TestClient }
+import /src/samples { march }
 import /src/scenes { april, commission_notice, pluck, ready, sign_up, start_in_april, with_server }
 
 with scenarios
@@ -55,5 +57,31 @@ test "the deadlines look 120 issues ahead, and no further" {
     }
 
     expect ann.get("{path}/deadlines?issues=61").status() == 400
+  })
+}
+
+// Each notice is for one issue alone, and they all fit. Its issue is often near the 120th, and its
+// deadline near the last issue in view. Days count from today, which is day 1 of March.
+test "just the deadlines in view for the next 120 issues are listed, in order" (seed: u32) {
+  with_server(() => {
+    var rng = random.new(seed), owed = List<(Text, Text, Text)>()
+    (every, first_day, in_view) = (1 + rng.below(7), 1 + rng.below(10), 1 + rng.below(60))
+    last_in_view = first_day + (in_view - 1) * every
+    ann = sign_up("ann")
+    path = start_every(ann, days: every, from: "{march(first_day)}")
+    for at in 0..1 + rng.below(10) {
+      number = if rng.below(3) == 0 { 119 + rng.below(4) } else { 1 + rng.below(125) }
+      day = first_day + (number - 1) * every
+      wanted = if rng.below(2) == 0 { last_in_view - 1 + rng.below(3) } else { rng.below(day + 1) }
+      deadline = min(wanted, day)
+      date = "{march(day)}"
+      _ = commission_notice(ann, path, "{at}", date, date, lead_days: day - deadline)
+      if number <= 120 and 1 <= deadline <= last_in_view {
+        owed.push(("{at}", "{march(deadline)}", date))
+      }
+    }
+
+    expect listed(ann, path, "?issues={in_view}")
+      == owed.sorted_by(((_, deadline, runs_on)) => (deadline[..], runs_on[..]))
   })
 }
