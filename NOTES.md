@@ -19,6 +19,7 @@
 13. A notice that hasn't run, and whose expiry is corrected, is planned just as if it had been entered with the new date.
 14. Correcting a notice's expiry and then putting it back, with nothing else changed, gives back the same plan and deadlines.
 15. Leaving or stepping down never deletes a newsletter, whatever the timing.
+16. Every deadline for the next 120 issues that falls by the last issue in view is listed, and no other is.
 
 ## Other rules
 - Anyone who can reach the server may sign up.

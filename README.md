@@ -59,11 +59,13 @@ api $N/published --json '{"date":"2030-04-01"}'
 | `DELETE N/commitments/:c/waivers/:first` | Undoes the waiver that begins with that instalment |
 | `PUT N/commitments/:c/instalments/:number` | Reports `{"material":"ready"}` or `{"material":{"expected":DATE}}`. Instalments count from 1 |
 | `GET N/plan` | Returns each coming issue's `items` and what's `postponed`, and the `broken_promises` |
-| `GET N/deadlines` | Lists what writers still owe for that plan, soonest first |
+| `GET N/deadlines` | Lists what writers have to hand in by the date of the last issue in view, soonest first |
 | `POST N/published` | Records that the issue of `{date}` went out as planned, or with a list of `commitments` ids |
 | `GET N/published` | Lists published issues, newest first. For more, pass the reply's `next` as `?from=` |
 
-The issues, the plan and the deadlines look 8 issues ahead, or up to `?issues=60`. An error is `{error, message, field?}`. If an item can't be published, the field `commitments[2]` is the third that was listed, or with no list, the third of that issue's planned `items`.
+The issues, the plan and the deadlines have 8 issues in view, or up to `?issues=60`. A deadline that falls by the last of those is listed even if it's for a later issue, up to 120 issues ahead. In a tie, the earlier issue's comes first.
+
+An error is `{error, message, field?}`. If an item can't be published, the field `commitments[2]` is the third that was listed, or with no list, the third of that issue's planned `items`.
 
 ## Commitments
 
@@ -119,7 +121,8 @@ The proofs cover calls that return, and trust the library's store and sign-in. T
 - It runs only if its spacing and its material allow. It's postponed only for a reason that's true, so `no_room` means that it wouldn't fit in the finished issue. Which of two items gets the room is only tested.
 - Only owed instalments run. They run in order, and each one that's run or postponed is shown with its original due point.
 - An instalment is among the broken promises exactly if it's owed and the plan runs it late, or leaves it out when the first issue after the plan would be too late. The rest of that report, such as its outcome, its reason and how it's grouped, is only tested.
-- Each planned instalment that waits for its writer has a deadline, `lead_days` before its issue, and nothing else has. They're listed soonest first, and none has passed or is before the day that the writer expects to make.
+- Each planned instalment that waits for its writer has a deadline, `lead_days` before its issue. Just those that fall by a given date are listed, soonest first and then by issue. None has passed or is before the day that the writer expects to make.
+- The plan that's made for the deadlines stops short of 120 issues only if none of the rest could have one by that date. That the date is the last issue in view's, and that planning all 120 would give the same list, is only tested.
 
 Those are about the planner's answers. It's also proved that the commitments, skips, special editions and word limits that are loaded for it are the saved ones. That it's given the saved rhythm, the published dates, today's date and the commitments' order of entry is only tested.
 

@@ -1,11 +1,11 @@
-// What the writers still have to hand in for a plan, and by when.
+// What the writers still have to hand in, and by when.
 import json { Json }
 import time { Date, epoch_day }
 import ./calendar { Calendar, Issue }
 import ./commitment { Commitment, Material }
 import ./planner { Plan }
 import ./running_list { Item }
-import ./units { Title, Words }
+import ./units { add_days, Title, Words }
 
 pub data Deadline is Json {
   deadline: Date,
@@ -18,20 +18,64 @@ pub data Deadline is Json {
   material: Material?,
 }
 
-// Soonest first. `commitments` are those that the plan was made from.
-pub fn find(plan: Plan, commitments: Map<Text, Commitment>) -> List<Deadline> {
-  claim every at in 1..result.size { result[at - 1].deadline <= result[at].deadline }
+const most_issues_ahead = 120
 
-  // Each planned instalment that waits for its writer has a deadline, and nothing else has.
+// Those that fall by the date of the last issue in view, even if they're for a later one.
+pub fn in_view(
+  calendar: Calendar,
+  commitments: Map<Text, Commitment>,
+  issue_count: Size,
+) -> List<Deadline> {
+  require 1 <= issue_count <= most_issues_ahead
+
+  coming = calendar.coming(most_issues_ahead)
+  through = coming[issue_count - 1].date
+  plan = planner.plan(calendar, commitments, count_to_plan(coming, commitments, through))
+  find(plan, commitments, through)
+}
+
+// An issue's list doesn't depend on how far the plan goes, so the plan can stop once the issues are
+// too far off to have a deadline by that date.
+fn count_to_plan(coming: [Issue], commitments: Map<Text, Commitment>, through: Date) -> Size {
+  claim result <= coming.size
+  claim every issue in coming[result..] {
+    every _, commitment in commitments { not is_needed_by(through, commitment, issue) }
+  }
+
+  var longest_lead = 0
+  for _, commitment in commitments { longest_lead = max(longest_lead, commitment.terms.lead_days) }
+  prove every _, commitment in commitments { commitment.terms.lead_days <= longest_lead }
+  furthest = add_days(through, longest_lead)
+  last = coming.find_last_where(issue => issue.date <= furthest) else return 0
+  last + 1
+}
+
+spec fn is_needed_by(date: Date, commitment: Commitment, issue: Issue) -> Bool {
+  epoch_day(issue.date) - commitment.terms.lead_days <= epoch_day(date)
+}
+
+// Soonest first, and in a tie the earlier issue's. `commitments` are those that the plan was made
+// from.
+fn find(plan: Plan, commitments: Map<Text, Commitment>, through: Date) -> List<Deadline> {
+  claim every at in 1..result.size {
+    (earlier, later) = (result[at - 1], result[at])
+    earlier.deadline < later.deadline
+      or (earlier.deadline == later.deadline and earlier.runs_on <= later.runs_on)
+  }
+
+  // Each planned instalment that its writer has to hand in by then has a deadline, and nothing else
+  // has.
   claim every planned in plan.issues {
     every item in planned.list.items {
-      if awaits_writer(item, commitments) {
+      if awaits_writer(item, commitments)
+          and commitments.get(item.commitment) is some(commitment)
+          and is_needed_by(through, commitment, planned.list.issue) {
         any entry in result { entry.is_for(item, planned.list.issue, commitments) }
       }
     }
   }
 
-  claim every entry in result { entry.is_in(plan, commitments) }
+  claim every entry in result { entry.is_in(plan, commitments) and entry.deadline <= through }
 
   var deadlines = List<Deadline>()
   for planned in plan.issues {
@@ -40,10 +84,11 @@ pub fn find(plan: Plan, commitments: Map<Text, Commitment>) -> List<Deadline> {
       commitment = commitments.get(item.commitment) else panic("the plan was made from these")
       writer = commitment.terms.writer else continue
       material = commitment.material.get(item.instalment)
-      if material is some(:ready) { continue }
+      deadline = commitment.terms.deadline_for(issue)
+      if material is some(:ready) or deadline > through { continue }
 
       deadlines.push(Deadline {
-        deadline: commitment.terms.deadline_for(issue),
+        deadline,
         writer,
         commitment: item.commitment,
         title: item.title,
@@ -55,7 +100,7 @@ pub fn find(plan: Plan, commitments: Map<Text, Commitment>) -> List<Deadline> {
     }
   }
 
-  deadlines.sort_by(entry => entry.deadline)
+  deadlines.sort_by(entry => (entry.deadline, entry.runs_on))
   deadlines
 }
 
@@ -92,11 +137,14 @@ pub proof fn deadlines_can_be_met(
   calendar: Calendar,
   commitments: Map<Text, Commitment>,
   issue_count: Size,
+  through: Date,
 ) {
   require planner.plan(calendar, commitments, issue_count) returns _
 
   spec plan = planner.plan(calendar, commitments, issue_count)
-  claim every entry in find(plan, commitments) { entry.can_be_met(commitments, calendar.today) }
+  claim every entry in find(plan, commitments, through) {
+    entry.can_be_met(commitments, calendar.today)
+  }
 
   prove every planned in plan.issues {
     every item in planned.list.items {

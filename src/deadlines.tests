@@ -1,3 +1,4 @@
+import random
 import ./calendar { Calendar }
 import ./model
 import ./samples { every_issues, march, monday_calendar, promise, skipped, special }
@@ -13,8 +14,7 @@ fn column() -> Commitment {
 // What's owed over four issues, as an instalment and its deadline's day of the month.
 fn owed(commitment: Commitment, calendar: Calendar) -> List<(Int, Int)> {
   commitments: Map<Text, Commitment> = Map.of_pairs([("a", commitment)])
-  find(planner.plan(calendar, commitments, 4), commitments)
-    .map(entry => (entry.instalment, Int(entry.deadline.day)))
+  in_view(calendar, commitments, 4).map(entry => (entry.instalment, Int(entry.deadline.day)))
 }
 
 test "a skipped issue puts deadlines back, and a special edition brings them forward" {
@@ -34,8 +34,20 @@ test "a writer who misses a deadline, or expects to, gets the next issue's" {
 
 test "the deadlines agree with a plain model" (seed: u32) {
   world = model.random_world(seed)
-  commitments = world.commitments()
-  found = find(planner.plan(world.calendar(), commitments, model.issue_count), commitments)
-  expect found.map(entry => entry.deadline).is_sorted()
+  found = in_view(world.calendar(), world.commitments(), model.issue_count)
+  expect found.map(entry => (entry.deadline, entry.runs_on)).is_sorted()
   expect found.sorted_by(entry => entry.commitment[..]) == world.deadlines()
+}
+
+test "stopping the plan early gives the same deadlines as planning 120 issues" (seed: u32) {
+  world = model.random_world(seed)
+  var commitments = world.commitments(), rng = random.new(seed)
+  for _, edit commitment in commitments {
+    commitment.terms.lead_days = rng.below(1 + rng.below(1001))
+  }
+
+  (calendar, issue_count) = (world.calendar(), 1 + rng.below(60))
+  through = calendar.coming(issue_count)[issue_count - 1].date
+  expect in_view(calendar, commitments, issue_count)
+    == find(planner.plan(calendar, commitments, 120), commitments, through)
 }

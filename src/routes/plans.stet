@@ -53,8 +53,7 @@ fn list_deadlines(caller: SignedIn<Text>, request: Request, id: Str, horizon: Ho
   now = Clock.now()
   database.read(request, state => {
     viewer = access.viewer_for(state, caller, id)
-    commitments = viewer.commitments(state)
-    plan = planner.plan(viewer.calendar(state, now), commitments, horizon.issues)
-    http.json_of(200, DeadlineList { deadlines: deadlines.find(plan, commitments) })
+    owed = deadlines.in_view(viewer.calendar(state, now), viewer.commitments(state), horizon.issues)
+    http.json_of(200, DeadlineList { deadlines: owed })
   })
 }

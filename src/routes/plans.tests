@@ -80,9 +80,9 @@ test "writers' deadlines follow the plan, and end when the material is ready" {
     expect bo.get("{path}/plan").int_at("broken_promises.size") == 0
 
     _ = ann.patch("{path}/issues/2027-03-08", `{"is_skipped":true}`)
-    _ = commission(ann, path, ann, lead_days: 11)
+    _ = commission(ann, path, ann, lead_days: 11)  // The 18th is for the 29th, which isn't in view.
     expect pluck(bo.get(owed), "deadlines", "deadline")
-      == ["2027-03-04", "2027-03-11", "2027-03-12", "2027-03-19"]
+      == ["2027-03-04", "2027-03-11", "2027-03-12", "2027-03-18", "2027-03-19"]
   })
 }
 
