@@ -1,9 +1,9 @@
 import tasks
-import server/scenarios { TestClient, day, wait }
+import server/scenarios { TestClient, day, move_clock, wait }
 import /src/samples { march }
 import /src/scenes {
   add_person, book_fair, enter, garden_column, pluck, publish_chosen, publish_plan, sign_up,
-  sponsor, start_weekly, with_server,
+  sponsor, start_weekly, weekly, weekly_ad, with_server,
 }
 
 with scenarios
@@ -89,6 +89,72 @@ test "issues are published in date order, and only on dates that have one" {
     for date in ["2027-03-01", "2027-03-08"] {
       expect publish_chosen(ann, path, date, []).text_at("error") == "date_closed"
     }
+  })
+}
+
+// On 2027-01-08, starts a weekly and its sponsor from December 28. Returns Ann and their paths.
+fn start_with_two_unrecorded() -> (TestClient, Text, Text) {
+  move_clock(day * -52)
+  ann = sign_up("ann")
+  started = ann.post("/newsletters", weekly.replace("2027-03-01", "2026-12-28"))
+  path = "/newsletters/{started.text_at("id")}"
+  expect ann.get("{path}/plan").text_at("today") == "2027-01-08"
+  (ann, path, enter(ann, path, weekly_ad.replace("2027-03-01", "2026-12-28")))
+}
+
+fn is_unrecorded(reply: scenarios.Reply, date: Str) -> Bool {
+  reply.status() == 409
+    and reply.text_at("error") == "unrecorded"
+    and reply.text_at("message").contains(date)
+}
+
+test "an issue that nobody recorded has to be recorded or skipped before a later one" {
+  with_server(() => {
+    (ann, path, ad) = start_with_two_unrecorded()
+    expect is_unrecorded(publish_plan(ann, path, "2027-01-11"), "2026-12-28")
+    expect is_unrecorded(publish_chosen(ann, path, "2027-01-04", [ad]), "2026-12-28")
+    expect is_unrecorded(publish_plan(ann, path, "2027-01-04"), "2026-12-28")
+    expect publish_chosen(ann, path, "2026-12-28", [ad]).int_at("number") == 1
+    expect is_unrecorded(publish_plan(ann, path, "2027-01-11"), "2027-01-04")
+
+    expect ann.patch("{path}/issues/2027-01-04", `{"is_skipped":true}`).status() == 200
+    issue = publish_plan(ann, path, "2027-01-11")
+    expect issue.int_at("number") == 2 and pluck(issue, "items", "instalment") == ["2"]
+  })
+}
+
+test "an editor can ask to pass over unrecorded issues, which lifts no other refusal" {
+  with_server(() => {
+    (ann, path, ad) = start_with_two_unrecorded()
+    published = "{path}/published"
+    expect is_unrecorded(ann.post(published, `{"date":"2027-01-11"}`), "2026-12-28")
+    expect is_unrecorded(
+      ann.post(published, `{"date":"2027-01-11","skip_unrecorded":false}`),
+      "2026-12-28",
+    )
+    for (body, code) in [
+      (`{"date":"2027-01-18"}`, "out_of_order"),
+      (`{"date":"2027-01-18","skip_unrecorded":true}`, "out_of_order"),
+      (`{"date":"2027-01-04","skip_unrecorded":true}`, "no_plan"),
+      (`{"date":"2027-01-11","skip_unrecorded":null}`, "bad_request"),
+    ] {
+      expect ann.post(published, body).text_at("error") == code
+    }
+
+    issue = ann.post(published, `{"date":"2027-01-11","skip_unrecorded":true}`)
+    expect issue.int_at("number") == 1 and pluck(issue, "items", "instalment") == ["1"]
+    expect publish_chosen(ann, path, "2027-01-04", [ad]).text_at("error") == "date_closed"
+  })
+}
+
+test "a special edition can be unrecorded too, even from before the rhythm began" {
+  with_server(() => {
+    ann = sign_up("ann")
+    path = start_weekly(ann)
+    expect ann.post("{path}/issues", `{"date":"2000-01-01"}`).status() == 201
+    expect is_unrecorded(publish_plan(ann, path, "2027-03-01"), "2000-01-01")
+    expect ann.patch("{path}/issues/2000-01-01", `{"is_skipped":true}`).status() == 200
+    expect publish_plan(ann, path, "2027-03-01").status() == 201
   })
 }
 
