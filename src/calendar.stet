@@ -77,6 +77,13 @@ pub spec fn Calendar.has_issue_coming(self, date: Date) -> Bool {
   date >= @start and goes_out(@rhythm, @adjustments.get(date), date)
 }
 
+// Whether the date has passed with an issue that isn't skipped, and that can still be recorded.
+pub spec fn Calendar.has_issue_unrecorded(self, date: Date) -> Bool {
+  date < @today
+    and not (@published.last() is some(last) and date <= last)
+    and goes_out(@rhythm, @adjustments.get(date), date)
+}
+
 pub spec fn Calendar.limit_on(self, date: Date) -> Int {
   @adjustments.get(date)?.word_limit else @word_limit
 }

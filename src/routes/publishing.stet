@@ -166,6 +166,13 @@ fn issue_to_publish(calendar: Calendar, date: Date) -> Issue {
     }
   }
 
+  // Publishing closes every earlier date for good.
+  claim if succeeds {
+    every missed: Date {
+      if calendar.has_issue_unrecorded(missed) { date <= missed }
+    }
+  }
+
   check_open(calendar, date)
   if not calendar.is_scheduled(date) { fail error.not_found("that date has no issue") }
   if calendar.adjustment(date).is_skipped {
