@@ -20,6 +20,7 @@
 14. Correcting a notice's expiry and then putting it back, with nothing else changed, gives back the same plan and deadlines.
 15. Leaving or stepping down never deletes a newsletter, whatever the timing.
 16. Every deadline for the next 120 issues that falls by the last issue in view is listed, and no other is.
+17. Publishing never passes over an unrecorded issue unless the editor asked for that.
 
 ## Other rules
 - Anyone who can reach the server may sign up.
@@ -31,7 +32,8 @@
 - There's at most one issue a day. To move one, skip it and add a special edition. To cancel a special edition, skip it. If the rhythm has its date by then, that skips the regular issue too, until the rhythm leaves that date and returns.
 - A skip or a limit whose date loses its issue is kept, and applies again if the rhythm returns to that date. Meanwhile it isn't listed and can't be undone, though a special edition on that date replaces it. It counts toward the 1,000 until a later issue is published.
 - A regular issue that's stored as skipped stays skipped until an editor restores it, even if an older version skipped it for a cancelled special edition.
-- An issue whose date passes unpublished, in the newsletter's time zone, is treated as skipped.
+- A plan treats an issue whose date passes unpublished, in the newsletter's time zone, as skipped.
+- Unrecorded issues go by the rhythm as it is now, back to its `from` date. So a new rhythm's past dates count, and the old one's don't, though one of those can be added as a special edition and recorded.
 - Nothing runs before it's due, and a commitment has at most one instalment in an issue. So one that's due on a date with no issue needs an allowed delay that reaches the next.
 - A late run doesn't move later due points. Missed instalments are made up oldest first, as far apart as their spacing asks. So one skip makes a weekly's weekly sponsor late in every later issue, until an editor waives an instalment or a special edition lets it catch up.
 - Sponsors have no priority over columns.

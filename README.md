@@ -60,12 +60,14 @@ api $N/published --json '{"date":"2030-04-01"}'
 | `PUT N/commitments/:c/instalments/:number` | Reports `{"material":"ready"}` or `{"material":{"expected":DATE}}`. Instalments count from 1 |
 | `GET N/plan` | Returns each coming issue's `items` and what's `postponed`, and the `broken_promises` |
 | `GET N/deadlines` | Lists what writers have to hand in by the date of the last issue in view, soonest first |
-| `POST N/published` | Records that the issue of `{date}` went out as planned, or with a list of `commitments` ids |
+| `POST N/published` | Records that the issue of `{date, skip_unrecorded?}` went out as planned, or with a list of `commitments` ids |
 | `GET N/published` | Lists published issues, newest first. For more, pass the reply's `next` as `?from=` |
 
 The issues, the plan and the deadlines have 8 issues in view, or up to `?issues=60`. A deadline that falls by the last of those is listed even if it's for a later issue, up to 120 issues ahead. In a tie, the earlier issue's comes first.
 
 An error is `{error, message, field?}`. If an item can't be published, the field `commitments[2]` is the third that was listed, or with no list, the third of that issue's planned `items`.
+
+An issue is **unrecorded** if its date has passed, it isn't skipped, and it's after the latest published one, if there is one. Publishing a later issue gets 409 `unrecorded`, whose message gives the earliest such date. That's checked straight after `out_of_order`. Record that issue or skip it, or send `"skip_unrecorded":true` to pass over them all, after which they can't be recorded.
 
 ## Commitments
 
@@ -138,7 +140,7 @@ Those are about the planner's answers. It's also proved that the commitments, sk
 
 **Proved of the code that publishes,** which a new route could go around
 - Each item is due, keeps its spacing, and has its material ready if it has a writer. That the items are the ones that were planned or listed is only tested.
-- The check on the date accepts only one that has an issue, is after the latest published one, and passes over no coming issue. That the route gives it the saved rhythm and today's date is only tested.
+- The check on the date accepts only one that has an issue, is after the latest published one, and passes over no coming issue. Nor does it pass over an unrecorded one, unless it's asked to. That the route gives it the saved rhythm, the published dates, today's date and `skip_unrecorded` is only tested.
 
 **Proved of the code that waives, undoes and ends**
 - Each instalment up to the end is exactly one of published, waived and owed. Waiving, undoing and ending never change which are published, or put a published one past the end.

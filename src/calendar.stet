@@ -141,6 +141,29 @@ pub fn Calendar.coming(self, count: Size) -> List<Issue> {
   issues
 }
 
+// The date of the earliest issue that has passed, isn't skipped, and can still be recorded.
+pub fn Calendar.first_unrecorded(self) -> Date? {
+  claim if result is some(first) { @has_issue_unrecorded(first) }
+  claim every date: Date {
+    if @has_issue_unrecorded(date) { result is some(first) and first <= date }
+  }
+
+  var date = @rhythm.start()
+  if @adjustments.keys().min() is some(adjusted) { date = min(date, adjusted) }
+  if @published.last() is some(last) { date = add_days(last, 1) }
+  while date < @today {
+    invariant not @is_closed(date)
+    invariant every earlier: Date {
+      if earlier < date { not @has_issue_unrecorded(earlier) }
+    }
+
+    if @is_scheduled(date) and not @adjustment(date).is_skipped { return date }
+    date = add_days(date, 1)
+  }
+
+  none
+}
+
 pub fn Calendar.issue(self, number: Int, date: Date) -> Issue {
   Adjustment { is_special, word_limit, .. } = @adjustment(date)
   Issue { number, date, word_limit: word_limit else @word_limit, is_special }

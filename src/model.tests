@@ -172,6 +172,19 @@ pub fn World.skipped(self) -> List<Int> {
   @adjustments.keys().sorted().filter(day => @is_to_come(day) and @adjustment(day).is_skipped)
 }
 
+// The issues that have passed since the latest published one, and aren't skipped.
+pub fn World.unrecorded(self) -> List<Slot> {
+  var slots = List<Slot>()
+  for day in (@published.last() else 0) + 1..@today {
+    Adjustment { is_special, is_skipped, word_limit } = @adjustment(day)
+    if @has_issue(day) and not is_skipped {
+      slots.push(Slot { number: @published.size + 1, day, limit: word_limit else 1000, is_special })
+    }
+  }
+
+  slots
+}
+
 pub fn World.change_rhythm(edit self, weekdays: List<Int>) {
   gained = weekdays.filter(on => not @weekdays.has(on))
   @adjustments.retain((day, adjustment) => {
@@ -320,9 +333,8 @@ fn Feature.run(edit self, slot: Slot) -> Item {
   }
 }
 
-// Publishes the next issue with these features, or returns none if one of them can't run in it.
-pub fn World.publish(edit self, ids: [Text]) -> List<Item>? {
-  slot = @coming()[0]
+// Publishes the issue with these features, or returns none if one of them can't run in it.
+pub fn World.publish(edit self, slot: Slot, ids: [Text]) -> List<Item>? {
   var features = copy @features, items = List<Item>()
   for id in ids {
     edit feature = try features.first_where(other => other.id == id)

@@ -7,11 +7,9 @@ import ./broken_promises { BrokenPromise }
 import ./calendar { Adjustment }
 import ./commitment { Cadence, End }
 import ./deadlines { Deadline }
-import ./model { World, issue_count }
+import ./model { Slot, World, issue_count }
 import ./samples { march, weekly_on }
-import ./scenes {
-  id_of, log_in, publish_chosen, publish_plan, ready, sign_up, start_weekly, with_server,
-}
+import ./scenes { id_of, log_in, ready, sign_up, start_weekly, with_server }
 import ./waivers { Waiver }
 
 type Step =
@@ -29,6 +27,7 @@ type Step =
   | publish_plan
   | publish_chosen
   | hand_in_and_publish
+  | record_past
   | wait
   | restart
 
@@ -54,6 +53,14 @@ test "the server agrees with a plain model as what's owed changes" (seed: u32) w
 test "the server agrees with a plain model as notices are corrected" (seed: u32) with scenarios {
   set_time_limit(120s)
   compare_after_each([:set_expiry, :set_expiry, :enter, :report, :hand_in_and_publish], seed)
+}
+
+test "the server agrees with a plain model as issues pass unrecorded" (seed: u32) with scenarios {
+  set_time_limit(120s)
+  compare_after_each(
+    [:wait, :wait, :add_special, :adjust_issue, :change_rhythm, :record_past, :publish_chosen],
+    seed,
+  )
 }
 
 fn compare_after_each(steps: [Step], seed: u32) {
@@ -138,8 +145,11 @@ fn Desk.take_step(edit self, step: Step) {
     :adjust_issue => @adjust_issue()
     :add_special => @add_special()
     :change_rhythm => @change_rhythm()
-    :publish_plan => @publish(none)
-    :publish_chosen => @publish(@world.features[at..].first_items(@rng.below(3)).map(it => it.id))
+    :publish_plan => @publish(@world.coming()[0], none)
+    :publish_chosen => @publish(@world.coming()[0], @choose_from(at))
+    :record_past => if @rng.choice(@world.unrecorded()) is some(slot) {
+      @publish(slot, @choose_from(at))
+    }
     :hand_in_and_publish => @hand_in_and_publish()
     :wait => {
       days = 1 + @rng.below(7)
@@ -268,24 +278,34 @@ fn Desk.hand_in_and_publish(edit self) {
     feature.reports[next] = :ready
   }
 
-  @publish(none)
+  @publish(@world.coming()[0], none)
 }
 
-fn Desk.publish(edit self, chosen: List<Text>?) {
-  planned = @world.plan()[0]
-  date = "{planned.issue.date}"
-  reply = match chosen {
-    some(ids) => publish_chosen(@editor, @path, date, ids)
-    none => publish_plan(@editor, @path, date)
+fn Desk.choose_from(edit self, at: Int) -> List<Text> {
+  @world.features[at..].first_items(@rng.below(3)).map(it => it.id)
+}
+
+fn Desk.publish(edit self, slot: Slot, chosen: List<Text>?) {
+  skip_unrecorded = @rng.below(2) == 0
+  var body = json.object().put("date", "{march(slot.day)}")
+  if skip_unrecorded { body = body.put("skip_unrecorded", true) }
+  if chosen is some(ids) { body = body.put("commitments", ids) }
+  reply = @editor.post("{@path}/published", body.finish())
+
+  passed_over = @world.unrecorded().filter(other => other.day < slot.day)
+  if not skip_unrecorded and passed_over.first() is some(missed) {
+    expect reply.status() == 409 and reply.text_at("error") == "unrecorded"
+    expect reply.text_at("message").contains("{march(missed.day)}")
+    return
   }
 
-  carried = @world.publish(chosen else planned.items.map(item => item.commitment))
+  carried = @world.publish(slot, chosen else @world.plan()[0].items.map(item => item.commitment))
   expect reply.status() == if carried is none { 409 } else { 201 }
   if carried is some(items) {
     history = @editor.get("{@path}/published")
     expect history.json_at("issues.0") == reply.body
     expect reply.json_at("items") == json.encode(items)
-    expect reply.int_at("number") == planned.issue.number
-    expect reply.int_at("word_limit") == planned.issue.word_limit
+    expect reply.int_at("number") == slot.number
+    expect reply.int_at("word_limit") == slot.limit
   }
 }

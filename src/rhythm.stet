@@ -140,6 +140,19 @@ pub spec fn Rhythm.falls_on(self, date: Date) -> Bool {
   }
 }
 
+// The day that it runs from, which needn't be one of its dates.
+pub fn Rhythm.start(self) -> Date {
+  claim every date: Date {
+    if @falls_on(date) { result <= date }
+  }
+
+  match self {
+    :days(series) => series.from
+    :weekly(series) => series.from
+    :monthly(series) => series.from
+  }
+}
+
 pub fn Rhythm.has(self, date: Date) -> Bool {
   claim result == @falls_on(date)
 

@@ -29,7 +29,7 @@ fn view(list: RunningList) -> PublishedView {
 }
 
 // Without `commitments`, the issue carries what the plan gives it.
-data Publication { date: Day, commitments: List<Text>? }
+data Publication { date: Day, commitments: List<Text>?, skip_unrecorded: Bool = false }
 Publication is Json { null_is_none = false }
 
 fn publish(caller: SignedIn<Text>, request: Request, id: Str, sent: Publication) -> Response {
@@ -58,7 +58,7 @@ fn compose(edit state: State, editor: Viewer, sent: Publication, now: Moment) ->
   claim if succeeds { has_run_just(old state, state, id, result) }
 
   calendar = editor.calendar(state, now)
-  issue = issue_to_publish(calendar, sent.date)
+  issue = issue_to_publish(calendar, sent.date, sent.skip_unrecorded)
   chosen = sent.commitments else planned_for(sent.date, calendar, editor.commitments(state))
   error.check(Set.of(chosen).size == chosen.size, "a commitment is listed twice")
   run_all(edit state, editor, chosen, issue, calendar.today)
@@ -155,7 +155,7 @@ fn drop_adjustments(edit state: State, id: Str, through: Date) {
 }
 
 // That's the next coming issue, or one whose date passed before anyone recorded it.
-fn issue_to_publish(calendar: Calendar, date: Date) -> Issue {
+fn issue_to_publish(calendar: Calendar, date: Date, skip_unrecorded: Bool) -> Issue {
   claim if succeeds {
     calendar.is_scheduled(date) and not (calendar.published.last() is some(last) and date <= last)
   }
@@ -167,7 +167,7 @@ fn issue_to_publish(calendar: Calendar, date: Date) -> Issue {
   }
 
   // Publishing closes every earlier date for good.
-  claim if succeeds {
+  claim if succeeds and not skip_unrecorded {
     every missed: Date {
       if calendar.has_issue_unrecorded(missed) { date <= missed }
     }
@@ -183,7 +183,17 @@ fn issue_to_publish(calendar: Calendar, date: Date) -> Issue {
     fail error.conflict("publish or skip the issues before it first", code: "out_of_order")
   }
 
+  if not skip_unrecorded and calendar.first_unrecorded() is some(missed) and missed < date {
+    fail error.conflict("record or skip the issue of {in_digits(missed)} first", code: "unrecorded")
+  }
+
   calendar.issue(calendar.published.size + 1, date)
+}
+
+// As YYYY-MM-DD. An error's message can hold numbers, but not a Date or padded text.
+fn in_digits(date: Date) -> error.Sentence {
+  Date { year, month, day } = date
+  "{year}-{month / 10}{month % 10}-{day / 10}{day % 10}"
 }
 
 fn planned_for(date: Date, calendar: Calendar, commitments: Map<Text, Commitment>) -> List<Text> {

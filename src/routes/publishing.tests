@@ -73,6 +73,7 @@ test "an issue can be recorded after its date, by listing what it carried" {
     path = start_weekly(ann)
     fair = enter(ann, path, book_fair)
     wait(day * 11)
+    expect ann.patch("{path}/issues/2027-03-01", `{"is_skipped":true}`).status() == 200
     expect publish_plan(ann, path, "2027-03-08").text_at("error") == "no_plan"
     expect publish_chosen(ann, path, "2027-03-08", [fair]).int_at("number") == 1
     expect ann.get("{path}/plan").int_at("broken_promises.size") == 0
@@ -85,7 +86,8 @@ test "issues are published in date order, and only on dates that have one" {
     path = start_weekly(ann)
     wait(day * 11)
     expect publish_chosen(ann, path, "2027-03-09", []).status() == 404
-    expect publish_chosen(ann, path, "2027-03-08", []).status() == 201
+    second = `{"date":"2027-03-08","commitments":[],"skip_unrecorded":true}`
+    expect ann.post("{path}/published", second).status() == 201
     for date in ["2027-03-01", "2027-03-08"] {
       expect publish_chosen(ann, path, date, []).text_at("error") == "date_closed"
     }
@@ -144,6 +146,17 @@ test "an editor can ask to pass over unrecorded issues, which lifts no other ref
     issue = ann.post(published, `{"date":"2027-01-11","skip_unrecorded":true}`)
     expect issue.int_at("number") == 1 and pluck(issue, "items", "instalment") == ["1"]
     expect publish_chosen(ann, path, "2027-01-04", [ad]).text_at("error") == "date_closed"
+  })
+}
+
+test "an issue is unrecorded once its day is over in the newsletter's time zone" {
+  with_server(() => {
+    ann = sign_up("ann")
+    path = start_weekly(ann)
+    wait(8h)  // It's still March 1 in UTC, and already the 2nd in Tokyo.
+    expect publish_plan(ann, path, "2027-03-08").text_at("error") == "out_of_order"
+    expect ann.patch(path, `{"time_zone":"Asia/Tokyo"}`).status() == 200
+    expect is_unrecorded(publish_plan(ann, path, "2027-03-08"), "2027-03-01")
   })
 }
 
