@@ -1,9 +1,11 @@
+import json
 import tasks
 import server/scenarios { TestClient, day, move_clock, wait }
 import /src/samples { march }
 import /src/scenes {
-  add_person, book_fair, enter, garden_column, pluck, publish_chosen, publish_plan, sign_up,
-  sponsor, start_weekly, weekly, weekly_ad, with_server,
+  add_person, april, book_fair, commission, commission_notice, enter, garden_column, id_of, letter,
+  pluck, publish_chosen, publish_plan, ready, sign_up, start_in_april, sponsor, start_weekly,
+  weekly, weekly_ad, with_server,
 }
 
 with scenarios
@@ -181,6 +183,47 @@ test "an editor's own list keeps an item apart from its last published run" {
     expect publish_chosen(ann, path, "2027-03-08", [column]).text_at("error") == "spacing"
     expect ann.patch(column, `{"spacing":{"days":7}}`).status() == 200
     expect publish_chosen(ann, path, "2027-03-08", [column]).status() == 201
+  })
+}
+
+// The status, the error and any field, as in "409 not_due commitments[0]".
+fn outline(reply: scenarios.Reply) -> Text {
+  field = if reply.contains(`"field"`) { " " + reply.text_at("field") } else { "" }
+  "{reply.status()} {reply.text_at("error")}{field}"
+}
+
+test "what isn't due is refused for that, and not for its material" {
+  with_server(() => {
+    ann = sign_up("ann")
+    path = start_in_april(ann)
+    fair = commission_notice(ann, path, "Fair", april(1), april(30))
+    expect ann.put("{fair}/instalments/1", ready).status() == 200
+    expect publish_chosen(ann, path, april(1), [fair]).status() == 201
+
+    expired = commission_notice(ann, path, "Fete", "2030-03-01", "2030-03-05")
+    column = enter(ann, path, letter.replace(`"from":1`, `"from":5`))
+    expect ann.patch(column, json.object().put("writer", id_of(ann)).finish()).status() == 200
+    for listed in [fair, expired, column] {
+      expect outline(publish_chosen(ann, path, april(8), [listed])) == "409 not_due commitments[0]"
+    }
+  })
+}
+
+test "spacing is blamed before material, and material before room" {
+  with_server(() => {
+    ann = sign_up("ann")
+    path = start_in_april(ann)
+    garden = commission(ann, path, ann, lead_days: 0)
+    expect ann.patch(garden, `{"words":100,"spacing":{"issues":2}}`).status() == 200
+    expect ann.put("{garden}/instalments/1", ready).status() == 200
+    expect publish_chosen(ann, path, april(1), [garden]).status() == 201
+    expect outline(publish_chosen(ann, path, april(8), [garden])) == "409 spacing commitments[0]"
+
+    essay = commission(ann, path, ann, lead_days: 0)
+    expect ann.patch(essay, `{"words":1200}`).status() == 200
+    expect outline(publish_chosen(ann, path, april(8), [essay])) == "409 material commitments[0]"
+    expect ann.put("{essay}/instalments/1", ready).status() == 200
+    expect outline(publish_chosen(ann, path, april(8), [essay])) == "409 no_room commitments[0]"
   })
 }
 
