@@ -306,12 +306,14 @@ fn Feature.is_ready(self, instalment: Int) -> Bool {
   @writer is none or @reports.get(instalment) is some(:ready)
 }
 
-fn Feature.obstacle(self, slot: Slot, room: Int, today: Int) -> Obstacle? {
-  if @runs.any(
+fn Feature.is_too_soon(self, slot: Slot) -> Bool {
+  @runs.any(
     (_, run) => slot.number < run.number + @issues_apart or slot.day < run.day + @days_apart
-  ) {
-    return :spacing
-  }
+  )
+}
+
+fn Feature.obstacle(self, slot: Slot, room: Int, today: Int) -> Obstacle? {
+  if @is_too_soon(slot) { return :spacing }
 
   deadline = slot.day - @lead_days
   comes_late = @reports.get(@next()) is some(:expected(date)) and date > march(deadline)
@@ -333,14 +335,21 @@ fn Feature.run(edit self, slot: Slot) -> Item {
   }
 }
 
-// Publishes the issue with these features, or returns none if one of them can't run in it.
-pub fn World.publish(edit self, slot: Slot, ids: [Text]) -> List<Item>? {
+// Why the item at this place in a list can't be published.
+pub data Refusal { at: Int, code: Text }
+
+// Publishes the issue with these features, or fails at the first that can't run in it.
+pub fn World.publish(edit self, slot: Slot, ids: [Text]) -> List<Item> {
   var features = copy @features, items = List<Item>()
-  for id in ids {
-    edit feature = try features.first_where(other => other.id == id)
-    room = slot.limit - items.sum(item => item.words)
-    if not feature.is_due(slot) or not feature.is_ready(feature.next()) { return none }
-    if feature.obstacle(slot, room, @today) is not none { return none }
+  for at, id in ids {
+    edit feature = features.first_where(other => other.id == id) else panic("it was entered")
+    if not feature.is_due(slot) { fail Refusal { at, code: "not_due" } }
+    if feature.is_too_soon(slot) { fail Refusal { at, code: "spacing" } }
+    if not feature.is_ready(feature.next()) { fail Refusal { at, code: "material" } }
+    if items.sum(item => item.words) + feature.words > slot.limit {
+      fail Refusal { at, code: "no_room" }
+    }
+
     items.push(feature.run(slot))
   }
 

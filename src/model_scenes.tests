@@ -63,6 +63,14 @@ test "the server agrees with a plain model as issues pass unrecorded" (seed: u32
   )
 }
 
+test "the server agrees with a plain model on why a list is refused" (seed: u32) with scenarios {
+  set_time_limit(120s)
+  compare_after_each(
+    [:publish_chosen, :publish_chosen, :hand_in_and_publish, :report, :change_terms, :enter],
+    seed,
+  )
+}
+
 fn compare_after_each(steps: [Step], seed: u32) {
   with_server(() => {
     ann = sign_up("ann")
@@ -299,13 +307,17 @@ fn Desk.publish(edit self, slot: Slot, chosen: List<Text>?) {
     return
   }
 
-  carried = @world.publish(slot, chosen else @world.plan()[0].items.map(item => item.commitment))
-  expect reply.status() == if carried is none { 409 } else { 201 }
-  if carried is some(items) {
-    history = @editor.get("{@path}/published")
-    expect history.json_at("issues.0") == reply.body
-    expect reply.json_at("items") == json.encode(items)
-    expect reply.int_at("number") == slot.number
-    expect reply.int_at("word_limit") == slot.limit
+  ids = chosen else @world.plan()[0].items.map(item => item.commitment)
+  items = @world.publish(slot, ids) catch refusal {
+    expect reply.status() == 409
+    expect reply.text_at("error") == refusal.code
+    expect reply.text_at("field") == "commitments[{refusal.at}]"
+    return
   }
+
+  expect reply.status() == 201
+  expect @editor.get("{@path}/published").json_at("issues.0") == reply.body
+  expect reply.json_at("items") == json.encode(items)
+  expect reply.int_at("number") == slot.number
+  expect reply.int_at("word_limit") == slot.limit
 }
