@@ -44,5 +44,4 @@
 - A point in a pause or an end is an issue from 1 to 1,000,000 or a date in the years 2000 to 2999, as in a cadence.
 - A notice is due on its `from` date, so a pause waives it only if it includes that day.
 - An end may come before the first instalment, and then nothing is owed. A commitment that owes nothing counts toward the 1,000 until it's withdrawn.
-- Publishing a commitment that an end or a waiver has left with nothing owed gets `not_due`, even if it has a writer.
 - Waivers that are overtaken or past the end count toward the 200, and reports that are left out of `reported` count toward the 1,000. A change of writer drops the expected dates among those too.

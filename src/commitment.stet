@@ -308,11 +308,6 @@ pub fn Commitment.count_owed_through(self, last: Int) -> Int { @waivers.count_ke
 // It's none if there's no end to them.
 pub fn Commitment.count_owed(self) -> Int? { @count_owed_through(try @last_instalment()) }
 
-// Whether an end or a waiver has left it with nothing to run.
-pub fn Commitment.is_called_off(self) -> Bool {
-  @window() is none and (@ends is not none or not @waivers.list.is_empty())
-}
-
 // An instalment can run from its due point on, and is late after `latest`.
 pub data Window { due: Point, latest: Point }
 

@@ -170,7 +170,8 @@ fn PlannedIssue.offer(edit self, id: Text, edit commitment: Commitment, today: D
     if other.id != id and other.is_honored(old self, today) { other.is_honored(self, today) }
   }
 
-  reason = @list.add(id, edit commitment, today) else return
+  has_material = commitment.expects_material_for(@list.issue, today)
+  reason = @list.add(id, edit commitment, has_material) else return
   window = commitment.window() else panic("what's due has a window")
   instalment = commitment.next_instalment()
   @postponed.push(Postponed { commitment: id, instalment, due: window.due, reason })

@@ -1,7 +1,6 @@
 // What one issue carries. Planning and publishing both build it with `add`, so neither can overfill
 // an issue or run an instalment that isn't due.
 import json { Json }
-import time { Date }
 import server/store
 import ./calendar { Issue }
 import ./commitment { Commitment, Point, Window }
@@ -39,16 +38,22 @@ pub fn RunningList.new(issue: Issue) -> RunningList { RunningList { issue } }
 pub type Obstacle = not_due | spacing | material | no_room
 pub Obstacle is Json
 
-spec fn obstacle(list: RunningList, commitment: Commitment, today: Date) -> Obstacle? {
+spec fn obstacle(list: RunningList, commitment: Commitment, has_material: Bool) -> Obstacle? {
   instalment = commitment.next_instalment()
   if not commitment.wants_place(instalment, list.issue) { return :not_due }
   if not commitment.terms.spacing.allows(commitment.last_run, list.issue) { return :spacing }
-  if not commitment.can_supply(instalment, list.issue, today) { return :material }
+  if not has_material { return :material }
   if list.words + commitment.terms.words > list.issue.word_limit { :no_room } else { none }
 }
 
-// Runs the commitment's next instalment in this issue, or returns what stops that.
-pub fn RunningList.add(edit self, id: Str, edit commitment: Commitment, today: Date) -> Obstacle? {
+// Runs the commitment's next instalment in this issue, or returns what stops that. The caller says
+// whether it has its material, since a plan counts on some that can't yet be published.
+pub fn RunningList.add(
+  edit self,
+  id: Str,
+  edit commitment: Commitment,
+  has_material: Bool,
+) -> Obstacle? {
   claim @issue == old @issue
   claim if (old commitment).has_expired_by(@issue.date) { result is some(:not_due) }
   claim if result is not none {
@@ -71,18 +76,18 @@ pub fn RunningList.add(edit self, id: Str, edit commitment: Commitment, today: D
   }
 
   // The obstacle that's given is the first that applies.
-  claim result == obstacle(old self, old commitment, today)
+  claim result == obstacle(old self, old commitment, has_material)
 
   // Nothing is turned away without cause.
   claim (result is none)
     == ((old commitment).is_due_in(@issue)
       and not (old commitment).is_too_soon_for(@issue)
-      and (old commitment).expects_material_for(@issue, today)
+      and has_material
       and old @words + commitment.terms.words <= @issue.word_limit)
 
   if not commitment.is_due_in(@issue) { return :not_due }
   if commitment.is_too_soon_for(@issue) { return :spacing }
-  if not commitment.expects_material_for(@issue, today) { return :material }
+  if not has_material { return :material }
   words = commitment.terms.words
   if @words + words > @issue.word_limit { return :no_room }
 

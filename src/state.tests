@@ -121,7 +121,7 @@ fn save_issue(edit state: State, list: RunningList) {
 // Runs the sample's commitment in issue 1, and saves either or both of the rows that this changes.
 fn publish(edit state: State, saves_issue: Bool = true, saves_commitment: Bool = true) {
   var list = RunningList(issue_on(1, day: 1)), commitment = promise(every_issues(3))
-  expect list.add("c", edit commitment, march(1)) is none
+  expect list.add("c", edit commitment, has_material: true) is none
   if saves_issue { save_issue(edit state, list) }
   if saves_commitment { state.commitments.put(("n", "c"), Private("n", commitment)) }
 }
@@ -153,7 +153,7 @@ test "an instalment can't run twice, in one issue or in two" {
     var list = RunningList(issue_on(1, day: 1))
     for _ in 0..2 {
       var stale = promise(every_issues(3))
-      expect list.add("c", edit stale, march(1)) is none
+      expect list.add("c", edit stale, has_material: true) is none
     }
 
     save_issue(edit state, list)
@@ -163,7 +163,7 @@ test "an instalment can't run twice, in one issue or in two" {
   var again = RunningList(issue_on(2, day: 15))
   var stale = promise(every_issues(3))
   publish(edit before)
-  expect again.add("c", edit stale, march(1)) is none
+  expect again.add("c", edit stale, has_material: true) is none
   expect not is_allowed_from(before, "ann", state => save_issue(edit state, again))
 }
 
@@ -221,7 +221,7 @@ test "a published issue can't carry a notice that has expired" {
   before.commitments.put(("n", "c"), Private("n", fair))
   day = each(15, 16)
   var list = RunningList(issue_on(1, day))
-  expect list.add("c", edit stand_in, march(1)) is none
+  expect list.add("c", edit stand_in, has_material: true) is none
   fair.run_in(list.issue)
   expect (day == 15) == is_allowed_from(before, "ann", state => {
     state.commitments.put(("n", "c"), Private("n", fair))

@@ -61,7 +61,7 @@ fn compose(edit state: State, editor: Viewer, sent: Publication, now: Moment) ->
   issue = issue_to_publish(calendar, sent.date, sent.skip_unrecorded)
   chosen = sent.commitments else planned_for(sent.date, calendar, editor.commitments(state))
   error.check(Set.of(chosen).size == chosen.size, "a commitment is listed twice")
-  run_all(edit state, editor, chosen, issue, calendar.today)
+  run_all(edit state, editor, chosen, issue)
 }
 
 spec fn comes_next(state: State, id: Str, issue: Issue) -> Bool {
@@ -71,13 +71,7 @@ spec fn comes_next(state: State, id: Str, issue: Issue) -> Bool {
 }
 
 // Moves each chosen commitment on by one instalment, and returns those as the issue's list.
-fn run_all(
-  edit state: State,
-  editor: Viewer,
-  chosen: [Text],
-  issue: Issue,
-  today: Date,
-) -> RunningList {
+fn run_all(edit state: State, editor: Viewer, chosen: [Text], issue: Issue) -> RunningList {
   proved require every later in 0..chosen.size { not chosen[..later].has(chosen[later]) }
   claim if succeeds {
     result.issue == issue and result.items.map(item => item.commitment) == chosen
@@ -97,14 +91,8 @@ fn run_all(
     var commitment = editor.commitment(state, commitment_id)
     instalment = commitment.next_instalment()
 
-    // Material that's only expected will do for a plan, but not for an issue that goes out. What's
-    // called off needs none, and `add` refuses it as not due.
-    obstacle: Obstacle? = if commitment.is_ready() or commitment.is_called_off() {
-      list.add(commitment_id, edit commitment, today)
-    } else {
-      :material
-    }
-
+    // Material that's only expected will do for a plan, but not for an issue that goes out.
+    obstacle = list.add(commitment_id, edit commitment, has_material: commitment.is_ready())
     if obstacle is some(found) { fail error.with_field(refusal(found), "commitments[{at}]") }
 
     // This is left out of `add`, since a plan would repeat it for every item.
