@@ -227,6 +227,33 @@ test "spacing is blamed before material, and material before room" {
   })
 }
 
+test "a listed item that's gone is named, but not to an outsider" {
+  with_server(() => {
+    (ann, bo) = (sign_up("ann"), sign_up("bo"))
+    (path, other) = (start_in_april(ann), start_in_april(ann))
+    (a, b) = (enter(ann, path, letter), enter(ann, path, letter))
+    expect ann.delete(b).status() == 204
+    foreign = enter(ann, other, letter).replace(other, path)
+    lists: List<(List<Text>, Int)> = [
+      ([a, b], 1),
+      ([foreign, a], 0),
+      (["nonsense", b], 0),
+      ([a, ""], 1),
+    ]
+    for (listed, at) in lists {
+      expect outline(publish_chosen(ann, path, april(1), listed))
+        == "404 not_found commitments[{at}]"
+      expect outline(publish_chosen(bo, path, april(1), listed)) == "404 not_found"
+    }
+
+    replies = [b, foreign, "nonsense"].map(gone => publish_chosen(ann, path, april(1), [gone]).body)
+    expect Set.of(replies).size == 1
+
+    issue = publish_chosen(ann, path, april(1), [a])
+    expect issue.int_at("number") == 1 and pluck(issue, "items", "instalment") == ["1"]
+  })
+}
+
 test "of a skip and two publications at once, just one succeeds" {
   with_server(() => {
     ann = sign_up("ann")
