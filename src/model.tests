@@ -342,7 +342,8 @@ pub data Refusal { at: Int, code: Text }
 pub fn World.publish(edit self, slot: Slot, ids: [Text]) -> List<Item> {
   var features = copy @features, items = List<Item>()
   for at, id in ids {
-    edit feature = features.first_where(other => other.id == id) else panic("it was entered")
+    edit feature = features.first_where(other => other.id == id)
+      else fail Refusal { at, code: "not_found" }
     if not feature.is_due(slot) { fail Refusal { at, code: "not_due" } }
     if feature.is_too_soon(slot) { fail Refusal { at, code: "spacing" } }
     if not feature.is_ready(feature.next()) { fail Refusal { at, code: "material" } }

@@ -32,7 +32,13 @@ type Step =
   | restart
 
 // One newsletter, on the server and in the model.
-type Desk { editor: TestClient, path: Text, world: World = World {}, rng: Rng }
+type Desk {
+  editor: TestClient,
+  path: Text,
+  world: World = World {},
+  gone: List<Text> = ["nonsense"],
+  rng: Rng,
+}
 
 test "the server agrees with a plain model after every edit" (seed: u32) with scenarios {
   set_time_limit(120s)
@@ -66,7 +72,15 @@ test "the server agrees with a plain model as issues pass unrecorded" (seed: u32
 test "the server agrees with a plain model on why a list is refused" (seed: u32) with scenarios {
   set_time_limit(120s)
   compare_after_each(
-    [:publish_chosen, :publish_chosen, :hand_in_and_publish, :report, :change_terms, :enter],
+    [
+      :publish_chosen,
+      :publish_chosen,
+      :hand_in_and_publish,
+      :report,
+      :change_terms,
+      :enter,
+      :withdraw,
+    ],
     seed,
   )
 }
@@ -186,7 +200,7 @@ fn Desk.enter(edit self) {
 
 fn Desk.withdraw(edit self, at: Int) {
   expect @editor.delete(@path_of(at)).status() == 204
-  @world.features.remove(at)
+  @gone.push(@world.features.remove(at).id)
 }
 
 fn Desk.change_terms(edit self, at: Int) {
@@ -289,8 +303,14 @@ fn Desk.hand_in_and_publish(edit self) {
   @publish(@world.coming()[0], none)
 }
 
+// Now and then, one of the ids was withdrawn or never entered.
 fn Desk.choose_from(edit self, at: Int) -> List<Text> {
-  @world.features[at..].first_items(@rng.below(3)).map(it => it.id)
+  var ids = @world.features[at..].first_items(@rng.below(3)).map(it => it.id)
+  if @rng.below(4) == 0 {
+    ids.insert(@rng.below(ids.size + 1), @gone[@rng.below(@gone.size)])
+  }
+
+  ids
 }
 
 fn Desk.publish(edit self, slot: Slot, chosen: List<Text>?) {
@@ -309,7 +329,7 @@ fn Desk.publish(edit self, slot: Slot, chosen: List<Text>?) {
 
   ids = chosen else @world.plan()[0].items.map(item => item.commitment)
   items = @world.publish(slot, ids) catch refusal {
-    expect reply.status() == 409
+    expect reply.status() == if refusal.code == "not_found" { 404 } else { 409 }
     expect reply.text_at("error") == refusal.code
     expect reply.text_at("field") == "commitments[{refusal.at}]"
     return
