@@ -65,7 +65,7 @@ api $N/published --json '{"date":"2030-04-01"}'
 
 The issues, the plan and the deadlines have 8 issues in view, or up to `?issues=60`. A deadline that falls by the last of those is listed even if it's for a later issue, up to 120 issues ahead. In a tie, the earlier issue's comes first.
 
-An error is `{error, message, field?}`. If an item can't be published, the field `commitments[2]` is the third that was listed, or with no list, the third of that issue's planned `items`. It gets 409 with the first of these that applies: `not_due` (which includes having expired, or having nothing owed), `spacing`, `material` and `no_room`.
+An error is `{error, message, field?}`. If an item can't be published, the field names the first such, and `commitments[2]` is the third that was listed, or with no list, the third of that issue's planned `items`. An id that's withdrawn, unknown or another newsletter's gets 404 `not_found`. Any other gets 409 with the first of these that applies: `not_due` (which includes having expired, or having nothing owed), `spacing`, `material` and `no_room`.
 
 An issue is **unrecorded** if its date has passed, it isn't skipped, and it's after the latest published one, if there is one. Publishing a later issue gets 409 `unrecorded`, whose message gives the earliest such date. That's checked straight after `out_of_order`. Record that issue or skip it, or send `"skip_unrecorded":true` to pass over them all, after which they can't be recorded.
 

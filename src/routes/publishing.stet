@@ -88,12 +88,12 @@ fn run_all(edit state: State, editor: Viewer, chosen: [Text], issue: Issue) -> R
     invariant has_run_just(old state, state, id, list)
 
     prove every item in list.items { item.commitment != commitment_id }
-    var commitment = editor.commitment(state, commitment_id)
+    var commitment = editor.commitment(state, commitment_id) catch e { fail for_item(e, at) }
     instalment = commitment.next_instalment()
 
     // Material that's only expected will do for a plan, but not for an issue that goes out.
     obstacle = list.add(commitment_id, edit commitment, has_material: commitment.is_ready())
-    if obstacle is some(found) { fail error.with_field(refusal(found), "commitments[{at}]") }
+    if obstacle is some(found) { fail for_item(refusal(found), at) }
 
     // This is left out of `add`, since a plan would repeat it for every item.
     commitment.material.retain((number, _) => number > instalment)
@@ -190,6 +190,10 @@ fn planned_for(date: Date, calendar: Calendar, commitments: Map<Text, Commitment
   }
 
   planner.plan(calendar, commitments, 1).issues[0].list.items.map(item => item.commitment)
+}
+
+fn for_item(take e: error.Error, at: Int) -> error.Error {
+  error.with_field(e, "commitments[{at}]")
 }
 
 fn refusal(obstacle: Obstacle) -> error.Error {
