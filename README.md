@@ -105,7 +105,7 @@ A writer may report on the next 100 owed instalments, and gets 409 `waived` for 
 
 ## Limits
 
-A newsletter can have 1,000 people, 1,000 commitments, 1,000 unpublished issues that are skipped, resized or added, and 20,000 published ones. A member can be in 100 newsletters. A commitment can hold 200 waivers and 1,000 reports. With all of those, a plan or the list of commitments is up to 150 MB, so each may use 1 GiB of memory.
+A newsletter can have 1,000 people, 1,000 commitments, 1,000 unpublished issues that are skipped, resized or added, and 20,000 published ones. A member can be in 100 newsletters. A commitment can hold 200 waivers and 1,000 reports. With all of those, a plan is up to 190 MB, the list of commitments 140 MB and the deadlines 75 MB, so each may use 1 GiB of memory.
 
 A newsletter can publish 10,000 items in a day, which is 24 hours from the first issue that counts toward it. Past that it gets 429, with a `Retry-After`. To enter a long history at once, start the server with a higher `ITEMS_PER_DAY`. All data is kept in memory, at up to 400 bytes for each published item.
 

@@ -9,11 +9,13 @@ import unix
 import web
 
 data Login is Json { name: Text, password: Text }
-data Joined is Json { token: Text }
+data Joined is Json { id: Text, token: Text }
 data Saved is Json { id: Text }
 data Item { commitment: Text, title: Text }
 data Published is Json { number: Int, items: List<Item> }
 data History is Json { issues: List<Published> }
+data Deadline { instalment: Int }
+data Owed is Json { deadlines: List<Deadline> }
 
 const quota = 1000
 
@@ -59,12 +61,32 @@ fn start_largest_newsletter(api: web.Client) -> Text {
   id
 }
 
+// Every commitment has a deadline in view for each of the next 120 issues.
+fn check_most_deadlines(api: web.Client, writer: Str) {
+  daily = `{"name":"Ahead","word_limit":1000,"rhythm":{"days":{"every":1,"from":"2900-01-01"}}}`
+  id = api.post_json<Saved>("/newsletters", daily).id
+  cadence = json.object().object("issues", json.object().put("every", 1).put("from", 1))
+  column = json.object()
+    .put("title", "\"".repeat(200))  // A quote takes two bytes of JSON.
+    .put("words", 1)
+    .put("writer", writer)
+    .put("lead_days", 1000)
+    .object("cadence", cadence)
+    .finish()
+  for _ in 0..quota { _ = api.post("/newsletters/{id}/commitments", :json(column)) }
+
+  reply = api.request("/newsletters/{id}/deadlines", web.Request { max_body: 1 << 27 })
+  listed = json.decode<Owed>(reply.body).deadlines.size
+  if listed != 120 * quota { panic("{listed} deadlines are listed") }
+}
+
 fn main() {
   url = settings.url("URL") else panic("URL isn't set")
   var api = web.Client { site: web.site(url) }, server = start()
   login = Login { name: "ann", password: "a long password" }
-  token = api.post_json<Joined>("/join", json.encode(login)).token
-  api.auth = web.bearer_from_secret(copy token, url)
+  ann = api.post_json<Joined>("/join", json.encode(login))
+  api.auth = web.bearer_from_secret(copy ann.token, url)
+  check_most_deadlines(api, writer: ann.id)
   id = start_largest_newsletter(api)
 
   // Every commitment is years behind, so each runs late in every issue.

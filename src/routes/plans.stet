@@ -14,12 +14,12 @@ import /src/state { database }
 import ./issues { Horizon }
 
 pub fn add_routes(edit router: http.Router<Text>) {
-  // Each waiver can add a broken promise, so the largest plan is 150 MB of JSON.
-  router.with(
-    http.Options { memory: 1 << 30 },
-    group => group.read("GET /newsletters/:id/plan", show),
-  )
-  router.read("GET /newsletters/:id/deadlines", list_deadlines)
+  // Each waiver can add a broken promise, so the largest plan is 190 MB of JSON. The longest list
+  // of deadlines is 75 MB, and comes from a plan of 120 issues.
+  router.with(http.Options { memory: 1 << 30 }, group => {
+    group.read("GET /newsletters/:id/plan", show)
+    group.read("GET /newsletters/:id/deadlines", list_deadlines)
+  })
 }
 
 data IssueView { issue: Flat<Issue>, words: Int, items: List<Item>, postponed: List<Postponed> }
