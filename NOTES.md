@@ -1,11 +1,11 @@
 # Notes
 
 ## Open questions
-- May a published notice be corrected to expire before the issue that carried it? The ticket allows any date from its `from` on, even once it's published. But that would leave it in an issue dated after it expired, against rule 2, and the issue can't change, by rule 6. So for now just those dates get 409 `has_run`. If rule 2 only means the date as it stood on publishing, that refusal can go.
+None.
 
 ## What must always hold
 1. No issue is planned or published with more words than its limit.
-2. An expired notice is never in a plan, nor in an issue dated after it expired.
+2. An expired notice is never in a plan, nor in an issue dated after it expired. That goes by its corrected date too.
 3. A skipped issue advances date-based clocks, and leaves issue-based clocks alone.
 4. A postponed item keeps its original due point until it actually runs.
 5. No promise is broken silently: whatever is owed, and the plan can't run in time, is reported.
