@@ -140,7 +140,7 @@ Those are about the planner's answers. It's also proved that the commitments, sk
 
 **Proved of the code that publishes,** which a new route could go around
 - Each item is due, keeps its spacing, and has its material ready if it has a writer. That the items are the ones that were planned or listed is only tested.
-- The check on an item gives the first obstacle that applies. That the reply has that obstacle and names that item is only tested.
+- The check on an item gives the first obstacle that applies. That what's ready is never blamed for its material, and that the reply has that obstacle and names that item, is only tested.
 - The check on the date accepts only one that has an issue, is after the latest published one, and passes over no coming issue. Nor does it pass over an unrecorded one, unless it's asked to. That the route gives it the saved rhythm, the published dates, today's date and `skip_unrecorded` is only tested.
 
 **Proved of the code that waives, undoes and ends**
@@ -172,5 +172,6 @@ That an outsider learns nothing else, such as who its people are or the dates of
 - The order of urgency, and the details of broken promises. A plain model gives whole plans, reports and deadlines to compare with, both for the planner and for the server as it's edited and restarted.
 - The number shown as `owed`, which instalments a writer may report on, and which reports are shown or dropped.
 - That nothing gives up its place for a later issue that's too small for it, on drawn plans.
+- That only closing an account deletes a newsletter for want of an editor.
 - That a valid request is accepted, that all of a deleted newsletter's rows go, and that a repeated request shows nothing to someone who has lost the newsletter.
 - Today's date in a time zone, the routes and their JSON, and what survives races, crashes and disk faults.
