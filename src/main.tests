@@ -3,19 +3,20 @@ import server/access_test { Customer }
 import server/request_search
 import server/scenarios { anonymous, day, wait }
 import server/two_worlds
+import ./samples { monthly_from, weekly_from }
 import ./scenes {
   add_person, book_fair, commission, enter, garden_column, id_of, log_in, publish_chosen,
-  publish_plan, ready, sign_up, sponsor, start_weekly, waive, weekly, with_server,
+  publish_plan, ready, settings_with, sign_up, skip, sponsor, start_newsletter, waive, with_server,
 }
 
 // The next tests find each route by themselves, and copy the requests that are sent here.
 fn set_up_customer(name: Str) -> Customer {
   (editor, writer, spare) = (sign_up(name), sign_up("{name}-writer"), sign_up("{name}-spare"))
-  path = start_weekly(editor)
+  path = start_newsletter(editor)
   _ = add_person(editor, path, writer, "contributor")
   spare_seat = add_person(editor, path, spare, "editor")
-  for kind in ["monthly", "weekly"] {
-    settings = weekly.replace("weekly", kind).replace("[1]", "[1,4]")
+  for rhythm in [monthly_from("2027-03-01", on: [1, 4]), weekly_from("2027-03-01", on: [1, 4])] {
+    settings = settings_with(rhythm)
     expect editor.post("/newsletters", settings).status() == 201
     expect editor.patch(path, settings).status() == 200
   }
@@ -29,7 +30,7 @@ fn set_up_customer(name: Str) -> Customer {
   }
 
   expect editor.post("{path}/issues", `{"date":"2027-03-10","word_limit":500}`).status() == 201
-  expect editor.patch("{path}/issues/2027-03-15", `{"is_skipped":true}`).status() == 200
+  expect skip(editor, path, "2027-03-15").status() == 200
 
   column = commission(editor, path, writer, lead_days: 2)
   expect writer.put("{column}/instalments/1", ready).status() == 200
@@ -84,11 +85,11 @@ test "nobody else can tell that Ann has a newsletter" with scenarios {
   set_time_limit(5m)
   two_worlds.run(with_server, worlds => {
     (ann, bo, cy) = (sign_up("ann"), sign_up("bo"), sign_up("cy"))
-    own = start_weekly(bo)
+    own = start_newsletter(bo)
     _ = enter(bo, own, sponsor)
     outsiders = [bo, anonymous()]
     secret = worlds.secretly(owner: ann, outsiders, () => {
-      started = ann.post("/newsletters", weekly)
+      started = ann.post("/newsletters", settings_with(weekly_from("2027-03-01")))
       path = "/newsletters/{started.text_at("id")}"
       _ = add_person(ann, path, cy, "contributor")
       _ = enter(ann, path, sponsor)

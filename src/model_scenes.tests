@@ -9,7 +9,7 @@ import ./commitment { Cadence, End }
 import ./deadlines { Deadline }
 import ./model { Slot, World, issue_count }
 import ./samples { march, weekly_on }
-import ./scenes { id_of, log_in, ready, sign_up, start_weekly, with_server }
+import ./scenes { id_of, log_in, ready, sign_up, start_newsletter, with_server }
 import ./waivers { Waiver }
 
 type Step =
@@ -88,7 +88,7 @@ test "the server agrees with a plain model on why a list is refused" (seed: u32)
 fn compare_after_each(steps: [Step], seed: u32) {
   with_server(() => {
     ann = sign_up("ann")
-    var desk = Desk { editor: ann, path: start_weekly(ann), rng: random.new(seed) }
+    var desk = Desk { editor: ann, path: start_newsletter(ann), rng: random.new(seed) }
     for _ in 0..4 { desk.enter() }
     for _ in 0..30 {
       desk.take_step(steps[desk.rng.below(steps.size)])

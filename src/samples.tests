@@ -3,7 +3,7 @@ import time { Date }
 import ./calendar { Adjustment, Calendar, Issue }
 import ./commitment { Cadence, Commitment, EveryIssues, Notice, Spacing, Terms }
 import ./newsletter { Newsletter }
-import ./rhythm { Monthly, Weekly }
+import ./rhythm { EveryDays, Monthly, Rhythm, Weekly }
 import ./waivers { Waiver }
 
 pub fn date(text: Str) -> Date { Date.parse(text) else panic("that's not a date") }
@@ -13,6 +13,17 @@ pub fn date(text: Str) -> Date { Date.parse(text) else panic("that's not a date"
 pub fn march(day: Int) -> Date {
   date("2027-03-01").plus_days(day - 1) else panic("that's too far")
 }
+
+// It's on Mondays, unless other weekdays are given.
+pub fn weekly_from(from: Str, on: List<Int> = [1]) -> Rhythm {
+  :weekly(Weekly { on, from: date(from) })
+}
+
+pub fn monthly_from(from: Str, on: List<Int>) -> Rhythm {
+  :monthly(Monthly { on, from: date(from) })
+}
+
+pub fn every_days(every: Int, from: Str) -> Rhythm { :days(EveryDays { every, from: date(from) }) }
 
 // A newsletter of 1,000 words that comes out on these weekdays.
 pub fn weekly_on(on: List<Int>) -> Newsletter {

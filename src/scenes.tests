@@ -1,8 +1,10 @@
 // Helpers for the tests that run the real server on a simulated network, disk and clock. Each scene
 // begins on Monday 2027-03-01.
 import json
-import server/scenarios { Reply, TestClient, anonymous, as_user }
+import server/scenarios { Reply, TestClient, anonymous, as_user, move_clock }
 import ./main
+import ./rhythm { Rhythm }
+import ./samples { weekly_from }
 
 pub fn with_server(scene: fn()) { scenarios.run(main.main, scene) }
 
@@ -15,21 +17,32 @@ pub fn log_in(name: Str) -> TestClient {
     .with_login(anonymous().post("/login", "name={name}&password={name}+password", :form))
 }
 
-pub const weekly =
-  `{"name":"The Weekly","word_limit":1000,"rhythm":{"weekly":{"on":[1],"from":"2027-03-01"}}}`
-
-// Returns the new newsletter's path.
-pub fn start_weekly(editor: TestClient) -> Text {
-  "/newsletters/{editor.post("/newsletters", weekly).text_at("id")}"
-}
-
 // A day of April 2030, whose Mondays are the 1st, 8th, 15th, 22nd and 29th.
 pub fn april(day: Int) -> Text { "2030-04-{day.zero_pad(2)}" }
 
-// Returns the path of a new weekly, whose first issue is on that April 1.
-pub fn start_in_april(editor: TestClient) -> Text {
-  started = editor.post("/newsletters", weekly.replace("2027-03-01", april(1)))
-  "/newsletters/{started.text_at("id")}"
+// Sets the clock back to Friday 2027-01-08. This has to be a scene's first step.
+pub fn go_back_to_january_8() { move_clock(scenarios.day * -52) }
+
+// The body that starts a newsletter of 1,000 words.
+pub fn settings_with(rhythm: Rhythm) -> Text {
+  json.object().put("name", "The Weekly").put("word_limit", 1000).put("rhythm", rhythm).finish()
+}
+
+// Returns the new newsletter's path.
+pub fn start_newsletter(editor: TestClient, rhythm: Rhythm = weekly_from("2027-03-01")) -> Text {
+  "/newsletters/{editor.post("/newsletters", settings_with(rhythm)).text_at("id")}"
+}
+
+pub fn set_rhythm(editor: TestClient, newsletter: Str, rhythm: Rhythm) -> Reply {
+  editor.patch(newsletter, json.object().put("rhythm", rhythm).finish())
+}
+
+pub fn skip(editor: TestClient, newsletter: Str, date: Str) -> Reply {
+  editor.patch("{newsletter}/issues/{date}", `{"is_skipped":true}`)
+}
+
+pub fn resize(editor: TestClient, newsletter: Str, date: Str, word_limit: Int) -> Reply {
+  editor.patch("{newsletter}/issues/{date}", json.object().put("word_limit", word_limit).finish())
 }
 
 pub fn id_of(member: TestClient) -> Text { member.get("/me").text_at("id") }

@@ -1,8 +1,8 @@
 import server/scenarios
 import /src/scenes {
-  add_person, book_fair, broken, commission, enter, id_of, letter, pluck, garden_column,
-  publish_chosen, publish_plan, ready, running, sign_up, sponsor, start_weekly, waive, weekly_ad,
-  with_server,
+  add_person, book_fair, broken, commission, enter, garden_column, id_of, letter, pluck,
+  publish_chosen, publish_plan, ready, running, sign_up, skip, sponsor, start_newsletter, waive,
+  weekly_ad, with_server,
 }
 
 with scenarios
@@ -10,7 +10,7 @@ with scenarios
 test "an editor enters commitments and withdraws one" {
   with_server(() => {
     ann = sign_up("ann")
-    path = start_weekly(ann)
+    path = start_newsletter(ann)
     entered = [garden_column, sponsor, book_fair].map(body => enter(ann, path, body))
     expect ann.get(entered[1]).json_at("next")
       == `{"instalment":1,"due":{"date":"2027-03-01"},"latest":{"date":"2027-03-08"}}`
@@ -22,7 +22,7 @@ test "an editor enters commitments and withdraws one" {
 test "terms can be changed, but a due point can't" {
   with_server(() => {
     ann = sign_up("ann")
-    garden = enter(ann, start_weekly(ann), garden_column)
+    garden = enter(ann, start_newsletter(ann), garden_column)
     changed = ann.patch(garden, `{"allowed_delay":2}`)
     expect changed.int_at("words") == 600
     expect changed.int_at("next.due.issue") == 3 and changed.int_at("next.latest.issue") == 5
@@ -33,7 +33,7 @@ test "terms can be changed, but a due point can't" {
 test "terms that make no sense are refused" {
   with_server(() => {
     ann = sign_up("ann")
-    path = start_weekly(ann)
+    path = start_newsletter(ann)
     for body in [
       garden_column.replace(`"every":3`, `"every":0`),
       garden_column.replace("600", "-1"),
@@ -50,7 +50,7 @@ test "terms that make no sense are refused" {
 test "only its writer or an editor reports on an instalment, which can't go out until it's ready" {
   with_server(() => {
     (ann, bo, cy) = (sign_up("ann"), sign_up("bo"), sign_up("cy"))
-    path = start_weekly(ann)
+    path = start_newsletter(ann)
     for person in [bo, cy] { _ = add_person(ann, path, person, "contributor") }
     column = commission(ann, path, bo, lead_days: 0)
     first = "{column}/instalments/1"
@@ -74,7 +74,7 @@ test "only its writer or an editor reports on an instalment, which can't go out 
 test "a writer who has left keeps their commitments, but can't be given more" {
   with_server(() => {
     (ann, bo) = (sign_up("ann"), sign_up("bo"))
-    path = start_weekly(ann)
+    path = start_newsletter(ann)
     seat = add_person(ann, path, bo, "contributor")
     column = commission(ann, path, bo, lead_days: 0)
     expect ann.delete(seat).status() == 204
@@ -89,7 +89,7 @@ test "a writer who has left keeps their commitments, but can't be given more" {
 test "a new writer isn't held to the old one's delay, and what's ready stays ready" {
   with_server(() => {
     (ann, bo, cy) = (sign_up("ann"), sign_up("bo"), sign_up("cy"))
-    path = start_weekly(ann)
+    path = start_newsletter(ann)
     for person in [bo, cy] { _ = add_person(ann, path, person, "contributor") }
     column = commission(ann, path, bo, lead_days: 0)
     expect bo.put("{column}/instalments/1", `{"material":{"expected":"2027-12-01"}}`).status()
@@ -111,9 +111,9 @@ fn with_end(commitment: Str, end: Str) -> Text {
 test "a sponsor's waived ad is made good at the end, unless it ends on a date" {
   with_server(() => {
     ann = sign_up("ann")
-    path = start_weekly(ann)
+    path = start_newsletter(ann)
     ad = enter(ann, path, with_end(weekly_ad, `{"runs":3}`))
-    expect ann.patch("{path}/issues/2027-03-08", `{"is_skipped":true}`).status() == 200
+    expect skip(ann, path, "2027-03-08").status() == 200
     expect running(ann, path) == "01:1 15:2 22:3 29:"
     expect broken(ann, path) == ["2/1/runs_late/no_issue", "3/1/runs_late/backlog"]
 
@@ -145,7 +145,7 @@ test "a sponsor's waived ad is made good at the end, unless it ends on a date" {
 test "what's owed by an end may still run after it" {
   with_server(() => {
     ann = sign_up("ann")
-    path = start_weekly(ann)
+    path = start_newsletter(ann)
     column = enter(ann, path, letter.replace("200", "1200"))
     expect waive(ann, column, 2, 2).status() == 201
     expect pluck(ann.get("{path}/plan?issues=4"), "issues", "postponed.0.instalment")
@@ -167,7 +167,7 @@ test "what's owed by an end may still run after it" {
 test "an end has to be in range, and suit its commitment" {
   with_server(() => {
     ann = sign_up("ann")
-    path = start_weekly(ann)
+    path = start_newsletter(ann)
     for (body, end) in [
       (book_fair, `{"runs":1}`),
       (book_fair, `{"date":"2027-03-10"}`),
@@ -194,7 +194,7 @@ test "an end has to be in range, and suit its commitment" {
 test "a writer owes nothing past the end, and their report returns if it's lifted" {
   with_server(() => {
     (ann, bo) = (sign_up("ann"), sign_up("bo"))
-    path = start_weekly(ann)
+    path = start_newsletter(ann)
     _ = add_person(ann, path, bo, "contributor")
     column = commission(ann, path, bo, lead_days: 0)
     for number in [1, 2] {

@@ -1,19 +1,12 @@
 // Which deadlines are listed, when an issue is a long way after its deadline.
-import json
 import random
 import server/scenarios { TestClient }
-import /src/samples { march }
-import /src/scenes { april, commission_notice, pluck, ready, sign_up, start_in_april, with_server }
+import /src/samples { every_days, march }
+import /src/scenes {
+  april, commission_notice, pluck, ready, sign_up, start_newsletter, with_server,
+}
 
 with scenarios
-
-// Returns the path of a new newsletter, which has an issue every so many days.
-fn start_every(editor: TestClient, days: Int, from: Str) -> Text {
-  path = start_in_april(editor)
-  rhythm = json.object().object("days", json.object().put("every", days).put("from", from))
-  expect editor.patch(path, json.object().object("rhythm", rhythm).finish()).status() == 200
-  path
-}
 
 // Each deadline's title, its date and its issue's date.
 fn listed(client: TestClient, newsletter: Str, query: Str = "") -> List<(Text, Text, Text)> {
@@ -26,7 +19,7 @@ fn listed(client: TestClient, newsletter: Str, query: Str = "") -> List<(Text, T
 test "a deadline in view is listed even if its issue isn't, and the earlier issue wins a tie" {
   with_server(() => {
     ann = sign_up("ann")
-    path = start_every(ann, days: 1, from: april(1))
+    path = start_newsletter(ann, every_days(1, from: april(1)))
     fair = commission_notice(ann, path, "Fair", april(11), april(11), lead_days: 10)
     _ = commission_notice(ann, path, "Fete", april(18), april(18), lead_days: 10)
     _ = commission_notice(ann, path, "Gala", april(19), april(19), lead_days: 10)
@@ -49,7 +42,7 @@ test "a deadline in view is listed even if its issue isn't, and the earlier issu
 test "the deadlines look 120 issues ahead, and no further" {
   with_server(() => {
     ann = sign_up("ann")
-    path = start_every(ann, days: 1, from: april(1))
+    path = start_newsletter(ann, every_days(1, from: april(1)))
     _ = commission_notice(ann, path, "Fair", "2030-07-29", "2030-07-29", lead_days: 119)
     _ = commission_notice(ann, path, "Fete", "2030-07-30", "2030-07-30", lead_days: 120)
     for query in ["", "?issues=60"] {
@@ -68,7 +61,7 @@ test "just the deadlines in view for the next 120 issues are listed, in order" (
     (every, first_day, in_view) = (1 + rng.below(7), 1 + rng.below(10), 1 + rng.below(60))
     last_in_view = first_day + (in_view - 1) * every
     ann = sign_up("ann")
-    path = start_every(ann, days: every, from: "{march(first_day)}")
+    path = start_newsletter(ann, every_days(every, from: "{march(first_day)}"))
     for at in 0..1 + rng.below(10) {
       number = if rng.below(3) == 0 { 119 + rng.below(4) } else { 1 + rng.below(125) }
       day = first_day + (number - 1) * every

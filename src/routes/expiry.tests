@@ -3,8 +3,9 @@
 import json
 import tasks
 import server/scenarios { Reply, TestClient, kill, start }
+import /src/samples { weekly_from }
 import /src/scenes {
-  add_person, april, enter, id_of, pluck, publish_chosen, publish_plan, sign_up, start_in_april,
+  add_person, april, enter, id_of, pluck, publish_chosen, publish_plan, sign_up, start_newsletter,
   waive, weekly_ad, with_server,
 }
 
@@ -42,7 +43,7 @@ fn outline(client: TestClient, newsletter: Str) -> (List<Text>, List<Text>) {
 test "a notice is planned once its date reaches an issue, and keeps that date after a restart" {
   with_server(() => {
     ann = sign_up("ann")
-    path = start_in_april(ann)
+    path = start_newsletter(ann, weekly_from(april(1)))
     fair = enter(ann, path, fair_between(2, 5))
     expect outline(ann, path) == (["", "", ""], ["Fair/expires/no_issue"])
 
@@ -67,7 +68,7 @@ test "a notice is planned once its date reaches an issue, and keeps that date af
 test "a notice that's cut short becomes more urgent, until its date is put back" {
   with_server(() => {
     ann = sign_up("ann")
-    path = start_in_april(ann)
+    path = start_newsletter(ann, weekly_from(april(1)))
     _ = enter(ann, path, garden)
     fair = enter(ann, path, fair_between(1, 16))
     expect outline(ann, path) == (["Garden", "Fair", ""], [])
@@ -84,7 +85,7 @@ test "a notice that's cut short becomes more urgent, until its date is put back"
 test "only an editor can extend a notice for a late writer, whose report is kept" {
   with_server(() => {
     (ann, bo) = (sign_up("ann"), sign_up("bo"))
-    path = start_in_april(ann)
+    path = start_newsletter(ann, weekly_from(april(1)))
     _ = add_person(ann, path, bo, "contributor")
     by_bo = `"writer":` + json.quote(id_of(bo)) + `,"lead_days":2,"words"`
     fair = enter(ann, path, fair_between(2, 10).replace(`"words"`, by_bo))
@@ -110,7 +111,7 @@ test "only an editor can extend a notice for a late writer, whose report is kept
 test "a waived notice stays waived, and has its new date once that's undone" {
   with_server(() => {
     ann = sign_up("ann")
-    path = start_in_april(ann)
+    path = start_newsletter(ann, weekly_from(april(1)))
     fair = enter(ann, path, fair_between(2, 5))
     expect waive(ann, fair, 1, 1).status() == 201
 
@@ -126,7 +127,7 @@ test "a waived notice stays waived, and has its new date once that's undone" {
 test "extending a published notice changes no issue, and doesn't run it again" {
   with_server(() => {
     ann = sign_up("ann")
-    path = start_in_april(ann)
+    path = start_newsletter(ann, weekly_from(april(1)))
     fair = enter(ann, path, fair_between(1, 10))
     expect pluck(publish_plan(ann, path, april(1)), "items", "title") == ["Fair"]
 
@@ -145,7 +146,7 @@ test "extending a published notice changes no issue, and doesn't run it again" {
 test "a date that makes no sense is refused, with the rest of its PATCH" {
   with_server(() => {
     ann = sign_up("ann")
-    path = start_in_april(ann)
+    path = start_newsletter(ann, weekly_from(april(1)))
     (column, fair) = (enter(ann, path, garden), enter(ann, path, fair_between(2, 10)))
     before = ann.get("{path}/commitments")
     for (commitment, expires) in [
@@ -179,7 +180,7 @@ test "a date that makes no sense is refused, with the rest of its PATCH" {
 test "a notice's date can be anywhere from the past to the year 2999" {
   with_server(() => {
     ann = sign_up("ann")
-    path = start_in_april(ann)
+    path = start_newsletter(ann, weekly_from(april(1)))
     fair = enter(ann, path, fair_between(2, 5).replace("2030", "2000"))
     expect ann.patch(fair, `{"expires":"2999-12-31"}`).status() == 200
     expect outline(ann, path) == (["Fair", "", ""], [])
@@ -193,7 +194,7 @@ test "a notice's date can be anywhere from the past to the year 2999" {
 test "a published notice can be cut short as far as its issue, and no further" {
   with_server(() => {
     ann = sign_up("ann")
-    path = start_in_april(ann)
+    path = start_newsletter(ann, weekly_from(april(1)))
     fair = enter(ann, path, fair_between(2, 10))
     for day in [1, 8] { expect publish_plan(ann, path, april(day)).status() == 201 }
     before = ann.get(fair)
@@ -210,7 +211,7 @@ test "a published notice can be cut short as far as its issue, and no further" {
 test "a notice that's published and cut short at once ends up just one of those" {
   with_server(() => {
     ann = sign_up("ann")
-    path = start_in_april(ann)
+    path = start_newsletter(ann, weekly_from(april(1)))
     fair = enter(ann, path, fair_between(2, 10))
     expect publish_plan(ann, path, april(1)).status() == 201
     statuses = simulate(only: [], () => tasks.map_index(2, i => {

@@ -1,11 +1,14 @@
+import json
 import server/scenarios { anonymous, becomes_true, kill, set_disk_fault, start, stored_rows, wait }
-import /src/samples { march }
-import /src/scenes { enter, publish_plan, sign_up, sponsor, start_weekly, weekly, with_server }
+import /src/samples { march, weekly_from }
+import /src/scenes { enter, publish_plan, sign_up, sponsor, start_newsletter, with_server }
 
 with scenarios
 
 test "a member starts a newsletter" {
   with_server(() => {
+    weekly =
+      `{"name":"The Weekly","word_limit":1000,"rhythm":{"weekly":{"on":[1],"from":"2027-03-01"}}}`
     created = sign_up("ann").post("/newsletters", weekly)
     expect created.status() == 201 and created.text_at("time_zone") == "UTC"
     expect anonymous().post("/newsletters", weekly).status() == 401
@@ -15,13 +18,16 @@ test "a member starts a newsletter" {
 test "bad settings are refused" {
   with_server(() => {
     ann = sign_up("ann")
-    for (good, bad, field) in [
-      ("The Weekly", " ", "name"),
-      ("The Weekly", `Two\nlines`, "name"),
-      ("1000", "0", "word_limit"),
-      ("1000", `1000,"time_zone":"Mars"`, "time_zone"),
+    for (settings, field) in [
+      (json.object().put("name", " ").put("word_limit", 1000), "name"),
+      (json.object().put("name", "Two\nlines").put("word_limit", 1000), "name"),
+      (json.object().put("name", "News").put("word_limit", 0), "word_limit"),
+      (
+        json.object().put("name", "News").put("word_limit", 1000).put("time_zone", "Mars"),
+        "time_zone",
+      ),
     ] {
-      reply = ann.post("/newsletters", weekly.replace(good, bad))
+      reply = ann.post("/newsletters", settings.put("rhythm", weekly_from("2027-03-01")).finish())
       expect reply.status() == 400 and reply.text_at("field") == field
     }
   })
@@ -30,7 +36,7 @@ test "bad settings are refused" {
 test "an editor changes a newsletter and deletes it, and an outsider can't find it" {
   with_server(() => {
     (ann, cy) = (sign_up("ann"), sign_up("cy"))
-    path = start_weekly(ann)
+    path = start_newsletter(ann)
     expect ann.patch(path, `{"word_limit":700}`).text_at("name") == "The Weekly"
     expect ann.get("/newsletters").int_at("newsletters.0.word_limit") == 700
     expect cy.get(path).status() == 404 and cy.delete(path).status() == 404
@@ -45,7 +51,7 @@ test "however a newsletter ends, all of its rows go and no other's do, even acro
   (closes_account, issue_count) = (each(false, true), each(0, 50, 101))
   with_server(() => {
     (ann, bo) = (sign_up("ann"), sign_up("bo"))
-    (path, other) = (start_weekly(ann), start_weekly(bo))
+    (path, other) = (start_newsletter(ann), start_newsletter(bo))
     id = ann.get(path).text_at("id")
     _ = enter(ann, path, sponsor)
     expect ann.post("{path}/issues", `{"date":"2040-01-01"}`).status() == 201
@@ -66,7 +72,7 @@ test "however a newsletter ends, all of its rows go and no other's do, even acro
 test "a deletion that the disk refuses loses nothing, and works once there's room" {
   with_server(() => {
     ann = sign_up("ann")
-    path = start_weekly(ann)
+    path = start_newsletter(ann)
     id = ann.get(path).text_at("id")
     expect publish_plan(ann, path, "2027-03-01").status() == 201
 

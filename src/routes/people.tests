@@ -2,9 +2,9 @@ import json
 import random
 import tasks
 import server/scenarios { wait }
+import /src/samples { weekly_from }
 import /src/scenes {
-  add_person, april, commission, id_of, publish_plan, ready, sign_up, start_in_april, start_weekly,
-  with_server,
+  add_person, april, commission, id_of, publish_plan, ready, sign_up, start_newsletter, with_server,
 }
 import /src/state { Role }
 
@@ -13,7 +13,7 @@ with scenarios
 test "a contributor reads a newsletter until they leave, and can't change it" {
   with_server(() => {
     (ann, bo) = (sign_up("ann"), sign_up("bo"))
-    path = start_weekly(ann)
+    path = start_newsletter(ann)
     seat = add_person(ann, path, bo, "contributor")
     expect bo.get("{path}/people").int_at("people.size") == 2
     expect bo.patch(path, `{"word_limit":5}`).status() == 403
@@ -27,7 +27,7 @@ test "a contributor reads a newsletter until they leave, and can't change it" {
 test "when both editors leave at once, one has to stay" {
   with_server(() => {
     editors = [sign_up("ann"), sign_up("bo")]
-    path = start_weekly(editors[0])
+    path = start_newsletter(editors[0])
     seats = editors.map(editor => add_person(editors[0], path, editor, "editor"))
     statuses =
       simulate(only: [], () => tasks.map_index(2, i => editors[i].delete(seats[i]).status()))
@@ -38,7 +38,7 @@ test "when both editors leave at once, one has to stay" {
 test "closing an account deletes just the newsletters that it leaves without an editor" {
   with_server(() => {
     (ann, bo) = (sign_up("ann"), sign_up("bo"))
-    (alone, together) = (start_weekly(ann), start_weekly(ann))
+    (alone, together) = (start_newsletter(ann), start_newsletter(ann))
     _ = add_person(ann, alone, bo, "contributor")
     _ = add_person(ann, together, bo, "editor")
     expect ann.delete("/me").status() == 204
@@ -53,8 +53,8 @@ test "an editor can't leave or step down just after the other has closed their a
   (steps_down, others) = (each(false, true), each(0, 99))
   with_server(() => {
     (ann, bo, cy) = (sign_up("ann"), sign_up("bo"), sign_up("cy"))
-    for _ in 0..others { _ = start_in_april(ann) }
-    path = start_in_april(ann)
+    for _ in 0..others { _ = start_newsletter(ann, weekly_from(april(1))) }
+    path = start_newsletter(ann, weekly_from(april(1)))
     seat = add_person(ann, path, bo, "editor")
     _ = add_person(ann, path, cy, "contributor")
     expect publish_plan(ann, path, april(1)).status() == 201
@@ -72,7 +72,7 @@ test "an editor can't leave or step down just after the other has closed their a
 test "an editor who names a successor can leave just after the other has closed their account" {
   with_server(() => {
     (ann, bo, cy) = (sign_up("ann"), sign_up("bo"), sign_up("cy"))
-    path = start_in_april(ann)
+    path = start_newsletter(ann, weekly_from(april(1)))
     seat = add_person(ann, path, bo, "editor")
     successor = add_person(ann, path, cy, "contributor")
     expect publish_plan(ann, path, april(1)).status() == 201
@@ -88,7 +88,7 @@ test "an editor who names a successor can leave just after the other has closed 
 test "a contributor can leave just after the last editor has closed their account" {
   with_server(() => {
     (ann, bo) = (sign_up("ann"), sign_up("bo"))
-    path = start_weekly(ann)
+    path = start_newsletter(ann)
     seat = add_person(ann, path, bo, "contributor")
     expect ann.delete("/me").status() == 204
     expect bo.delete(seat).status() == 204
@@ -99,7 +99,7 @@ test "a contributor can leave just after the last editor has closed their accoun
 test "a newsletter goes only when its last editor closes their account" (seed: u32) {
   with_server(() => {
     people = ["ann", "bo", "cy", "di"].map(name => sign_up(name))
-    path = start_weekly(people[0])
+    path = start_newsletter(people[0])
     seats = people.map(person => add_person(people[0], path, person, "editor"))
 
     // The roles of those who are in the newsletter and have an account, by their place in `people`.
@@ -142,7 +142,7 @@ test "a newsletter goes only when its last editor closes their account" (seed: u
 test "when one editor leaves as the other closes their account, it goes only if he left first" {
   with_server(() => {
     (ann, bo, cy) = (sign_up("ann"), sign_up("bo"), sign_up("cy"))
-    path = start_weekly(ann)
+    path = start_newsletter(ann)
     seat = add_person(ann, path, bo, "editor")
     _ = add_person(ann, path, cy, "contributor")
     statuses = simulate(only: [], () => tasks.map_index(2, i => {
@@ -160,7 +160,7 @@ test "a repeated request shows nothing of a newsletter that its sender has lost"
   parting = each(Parting.all)
   with_server(() => {
     (ann, bo) = (sign_up("ann"), sign_up("bo"))
-    path = start_weekly(ann)
+    path = start_newsletter(ann)
     seat = add_person(ann, path, bo, "contributor")
     first = "{commission(ann, path, bo, lead_days: 0)}/instalments/1"
     retrying = bo.with_header("idempotency-key", "first report")

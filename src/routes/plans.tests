@@ -5,7 +5,7 @@ import /src/rhythm { Monthly }
 import /src/samples { every_issues, march, notice, promise }
 import /src/scenes {
   add_person, book_fair, commission, enter, garden_column, id_of, pluck, publish_plan, ready,
-  sign_up, sponsor, start_weekly, with_server,
+  resize, sign_up, skip, sponsor, start_newsletter, with_server,
 }
 
 with scenarios
@@ -13,7 +13,7 @@ with scenarios
 test "the plan follows a skipped issue, and then a special edition" {
   with_server(() => {
     ann = sign_up("ann")
-    path = start_weekly(ann)
+    path = start_newsletter(ann)
     for body in [garden_column, sponsor, book_fair] { _ = enter(ann, path, body) }
 
     var plan = ann.get("{path}/plan")
@@ -21,7 +21,7 @@ test "the plan follows a skipped issue, and then a special edition" {
     expect pluck(plan, "issues.2.items", "title") == ["Garden", "Sponsor"]
     expect plan.int_at("issues.2.words") == 800 and plan.int_at("broken_promises.size") == 0
 
-    _ = ann.patch("{path}/issues/2027-03-08", `{"is_skipped":true}`)
+    _ = skip(ann, path, "2027-03-08")
     plan = ann.get("{path}/plan?issues=3")
     expect pluck(plan, "issues", "date") == ["2027-03-01", "2027-03-15", "2027-03-22"]
     expect pluck(plan, "issues", "items.0.title") == ["Sponsor", "Sponsor", "Garden"]
@@ -37,7 +37,7 @@ test "the plan follows a skipped issue, and then a special edition" {
 test "a notice that goes stale unpublished leaves the plan, and is reported" {
   with_server(() => {
     ann = sign_up("ann")
-    path = start_weekly(ann)
+    path = start_newsletter(ann)
     _ = enter(ann, path, book_fair)
     wait(day * 10)
     plan = ann.get("{path}/plan?issues=2")
@@ -49,7 +49,7 @@ test "a notice that goes stale unpublished leaves the plan, and is reported" {
 test "a notice expires by the date in the newsletter's time zone" {
   with_server(() => {
     ann = sign_up("ann")
-    path = start_weekly(ann)
+    path = start_newsletter(ann)
     _ = enter(ann, path, book_fair.replace("2027-03-10", "2027-03-08"))
     wait(day * 7 + 8h)  // It's still March 8 in UTC, and already the 9th in Tokyo.
     expect pluck(ann.get("{path}/plan"), "issues.0.items", "title") == ["Fair"]
@@ -64,7 +64,7 @@ test "a notice expires by the date in the newsletter's time zone" {
 test "writers' deadlines follow the plan, and end when the material is ready" {
   with_server(() => {
     (ann, bo) = (sign_up("ann"), sign_up("bo"))
-    path = start_weekly(ann)
+    path = start_newsletter(ann)
     _ = add_person(ann, path, bo, "contributor")
     _ = enter(ann, path, sponsor)
     column = commission(ann, path, bo, lead_days: 3)
@@ -79,7 +79,7 @@ test "writers' deadlines follow the plan, and end when the material is ready" {
     expect pluck(bo.get(owed), "deadlines", "instalment") == ["2", "3"]
     expect bo.get("{path}/plan").int_at("broken_promises.size") == 0
 
-    _ = ann.patch("{path}/issues/2027-03-08", `{"is_skipped":true}`)
+    _ = skip(ann, path, "2027-03-08")
     _ = commission(ann, path, ann, lead_days: 11)  // The 18th is for the 29th, which isn't in view.
     expect pluck(bo.get(owed), "deadlines", "deadline")
       == ["2027-03-04", "2027-03-11", "2027-03-12", "2027-03-18", "2027-03-19"]
@@ -88,7 +88,7 @@ test "writers' deadlines follow the plan, and end when the material is ready" {
 
 // Starts a weekly with these titles and commitments, and returns its path.
 fn start_with(editor: TestClient, commitments: [(Text, Commitment)]) -> Text {
-  path = start_weekly(editor)
+  path = start_newsletter(editor)
   for (title, commitment) in commitments {
     body = json.object()
       .put("title", title)
@@ -99,11 +99,6 @@ fn start_with(editor: TestClient, commitments: [(Text, Commitment)]) -> Text {
   }
 
   path
-}
-
-fn resize(editor: TestClient, path: Str, day_of_march: Int, word_limit: Int) {
-  body = json.object().put("word_limit", word_limit).finish()
-  expect editor.patch("{path}/issues/{march(day_of_march)}", body).status() == 200
 }
 
 // Each issue's day and titles, and then what's broken, as in "01:Fair 08: Garden/expires/no_room".
@@ -133,9 +128,9 @@ test "a notice waits for a special edition only if that's big enough for it" {
     expect ann.post("{path}/issues", `{"date":"2027-03-03","word_limit":100}`).status() == 201
     expect outline(ann, path) == "01:Fair 03: 08:Garden Garden/runs_late/no_room"
 
-    resize(ann, path, 3, word_limit: 499)
+    expect resize(ann, path, "2027-03-03", word_limit: 499).status() == 200
     expect outline(ann, path) == "01:Fair 03: 08:Garden Garden/runs_late/no_room"
-    resize(ann, path, 3, word_limit: 500)
+    expect resize(ann, path, "2027-03-03", word_limit: 500).status() == 200
     expect outline(ann, path) == "01:Garden 03:Fair 08:"
   })
 }
@@ -147,7 +142,10 @@ test "small issues past the end of the plan count, and so they do for publishing
       ("Garden", promise(every_issues(3), words: 600)),
       ("Fair", promise(notice(1, 16), words: 500)),
     ])
-    for small in [8, 15] { resize(ann, path, small, word_limit: 300) }
+    for small in ["2027-03-08", "2027-03-15"] {
+      expect resize(ann, path, small, word_limit: 300).status() == 200
+    }
+
     expect outline(ann, path, issue_count: 1) == "01:Fair Garden/not_planned/no_room"
 
     plan = ann.get("{path}/plan?issues=1")
@@ -178,7 +176,7 @@ test "a column doesn't wait for a regular issue that's too small for it" {
       ("Recipe", promise(every_issues(3), words: 500, delay: 1)),
       ("Garden", promise(every_issues(3), words: 600, delay: 1)),
     ])
-    resize(ann, path, 8, word_limit: 500)
+    expect resize(ann, path, "2027-03-08", word_limit: 500).status() == 200
     expect outline(ann, path) == "01:Garden 08:Recipe 15:"
   })
 }

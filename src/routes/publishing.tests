@@ -1,11 +1,11 @@
 import json
 import tasks
 import server/scenarios { TestClient, day, move_clock, wait }
-import /src/samples { march }
+import /src/samples { march, weekly_from }
 import /src/scenes {
-  add_person, april, book_fair, commission, commission_notice, enter, garden_column, id_of, letter,
-  pluck, publish_chosen, publish_plan, ready, sign_up, start_in_april, sponsor, start_weekly,
-  weekly, weekly_ad, with_server,
+  add_person, april, book_fair, commission, commission_notice, enter, garden_column,
+  go_back_to_january_8, id_of, letter, pluck, publish_chosen, publish_plan, ready, sign_up, skip,
+  sponsor, start_newsletter, weekly_ad, with_server,
 }
 
 with scenarios
@@ -13,16 +13,15 @@ with scenarios
 test "publishing the plan moves its items on, and closes the date" {
   with_server(() => {
     ann = sign_up("ann")
-    path = start_weekly(ann)
+    path = start_newsletter(ann)
     ad = enter(ann, path, sponsor)
     expect publish_plan(ann, path, "2027-03-08").text_at("error") == "out_of_order"
     expect pluck(publish_plan(ann, path, "2027-03-01"), "items", "title") == ["Sponsor"]
     expect ann.get(ad).text_at("next.due.date") == "2027-03-15"
 
-    skip = `{"is_skipped":true}`
-    expect ann.patch("{path}/issues/2027-03-01", skip).text_at("error") == "date_closed"
+    expect skip(ann, path, "2027-03-01").text_at("error") == "date_closed"
     expect ann.post("{path}/issues", `{"date":"2027-02-27"}`).text_at("error") == "date_closed"
-    expect ann.patch("{path}/issues/2027-03-08", skip).status() == 200
+    expect skip(ann, path, "2027-03-08").status() == 200
     expect publish_plan(ann, path, "2027-03-08").text_at("error") == "skipped"
     expect publish_plan(ann, path, "2027-03-15").int_at("number") == 2
 
@@ -35,7 +34,7 @@ test "publishing the plan moves its items on, and closes the date" {
 test "an item that the editor leaves out keeps its due point until it runs" {
   with_server(() => {
     ann = sign_up("ann")
-    path = start_weekly(ann)
+    path = start_newsletter(ann)
     ad = enter(ann, path, sponsor)
     for date in ["2027-03-01", "2027-03-08"] {
       expect publish_chosen(ann, path, date, []).status() == 201
@@ -51,7 +50,7 @@ test "an item that the editor leaves out keeps its due point until it runs" {
 test "an editor's own list is held to the plan's rules, and a refusal changes nothing" {
   with_server(() => {
     ann = sign_up("ann")
-    path = start_weekly(ann)
+    path = start_newsletter(ann)
     ad = enter(ann, path, sponsor)
     long_ad = enter(ann, path, sponsor.replace("200", "801"))
     stale = enter(ann, path, book_fair.replace("2027-03", "2027-02"))
@@ -72,10 +71,10 @@ test "an editor's own list is held to the plan's rules, and a refusal changes no
 test "an issue can be recorded after its date, by listing what it carried" {
   with_server(() => {
     ann = sign_up("ann")
-    path = start_weekly(ann)
+    path = start_newsletter(ann)
     fair = enter(ann, path, book_fair)
     wait(day * 11)
-    expect ann.patch("{path}/issues/2027-03-01", `{"is_skipped":true}`).status() == 200
+    expect skip(ann, path, "2027-03-01").status() == 200
     expect publish_plan(ann, path, "2027-03-08").text_at("error") == "no_plan"
     expect publish_chosen(ann, path, "2027-03-08", [fair]).int_at("number") == 1
     expect ann.get("{path}/plan").int_at("broken_promises.size") == 0
@@ -85,7 +84,7 @@ test "an issue can be recorded after its date, by listing what it carried" {
 test "issues are published in date order, and only on dates that have one" {
   with_server(() => {
     ann = sign_up("ann")
-    path = start_weekly(ann)
+    path = start_newsletter(ann)
     wait(day * 11)
     expect publish_chosen(ann, path, "2027-03-09", []).status() == 404
     second = `{"date":"2027-03-08","commitments":[],"skip_unrecorded":true}`
@@ -96,16 +95,6 @@ test "issues are published in date order, and only on dates that have one" {
   })
 }
 
-// On 2027-01-08, starts a weekly and its sponsor from December 28. Returns Ann and their paths.
-fn start_with_two_unrecorded() -> (TestClient, Text, Text) {
-  move_clock(day * -52)
-  ann = sign_up("ann")
-  started = ann.post("/newsletters", weekly.replace("2027-03-01", "2026-12-28"))
-  path = "/newsletters/{started.text_at("id")}"
-  expect ann.get("{path}/plan").text_at("today") == "2027-01-08"
-  (ann, path, enter(ann, path, weekly_ad.replace("2027-03-01", "2026-12-28")))
-}
-
 fn is_unrecorded(reply: scenarios.Reply, date: Str) -> Bool {
   reply.status() == 409
     and reply.text_at("error") == "unrecorded"
@@ -114,14 +103,19 @@ fn is_unrecorded(reply: scenarios.Reply, date: Str) -> Bool {
 
 test "an issue that nobody recorded has to be recorded or skipped before a later one" {
   with_server(() => {
-    (ann, path, ad) = start_with_two_unrecorded()
+    go_back_to_january_8()
+    ann = sign_up("ann")
+    path = start_newsletter(ann, weekly_from("2026-12-28"))
+    ad = enter(ann, path, weekly_ad.replace("2027-03-01", "2026-12-28"))
+    expect ann.get("{path}/plan").text_at("today") == "2027-01-08"
+
     expect is_unrecorded(publish_plan(ann, path, "2027-01-11"), "2026-12-28")
     expect is_unrecorded(publish_chosen(ann, path, "2027-01-04", [ad]), "2026-12-28")
     expect is_unrecorded(publish_plan(ann, path, "2027-01-04"), "2026-12-28")
     expect publish_chosen(ann, path, "2026-12-28", [ad]).int_at("number") == 1
     expect is_unrecorded(publish_plan(ann, path, "2027-01-11"), "2027-01-04")
 
-    expect ann.patch("{path}/issues/2027-01-04", `{"is_skipped":true}`).status() == 200
+    expect skip(ann, path, "2027-01-04").status() == 200
     issue = publish_plan(ann, path, "2027-01-11")
     expect issue.int_at("number") == 2 and pluck(issue, "items", "instalment") == ["2"]
   })
@@ -129,7 +123,12 @@ test "an issue that nobody recorded has to be recorded or skipped before a later
 
 test "an editor can ask to pass over unrecorded issues, which lifts no other refusal" {
   with_server(() => {
-    (ann, path, ad) = start_with_two_unrecorded()
+    go_back_to_january_8()
+    ann = sign_up("ann")
+    path = start_newsletter(ann, weekly_from("2026-12-28"))
+    ad = enter(ann, path, weekly_ad.replace("2027-03-01", "2026-12-28"))
+    expect ann.get("{path}/plan").text_at("today") == "2027-01-08"
+
     published = "{path}/published"
     expect is_unrecorded(ann.post(published, `{"date":"2027-01-11"}`), "2026-12-28")
     expect is_unrecorded(
@@ -154,7 +153,7 @@ test "an editor can ask to pass over unrecorded issues, which lifts no other ref
 test "an issue is unrecorded once its day is over in the newsletter's time zone" {
   with_server(() => {
     ann = sign_up("ann")
-    path = start_weekly(ann)
+    path = start_newsletter(ann)
     wait(8h)  // It's still March 1 in UTC, and already the 2nd in Tokyo.
     expect publish_plan(ann, path, "2027-03-08").text_at("error") == "out_of_order"
     expect ann.patch(path, `{"time_zone":"Asia/Tokyo"}`).status() == 200
@@ -165,10 +164,10 @@ test "an issue is unrecorded once its day is over in the newsletter's time zone"
 test "a special edition can be unrecorded too, even from before the rhythm began" {
   with_server(() => {
     ann = sign_up("ann")
-    path = start_weekly(ann)
+    path = start_newsletter(ann)
     expect ann.post("{path}/issues", `{"date":"2000-01-01"}`).status() == 201
     expect is_unrecorded(publish_plan(ann, path, "2027-03-01"), "2000-01-01")
-    expect ann.patch("{path}/issues/2000-01-01", `{"is_skipped":true}`).status() == 200
+    expect skip(ann, path, "2000-01-01").status() == 200
     expect publish_plan(ann, path, "2027-03-01").status() == 201
   })
 }
@@ -176,7 +175,7 @@ test "a special edition can be unrecorded too, even from before the rhythm began
 test "an editor's own list keeps an item apart from its last published run" {
   with_server(() => {
     ann = sign_up("ann")
-    path = start_weekly(ann)
+    path = start_newsletter(ann)
     column = enter(ann, path, garden_column.replace(`"every":3,"from":3`, `"every":1,"from":1`))
     expect ann.patch(column, `{"spacing":{"days":8}}`).status() == 200
     expect publish_chosen(ann, path, "2027-03-01", [column]).status() == 201
@@ -195,7 +194,7 @@ fn outline(reply: scenarios.Reply) -> Text {
 test "what isn't due is refused for that, and not for its material" {
   with_server(() => {
     ann = sign_up("ann")
-    path = start_in_april(ann)
+    path = start_newsletter(ann, weekly_from(april(1)))
     fair = commission_notice(ann, path, "Fair", april(1), april(30))
     expect ann.put("{fair}/instalments/1", ready).status() == 200
     expect publish_chosen(ann, path, april(1), [fair]).status() == 201
@@ -212,7 +211,7 @@ test "what isn't due is refused for that, and not for its material" {
 test "spacing is blamed before material, and material before room" {
   with_server(() => {
     ann = sign_up("ann")
-    path = start_in_april(ann)
+    path = start_newsletter(ann, weekly_from(april(1)))
     garden = commission(ann, path, ann, lead_days: 0)
     expect ann.patch(garden, `{"words":100,"spacing":{"issues":2}}`).status() == 200
     expect ann.put("{garden}/instalments/1", ready).status() == 200
@@ -230,7 +229,8 @@ test "spacing is blamed before material, and material before room" {
 test "a listed item that's gone is named, but not to an outsider" {
   with_server(() => {
     (ann, bo) = (sign_up("ann"), sign_up("bo"))
-    (path, other) = (start_in_april(ann), start_in_april(ann))
+    (path, other) =
+      (start_newsletter(ann, weekly_from(april(1))), start_newsletter(ann, weekly_from(april(1))))
     (a, b) = (enter(ann, path, letter), enter(ann, path, letter))
     expect ann.delete(b).status() == 204
     foreign = enter(ann, other, letter).replace(other, path)
@@ -257,12 +257,10 @@ test "a listed item that's gone is named, but not to an outsider" {
 test "of a skip and two publications at once, just one succeeds" {
   with_server(() => {
     ann = sign_up("ann")
-    path = start_weekly(ann)
+    path = start_newsletter(ann)
     ad = enter(ann, path, sponsor)
     statuses = simulate(only: [], () => tasks.map_index(3, i => {
-      if i == 0 {
-        return ann.patch("{path}/issues/2027-03-01", `{"is_skipped":true}`).status()
-      }
+      if i == 0 { return skip(ann, path, "2027-03-01").status() }
 
       publish_plan(ann, path, "2027-03-01").status()
     }))
@@ -276,7 +274,7 @@ test "of a skip and two publications at once, just one succeeds" {
 test "whatever fails, an acknowledged issue is kept and a retry doesn't run anything twice" {
   with_server(() => {
     ann = sign_up("ann")
-    path = start_weekly(ann)
+    path = start_newsletter(ann)
     ad = enter(ann, path, sponsor)
     retrying = ann.with_header("idempotency-key", "first issue")
     reply = simulate(() => publish_plan(retrying, path, "2027-03-01"))
@@ -294,7 +292,7 @@ test "editors share a newsletter's daily allowance, and go on when it says to re
   set_time_limit(120s)
   with_server(() => {
     (ann, bo) = (sign_up("ann"), sign_up("bo"))
-    (path, other) = (start_weekly(ann), start_weekly(ann))
+    (path, other) = (start_newsletter(ann), start_newsletter(ann))
     _ = add_person(ann, path, bo, "editor")
     brief = `{"title":"Brief","words":1,"cadence":{"issues":{"every":1,"from":1}}}`
     briefs = List.filled_by(100, _ => enter(ann, path, brief))

@@ -5,7 +5,7 @@ import /src/commitment { Point }
 import /src/samples { date, march }
 import /src/scenes {
   add_person, book_fair, broken, commission, enter, id_of, letter, pluck, publish_chosen,
-  publish_plan, ready, running, sign_up, start_weekly, waive, weekly_ad, with_server,
+  publish_plan, ready, running, sign_up, skip, start_newsletter, waive, weekly_ad, with_server,
 }
 
 with scenarios
@@ -23,7 +23,7 @@ fn pause(editor: TestClient, commitment: Str, from: Point, through: Point) -> sc
 test "waiving a missed instalment lets a column catch up, and can be undone until the next runs" {
   with_server(() => {
     ann = sign_up("ann")
-    path = start_weekly(ann)
+    path = start_newsletter(ann)
     column = enter(ann, path, letter)
     expect publish_chosen(ann, path, "2027-03-01", []).status() == 201
     expect broken(ann, path).size == 5
@@ -62,7 +62,7 @@ test "waiving a missed instalment lets a column catch up, and can be undone unti
 test "a pause waives what's due in it, and spacing counts from the last real run" {
   with_server(() => {
     ann = sign_up("ann")
-    path = start_weekly(ann)
+    path = start_newsletter(ann)
     ad = enter(ann, path, weekly_ad.replace(`"words"`, `"spacing":{"days":14},"words"`))
     expect pause(ann, ad, :date(march(2)), :date(march(15))).json_at("waivers")
       == `[{"first":2,"last":3}]`
@@ -77,13 +77,13 @@ test "a pause waives what's due in it, and spacing counts from the last real run
 test "a skipped issue leaves a paused column's clock alone" {
   with_server(() => {
     ann = sign_up("ann")
-    path = start_weekly(ann)
+    path = start_newsletter(ann)
     garden =
       enter(ann, path, `{"title":"Garden","words":600,"cadence":{"issues":{"every":2,"from":1}}}`)
     expect pause(ann, garden, :issue(1), :issue(2)).json_at("waivers") == `[{"first":1,"last":1}]`
     expect running(ann, path) == "01: 08: 15:2 22:"
 
-    expect ann.patch("{path}/issues/2027-03-08", `{"is_skipped":true}`).status() == 200
+    expect skip(ann, path, "2027-03-08").status() == 200
     expect running(ann, path) == "01: 15: 22:2 29:" and broken(ann, path) == []
     expect ann.get("{path}/plan").int_at("issues.2.items.0.due.issue") == 3
   })
@@ -92,7 +92,7 @@ test "a skipped issue leaves a paused column's clock alone" {
 test "a pause can last a thousand years" {
   with_server(() => {
     ann = sign_up("ann")
-    path = start_weekly(ann)
+    path = start_newsletter(ann)
     tip = enter(ann, path, daily_tip)
     paused = pause(ann, tip, :date(date("2000-01-01")), :date(date("2999-12-31")))
     expect paused.json_at("waivers") == `[{"first":1,"last":365243}]`
@@ -105,7 +105,7 @@ test "a pause can last a thousand years" {
 test "a report is set aside while its instalment is waived, and comes back with it" {
   with_server(() => {
     (ann, bo) = (sign_up("ann"), sign_up("bo"))
-    path = start_weekly(ann)
+    path = start_newsletter(ann)
     _ = add_person(ann, path, bo, "contributor")
     column = commission(ann, path, bo, lead_days: 2)
     expect bo.put("{column}/instalments/1", ready).status() == 200
@@ -133,7 +133,7 @@ test "reports that are set aside count toward the 1,000, until a later instalmen
   set_time_limit(120s)
   with_server(() => {
     ann = sign_up("ann")
-    path = start_weekly(ann)
+    path = start_newsletter(ann)
     tip = enter(ann, path, daily_tip)
     expect ann.patch(tip, json.object().put("writer", id_of(ann)).finish()).status() == 200
     for number in 1..=1000 {
@@ -157,7 +157,7 @@ test "reports that are set aside count toward the 1,000, until a later instalmen
 test "a notice can be waived, even once it has expired" {
   with_server(() => {
     ann = sign_up("ann")
-    path = start_weekly(ann)
+    path = start_newsletter(ann)
     body = book_fair.replace("-05", "-02").replace("-10", "-05")
     fair = enter(ann, path, body.replace("2027-03", each("2027-03", "2027-02")))
     expect broken(ann, path) == ["1/1/expires/no_issue"] and ann.get(fair).int_at("owed") == 1
@@ -174,7 +174,7 @@ test "a notice can be waived, even once it has expired" {
 test "a waiver that makes no sense is refused, before any conflict" {
   with_server(() => {
     ann = sign_up("ann")
-    path = start_weekly(ann)
+    path = start_newsletter(ann)
     column = enter(ann, path, letter)
     expect publish_plan(ann, path, "2027-03-01").status() == 201
     for body in [
@@ -204,7 +204,7 @@ test "a waiver that makes no sense is refused, before any conflict" {
 test "a commitment holds at most 200 waivers" {
   with_server(() => {
     ann = sign_up("ann")
-    column = enter(ann, start_weekly(ann), letter)
+    column = enter(ann, start_newsletter(ann), letter)
     for number in 1..=201 {
       expect waive(ann, column, number, number).status() == if number <= 200 { 201 } else { 409 }
     }
@@ -218,7 +218,7 @@ test "a commitment holds at most 200 waivers" {
 test "an instalment that's published and waived twice, all at once, ends up just one of those" {
   with_server(() => {
     ann = sign_up("ann")
-    path = start_weekly(ann)
+    path = start_newsletter(ann)
     column = enter(ann, path, letter)
     statuses = simulate(only: [], () => tasks.map_index(3, i => {
       if i == 0 {
