@@ -3,9 +3,9 @@ import server/access_test { Customer }
 import server/request_search
 import server/scenarios { anonymous, day, wait }
 import server/two_worlds
-import ./samples { monthly_from, weekly_from }
+import ./samples { every_days, monthly_from, weekly_from }
 import ./scenes {
-  add_person, book_fair, commission, enter, garden_column, id_of, log_in, publish_chosen,
+  add_person, book_fair, commission, enter, Entry, garden_column, id_of, log_in, publish_chosen,
   publish_plan, ready, settings_with, sign_up, skip, sponsor, start_newsletter, waive, with_server,
 }
 
@@ -21,12 +21,12 @@ fn set_up_customer(name: Str) -> Customer {
     expect editor.patch(path, settings).status() == 200
   }
 
-  twice_a_week = sponsor.replace("monthly", "weekly").replace("15", "5")
-  fortnightly = sponsor.replace(`"monthly":{"on":[1,15]`, `"days":{"every":14`)
+  twice_a_week = Entry { ..sponsor, cadence: :dates(weekly_from("2027-03-01", on: [1, 5])) }
+  fortnightly = Entry { ..sponsor, cadence: :dates(every_days(14, from: "2027-03-01")) }
 
   // The access test tries each cadence with the first one's terms, and a notice can't have a delay.
-  for body in [book_fair, garden_column, sponsor, twice_a_week, fortnightly] {
-    _ = enter(editor, path, body.replace(`"title":"`, `"title":"` + name))
+  for entry in [book_fair, garden_column, sponsor, twice_a_week, fortnightly] {
+    _ = enter(editor, path, Entry { ..entry, title: name + entry.title })
   }
 
   expect editor.post("{path}/issues", `{"date":"2027-03-10","word_limit":500}`).status() == 201

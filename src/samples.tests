@@ -53,8 +53,13 @@ pub fn every_issues(every: Int, from: Int = 1) -> Cadence { :issues(EveryIssues 
 
 pub fn twice_a_month() -> Cadence { :dates(:monthly(Monthly { on: [1, 15], from: march(1) })) }
 
+// Each Int is a day of March.
 pub fn notice(from: Int, expires: Int) -> Cadence {
   :notice(Notice { from: march(from), expires: march(expires) })
+}
+
+pub fn notice_between(from: Str, expires: Str) -> Cadence {
+  :notice(Notice { from: date(from), expires: date(expires) })
 }
 
 pub fn promise(

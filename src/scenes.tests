@@ -2,9 +2,10 @@
 // begins on Monday 2027-03-01.
 import json
 import server/scenarios { Reply, TestClient, anonymous, as_user, move_clock }
+import ./commitment { Cadence, End, Spacing }
 import ./main
 import ./rhythm { Rhythm }
-import ./samples { weekly_from }
+import ./samples { every_issues, monthly_from, notice_between, weekly_from }
 
 pub fn with_server(scene: fn()) { scenarios.run(main.main, scene) }
 
@@ -59,50 +60,60 @@ pub fn pluck(reply: Reply, list: Str, field: Str) -> List<Text> {
   List.filled_by(reply.int_at("{list}.size"), at => reply.text_at("{list}.{at}.{field}"))
 }
 
-pub const garden_column =
-  `{"title":"Garden","words":600,"allowed_delay":1,"cadence":{"issues":{"every":3,"from":3}}}`
+// The body that enters a commitment. What's none isn't sent, so the server's defaults are tested.
+pub data Entry is json.Json {
+  title: Text,
+  words: Int = 100,
+  cadence: Cadence,
+  ends: End? = none,
+  allowed_delay: Int? = none,
+  spacing: Spacing? = none,
+  writer: Text? = none,
+  lead_days: Int? = none,
+}
 
-pub const sponsor: Str = `{"title":"Sponsor","words":200,"allowed_delay":7,`
-  + `"cadence":{"dates":{"monthly":{"on":[1,15],"from":"2027-03-01"}}}}`
+pub const garden_column = Entry {
+  title: "Garden",
+  words: 600,
+  cadence: every_issues(3, from: 3),
+  allowed_delay: 1,
+}
 
-pub const book_fair =
-  `{"title":"Fair","words":300,"cadence":{"notice":{"from":"2027-03-05","expires":"2027-03-10"}}}`
+pub const letter = Entry { title: "Letter", words: 200, cadence: every_issues(1) }
+
+pub const sponsor = Entry {
+  title: "Sponsor",
+  words: 200,
+  cadence: :dates(monthly_from("2027-03-01", on: [1, 15])),
+  allowed_delay: 7,
+}
+
+pub const weekly_ad = Entry { title: "Ad", cadence: :dates(weekly_from("2027-03-01")) }
+
+pub const book_fair = Entry {
+  title: "Fair",
+  words: 300,
+  cadence: notice_between("2027-03-05", "2027-03-10"),
+}
 
 // Returns the new commitment's path.
-pub fn enter(editor: TestClient, newsletter: Str, commitment: Str) -> Text {
-  "{newsletter}/commitments/{editor.post("{newsletter}/commitments", commitment).text_at("id")}"
-}
-
-pub fn publish_plan(editor: TestClient, newsletter: Str, date: Str) -> Reply {
-  editor.post("{newsletter}/published", json.object().put("date", date).finish())
-}
-
-// Each commitment is given by its path.
-pub fn publish_chosen(
-  editor: TestClient,
-  newsletter: Str,
-  date: Str,
-  commitments: [Text],
-) -> Reply {
-  ids: List<Text> = commitments.map(path => path.replace("{newsletter}/commitments/", ""))
-  editor.post(
-    "{newsletter}/published",
-    json.object().put("date", date).put("commitments", ids).finish(),
-  )
+pub fn enter(editor: TestClient, newsletter: Str, entry: Entry) -> Text {
+  entered = editor.post("{newsletter}/commitments", json.encode(entry))
+  "{newsletter}/commitments/{entered.text_at("id")}"
 }
 
 // Enters a column for every issue, which the writer has to hand in that many days ahead.
 pub fn commission(editor: TestClient, newsletter: Str, writer: TestClient, lead_days: Int) -> Text {
-  cadence = json.object().object("issues", json.object().put("every", 1).put("from", 1))
-  terms = json.object()
-    .put("title", "By {writer.name}")
-    .put("words", 300)
-    .put("writer", id_of(writer))
-    .put("lead_days", lead_days)
-  enter(editor, newsletter, terms.object("cadence", cadence).finish())
+  enter(editor, newsletter, Entry {
+    title: "By {writer.name}",
+    words: 300,
+    cadence: every_issues(1),
+    writer: id_of(writer),
+    lead_days,
+  })
 }
 
-// Enters a notice of 100 words, whose writer is the editor.
+// Enters a notice whose writer is the editor.
 pub fn commission_notice(
   editor: TestClient,
   newsletter: Str,
@@ -111,21 +122,29 @@ pub fn commission_notice(
   expires: Str,
   lead_days: Int = 0,
 ) -> Text {
-  cadence = json.object().object("notice", json.object().put("from", from).put("expires", expires))
-  terms = json.object()
-    .put("title", title)
-    .put("words", 100)
-    .put("writer", id_of(editor))
-    .put("lead_days", lead_days)
-  enter(editor, newsletter, terms.object("cadence", cadence).finish())
+  cadence = notice_between(from, expires)
+  enter(editor, newsletter, Entry { title, cadence, writer: id_of(editor), lead_days })
+}
+
+pub fn publish_plan(editor: TestClient, newsletter: Str, date: Str) -> Reply {
+  editor.post("{newsletter}/published", json.object().put("date", date).finish())
+}
+
+// Each commitment is given by its path or its id.
+pub fn publish_chosen(
+  editor: TestClient,
+  newsletter: Str,
+  date: Str,
+  commitments: [Text],
+) -> Reply {
+  ids: List<Text> = commitments.map(path => copy path.trim_prefix("{newsletter}/commitments/"))
+  editor.post(
+    "{newsletter}/published",
+    json.object().put("date", date).put("commitments", ids).finish(),
+  )
 }
 
 pub const ready = `{"material":"ready"}`
-
-pub const letter = `{"title":"Letter","words":200,"cadence":{"issues":{"every":1,"from":1}}}`
-
-pub const weekly_ad =
-  `{"title":"Ad","words":100,"cadence":{"dates":{"weekly":{"on":[1],"from":"2027-03-01"}}}}`
 
 pub fn waive(editor: TestClient, commitment: Str, first: Int, last: Int) -> Reply {
   editor.post("{commitment}/waivers", json.object().put("first", first).put("last", last).finish())

@@ -1,6 +1,7 @@
+import json
 import server/scenarios
 import /src/scenes {
-  add_person, book_fair, broken, commission, enter, garden_column, id_of, letter, pluck,
+  add_person, book_fair, broken, commission, enter, Entry, garden_column, id_of, letter, pluck,
   publish_chosen, publish_plan, ready, running, sign_up, skip, sponsor, start_newsletter, waive,
   weekly_ad, with_server,
 }
@@ -11,11 +12,31 @@ test "an editor enters commitments and withdraws one" {
   with_server(() => {
     ann = sign_up("ann")
     path = start_newsletter(ann)
-    entered = [garden_column, sponsor, book_fair].map(body => enter(ann, path, body))
+    entered = [garden_column, sponsor, book_fair].map(entry => enter(ann, path, entry))
     expect ann.get(entered[1]).json_at("next")
       == `{"instalment":1,"due":{"date":"2027-03-01"},"latest":{"date":"2027-03-08"}}`
     expect ann.delete(entered[1]).status() == 204 and ann.get(entered[1]).status() == 404
     expect pluck(ann.get("{path}/commitments"), "commitments", "title") == ["Garden", "Fair"]
+  })
+}
+
+// An Entry is written with the server's own types, so other tests wouldn't notice a renamed field.
+test "each kind of cadence and spacing is read as README.md spells it" {
+  with_server(() => {
+    ann = sign_up("ann")
+    path = start_newsletter(ann)
+    for cadence in [
+      `{"issues":{"every":3,"from":3}}`,
+      `{"dates":{"days":{"every":14,"from":"2027-03-01"}}}`,
+      `{"dates":{"weekly":{"on":[2,5],"from":"2027-03-01"}}}`,
+      `{"dates":{"monthly":{"on":[1,15],"from":"2027-03-01"}}}`,
+      `{"notice":{"from":"2027-03-05","expires":"2027-03-10"}}`,
+    ] {
+      body = `{"title":"A","words":1,"spacing":{"days":14},"cadence":` + cadence + "}"
+      entered = ann.post("{path}/commitments", body)
+      expect entered.json_at("cadence") == cadence
+      expect entered.json_at("spacing") == `{"issues":0,"days":14}`
+    }
   })
 }
 
@@ -35,12 +56,12 @@ test "terms that make no sense are refused" {
     ann = sign_up("ann")
     path = start_newsletter(ann)
     for body in [
-      garden_column.replace(`"every":3`, `"every":0`),
-      garden_column.replace("600", "-1"),
-      garden_column.replace("allowed_delay", "misspelled_delay"),
-      book_fair.replace("2027-03-10", "2027-02-10"),
-      book_fair.replace("2027-03-10", "9999-12-31"),
-      book_fair.replace(`"words"`, `"allowed_delay":3,"words"`),
+      `{"title":"A","words":1,"cadence":{"issues":{"every":0,"from":3}}}`,
+      `{"title":"A","words":-1,"cadence":{"issues":{"every":3,"from":3}}}`,
+      `{"title":"A","words":1,"misspelled_delay":1,"cadence":{"issues":{"every":3,"from":3}}}`,
+      `{"title":"A","words":1,"cadence":{"notice":{"from":"2027-03-05","expires":"2027-02-10"}}}`,
+      `{"title":"A","words":1,"cadence":{"notice":{"from":"2027-03-05","expires":"9999-12-31"}}}`,
+      json.encode(Entry { ..book_fair, allowed_delay: 3 }),
     ] {
       expect ann.post("{path}/commitments", body).status() == 400
     }
@@ -104,15 +125,11 @@ test "a new writer isn't held to the old one's delay, and what's ready stays rea
   })
 }
 
-fn with_end(commitment: Str, end: Str) -> Text {
-  commitment.replace(`"words"`, `"ends":` + end + `,"words"`)
-}
-
 test "a sponsor's waived ad is made good at the end, unless it ends on a date" {
   with_server(() => {
     ann = sign_up("ann")
     path = start_newsletter(ann)
-    ad = enter(ann, path, with_end(weekly_ad, `{"runs":3}`))
+    ad = enter(ann, path, Entry { ..weekly_ad, ends: :runs(3) })
     expect skip(ann, path, "2027-03-08").status() == 200
     expect running(ann, path) == "01:1 15:2 22:3 29:"
     expect broken(ann, path) == ["2/1/runs_late/no_issue", "3/1/runs_late/backlog"]
@@ -146,7 +163,7 @@ test "what's owed by an end may still run after it" {
   with_server(() => {
     ann = sign_up("ann")
     path = start_newsletter(ann)
-    column = enter(ann, path, letter.replace("200", "1200"))
+    column = enter(ann, path, Entry { ..letter, words: 1200 })
     expect waive(ann, column, 2, 2).status() == 201
     expect pluck(ann.get("{path}/plan?issues=4"), "issues", "postponed.0.instalment")
       == ["1", "1", "1", "1"]
@@ -168,7 +185,7 @@ test "an end has to be in range, and suit its commitment" {
   with_server(() => {
     ann = sign_up("ann")
     path = start_newsletter(ann)
-    for (body, end) in [
+    for (entry, end) in [
       (book_fair, `{"runs":1}`),
       (book_fair, `{"date":"2027-03-10"}`),
       (letter, `{"date":"2027-03-10"}`),
@@ -180,12 +197,17 @@ test "an end has to be in range, and suit its commitment" {
       (weekly_ad, `{"issue":3}`),
       (weekly_ad, `{"date":"3000-01-01"}`),
     ] {
-      expect ann.post("{path}/commitments", with_end(body, end)).status() == 400
-      expect ann.patch(enter(ann, path, body), `{"ends":` + end + "}").status() == 400
+      body = json.object()
+        .put("title", entry.title)
+        .put("words", entry.words)
+        .put("cadence", entry.cadence)
+        .raw("ends", end)
+      expect ann.post("{path}/commitments", body.finish()).status() == 400
+      expect ann.patch(enter(ann, path, entry), `{"ends":` + end + "}").status() == 400
     }
 
     // Its last instalment is due long after the last date that can be written.
-    ad = enter(ann, path, with_end(weekly_ad, `{"runs":1000000}`))
+    ad = enter(ann, path, Entry { ..weekly_ad, ends: :runs(1_000_000) })
     expect ann.get(ad).int_at("owed") == 1_000_000 and ann.get("{path}/plan").status() == 200
     expect ann.patch(ad, `{"ends":{"date":"2000-01-01"}}`).int_at("owed") == 0
   })

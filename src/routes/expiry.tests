@@ -3,20 +3,18 @@
 import json
 import tasks
 import server/scenarios { Reply, TestClient, kill, start }
-import /src/samples { weekly_from }
+import /src/samples { every_issues, notice_between, weekly_from }
 import /src/scenes {
-  add_person, april, enter, id_of, pluck, publish_chosen, publish_plan, sign_up, start_newsletter,
-  waive, weekly_ad, with_server,
+  add_person, april, enter, Entry, id_of, pluck, publish_chosen, publish_plan, sign_up,
+  start_newsletter, waive, weekly_ad, with_server,
 }
 
 with scenarios
 
-const garden = `{"title":"Garden","words":600,"cadence":{"issues":{"every":3,"from":1}}}`
+const garden = Entry { title: "Garden", words: 600, cadence: every_issues(3) }
 
-fn fair_between(from: Int, expires: Int) -> Text {
-  notice = json.object().put("from", april(from)).put("expires", april(expires))
-  terms = json.object().put("title", "Fair").put("words", 500)
-  terms.object("cadence", json.object().object("notice", notice)).finish()
+fn fair_between(from: Int, expires: Int) -> Entry {
+  Entry { title: "Fair", words: 500, cadence: notice_between(april(from), april(expires)) }
 }
 
 fn correct(client: TestClient, notice: Str, day: Int) -> Reply {
@@ -87,8 +85,7 @@ test "only an editor can extend a notice for a late writer, whose report is kept
     (ann, bo) = (sign_up("ann"), sign_up("bo"))
     path = start_newsletter(ann, weekly_from(april(1)))
     _ = add_person(ann, path, bo, "contributor")
-    by_bo = `"writer":` + json.quote(id_of(bo)) + `,"lead_days":2,"words"`
-    fair = enter(ann, path, fair_between(2, 10).replace(`"words"`, by_bo))
+    fair = enter(ann, path, Entry { ..fair_between(2, 10), writer: id_of(bo), lead_days: 2 })
     expect bo.put("{fair}/instalments/1", `{"material":{"expected":"2030-04-12"}}`).status() == 200
     expect outline(ann, path) == (["", "", ""], ["Fair/expires/material"])
     owed = "{path}/deadlines?issues=3"
@@ -164,7 +161,7 @@ test "a date that makes no sense is refused, with the rest of its PATCH" {
       expect refused.status() == 400 and refused.text_at("field") == "expires"
     }
 
-    for body in [fair_between(2, 16), `{"expires":"2030-04-16","ends":{"runs":1}}`] {
+    for body in [json.encode(fair_between(2, 16)), `{"expires":"2030-04-16","ends":{"runs":1}}`] {
       expect ann.patch(fair, body).status() == 400
     }
 
@@ -181,7 +178,8 @@ test "a notice's date can be anywhere from the past to the year 2999" {
   with_server(() => {
     ann = sign_up("ann")
     path = start_newsletter(ann, weekly_from(april(1)))
-    fair = enter(ann, path, fair_between(2, 5).replace("2030", "2000"))
+    cadence = notice_between("2000-04-02", "2000-04-05")
+    fair = enter(ann, path, Entry { title: "Fair", words: 500, cadence })
     expect ann.patch(fair, `{"expires":"2999-12-31"}`).status() == 200
     expect outline(ann, path) == (["Fair", "", ""], [])
 

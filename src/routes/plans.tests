@@ -1,10 +1,7 @@
-import json
 import server/scenarios { TestClient, day, wait }
-import /src/commitment { Commitment }
-import /src/rhythm { Monthly }
-import /src/samples { every_issues, march, notice, promise }
+import /src/samples { every_issues, monthly_from, notice, notice_between }
 import /src/scenes {
-  add_person, book_fair, commission, enter, garden_column, id_of, pluck, publish_plan, ready,
+  add_person, book_fair, commission, enter, Entry, garden_column, id_of, pluck, publish_plan, ready,
   resize, sign_up, skip, sponsor, start_newsletter, with_server,
 }
 
@@ -14,7 +11,7 @@ test "the plan follows a skipped issue, and then a special edition" {
   with_server(() => {
     ann = sign_up("ann")
     path = start_newsletter(ann)
-    for body in [garden_column, sponsor, book_fair] { _ = enter(ann, path, body) }
+    for entry in [garden_column, sponsor, book_fair] { _ = enter(ann, path, entry) }
 
     var plan = ann.get("{path}/plan")
     expect pluck(plan, "issues.1.items", "title") == ["Fair"]
@@ -50,7 +47,7 @@ test "a notice expires by the date in the newsletter's time zone" {
   with_server(() => {
     ann = sign_up("ann")
     path = start_newsletter(ann)
-    _ = enter(ann, path, book_fair.replace("2027-03-10", "2027-03-08"))
+    _ = enter(ann, path, Entry { ..book_fair, cadence: notice_between("2027-03-05", "2027-03-08") })
     wait(day * 7 + 8h)  // It's still March 8 in UTC, and already the 9th in Tokyo.
     expect pluck(ann.get("{path}/plan"), "issues.0.items", "title") == ["Fair"]
 
@@ -86,21 +83,6 @@ test "writers' deadlines follow the plan, and end when the material is ready" {
   })
 }
 
-// Starts a weekly with these titles and commitments, and returns its path.
-fn start_with(editor: TestClient, commitments: [(Text, Commitment)]) -> Text {
-  path = start_newsletter(editor)
-  for (title, commitment) in commitments {
-    body = json.object()
-      .put("title", title)
-      .put("words", commitment.terms.words)
-      .put("allowed_delay", commitment.terms.allowed_delay)
-      .put("cadence", commitment.cadence)
-    _ = enter(editor, path, body.finish())
-  }
-
-  path
-}
-
 // Each issue's day and titles, and then what's broken, as in "01:Fair 08: Garden/expires/no_room".
 fn outline(client: TestClient, path: Str, issue_count: Int = 3) -> Text {
   plan = client.get("{path}/plan?issues={issue_count}")
@@ -121,10 +103,9 @@ fn outline(client: TestClient, path: Str, issue_count: Int = 3) -> Text {
 test "a notice waits for a special edition only if that's big enough for it" {
   with_server(() => {
     ann = sign_up("ann")
-    path = start_with(ann, [
-      ("Garden", promise(every_issues(3), words: 600)),
-      ("Fair", promise(notice(1, 5), words: 500)),
-    ])
+    path = start_newsletter(ann)
+    _ = enter(ann, path, Entry { title: "Garden", words: 600, cadence: every_issues(3) })
+    _ = enter(ann, path, Entry { title: "Fair", words: 500, cadence: notice(1, 5) })
     expect ann.post("{path}/issues", `{"date":"2027-03-03","word_limit":100}`).status() == 201
     expect outline(ann, path) == "01:Fair 03: 08:Garden Garden/runs_late/no_room"
 
@@ -138,10 +119,9 @@ test "a notice waits for a special edition only if that's big enough for it" {
 test "small issues past the end of the plan count, and so they do for publishing" {
   with_server(() => {
     ann = sign_up("ann")
-    path = start_with(ann, [
-      ("Garden", promise(every_issues(3), words: 600)),
-      ("Fair", promise(notice(1, 16), words: 500)),
-    ])
+    path = start_newsletter(ann)
+    _ = enter(ann, path, Entry { title: "Garden", words: 600, cadence: every_issues(3) })
+    _ = enter(ann, path, Entry { title: "Fair", words: 500, cadence: notice(1, 16) })
     for small in ["2027-03-08", "2027-03-15"] {
       expect resize(ann, path, small, word_limit: 300).status() == 200
     }
@@ -159,11 +139,21 @@ test "small issues past the end of the plan count, and so they do for publishing
 test "a sponsor doesn't wait for a special edition that's too small for it" {
   with_server(() => {
     ann = sign_up("ann")
-    monthly = Monthly { on: [1], from: march(1) }
-    path = start_with(ann, [
-      ("Garden", promise(every_issues(3), words: 500, delay: 1)),
-      ("Sponsor", promise(:dates(:monthly(monthly)), words: 600, delay: 3)),
-    ])
+    path = start_newsletter(ann)
+    _ = enter(ann, path, Entry {
+      title: "Garden",
+      words: 500,
+      cadence: every_issues(3),
+      allowed_delay: 1,
+    })
+
+    _ = enter(ann, path, Entry {
+      title: "Sponsor",
+      words: 600,
+      cadence: :dates(monthly_from("2027-03-01", on: [1])),
+      allowed_delay: 3,
+    })
+
     expect ann.post("{path}/issues", `{"date":"2027-03-03","word_limit":500}`).status() == 201
     expect outline(ann, path) == "01:Sponsor 03:Garden 08:"
   })
@@ -172,10 +162,21 @@ test "a sponsor doesn't wait for a special edition that's too small for it" {
 test "a column doesn't wait for a regular issue that's too small for it" {
   with_server(() => {
     ann = sign_up("ann")
-    path = start_with(ann, [
-      ("Recipe", promise(every_issues(3), words: 500, delay: 1)),
-      ("Garden", promise(every_issues(3), words: 600, delay: 1)),
-    ])
+    path = start_newsletter(ann)
+    _ = enter(ann, path, Entry {
+      title: "Recipe",
+      words: 500,
+      cadence: every_issues(3),
+      allowed_delay: 1,
+    })
+
+    _ = enter(ann, path, Entry {
+      title: "Garden",
+      words: 600,
+      cadence: every_issues(3),
+      allowed_delay: 1,
+    })
+
     expect resize(ann, path, "2027-03-08", word_limit: 500).status() == 200
     expect outline(ann, path) == "01:Garden 08:Recipe 15:"
   })

@@ -1,11 +1,11 @@
 import json
 import tasks
 import server/scenarios { TestClient, day, move_clock, wait }
-import /src/samples { march, weekly_from }
+import /src/samples { every_issues, march, notice_between, weekly_from }
 import /src/scenes {
-  add_person, april, book_fair, commission, commission_notice, enter, garden_column,
+  add_person, april, book_fair, commission, commission_notice, enter, Entry, garden_column,
   go_back_to_january_8, id_of, letter, pluck, publish_chosen, publish_plan, ready, sign_up, skip,
-  sponsor, start_newsletter, weekly_ad, with_server,
+  sponsor, start_newsletter, with_server,
 }
 
 with scenarios
@@ -52,8 +52,9 @@ test "an editor's own list is held to the plan's rules, and a refusal changes no
     ann = sign_up("ann")
     path = start_newsletter(ann)
     ad = enter(ann, path, sponsor)
-    long_ad = enter(ann, path, sponsor.replace("200", "801"))
-    stale = enter(ann, path, book_fair.replace("2027-03", "2027-02"))
+    long_ad = enter(ann, path, Entry { ..sponsor, words: 801 })
+    stale =
+      enter(ann, path, Entry { ..book_fair, cadence: notice_between("2027-02-05", "2027-02-10") })
     garden = enter(ann, path, garden_column)
     for (second, code) in [
       (long_ad, "no_room"),
@@ -106,7 +107,7 @@ test "an issue that nobody recorded has to be recorded or skipped before a later
     go_back_to_january_8()
     ann = sign_up("ann")
     path = start_newsletter(ann, weekly_from("2026-12-28"))
-    ad = enter(ann, path, weekly_ad.replace("2027-03-01", "2026-12-28"))
+    ad = enter(ann, path, Entry { title: "Ad", cadence: :dates(weekly_from("2026-12-28")) })
     expect ann.get("{path}/plan").text_at("today") == "2027-01-08"
 
     expect is_unrecorded(publish_plan(ann, path, "2027-01-11"), "2026-12-28")
@@ -126,7 +127,7 @@ test "an editor can ask to pass over unrecorded issues, which lifts no other ref
     go_back_to_january_8()
     ann = sign_up("ann")
     path = start_newsletter(ann, weekly_from("2026-12-28"))
-    ad = enter(ann, path, weekly_ad.replace("2027-03-01", "2026-12-28"))
+    ad = enter(ann, path, Entry { title: "Ad", cadence: :dates(weekly_from("2026-12-28")) })
     expect ann.get("{path}/plan").text_at("today") == "2027-01-08"
 
     published = "{path}/published"
@@ -176,7 +177,7 @@ test "an editor's own list keeps an item apart from its last published run" {
   with_server(() => {
     ann = sign_up("ann")
     path = start_newsletter(ann)
-    column = enter(ann, path, garden_column.replace(`"every":3,"from":3`, `"every":1,"from":1`))
+    column = enter(ann, path, Entry { ..garden_column, cadence: every_issues(1) })
     expect ann.patch(column, `{"spacing":{"days":8}}`).status() == 200
     expect publish_chosen(ann, path, "2027-03-01", [column]).status() == 201
     expect publish_chosen(ann, path, "2027-03-08", [column]).text_at("error") == "spacing"
@@ -200,7 +201,7 @@ test "what isn't due is refused for that, and not for its material" {
     expect publish_chosen(ann, path, april(1), [fair]).status() == 201
 
     expired = commission_notice(ann, path, "Fete", "2030-03-01", "2030-03-05")
-    column = enter(ann, path, letter.replace(`"from":1`, `"from":5`))
+    column = enter(ann, path, Entry { ..letter, cadence: every_issues(1, from: 5) })
     expect ann.patch(column, json.object().put("writer", id_of(ann)).finish()).status() == 200
     for listed in [fair, expired, column] {
       expect outline(publish_chosen(ann, path, april(8), [listed])) == "409 not_due commitments[0]"
@@ -233,7 +234,7 @@ test "a listed item that's gone is named, but not to an outsider" {
       (start_newsletter(ann, weekly_from(april(1))), start_newsletter(ann, weekly_from(april(1))))
     (a, b) = (enter(ann, path, letter), enter(ann, path, letter))
     expect ann.delete(b).status() == 204
-    foreign = enter(ann, other, letter).replace(other, path)
+    foreign = ann.get(enter(ann, other, letter)).text_at("id")
     lists: List<(List<Text>, Int)> = [
       ([a, b], 1),
       ([foreign, a], 0),
@@ -294,7 +295,7 @@ test "editors share a newsletter's daily allowance, and go on when it says to re
     (ann, bo) = (sign_up("ann"), sign_up("bo"))
     (path, other) = (start_newsletter(ann), start_newsletter(ann))
     _ = add_person(ann, path, bo, "editor")
-    brief = `{"title":"Brief","words":1,"cadence":{"issues":{"every":1,"from":1}}}`
+    brief = Entry { title: "Brief", words: 1, cadence: every_issues(1) }
     briefs = List.filled_by(100, _ => enter(ann, path, brief))
     for week in 0..100 {
       expect publish_plan(ann, path, "{march(1 + 7 * week)}").status() == 201

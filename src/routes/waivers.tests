@@ -1,17 +1,20 @@
 import json
 import tasks
 import server/scenarios { TestClient, kill, start }
-import /src/commitment { Point }
-import /src/samples { date, march }
+import /src/commitment { Point, Spacing }
+import /src/samples { date, every_days, every_issues, march, notice_between }
 import /src/scenes {
-  add_person, book_fair, broken, commission, enter, id_of, letter, pluck, publish_chosen,
+  add_person, book_fair, broken, commission, enter, Entry, id_of, letter, pluck, publish_chosen,
   publish_plan, ready, running, sign_up, skip, start_newsletter, waive, weekly_ad, with_server,
 }
 
 with scenarios
 
-const daily_tip =
-  `{"title":"Tip","words":50,"cadence":{"dates":{"days":{"every":1,"from":"2000-01-01"}}}}`
+const daily_tip = Entry {
+  title: "Tip",
+  words: 50,
+  cadence: :dates(every_days(1, from: "2000-01-01")),
+}
 
 fn pause(editor: TestClient, commitment: Str, from: Point, through: Point) -> scenarios.Reply {
   editor.post(
@@ -63,7 +66,7 @@ test "a pause waives what's due in it, and spacing counts from the last real run
   with_server(() => {
     ann = sign_up("ann")
     path = start_newsletter(ann)
-    ad = enter(ann, path, weekly_ad.replace(`"words"`, `"spacing":{"days":14},"words"`))
+    ad = enter(ann, path, Entry { ..weekly_ad, spacing: Spacing { days: 14 } })
     expect pause(ann, ad, :date(march(2)), :date(march(15))).json_at("waivers")
       == `[{"first":2,"last":3}]`
     expect running(ann, path) == "01:1 08: 15: 22:4" and broken(ann, path) == []
@@ -78,8 +81,7 @@ test "a skipped issue leaves a paused column's clock alone" {
   with_server(() => {
     ann = sign_up("ann")
     path = start_newsletter(ann)
-    garden =
-      enter(ann, path, `{"title":"Garden","words":600,"cadence":{"issues":{"every":2,"from":1}}}`)
+    garden = enter(ann, path, Entry { title: "Garden", words: 600, cadence: every_issues(2) })
     expect pause(ann, garden, :issue(1), :issue(2)).json_at("waivers") == `[{"first":1,"last":1}]`
     expect running(ann, path) == "01: 08: 15:2 22:"
 
@@ -158,8 +160,9 @@ test "a notice can be waived, even once it has expired" {
   with_server(() => {
     ann = sign_up("ann")
     path = start_newsletter(ann)
-    body = book_fair.replace("-05", "-02").replace("-10", "-05")
-    fair = enter(ann, path, body.replace("2027-03", each("2027-03", "2027-02")))
+    cadence =
+      each(notice_between("2027-03-02", "2027-03-05"), notice_between("2027-02-02", "2027-02-05"))
+    fair = enter(ann, path, Entry { ..book_fair, cadence })
     expect broken(ann, path) == ["1/1/expires/no_issue"] and ann.get(fair).int_at("owed") == 1
     expect waive(ann, fair, 1, 2).status() == 400
     expect pause(ann, fair, :date(march(3)), :date(march(5))).status() == 400
