@@ -6,7 +6,7 @@ import ./samples {
 }
 
 // Each issue's day of the month, and the ids of its items in order, as in "1:a,b 8:".
-fn outline(calendar: Calendar, commitments: [(Text, Commitment)], issue_count: Size) -> Text {
+fn planned_ids(calendar: Calendar, commitments: [(Text, Commitment)], issue_count: Size) -> Text {
   plan(calendar, Map.of_pairs(commitments), issue_count).issues
     .map(planned => {
       ids = planned.list.items.map(item => item.commitment)
@@ -20,12 +20,13 @@ fn column_and_sponsor() -> List<(Text, Commitment)> {
 }
 
 test "a skipped issue advances the sponsor's clock, and not the column's" {
-  expect outline(monday_calendar(), column_and_sponsor(), 4) == "1:ad 8: 15:column,ad 22:"
-  expect outline(monday_calendar([(8, skipped)]), column_and_sponsor(), 3) == "1:ad 15:ad 22:column"
+  expect planned_ids(monday_calendar(), column_and_sponsor(), 4) == "1:ad 8: 15:column,ad 22:"
+  expect planned_ids(monday_calendar([(8, skipped)]), column_and_sponsor(), 3)
+    == "1:ad 15:ad 22:column"
 }
 
 test "a special edition advances the column's clock, and not the sponsor's" {
-  expect outline(monday_calendar([(4, special)]), column_and_sponsor(), 4)
+  expect planned_ids(monday_calendar([(4, special)]), column_and_sponsor(), 4)
     == "1:ad 4: 8:column 15:ad"
 }
 
@@ -34,7 +35,7 @@ test "when space is short, what can wait longest gives way and keeps its due poi
     ("essay", promise(every_issues(3), words: 600, delay: 2)),
     ("ad", promise(twice_a_month(), words: 600, delay: 7)),
   ]
-  expect outline(monday_calendar(), commitments, 4) == "1:ad 8:essay 15:ad 22:essay"
+  expect planned_ids(monday_calendar(), commitments, 4) == "1:ad 8:essay 15:ad 22:essay"
 
   issues = plan(monday_calendar(), Map.of_pairs(commitments), 2).issues
   expect issues[0].postponed
@@ -47,8 +48,8 @@ test "skipping a notice's last issue brings the notice forward" {
     ("essay", promise(every_issues(9), words: 600)),
     ("fair", promise(notice(1, 10), words: 600)),
   ]
-  expect outline(monday_calendar(), commitments, 2) == "1:essay 8:fair"
-  expect outline(monday_calendar([(8, skipped)]), commitments, 2) == "1:fair 15:essay"
+  expect planned_ids(monday_calendar(), commitments, 2) == "1:essay 8:fair"
+  expect planned_ids(monday_calendar([(8, skipped)]), commitments, 2) == "1:fair 15:essay"
 }
 
 test "a notice that lasts for centuries waits only if one of those issues is big enough" {
@@ -57,9 +58,10 @@ test "a notice that lasts for centuries waits only if one of those issues is big
     ("fair", promise(notice(1, 350_000), words: 1500)),
   ]
   roomy = Adjustment { word_limit: 2000 }
-  expect outline(monday_calendar([(1, roomy)]), commitments, 2) == "1:fair 8:essay"
-  expect outline(monday_calendar([(1, roomy), (349_994, roomy)]), commitments, 2) == "1:essay 8:"
-  expect outline(monday_calendar([(1, roomy), (350_001, roomy)]), commitments, 2)
+  expect planned_ids(monday_calendar([(1, roomy)]), commitments, 2) == "1:fair 8:essay"
+  expect planned_ids(monday_calendar([(1, roomy), (349_994, roomy)]), commitments, 2)
+    == "1:essay 8:"
+  expect planned_ids(monday_calendar([(1, roomy), (350_001, roomy)]), commitments, 2)
     == "1:fair 8:essay"
 }
 
@@ -69,7 +71,7 @@ test "an issue is filled to the word, with a short item after one that didn't fi
     ("b", promise(notice(1, 1), words: 401)),
     ("c", promise(notice(1, 1), words: 400)),
   ]
-  expect outline(monday_calendar(), commitments, 2) == "1:a,c 8:"
+  expect planned_ids(monday_calendar(), commitments, 2) == "1:a,c 8:"
 }
 
 test "of two with the same last issue, the one that has waited longer goes first" {
@@ -77,27 +79,27 @@ test "of two with the same last issue, the one that has waited longer goes first
     ("newer", promise(every_issues(9, from: 2), delay: 1)),
     ("older", promise(every_issues(9, from: 1), delay: 2)),
   ]
-  expect outline(monday_calendar(published: [1]), commitments, 1) == "8:older,newer"
+  expect planned_ids(monday_calendar(published: [1]), commitments, 1) == "8:older,newer"
 }
 
 test "missed instalments are made up one at a time, as far apart as their spacing asks" {
   ad = promise(twice_a_month(), spacing: Spacing { issues: 2 })
-  expect outline(monday_calendar(today: 15), [("ad", ad)], 3) == "15:ad 22: 29:ad"
+  expect planned_ids(monday_calendar(today: 15), [("ad", ad)], 3) == "15:ad 22: 29:ad"
 }
 
 test "material is counted on until its deadline, and after that only if it's ready" {
   var essay = promise(every_issues(9))
   essay.terms.writer = "bo"
   essay.terms.lead_days = 3
-  expect outline(monday_calendar(today: 5), [("essay", essay)], 2) == "8:essay 15:"
-  expect outline(monday_calendar(today: 6), [("essay", essay)], 2) == "8: 15:essay"
+  expect planned_ids(monday_calendar(today: 5), [("essay", essay)], 2) == "8:essay 15:"
+  expect planned_ids(monday_calendar(today: 6), [("essay", essay)], 2) == "8: 15:essay"
 
   essay.material[1] = :expected(march(5))
-  expect outline(monday_calendar(today: 2), [("essay", essay)], 2) == "8:essay 15:"
+  expect planned_ids(monday_calendar(today: 2), [("essay", essay)], 2) == "8:essay 15:"
   essay.material[1] = :expected(march(6))
-  expect outline(monday_calendar(today: 2), [("essay", essay)], 2) == "8: 15:essay"
+  expect planned_ids(monday_calendar(today: 2), [("essay", essay)], 2) == "8: 15:essay"
   essay.material[1] = :ready
-  expect outline(monday_calendar(today: 8), [("essay", essay)], 2) == "8:essay 15:"
+  expect planned_ids(monday_calendar(today: 8), [("essay", essay)], 2) == "8:essay 15:"
 }
 
 test "the running lists and what's postponed agree with a plain model" (seed: u32) {

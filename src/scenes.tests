@@ -150,23 +150,39 @@ pub fn waive(editor: TestClient, commitment: Str, first: Int, last: Int) -> Repl
   editor.post("{commitment}/waivers", json.object().put("first", first).put("last", last).finish())
 }
 
-// The day of each of the next four issues, and its instalments, as in "01:1 08: 15:3 22:4".
-pub fn running(client: TestClient, newsletter: Str) -> Text {
-  plan = client.get("{newsletter}/plan?issues=4")
-  issues = List.filled_by(4, at => {
-    instalments = pluck(plan, "issues.{at}.items", "instalment")
-    "{plan.text_at("issues.{at}.date").last_bytes(2)}:{instalments.join(",")}"
-  })
-
-  issues.join(" ")
+// A plan in one line: each issue's day and its instalments, and then each broken promise, as in
+// "01:Ad#1,Fair#1 15:Ad#2 22: | Ad#2 runs_late no_issue | Essay#1-3 not_planned no_room".
+pub fn outline(client: TestClient, newsletter: Str, issues: Int = 4) -> Text {
+  plan = client.get("{newsletter}/plan?issues={issues}")
+  running = List.filled_by(issues, at => outline_issue(plan, "issues.{at}"))
+  broken = List.filled_by(
+    plan.int_at("broken_promises.size"),
+    at => outline_broken_promise(plan, "broken_promises.{at}"),
+  )
+  ([running.join(" ")] + broken).join(" | ")
 }
 
-// That plan's broken promises, each as instalment/count/outcome/reason.
-pub fn broken(client: TestClient, newsletter: Str) -> List<Text> {
-  plan = client.get("{newsletter}/plan?issues=4")
-  List.filled_by(plan.int_at("broken_promises.size"), at => {
-    ["instalment", "count", "outcome", "reason"]
-      .map(field => plan.text_at("broken_promises.{at}.{field}"))
-      .join("/")
-  })
+fn outline_issue(plan: Reply, issue: Str) -> Text {
+  items = List.filled_by(
+    plan.int_at("{issue}.items.size"),
+    at => name_instalment(plan, "{issue}.items.{at}"),
+  )
+  "{plan.text_at("{issue}.date").last_bytes(2)}:{items.join(",")}"
+}
+
+fn outline_broken_promise(plan: Reply, broken: Str) -> Text {
+  (first, count) = (plan.int_at("{broken}.instalment"), plan.int_at("{broken}.count"))
+  through = if count == 1 { "" } else { "-{first + count - 1}" }
+  (outcome, reason) = (plan.text_at("{broken}.outcome"), plan.text_at("{broken}.reason"))
+  "{name_instalment(plan, broken)}{through} {outcome} {reason}"
+}
+
+fn name_instalment(plan: Reply, place: Str) -> Text {
+  "{plan.text_at("{place}.title")}#{plan.int_at("{place}.instalment")}"
+}
+
+// The status, the error and any field, as in "409 not_due commitments[0]".
+pub fn refusal_in(reply: Reply) -> Text {
+  field = if reply.contains(`"field"`) { " " + reply.text_at("field") } else { "" }
+  "{reply.status()} {reply.text_at("error")}{field}"
 }

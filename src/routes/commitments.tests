@@ -1,9 +1,9 @@
 import json
 import server/scenarios
 import /src/scenes {
-  add_person, book_fair, broken, commission, enter, Entry, garden_column, id_of, letter, pluck,
-  publish_chosen, publish_plan, ready, running, sign_up, skip, sponsor, start_newsletter, waive,
-  weekly_ad, with_server,
+  add_person, book_fair, commission, enter, Entry, garden_column, id_of, letter, outline, pluck,
+  publish_chosen, publish_plan, ready, sign_up, skip, sponsor, start_newsletter, waive, weekly_ad,
+  with_server,
 }
 
 with scenarios
@@ -131,14 +131,14 @@ test "a sponsor's waived ad is made good at the end, unless it ends on a date" {
     path = start_newsletter(ann)
     ad = enter(ann, path, Entry { ..weekly_ad, ends: :runs(3) })
     expect skip(ann, path, "2027-03-08").status() == 200
-    expect running(ann, path) == "01:1 15:2 22:3 29:"
-    expect broken(ann, path) == ["2/1/runs_late/no_issue", "3/1/runs_late/backlog"]
+    expect outline(ann, path)
+      == "01:Ad#1 15:Ad#2 22:Ad#3 29: | Ad#2 runs_late no_issue | Ad#3 runs_late backlog"
 
     expect waive(ann, ad, 2, 2).int_at("owed") == 3
-    expect running(ann, path) == "01:1 15:3 22:4 29:" and broken(ann, path) == []
+    expect outline(ann, path) == "01:Ad#1 15:Ad#3 22:Ad#4 29:"
 
     expect ann.patch(ad, `{"ends":{"date":"2027-03-15"}}`).int_at("owed") == 2
-    expect running(ann, path) == "01:1 15:3 22: 29:"
+    expect outline(ann, path) == "01:Ad#1 15:Ad#3 22: 29:"
 
     for date in ["2027-03-01", "2027-03-15"] {
       expect publish_plan(ann, path, date).status() == 201
@@ -155,7 +155,7 @@ test "a sponsor's waived ad is made good at the end, unless it ends on a date" {
 
     expect ann.get(ad).body == ended.body
     expect not ann.patch(ad, `{"ends":null}`).body.contains(`"ends"`)
-    expect running(ann, path) == "22:4 29:5 05:6 12:7"
+    expect outline(ann, path) == "22:Ad#4 29:Ad#5 05:Ad#6 12:Ad#7"
   })
 }
 
@@ -167,17 +167,21 @@ test "what's owed by an end may still run after it" {
     expect waive(ann, column, 2, 2).status() == 201
     expect pluck(ann.get("{path}/plan?issues=4"), "issues", "postponed.0.instalment")
       == ["1", "1", "1", "1"]
-    expect broken(ann, path) == ["1/1/not_planned/no_room", "3/2/not_planned/backlog"]
+    expect outline(ann, path)
+      == "01: 08: 15: 22: | Letter#1 not_planned no_room | Letter#3-4 not_planned backlog"
 
     expect ann.patch(column, `{"ends":{"issue":3}}`).status() == 200
-    expect broken(ann, path) == ["1/1/not_planned/no_room", "3/1/not_planned/backlog"]
+    expect outline(ann, path)
+      == "01: 08: 15: 22: | Letter#1 not_planned no_room | Letter#3 not_planned backlog"
 
     for date in ["2027-03-01", "2027-03-08", "2027-03-15"] {
       expect publish_chosen(ann, path, date, []).status() == 201
     }
 
     expect ann.patch(column, `{"words":200}`).json_at("ends") == `{"issue":3}`
-    expect running(ann, path) == "22:1 29:3 05: 12:"
+    expect outline(ann, path)
+      == "22:Letter#1 29:Letter#3 05: 12:"
+        + " | Letter#1 runs_late no_issue | Letter#3 runs_late no_issue"
   })
 }
 

@@ -5,7 +5,7 @@ import tasks
 import server/scenarios { Reply, TestClient, kill, start }
 import /src/samples { every_issues, notice_between, weekly_from }
 import /src/scenes {
-  add_person, april, enter, Entry, id_of, pluck, publish_chosen, publish_plan, sign_up,
+  add_person, april, enter, Entry, id_of, outline, pluck, publish_chosen, publish_plan, sign_up,
   start_newsletter, waive, weekly_ad, with_server,
 }
 
@@ -25,32 +25,19 @@ fn plan_of(client: TestClient, newsletter: Str) -> Reply {
   client.get("{newsletter}/plan?issues=3")
 }
 
-// What each issue carries, and then each broken promise as title/outcome/reason.
-fn outline(client: TestClient, newsletter: Str) -> (List<Text>, List<Text>) {
-  plan = plan_of(client, newsletter)
-  carried = List.filled_by(3, at => pluck(plan, "issues.{at}.items", "title").join(","))
-  broken = List.filled_by(plan.int_at("broken_promises.size"), at => {
-    ["title", "outcome", "reason"]
-      .map(field => plan.text_at("broken_promises.{at}.{field}"))
-      .join("/")
-  })
-
-  (carried, broken)
-}
-
 test "a notice is planned once its date reaches an issue, and keeps that date after a restart" {
   with_server(() => {
     ann = sign_up("ann")
     path = start_newsletter(ann, weekly_from(april(1)))
     fair = enter(ann, path, fair_between(2, 5))
-    expect outline(ann, path) == (["", "", ""], ["Fair/expires/no_issue"])
+    expect outline(ann, path, issues: 3) == "01: 08: 15: | Fair#1 expires no_issue"
 
     expect correct(ann, fair, 7).status() == 200
-    expect outline(ann, path) == (["", "", ""], ["Fair/expires/no_issue"])
+    expect outline(ann, path, issues: 3) == "01: 08: 15: | Fair#1 expires no_issue"
     expect plan_of(ann, path).text_at("broken_promises.0.latest.date") == april(7)
 
     expect correct(ann, fair, 8).status() == 200
-    expect outline(ann, path) == (["", "Fair", ""], [])
+    expect outline(ann, path, issues: 3) == "01: 08:Fair#1 15:"
     plan = plan_of(ann, path)
     expect plan.text_at("issues.1.items.0.due.date") == april(2)
 
@@ -69,11 +56,11 @@ test "a notice that's cut short becomes more urgent, until its date is put back"
     path = start_newsletter(ann, weekly_from(april(1)))
     _ = enter(ann, path, garden)
     fair = enter(ann, path, fair_between(1, 16))
-    expect outline(ann, path) == (["Garden", "Fair", ""], [])
+    expect outline(ann, path, issues: 3) == "01:Garden#1 08:Fair#1 15:"
     before = plan_of(ann, path)
 
     expect correct(ann, fair, 5).status() == 200
-    expect outline(ann, path) == (["Fair", "Garden", ""], ["Garden/runs_late/no_room"])
+    expect outline(ann, path, issues: 3) == "01:Fair#1 08:Garden#1 15: | Garden#1 runs_late no_room"
 
     expect correct(ann, fair, 16).status() == 200
     expect plan_of(ann, path).body == before.body
@@ -87,7 +74,7 @@ test "only an editor can extend a notice for a late writer, whose report is kept
     _ = add_person(ann, path, bo, "contributor")
     fair = enter(ann, path, Entry { ..fair_between(2, 10), writer: id_of(bo), lead_days: 2 })
     expect bo.put("{fair}/instalments/1", `{"material":{"expected":"2030-04-12"}}`).status() == 200
-    expect outline(ann, path) == (["", "", ""], ["Fair/expires/material"])
+    expect outline(ann, path, issues: 3) == "01: 08: 15: | Fair#1 expires material"
     owed = "{path}/deadlines?issues=3"
     expect bo.get(owed).json_at("deadlines") == "[]"
 
@@ -95,7 +82,7 @@ test "only an editor can extend a notice for a late writer, whose report is kept
     corrected = correct(ann, fair, 16)
     expect corrected.status() == 200
     expect corrected.text_at("reported.0.material.expected") == april(12)
-    expect outline(ann, path) == (["", "", "Fair"], [])
+    expect outline(ann, path, issues: 3) == "01: 08: 15:Fair#1"
     expect pluck(plan_of(ann, path), "issues.1.postponed", "reason") == ["material"]
     deadlines = bo.get(owed)
     expect pluck(deadlines, "deadlines", "deadline") == [april(13)]
@@ -114,10 +101,10 @@ test "a waived notice stays waived, and has its new date once that's undone" {
 
     corrected = correct(ann, fair, 20)
     expect corrected.json_at("waivers") == `[{"first":1,"last":1}]`
-    expect corrected.int_at("owed") == 0 and outline(ann, path) == (["", "", ""], [])
+    expect corrected.int_at("owed") == 0 and outline(ann, path, issues: 3) == "01: 08: 15:"
 
     expect ann.delete("{fair}/waivers/1").status() == 204
-    expect outline(ann, path) == (["", "Fair", ""], [])
+    expect outline(ann, path, issues: 3) == "01: 08:Fair#1 15:"
   })
 }
 
@@ -132,7 +119,7 @@ test "extending a published notice changes no issue, and doesn't run it again" {
     expect corrected.text_at("cadence.notice.expires") == april(30)
     expect corrected.int_at("runs") == 1 and corrected.int_at("owed") == 0
     expect not corrected.body.contains(`"next"`)
-    expect outline(ann, path) == (["", "", ""], [])
+    expect outline(ann, path, issues: 3) == "08: 15: 22:"
 
     again = publish_chosen(ann, path, april(8), [fair])
     expect again.status() == 409 and again.text_at("error") == "not_due"
@@ -166,10 +153,10 @@ test "a date that makes no sense is refused, with the rest of its PATCH" {
     }
 
     expect ann.get("{path}/commitments").body == before.body
-    expect outline(ann, path) == (["Garden", "Fair", ""], [])
+    expect outline(ann, path, issues: 3) == "01:Garden#1 08:Fair#1 15:"
 
     expect ann.patch(fair, `{"expires":"2030-04-02","words":100}`).int_at("words") == 100
-    expect outline(ann, path) == (["Garden", "", ""], ["Fair/expires/no_issue"])
+    expect outline(ann, path, issues: 3) == "01:Garden#1 08: 15: | Fair#1 expires no_issue"
     expect correct(ann, enter(ann, path, weekly_ad), 10).text_at("field") == "expires"
   })
 }
@@ -181,10 +168,10 @@ test "a notice's date can be anywhere from the past to the year 2999" {
     cadence = notice_between("2000-04-02", "2000-04-05")
     fair = enter(ann, path, Entry { title: "Fair", words: 500, cadence })
     expect ann.patch(fair, `{"expires":"2999-12-31"}`).status() == 200
-    expect outline(ann, path) == (["Fair", "", ""], [])
+    expect outline(ann, path, issues: 3) == "01:Fair#1 08: 15:"
 
     expect ann.patch(fair, `{"expires":"2000-04-02"}`).status() == 200
-    expect outline(ann, path) == (["", "", ""], ["Fair/expires/no_issue"])
+    expect outline(ann, path, issues: 3) == "01: 08: 15: | Fair#1 expires no_issue"
     expect publish_chosen(ann, path, april(1), [fair]).text_at("error") == "not_due"
   })
 }

@@ -51,7 +51,7 @@ test "an issue stops being listed once its date has passed" {
 }
 
 // The next issues' days and limits, with a star on a special edition, and then the skipped days.
-fn outline(client: TestClient, path: Str, issue_count: Int = 3) -> Text {
+fn coming_issues(client: TestClient, path: Str, issue_count: Int = 3) -> Text {
   reply = client.get("{path}/issues?issues={issue_count}")
   issues = json.decode<List<Issue>>(reply.json_at("issues"))
     .map(issue => "{issue.date.day}{if issue.is_special { "*" } else { "" }}:{issue.word_limit}")
@@ -70,10 +70,10 @@ test "a cancelled special edition is forgotten when the rhythm moves onto its da
     }
 
     expect set_rhythm(ann, path, weekly_from("2027-03-01", on: [3])).status() == 200
-    expect outline(ann, path) == "3:1000 10:1000 17:1000 [11]"
+    expect coming_issues(ann, path) == "3:1000 10:1000 17:1000 [11]"
     kill()
     start([])
-    expect outline(ann, path) == "3:1000 10:1000 17:1000 [11]"
+    expect coming_issues(ann, path) == "3:1000 10:1000 17:1000 [11]"
   })
 }
 
@@ -84,11 +84,11 @@ test "a special edition on a date that the rhythm already had stays skipped" {
     expect ann.post("{path}/issues", `{"date":"2027-03-10","word_limit":100}`).status() == 201
     expect skip(ann, path, "2027-03-08").status() == 200
     expect set_rhythm(ann, path, weekly_from("2027-03-01", on: [1, 3])).status() == 200
-    expect outline(ann, path) == "1:1000 3:1000 10*:100 [8]"
+    expect coming_issues(ann, path) == "1:1000 3:1000 10*:100 [8]"
 
     expect skip(ann, path, "2027-03-10").status() == 200
     expect set_rhythm(ann, path, weekly_from("2027-03-01", on: [1, 3, 5])).status() == 200
-    expect outline(ann, path, issue_count: 4) == "1:1000 3:1000 5:1000 12:1000 [8, 10]"
+    expect coming_issues(ann, path, issue_count: 4) == "1:1000 3:1000 5:1000 12:1000 [8, 10]"
   })
 }
 
@@ -100,6 +100,6 @@ test "a skip and a limit apply again when the rhythm returns to their dates" {
     expect resize(ann, path, "2027-03-15", word_limit: 300).status() == 200
     expect set_rhythm(ann, path, weekly_from("2027-03-01", on: [3])).status() == 200
     expect set_rhythm(ann, path, weekly_from("2027-03-01", on: [1])).status() == 200
-    expect outline(ann, path) == "1:1000 15:300 22:1000 [8]"
+    expect coming_issues(ann, path) == "1:1000 15:300 22:1000 [8]"
   })
 }

@@ -1,8 +1,8 @@
-import server/scenarios { TestClient, day, wait }
+import server/scenarios { day, wait }
 import /src/samples { every_issues, monthly_from, notice, notice_between }
 import /src/scenes {
-  add_person, book_fair, commission, enter, Entry, garden_column, id_of, pluck, publish_plan, ready,
-  resize, sign_up, skip, sponsor, start_newsletter, with_server,
+  add_person, book_fair, commission, enter, Entry, garden_column, id_of, outline, pluck,
+  publish_plan, ready, resize, sign_up, skip, sponsor, start_newsletter, with_server,
 }
 
 with scenarios
@@ -83,23 +83,6 @@ test "writers' deadlines follow the plan, and end when the material is ready" {
   })
 }
 
-// Each issue's day and titles, and then what's broken, as in "01:Fair 08: Garden/expires/no_room".
-fn outline(client: TestClient, path: Str, issue_count: Int = 3) -> Text {
-  plan = client.get("{path}/plan?issues={issue_count}")
-  issues = List.filled_by(issue_count, at => {
-    titles = pluck(plan, "issues.{at}.items", "title")
-    "{plan.text_at("issues.{at}.date").last_bytes(2)}:{titles.join(",")}"
-  })
-
-  broken = List.filled_by(plan.int_at("broken_promises.size"), at => {
-    ["title", "outcome", "reason"]
-      .map(field => plan.text_at("broken_promises.{at}.{field}"))
-      .join("/")
-  })
-
-  (issues + broken).join(" ")
-}
-
 test "a notice waits for a special edition only if that's big enough for it" {
   with_server(() => {
     ann = sign_up("ann")
@@ -107,12 +90,12 @@ test "a notice waits for a special edition only if that's big enough for it" {
     _ = enter(ann, path, Entry { title: "Garden", words: 600, cadence: every_issues(3) })
     _ = enter(ann, path, Entry { title: "Fair", words: 500, cadence: notice(1, 5) })
     expect ann.post("{path}/issues", `{"date":"2027-03-03","word_limit":100}`).status() == 201
-    expect outline(ann, path) == "01:Fair 03: 08:Garden Garden/runs_late/no_room"
+    expect outline(ann, path, issues: 3) == "01:Fair#1 03: 08:Garden#1 | Garden#1 runs_late no_room"
 
     expect resize(ann, path, "2027-03-03", word_limit: 499).status() == 200
-    expect outline(ann, path) == "01:Fair 03: 08:Garden Garden/runs_late/no_room"
+    expect outline(ann, path, issues: 3) == "01:Fair#1 03: 08:Garden#1 | Garden#1 runs_late no_room"
     expect resize(ann, path, "2027-03-03", word_limit: 500).status() == 200
-    expect outline(ann, path) == "01:Garden 03:Fair 08:"
+    expect outline(ann, path, issues: 3) == "01:Garden#1 03:Fair#1 08:"
   })
 }
 
@@ -126,7 +109,7 @@ test "small issues past the end of the plan count, and so they do for publishing
       expect resize(ann, path, small, word_limit: 300).status() == 200
     }
 
-    expect outline(ann, path, issue_count: 1) == "01:Fair Garden/not_planned/no_room"
+    expect outline(ann, path, issues: 1) == "01:Fair#1 | Garden#1 not_planned no_room"
 
     plan = ann.get("{path}/plan?issues=1")
     expect pluck(plan, "issues.0.postponed", "reason") == ["no_room"]
@@ -155,7 +138,7 @@ test "a sponsor doesn't wait for a special edition that's too small for it" {
     })
 
     expect ann.post("{path}/issues", `{"date":"2027-03-03","word_limit":500}`).status() == 201
-    expect outline(ann, path) == "01:Sponsor 03:Garden 08:"
+    expect outline(ann, path, issues: 3) == "01:Sponsor#1 03:Garden#1 08:"
   })
 }
 
@@ -178,6 +161,6 @@ test "a column doesn't wait for a regular issue that's too small for it" {
     })
 
     expect resize(ann, path, "2027-03-08", word_limit: 500).status() == 200
-    expect outline(ann, path) == "01:Garden 08:Recipe 15:"
+    expect outline(ann, path, issues: 3) == "01:Garden#1 08:Recipe#1 15:"
   })
 }

@@ -4,8 +4,8 @@ import server/scenarios { TestClient, day, move_clock, wait }
 import /src/samples { every_issues, march, notice_between, weekly_from }
 import /src/scenes {
   add_person, april, book_fair, commission, commission_notice, enter, Entry, garden_column,
-  go_back_to_january_8, id_of, letter, pluck, publish_chosen, publish_plan, ready, sign_up, skip,
-  sponsor, start_newsletter, with_server,
+  go_back_to_january_8, id_of, letter, pluck, publish_chosen, publish_plan, ready, refusal_in,
+  sign_up, skip, sponsor, start_newsletter, with_server,
 }
 
 with scenarios
@@ -186,12 +186,6 @@ test "an editor's own list keeps an item apart from its last published run" {
   })
 }
 
-// The status, the error and any field, as in "409 not_due commitments[0]".
-fn outline(reply: scenarios.Reply) -> Text {
-  field = if reply.contains(`"field"`) { " " + reply.text_at("field") } else { "" }
-  "{reply.status()} {reply.text_at("error")}{field}"
-}
-
 test "what isn't due is refused for that, and not for its material" {
   with_server(() => {
     ann = sign_up("ann")
@@ -204,7 +198,8 @@ test "what isn't due is refused for that, and not for its material" {
     column = enter(ann, path, Entry { ..letter, cadence: every_issues(1, from: 5) })
     expect ann.patch(column, json.object().put("writer", id_of(ann)).finish()).status() == 200
     for listed in [fair, expired, column] {
-      expect outline(publish_chosen(ann, path, april(8), [listed])) == "409 not_due commitments[0]"
+      expect refusal_in(publish_chosen(ann, path, april(8), [listed]))
+        == "409 not_due commitments[0]"
     }
   })
 }
@@ -217,13 +212,13 @@ test "spacing is blamed before material, and material before room" {
     expect ann.patch(garden, `{"words":100,"spacing":{"issues":2}}`).status() == 200
     expect ann.put("{garden}/instalments/1", ready).status() == 200
     expect publish_chosen(ann, path, april(1), [garden]).status() == 201
-    expect outline(publish_chosen(ann, path, april(8), [garden])) == "409 spacing commitments[0]"
+    expect refusal_in(publish_chosen(ann, path, april(8), [garden])) == "409 spacing commitments[0]"
 
     essay = commission(ann, path, ann, lead_days: 0)
     expect ann.patch(essay, `{"words":1200}`).status() == 200
-    expect outline(publish_chosen(ann, path, april(8), [essay])) == "409 material commitments[0]"
+    expect refusal_in(publish_chosen(ann, path, april(8), [essay])) == "409 material commitments[0]"
     expect ann.put("{essay}/instalments/1", ready).status() == 200
-    expect outline(publish_chosen(ann, path, april(8), [essay])) == "409 no_room commitments[0]"
+    expect refusal_in(publish_chosen(ann, path, april(8), [essay])) == "409 no_room commitments[0]"
   })
 }
 
@@ -242,9 +237,9 @@ test "a listed item that's gone is named, but not to an outsider" {
       ([a, ""], 1),
     ]
     for (listed, at) in lists {
-      expect outline(publish_chosen(ann, path, april(1), listed))
+      expect refusal_in(publish_chosen(ann, path, april(1), listed))
         == "404 not_found commitments[{at}]"
-      expect outline(publish_chosen(bo, path, april(1), listed)) == "404 not_found"
+      expect refusal_in(publish_chosen(bo, path, april(1), listed)) == "404 not_found"
     }
 
     replies = [b, foreign, "nonsense"].map(gone => publish_chosen(ann, path, april(1), [gone]).body)

@@ -4,8 +4,8 @@ import server/scenarios { TestClient, kill, start }
 import /src/commitment { Point, Spacing }
 import /src/samples { date, every_days, every_issues, march, notice_between }
 import /src/scenes {
-  add_person, book_fair, broken, commission, enter, Entry, id_of, letter, pluck, publish_chosen,
-  publish_plan, ready, running, sign_up, skip, start_newsletter, waive, weekly_ad, with_server,
+  add_person, book_fair, commission, enter, Entry, id_of, letter, outline, pluck, publish_chosen,
+  publish_plan, ready, sign_up, skip, start_newsletter, waive, weekly_ad, with_server,
 }
 
 with scenarios
@@ -29,7 +29,7 @@ test "waiving a missed instalment lets a column catch up, and can be undone unti
     path = start_newsletter(ann)
     column = enter(ann, path, letter)
     expect publish_chosen(ann, path, "2027-03-01", []).status() == 201
-    expect broken(ann, path).size == 5
+    expect ann.get("{path}/plan?issues=4").int_at("broken_promises.size") == 5
     behind = ann.get("{path}/plan").body
 
     no_room = `{"first":1,"note":"No room"}`
@@ -38,7 +38,7 @@ test "waiving a missed instalment lets a column catch up, and can be undone unti
     expect reply.json_at("waivers") == `[{"first":1,"last":1,"note":"No room"}]`
     expect reply.int_at("runs") == 0 and not reply.body.contains(`"owed"`)
     expect reply.int_at("next.instalment") == 2 and reply.int_at("next.due.issue") == 2
-    expect running(ann, path) == "08:2 15:3 22:4 29:5" and broken(ann, path) == []
+    expect outline(ann, path) == "08:Letter#2 15:Letter#3 22:Letter#4 29:Letter#5"
 
     expect ann.delete("{column}/waivers/2").status() == 404
     expect ann.delete("{column}/waivers/1").status() == 204
@@ -69,7 +69,7 @@ test "a pause waives what's due in it, and spacing counts from the last real run
     ad = enter(ann, path, Entry { ..weekly_ad, spacing: Spacing { days: 14 } })
     expect pause(ann, ad, :date(march(2)), :date(march(15))).json_at("waivers")
       == `[{"first":2,"last":3}]`
-    expect running(ann, path) == "01:1 08: 15: 22:4" and broken(ann, path) == []
+    expect outline(ann, path) == "01:Ad#1 08: 15: 22:Ad#4"
     expect pluck(ann.get("{path}/plan?issues=4"), "issues", "postponed.size")
       == ["0", "0", "0", "0"]
     expect pause(ann, ad, :date(march(23)), :date(march(28))).status() == 400
@@ -83,10 +83,10 @@ test "a skipped issue leaves a paused column's clock alone" {
     path = start_newsletter(ann)
     garden = enter(ann, path, Entry { title: "Garden", words: 600, cadence: every_issues(2) })
     expect pause(ann, garden, :issue(1), :issue(2)).json_at("waivers") == `[{"first":1,"last":1}]`
-    expect running(ann, path) == "01: 08: 15:2 22:"
+    expect outline(ann, path) == "01: 08: 15:Garden#2 22:"
 
     expect skip(ann, path, "2027-03-08").status() == 200
-    expect running(ann, path) == "01: 15: 22:2 29:" and broken(ann, path) == []
+    expect outline(ann, path) == "01: 15: 22:Garden#2 29:"
     expect ann.get("{path}/plan").int_at("issues.2.items.0.due.issue") == 3
   })
 }
@@ -99,7 +99,7 @@ test "a pause can last a thousand years" {
     paused = pause(ann, tip, :date(date("2000-01-01")), :date(date("2999-12-31")))
     expect paused.json_at("waivers") == `[{"first":1,"last":365243}]`
     expect paused.text_at("next.due.date") == "3000-01-01"
-    expect running(ann, path) == "01: 08: 15: 22:" and broken(ann, path) == []
+    expect outline(ann, path) == "01: 08: 15: 22:"
     expect waive(ann, tip, 365_244, 365_244).status() == 400
   })
 }
@@ -114,7 +114,7 @@ test "a report is set aside while its instalment is waived, and comes back with 
     expect waive(bo, column, 1, 1).status() == 403
 
     expect waive(ann, column, 1, 1).json_at("reported") == "[]"
-    expect running(ann, path) == "01: 08:2 15:3 22:4"
+    expect outline(ann, path) == "01: 08:By bo#2 15:By bo#3 22:By bo#4"
     owed = bo.get("{path}/deadlines?issues=4")
     expect pluck(owed, "deadlines", "instalment") == ["2", "3", "4"]
     expect pluck(owed, "deadlines", "deadline") == ["2027-03-06", "2027-03-13", "2027-03-20"]
@@ -163,14 +163,15 @@ test "a notice can be waived, even once it has expired" {
     cadence =
       each(notice_between("2027-03-02", "2027-03-05"), notice_between("2027-02-02", "2027-02-05"))
     fair = enter(ann, path, Entry { ..book_fair, cadence })
-    expect broken(ann, path) == ["1/1/expires/no_issue"] and ann.get(fair).int_at("owed") == 1
+    expect outline(ann, path) == "01: 08: 15: 22: | Fair#1 expires no_issue"
+    expect ann.get(fair).int_at("owed") == 1
     expect waive(ann, fair, 1, 2).status() == 400
     expect pause(ann, fair, :date(march(3)), :date(march(5))).status() == 400
 
     expect waive(ann, fair, 1, 1).status() == 201
     listed = ann.get("{path}/commitments")
     expect listed.int_at("commitments.0.owed") == 0 and not listed.body.contains(`"next"`)
-    expect broken(ann, path) == []
+    expect outline(ann, path) == "01: 08: 15: 22:"
   })
 }
 
