@@ -1,12 +1,38 @@
-// Which deadlines are listed, when an issue is a long way after its deadline.
+// The writers' deadlines: how they follow the plan, and which of them are listed.
 import random
 import server/scenarios { TestClient }
 import /src/samples { every_days, march }
 import /src/scenes {
-  april, commission_notice, pluck, ready, sign_up, start_newsletter, with_server,
+  add_person, april, commission, commission_notice, enter, id_of, pluck, ready, sign_up, skip,
+  sponsor, start_newsletter, with_server,
 }
 
 with scenarios
+
+test "writers' deadlines follow the plan, and end when the material is ready" {
+  with_server(() => {
+    (ann, bo) = (sign_up("ann"), sign_up("bo"))
+    path = start_newsletter(ann)
+    _ = add_person(ann, path, bo, "contributor")
+    _ = enter(ann, path, sponsor)
+    column = commission(ann, path, bo, lead_days: 3)
+    owed = "{path}/deadlines?issues=3"
+
+    // It's too late for today's issue.
+    expect pluck(bo.get(owed), "deadlines", "deadline") == ["2027-03-05", "2027-03-12"]
+    expect bo.get(owed).text_at("deadlines.0.writer") == id_of(bo)
+    expect bo.get("{path}/plan").text_at("broken_promises.0.reason") == "material"
+
+    _ = bo.put("{column}/instalments/1", ready)
+    expect pluck(bo.get(owed), "deadlines", "instalment") == ["2", "3"]
+    expect bo.get("{path}/plan").int_at("broken_promises.size") == 0
+
+    _ = skip(ann, path, "2027-03-08")
+    _ = commission(ann, path, ann, lead_days: 11)  // The 18th is for the 29th, which isn't in view.
+    expect pluck(bo.get(owed), "deadlines", "deadline")
+      == ["2027-03-04", "2027-03-11", "2027-03-12", "2027-03-18", "2027-03-19"]
+  })
+}
 
 // Each deadline's title, its date and its issue's date.
 fn listed(client: TestClient, newsletter: Str, query: Str = "") -> List<(Text, Text, Text)> {

@@ -1,8 +1,8 @@
 import server/scenarios { day, wait }
 import /src/samples { every_issues, monthly_from, notice, notice_between }
 import /src/scenes {
-  add_person, book_fair, commission, enter, Entry, garden_column, id_of, outline, pluck,
-  publish_plan, ready, resize, sign_up, skip, sponsor, start_newsletter, with_server,
+  book_fair, enter, Entry, garden_column, outline, pluck, publish_plan, resize, sign_up, skip,
+  sponsor, start_newsletter, with_server,
 }
 
 with scenarios
@@ -55,31 +55,6 @@ test "a notice expires by the date in the newsletter's time zone" {
     plan = ann.get("{path}/plan")
     expect plan.text_at("today") == "2027-03-09" and plan.int_at("issues.0.items.size") == 0
     expect pluck(plan, "broken_promises", "outcome") == ["expires"]
-  })
-}
-
-test "writers' deadlines follow the plan, and end when the material is ready" {
-  with_server(() => {
-    (ann, bo) = (sign_up("ann"), sign_up("bo"))
-    path = start_newsletter(ann)
-    _ = add_person(ann, path, bo, "contributor")
-    _ = enter(ann, path, sponsor)
-    column = commission(ann, path, bo, lead_days: 3)
-    owed = "{path}/deadlines?issues=3"
-
-    // It's too late for today's issue.
-    expect pluck(bo.get(owed), "deadlines", "deadline") == ["2027-03-05", "2027-03-12"]
-    expect bo.get(owed).text_at("deadlines.0.writer") == id_of(bo)
-    expect bo.get("{path}/plan").text_at("broken_promises.0.reason") == "material"
-
-    _ = bo.put("{column}/instalments/1", ready)
-    expect pluck(bo.get(owed), "deadlines", "instalment") == ["2", "3"]
-    expect bo.get("{path}/plan").int_at("broken_promises.size") == 0
-
-    _ = skip(ann, path, "2027-03-08")
-    _ = commission(ann, path, ann, lead_days: 11)  // The 18th is for the 29th, which isn't in view.
-    expect pluck(bo.get(owed), "deadlines", "deadline")
-      == ["2027-03-04", "2027-03-11", "2027-03-12", "2027-03-18", "2027-03-19"]
   })
 }
 
