@@ -1,9 +1,10 @@
 import json
 import server/scenarios
+import /src/samples { every_issues, notice_between, weekly_from }
 import /src/scenes {
-  add_person, book_fair, commission, enter, Entry, garden_column, id_of, letter, outline, pluck,
-  publish_chosen, publish_plan, ready, sign_up, skip, sponsor, start_newsletter, waive, weekly_ad,
-  with_server,
+  add_person, april, book_fair, commission, enter, Entry, garden_column, id_of, letter, outline,
+  pluck, publish_chosen, publish_plan, ready, refusal_in, sign_up, skip, sponsor, start_newsletter,
+  waive, weekly_ad, with_server,
 }
 
 with scenarios
@@ -68,6 +69,30 @@ test "terms that make no sense are refused" {
   })
 }
 
+test "a change is blamed for its writer, then its delay, then its expiry and then its end" {
+  with_server(() => {
+    (ann, cy) = (sign_up("ann"), sign_up("cy"))
+    path = start_newsletter(ann, weekly_from(april(1)))
+    fair = enter(ann, path, Entry { title: "Fair", cadence: notice_between(april(2), april(10)) })
+    before = ann.get(fair)
+    all_four = json.object()
+      .raw("ends", `{"runs":1}`)
+      .put("expires", april(1))
+      .put("allowed_delay", 3)
+      .put("writer", id_of(cy))
+    expect refusal_in(ann.patch(fair, all_four.finish())) == "400 bad_request writer"
+    for (body, field) in [
+      (`{"ends":{"runs":1},"expires":"2030-04-01","allowed_delay":3}`, "allowed_delay"),
+      (`{"ends":{"runs":1},"expires":"2030-04-01"}`, "expires"),
+      (`{"ends":{"runs":1}}`, "ends"),
+    ] {
+      expect refusal_in(ann.patch(fair, body)) == "400 bad_request {field}"
+    }
+
+    expect ann.get(fair).body == before.body
+  })
+}
+
 test "only its writer or an editor reports on an instalment, which can't go out until it's ready" {
   with_server(() => {
     (ann, bo, cy) = (sign_up("ann"), sign_up("bo"), sign_up("cy"))
@@ -122,6 +147,30 @@ test "a new writer isn't held to the old one's delay, and what's ready stays rea
 
     expect ann.patch(column, json.object().put("writer", id_of(cy)).finish()).status() == 200
     expect pluck(cy.get(owed), "deadlines", "deadline") == ["2027-03-01", "2027-03-15"]
+  })
+}
+
+test "taking the writer away drops their delay, and nobody can then report" {
+  with_server(() => {
+    (ann, bo, cy) = (sign_up("ann"), sign_up("bo"), sign_up("cy"))
+    path = start_newsletter(ann, weekly_from(april(1)))
+    _ = add_person(ann, path, bo, "contributor")
+    garden =
+      enter(ann, path, Entry { title: "Garden", cadence: every_issues(1), writer: id_of(bo) })
+    first = "{garden}/instalments/1"
+    expect bo.put(first, `{"material":{"expected":"2030-04-20"}}`).status() == 200
+    expect bo.put("{garden}/instalments/2", ready).status() == 200
+    expect outline(ann, path)
+      == "01: 08: 15: 22:Garden#1 | Garden#1 runs_late material | Garden#2-4 not_planned backlog"
+
+    expect pluck(ann.patch(garden, `{"writer":null}`), "reported", "instalment") == ["2"]
+    expect outline(ann, path) == "01:Garden#1 08:Garden#2 15:Garden#3 22:Garden#4"
+    expect ann.get("{path}/deadlines").json_at("deadlines") == "[]"
+    for person in [ann, bo] {
+      expect refusal_in(person.put(first, ready)) == "409 no_writer"
+    }
+
+    expect cy.put(first, ready).status() == 404
   })
 }
 

@@ -3,7 +3,9 @@ import time { Date }
 import server/scenarios { TestClient, day, kill, start, wait }
 import /src/calendar { Issue }
 import /src/samples { weekly_from }
-import /src/scenes { pluck, resize, set_rhythm, sign_up, skip, start_newsletter, with_server }
+import /src/scenes {
+  april, pluck, resize, set_rhythm, sign_up, skip, start_newsletter, with_server,
+}
 
 with scenarios
 
@@ -101,5 +103,21 @@ test "a skip and a limit apply again when the rhythm returns to their dates" {
     expect set_rhythm(ann, path, weekly_from("2027-03-01", on: [3])).status() == 200
     expect set_rhythm(ann, path, weekly_from("2027-03-01", on: [1])).status() == 200
     expect coming_issues(ann, path) == "1:1000 15:300 22:1000 [8]"
+  })
+}
+
+test "a special edition replaces a skip and a limit whose date has lost its issue" {
+  with_server(() => {
+    ann = sign_up("ann")
+    path = start_newsletter(ann, weekly_from(april(1)))
+    expect skip(ann, path, april(8)).status() == 200
+    expect resize(ann, path, april(8), word_limit: 300).status() == 200
+    expect set_rhythm(ann, path, weekly_from(april(1), on: [3])).status() == 200
+    expect coming_issues(ann, path) == "3:1000 10:1000 17:1000 []"
+    expect ann.patch("{path}/issues/{april(8)}", `{"is_skipped":false}`).status() == 404
+
+    expect ann.post("{path}/issues", `{"date":"2030-04-08"}`).status() == 201
+    expect set_rhythm(ann, path, weekly_from(april(1))).status() == 200
+    expect coming_issues(ann, path) == "1:1000 8*:1000 15:1000 []"
   })
 }

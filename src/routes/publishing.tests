@@ -1,11 +1,11 @@
 import json
 import tasks
 import server/scenarios { TestClient, day, move_clock, wait }
-import /src/samples { every_issues, march, notice_between, weekly_from }
+import /src/samples { every_days, every_issues, march, notice_between, weekly_from }
 import /src/scenes {
   add_person, april, book_fair, commission, commission_notice, enter, Entry, garden_column,
   go_back_to_january_8, id_of, letter, pluck, publish_chosen, publish_plan, ready, refusal_in,
-  sign_up, skip, sponsor, start_newsletter, with_server,
+  resize, set_rhythm, sign_up, skip, sponsor, start_newsletter, with_server,
 }
 
 with scenarios
@@ -28,6 +28,26 @@ test "publishing the plan moves its items on, and closes the date" {
     expect ann.delete(ad).status() == 204
     expect pluck(ann.get("{path}/published"), "issues", "items.0.instalment") == ["2", "1"]
     expect ann.delete(path).status() == 204
+  })
+}
+
+test "a page of published issues goes on from the last, even if another is published meanwhile" {
+  with_server(() => {
+    ann = sign_up("ann")
+    path = start_newsletter(ann, weekly_from(april(1)))
+    for monday in [1, 8, 15] {
+      expect publish_plan(ann, path, april(monday)).status() == 201
+    }
+
+    newest = ann.get("{path}/published?limit=2")
+    expect pluck(newest, "issues", "number") == ["3", "2"]
+
+    expect publish_plan(ann, path, april(22)).status() == 201
+    oldest = ann.get("{path}/published?limit=2&from={newest.text_at("next")}")
+    expect pluck(oldest, "issues", "number") == ["1"] and not oldest.body.contains(`"next"`)
+    for limit in [0, 51] {
+      expect ann.get("{path}/published?limit={limit}").status() == 400
+    }
   })
 }
 
@@ -79,6 +99,25 @@ test "an issue can be recorded after its date, by listing what it carried" {
     expect publish_plan(ann, path, "2027-03-08").text_at("error") == "no_plan"
     expect publish_chosen(ann, path, "2027-03-08", [fair]).int_at("number") == 1
     expect ann.get("{path}/plan").int_at("broken_promises.size") == 0
+  })
+}
+
+test "a past issue is held to today's word limit, unless it has its own" {
+  with_server(() => {
+    go_back_to_january_8()
+    ann = sign_up("ann")
+    path = start_newsletter(ann, every_days(7, from: "2027-01-04"))
+    essay = enter(ann, path, Entry { title: "Essay", words: 900, cadence: every_issues(1) })
+    expect ann.patch(path, `{"word_limit":800}`).status() == 200
+    expect refusal_in(publish_chosen(ann, path, "2027-01-04", [essay]))
+      == "409 no_room commitments[0]"
+
+    expect resize(ann, path, "2027-01-04", word_limit: 900).status() == 200
+    issue = publish_chosen(ann, path, "2027-01-04", [essay])
+    expect issue.int_at("number") == 1 and issue.int_at("word_limit") == 900
+    coming = ann.get("{path}/issues")
+    expect coming.text_at("issues.0.date") == "2027-01-11"
+    expect coming.int_at("issues.0.word_limit") == 800
   })
 }
 
@@ -173,6 +212,25 @@ test "a special edition can be unrecorded too, even from before the rhythm began
   })
 }
 
+test "unrecorded issues go by the rhythm as it is now" {
+  with_server(() => {
+    go_back_to_january_8()
+    ann = sign_up("ann")
+    path = start_newsletter(ann, weekly_from("2026-12-28"))
+    expect publish_chosen(ann, path, "2026-12-28", []).status() == 201
+    expect set_rhythm(ann, path, weekly_from("2026-12-28", on: [3])).status() == 200
+    for wednesday in ["2026-12-30", "2027-01-06"] {
+      expect is_unrecorded(publish_plan(ann, path, "2027-01-13"), wednesday)
+      expect skip(ann, path, wednesday).status() == 200
+    }
+
+    expect publish_chosen(ann, path, "2027-01-04", []).status() == 404
+    expect ann.post("{path}/issues", `{"date":"2027-01-04"}`).status() == 201
+    expect publish_chosen(ann, path, "2027-01-04", []).int_at("number") == 2
+    expect publish_plan(ann, path, "2027-01-13").int_at("number") == 3
+  })
+}
+
 test "an editor's own list keeps an item apart from its last published run" {
   with_server(() => {
     ann = sign_up("ann")
@@ -247,6 +305,22 @@ test "a listed item that's gone is named, but not to an outsider" {
 
     issue = publish_chosen(ann, path, april(1), [a])
     expect issue.int_at("number") == 1 and pluck(issue, "items", "instalment") == ["1"]
+  })
+}
+
+test "a wrong date is blamed before a repeated id, and that before an id that's gone" {
+  with_server(() => {
+    ann = sign_up("ann")
+    path = start_newsletter(ann, weekly_from(april(1)))
+    a = enter(ann, path, Entry { title: "A", cadence: every_issues(1) })
+    b = enter(ann, path, Entry { title: "B", cadence: every_issues(1) })
+    expect ann.delete(b).status() == 204
+
+    listed = [b, a, a]
+    expect refusal_in(publish_chosen(ann, path, april(1), listed)) == "400 bad_request"
+    expect refusal_in(publish_chosen(ann, path, april(8), listed)) == "409 out_of_order"
+    expect skip(ann, path, april(8)).status() == 200
+    expect refusal_in(publish_chosen(ann, path, april(8), listed)) == "409 skipped"
   })
 }
 

@@ -2,10 +2,11 @@ import json
 import tasks
 import server/scenarios { TestClient, kill, start }
 import /src/commitment { Point, Spacing }
-import /src/samples { date, every_days, every_issues, march, notice_between }
+import /src/samples { date, every_days, every_issues, march, notice_between, weekly_from }
 import /src/scenes {
-  add_person, book_fair, commission, enter, Entry, id_of, letter, outline, pluck, publish_chosen,
-  publish_plan, ready, sign_up, skip, start_newsletter, waive, weekly_ad, with_server,
+  add_person, april, book_fair, commission, enter, Entry, id_of, letter, outline, pluck,
+  publish_chosen, publish_plan, ready, sign_up, skip, start_newsletter, waive, weekly_ad,
+  with_server,
 }
 
 with scenarios
@@ -88,6 +89,25 @@ test "a skipped issue leaves a paused column's clock alone" {
     expect skip(ann, path, "2027-03-08").status() == 200
     expect outline(ann, path) == "01: 15: 22:Garden#2 29:"
     expect ann.get("{path}/plan").int_at("issues.2.items.0.due.issue") == 3
+  })
+}
+
+test "an overdue instalment runs during a pause, and what's waived is made good after it" {
+  with_server(() => {
+    ann = sign_up("ann")
+    rhythm = weekly_from(april(1))
+    path = start_newsletter(ann, rhythm)
+    ad = enter(ann, path, Entry { title: "Ad", cadence: :dates(rhythm), ends: :runs(2) })
+    expect skip(ann, path, april(1)).status() == 200
+    paused = pause(ann, ad, :date(date(april(8))), :date(date(april(22))))
+    expect paused.json_at("waivers") == `[{"first":2,"last":4}]` and paused.int_at("owed") == 2
+    made_good = "08:Ad#1 15: 22: 29:Ad#5 | Ad#1 runs_late no_issue"
+    expect outline(ann, path) == made_good
+
+    expect ann.patch(ad, `{"ends":{"date":"2030-04-28"}}`).int_at("owed") == 1
+    expect outline(ann, path) == "08:Ad#1 15: 22: 29: | Ad#1 runs_late no_issue"
+    expect ann.patch(ad, `{"ends":{"date":"2030-04-29"}}`).int_at("owed") == 2
+    expect outline(ann, path) == made_good
   })
 }
 
