@@ -18,7 +18,7 @@ pub fn Tally.items_at(self, now: Moment) -> Size {
   if @is_current(now) { @items } else { 0 }
 }
 
-// This is the only way to raise a tally, and a rule in state.stet has every new issue raise one.
+// This is the only way to raise a tally, and a rule of the store has every new issue raise one.
 pub fn Tally.plus(self, items: Size, now: Moment, allowance: Allowance) -> Tally {
   claim succeeds == (@items_at(now) + items <= allowance.items_per_day)
   claim if succeeds { result.items_at(now) == @items_at(now) + items }

@@ -1,5 +1,5 @@
-// The stored data, and the rules that it follows. Rows are kept in memory, and each change is
-// synced to a log on disk before its response is sent.
+// The stored tables and their upkeep. Rows are kept in memory, and each change is synced to a log
+// on disk before its response is sent. The rules that every change has to pass are in rules/.
 import json { Json }
 import time { Date }
 import server/members { Members }
@@ -12,6 +12,8 @@ import ./commitment { Commitment }
 import ./newsletter { Newsletter }
 import ./rhythm { Rhythm }
 import ./running_list { RunningList }
+
+part rules/rows, rules/people, rules/published, rules/commitments, rules/rhythm, rules/quotas
 
 pub type Role = editor | contributor
 pub Role is Json
@@ -66,10 +68,6 @@ pub fn State.tally(self, newsletter_id: Str) -> Tally { @tallies.get(newsletter_
 // Each person's member id and role.
 pub fn State.people_of(self, newsletter_id: Str) -> List<(Text, Role)> {
   @roles.all().under(newsletter_id).to_list().map(((key, role)) => (key.1, role))
-}
-
-fn State.has_editor(self, newsletter_id: Str) -> Bool {
-  @people_of(newsletter_id).any(((_, role)) => role is :editor)
 }
 
 // A closed account keeps its roles until `leave_one_newsletter` gets to them, but no longer counts.
@@ -225,301 +223,4 @@ pub State is saved_state.Stored {
 
     tx.guard_rule("an editor stays", keeps_editor, message: "A newsletter needs an editor.")
   }
-}
-
-fn has_true_owners(before: State, after: State) -> Bool {
-  // A new table won't compile until it's listed here.
-  State { newsletters, adjustments, commitments, published, tallies: _, roles: _, deletions: _ } =
-    after
-  newsletters.all_changes(before.newsletters, (id, _, row) => belongs_to(row, id))
-    and adjustments.all_changes(before.adjustments, ((id, _), _, row) => belongs_to(row, id))
-    and commitments.all_changes(before.commitments, ((id, _), _, row) => belongs_to(row, id))
-    and published.all_changes(before.published, ((id, _), _, row) => belongs_to(row, id))
-}
-
-fn is_permitted(before: State, after: State, user: Str) -> Bool {
-  // A new table won't compile until it's listed here.
-  State { newsletters, adjustments, commitments, published, tallies, roles, deletions } = after
-  newsletters.all_changes(before.newsletters, (id, _, _) => before.lets_edit(id, user))
-    and adjustments.all_changes(before.adjustments, ((id, _), _, _) => before.lets_edit(id, user))
-    and commitments.all_changes(before.commitments, ((id, _), old_row, new_row) => {
-      before.lets_edit(id, user)
-        or (before.role(id, user) is not none and is_writers_report(old_row, new_row, user))
-    })
-    and published.all_changes(before.published, ((id, _), _, _) => before.lets_edit(id, user))
-    and tallies.all_changes(before.tallies, (id, _, _) => before.lets_edit(id, user))
-    and deletions.all_changes(before.deletions, (id, _, _) => before.lets_edit(id, user))
-    and roles.all_changes(before.roles, ((id, member), _, role) => {
-      is_leaving = member == user and role is none
-      is_leaving or before.lets_edit(id, user)
-    })
-}
-
-fn belongs_to<T>(row: Private<T>?, newsletter_id: Str) -> Bool {
-  if row is some(stored) { stored.owner == newsletter_id } else { true }
-}
-
-// A newsletter that doesn't exist is open to the member who is starting it, and to the job that
-// clears up after it.
-fn State.lets_edit(self, newsletter_id: Str, member_id: Str) -> Bool {
-  @role(newsletter_id, member_id) is some(:editor) or not @newsletters.has(newsletter_id)
-}
-
-fn is_writers_report(
-  old_row: Private<Commitment>?,
-  new_row: Private<Commitment>?,
-  member_id: Str,
-) -> Bool {
-  (some(old_stored), some(new_stored)) = (old_row, new_row) else return false
-  was = open(old_stored)
-  was.terms.writer == member_id and was.differs_only_in_material(open(new_stored))
-}
-
-fn keeps_history(before: State, after: State) -> Bool {
-  after.published.all_changes(before.published, ((id, _), old_row, new_row) => {
-    old_row is none or (new_row is none and not after.newsletters.has(id))
-  })
-}
-
-fn follows_calendar(before: State, after: State) -> Bool {
-  after.published.all_changes(before.published, ((id, date), _, row) => {
-    stored = row else return true
-    issue = open(stored).issue
-    issue.date == date and before.limit_on(id, date) == issue.word_limit
-  })
-}
-
-fn is_numbered(before: State, after: State) -> Bool {
-  after.published.all_changes(before.published, ((id, _), _, row) => {
-    stored = row else return true
-    number = open(stored).issue.number
-    number == before.published.count_under(id) + 1 and number == after.published.count_under(id)
-  })
-}
-
-fn is_latest(before: State, after: State) -> Bool {
-  after.published.all_changes(before.published, ((id, date), _, row) => {
-    row is none or after.published.all().under(id).after((id, date)).count() == 0
-  })
-}
-
-fn runs_once(before: State, after: State) -> Bool {
-  after.published.all_changes(before.published, ((id, _), _, row) => {
-    stored = row else return true
-    items = open(stored).items
-    has_no_repeats(items.map(item => item.commitment)) and items.all(item => {
-      key: (Text, Text) = (id, item.commitment)
-      uses_up(before.commitments.get(key), after.commitments.get(key), item.instalment)
-    })
-  })
-}
-
-fn uses_up(old_row: Private<Commitment>?, new_row: Private<Commitment>?, instalment: Int) -> Bool {
-  (some(old_stored), some(new_stored)) = (old_row, new_row) else return false
-  (was, now) = (open(old_stored), open(new_stored))
-  was.next_instalment() == instalment
-    and was.is_owed(instalment)
-    and now.next_instalment() > instalment
-    and now.runs == was.runs + 1
-}
-
-fn is_fresh(before: State, after: State) -> Bool {
-  after.published.all_changes(before.published, ((id, date), _, row) => {
-    stored = row else return true
-    open(stored).items.all(item => not before.has_expired(id, item.commitment, date))
-  })
-}
-
-fn is_tallied(before: State, after: State, now: Moment) -> Bool {
-  after.published.all_changes(before.published, ((id, _), _, row) => {
-    stored = row else return true
-    after.tally(id).items_at(now) == before.tally(id).items_at(now) + open(stored).items.size
-  })
-}
-
-fn keeps_due_points(before: State, after: State) -> Bool {
-  after.commitments.all_changes(before.commitments, (key, old_row, new_row) => {
-    (some(old_stored), some(new_stored)) = (old_row, new_row) else return true
-    (was, now) = (open(old_stored), open(new_stored))
-    now.cadence.differs_only_in_expiry(was.cadence)
-      and (now.runs == was.runs
-        or (now.runs == was.runs + 1 and after.has_published(key, now, was.next_instalment())))
-  })
-}
-
-fn keeps_runs(before: State, after: State) -> Bool {
-  after.commitments.all_changes(before.commitments, (_, old_row, new_row) => {
-    (some(old_stored), some(new_stored)) = (old_row, new_row) else return true
-    has_every_run(open(old_stored), open(new_stored))
-  })
-}
-
-fn has_every_run(was: Commitment, now: Commitment) -> Bool {
-  claim result == every instalment: Int { not was.has_run(instalment) or now.has_run(instalment) }
-
-  published = was.waivers.kept_stretches(1, was.next_instalment() - 1)
-  published.all(stretch => now.has_run_all(stretch))
-}
-
-fn expires_after_runs(before: State, after: State) -> Bool {
-  after.commitments.all_changes(before.commitments, (_, old_row, new_row) => {
-    (some(old_stored), some(new_stored)) = (old_row, new_row) else return true
-    now = open(new_stored)
-    (:notice(notice), some(issue)) = (now.cadence, now.last_run) else return true
-    now.cadence == open(old_stored).cadence or issue.date <= notice.expires
-  })
-}
-
-// A regular issue that a change brings to a special edition's date isn't skipped on its account.
-fn inherits_no_cancellation(before: State, after: State) -> Bool {
-  claim result or any id: Text {
-    before.rhythm(id) is some(was) and after.rhythm(id) is some(now) and any date: Date {
-      after.adjustment(id, date).is_cancelled_special()
-        and now.falls_on(date)
-        and not was.falls_on(date)
-    }
-  }
-
-  after.newsletters.all_changes(before.newsletters, (id, old_row, new_row) => {
-    (some(old_stored), some(new_stored)) = (old_row, new_row) else return true
-    (was, now) = (open(old_stored).rhythm, open(new_stored).rhythm)
-    after.cancelled_specials(id).all(date => was.has(date) or not now.has(date))
-  })
-}
-
-fn State.cancelled_specials(self, newsletter_id: Str) -> List<Date> {
-  claim every date in result { @adjustment(newsletter_id, date).is_cancelled_special() }
-
-  rows = @adjustments.all().under(newsletter_id).to_list()
-  prove every (key, row) in rows {
-    key.0 == newsletter_id and identical(@adjustments.row(key), some(row))
-  }
-
-  rows.filter(((_, row)) => open(row).is_cancelled_special()).map(((key, _)) => key.1)
-}
-
-fn passes_on_no_delay(before: State, after: State) -> Bool {
-  after.commitments.all_changes(before.commitments, (_, old_row, new_row) => {
-    (some(old_stored), some(new_stored)) = (old_row, new_row) else return true
-    now = open(new_stored)
-    now.terms.writer == open(old_stored).terms.writer
-      or not now.material.any((_, report) => report is :expected(_))
-  })
-}
-
-// The rules look at every newsletter's rows. A claim in main.stet keeps other code from using this.
-fn open<T: Copy>(row: Private<T>) -> T {
-  row.read(private_rows.read_as(row.owner)) else panic("a row's owner can read it")
-}
-
-pub spec fn State.commitment(self, newsletter_id: Str, commitment_id: Str) -> Commitment? {
-  stored = @commitments.row((newsletter_id, commitment_id)) else return none
-  open(stored)
-}
-
-pub spec fn State.adjustment(self, newsletter_id: Str, date: Date) -> Adjustment {
-  stored = @adjustments.row((newsletter_id, date)) else return Adjustment {}
-  open(stored)
-}
-
-pub spec fn State.rhythm(self, newsletter_id: Str) -> Rhythm? {
-  stored = @newsletters.row(newsletter_id) else return none
-  open(stored).rhythm
-}
-
-pub spec fn State.word_limit(self, newsletter_id: Str, date: Date) -> Int? {
-  stored = @newsletters.row(newsletter_id) else return none
-  @adjustment(newsletter_id, date).word_limit else open(stored).word_limit
-}
-
-// Returns none if that date's issue is skipped.
-fn State.limit_on(self, newsletter_id: Str, date: Date) -> Int? {
-  usual = open(try @newsletters.get(newsletter_id)).word_limit
-  stored = @adjustments.get((newsletter_id, date)) else return usual
-  adjustment = open(stored)
-  if adjustment.is_skipped { none } else { adjustment.word_limit else usual }
-}
-
-fn has_no_repeats(ids: [Text]) -> Bool { Set.of(ids).size == ids.size }
-
-fn State.has_expired(self, newsletter_id: Str, commitment_id: Str, date: Date) -> Bool {
-  stored = @commitments.get((newsletter_id, commitment_id)) else return false
-  open(stored).cadence is :notice(notice) and notice.expires < date
-}
-
-// Whether the commitment's latest run is in a published issue, as this instalment.
-fn State.has_published(self, key: (Text, Text), commitment: Commitment, instalment: Int) -> Bool {
-  (newsletter_id, commitment_id) = key
-  issue = commitment.last_run else return false
-  is_listed = @published.read((newsletter_id, issue.date), row => {
-    row.read(private_rows.read_as(newsletter_id)) is some(list)
-      and list.items.any(item => item.commitment == commitment_id and item.instalment == instalment)
-  })
-
-  is_listed == true
-}
-
-// A request may break these. They have messages, so it gets 409 with that text.
-fn guard_quotas(before: State, after: State, edit tx: Tx) {
-  tx.guard_rule(
-    "the quota of newsletters",
-    after.roles.all_changes(before.roles, ((_, member), _, _) => {
-      after.roles.count_by(it => it.member, member) <= 100
-    }),
-    message: "A member can be in at most 100 newsletters.",
-  )
-
-  tx.guard_rule(
-    "the quota of people",
-    after.roles.all_changes(before.roles, ((id, _), _, _) => after.roles.count_under(id) <= 1000),
-    message: "A newsletter can have at most 1,000 people.",
-  )
-
-  tx.guard_rule(
-    "the quota of adjustments",
-    after.adjustments.all_new_values(
-      before.adjustments,
-      row => row.owner,
-      id => after.adjustments.count_under(id) <= 1000,
-    ),
-    message: "At most 1,000 unpublished issues can be skipped, resized or added.",
-  )
-
-  tx.guard_rule(
-    "the quota of commitments",
-    after.commitments.all_new_values(
-      before.commitments,
-      row => row.owner,
-      id => after.commitments.count_under(id) <= 1000,
-    ),
-    message: "A newsletter can have at most 1,000 commitments. Withdraw those that are finished.",
-  )
-
-  tx.guard_rule(
-    "the quota of waivers",
-    after.commitments.all_changes(before.commitments, (_, _, row) => {
-      stored = row else return true
-      open(stored).waivers.list.size <= 200
-    }),
-    message: "A commitment can have at most 200 waivers.",
-  )
-
-  tx.guard_rule(
-    "the quota of reports",
-    after.commitments.all_changes(before.commitments, (_, _, row) => {
-      stored = row else return true
-      open(stored).material.size <= 1000
-    }),
-    message: "A commitment can have at most 1,000 reports.",
-  )
-
-  tx.guard_rule(
-    "the quota of published issues",
-    after.published.all_new_values(
-      before.published,
-      row => row.owner,
-      id => after.published.count_under(id) <= 20_000,
-    ),
-    message: "A newsletter can have at most 20,000 published issues.",
-  )
 }
