@@ -13,7 +13,8 @@ import ./newsletter { Newsletter }
 import ./rhythm { Rhythm }
 import ./running_list { RunningList }
 
-part rules/rows, rules/people, rules/published, rules/commitments, rules/rhythm, rules/quotas
+part rules/all, rules/rows
+part rules/people, rules/published, rules/commitments, rules/rhythm, rules/quotas
 
 pub type Role = editor | contributor
 pub Role is Json
@@ -129,98 +130,4 @@ pub fn State.leave_one_newsletter(edit self, edit tx: Tx, _member_id: Str) -> Bo
   @remove_role(edit tx, id, tx.user_id)
   if was_editor and not @has_active_editor(id, tx.members) { @remove_newsletter(edit tx, id) }
   true
-}
-
-pub State is saved_state.Stored {
-  keeps_members = true
-
-  // This runs after every change. If a rule is broken, nothing is saved. One that has a
-  // `proved require` is also proved for every route and job.
-  fn rules(before: State, after: State, edit tx: Tx) {
-    kept_owners =
-      tx.keeps_rule("a row belongs to the newsletter in its key", has_true_owners(before, after))
-    proved require kept_owners
-
-    kept_access =
-      tx.keeps_rule("only its editors change a newsletter", is_permitted(before, after, tx.user_id))
-    proved require kept_access
-
-    kept_history = tx.keeps_rule("a published issue never changes", keeps_history(before, after))
-    proved require kept_history
-
-    // The next six rules are about new issues, and would slow the removal of a batch.
-    adds_none = after.published.all_changes(before.published, (_, _, row) => row is none)
-    kept_calendar = tx.keeps_rule(
-      "a published issue isn't skipped, and has its date's word limit",
-      adds_none or follows_calendar(before, after),
-    )
-    proved require kept_calendar
-
-    kept_numbers = tx.keeps_rule(
-      "a published issue takes the next number",
-      adds_none or is_numbered(before, after),
-    )
-    proved require kept_numbers
-
-    tx.guard_rule("issues are published in date order", adds_none or is_latest(before, after))
-
-    kept_runs = tx.keeps_rule(
-      "an issue carries only next owed instalments, and uses them up",
-      adds_none or runs_once(before, after),
-    )
-    proved require kept_runs
-
-    kept_notices =
-      tx.keeps_rule("a published issue has no expired notice", adds_none or is_fresh(before, after))
-    proved require kept_notices
-
-    kept_tallies = tx.keeps_rule(
-      "published items count against the day's allowance",
-      adds_none or is_tallied(before, after, tx.now),
-    )
-    proved require kept_tallies
-
-    kept_due_points = tx.keeps_rule(
-      "no due point moves, and an instalment runs only in a published issue",
-      keeps_due_points(before, after),
-    )
-    proved require kept_due_points
-
-    kept_published = tx.keeps_rule(
-      "a published instalment is never waived or owed again",
-      keeps_runs(before, after),
-    )
-    proved require kept_published
-
-    kept_expiries = tx.keeps_rule(
-      "a notice isn't made to expire before the issue that carried it",
-      expires_after_runs(before, after),
-    )
-    proved require kept_expiries
-
-    kept_new_issues = tx.keeps_rule(
-      "a new rhythm's issues inherit no cancellation",
-      inherits_no_cancellation(before, after),
-    )
-    proved require kept_new_issues
-
-    tx.guard_rule("a new writer inherits no delay", passes_on_no_delay(before, after))
-
-    removed = before.published.size() - after.published.size()
-    tx.guard_rule("issues are removed a batch at a time", removed <= most_issues_removed)
-
-    guard_quotas(before, after, edit tx)
-
-    // A contributor can still go while the last editor's closed account waits to be cleared away.
-    keeps_editor = after.roles.all_changes(before.roles, ((id, _), old_role, _) => {
-      if not after.newsletters.has(id) { return true }
-      if old_role is some(:editor) {
-        after.has_active_editor(id, tx.members)
-      } else {
-        after.has_editor(id)
-      }
-    })
-
-    tx.guard_rule("an editor stays", keeps_editor, message: "A newsletter needs an editor.")
-  }
 }

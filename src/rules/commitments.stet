@@ -23,7 +23,7 @@ fn State.has_published(self, key: (Text, Text), commitment: Commitment, instalme
   is_listed == true
 }
 
-fn keeps_runs(before: State, after: State) -> Bool {
+fn keeps_published_instalments(before: State, after: State) -> Bool {
   after.commitments.all_changes(before.commitments, (_, old_row, new_row) => {
     (some(old_stored), some(new_stored)) = (old_row, new_row) else return true
     has_every_run(open(old_stored), open(new_stored))
@@ -37,7 +37,7 @@ fn has_every_run(was: Commitment, now: Commitment) -> Bool {
   published.all(stretch => now.has_run_all(stretch))
 }
 
-fn expires_after_runs(before: State, after: State) -> Bool {
+fn keeps_expiry_after_run(before: State, after: State) -> Bool {
   after.commitments.all_changes(before.commitments, (_, old_row, new_row) => {
     (some(old_stored), some(new_stored)) = (old_row, new_row) else return true
     now = open(new_stored)

@@ -49,6 +49,18 @@ fn is_writers_report(
   was.terms.writer == member_id and was.differs_only_in_material(open(new_stored))
 }
 
+// A contributor can still go while the last editor's closed account waits to be cleared away.
+fn keeps_an_editor(before: State, after: State, accounts: Members) -> Bool {
+  after.roles.all_changes(before.roles, ((id, _), old_role, _) => {
+    if not after.newsletters.has(id) { return true }
+    if old_role is some(:editor) {
+      after.has_active_editor(id, accounts)
+    } else {
+      after.has_editor(id)
+    }
+  })
+}
+
 fn State.has_editor(self, newsletter_id: Str) -> Bool {
   @people_of(newsletter_id).any(((_, role)) => role is :editor)
 }

@@ -7,6 +7,14 @@ fn keeps_history(before: State, after: State) -> Bool {
   })
 }
 
+fn removes_one_batch_at_most(before: State, after: State) -> Bool {
+  before.published.size() - after.published.size() <= most_issues_removed
+}
+
+fn adds_an_issue(before: State, after: State) -> Bool {
+  not after.published.all_changes(before.published, (_, _, row) => row is none)
+}
+
 fn follows_calendar(before: State, after: State) -> Bool {
   after.published.all_changes(before.published, ((id, date), _, row) => {
     stored = row else return true
@@ -23,7 +31,7 @@ fn State.limit_on(self, newsletter_id: Str, date: Date) -> Int? {
   if adjustment.is_skipped { none } else { adjustment.word_limit else usual }
 }
 
-fn is_numbered(before: State, after: State) -> Bool {
+fn takes_next_number(before: State, after: State) -> Bool {
   after.published.all_changes(before.published, ((id, _), _, row) => {
     stored = row else return true
     number = open(stored).issue.number
@@ -31,13 +39,13 @@ fn is_numbered(before: State, after: State) -> Bool {
   })
 }
 
-fn is_latest(before: State, after: State) -> Bool {
+fn is_in_date_order(before: State, after: State) -> Bool {
   after.published.all_changes(before.published, ((id, date), _, row) => {
     row is none or after.published.all().under(id).after((id, date)).count() == 0
   })
 }
 
-fn runs_once(before: State, after: State) -> Bool {
+fn uses_up_instalments(before: State, after: State) -> Bool {
   after.published.all_changes(before.published, ((id, _), _, row) => {
     stored = row else return true
     items = open(stored).items
@@ -59,7 +67,7 @@ fn uses_up(old_row: Private<Commitment>?, new_row: Private<Commitment>?, instalm
     and now.runs == was.runs + 1
 }
 
-fn is_fresh(before: State, after: State) -> Bool {
+fn has_no_expired_notice(before: State, after: State) -> Bool {
   after.published.all_changes(before.published, ((id, date), _, row) => {
     stored = row else return true
     open(stored).items.all(item => not before.has_expired(id, item.commitment, date))
