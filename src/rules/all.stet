@@ -51,11 +51,14 @@ pub State is saved_state.Stored {
       tx.guard_rule("issues are published in date order", is_in_date_order(before, after))
     }
 
-    kept_due_points = tx.keeps_rule(
-      "no due point moves, and an instalment runs only in a published issue",
-      keeps_due_points(before, after),
-    )
+    kept_due_points = tx.keeps_rule("no due point moves", keeps_due_points(before, after))
     proved require kept_due_points
+
+    kept_count_of_runs = tx.keeps_rule(
+      "an instalment runs only in a published issue",
+      counts_only_published_runs(before, after),
+    )
+    proved require kept_count_of_runs
 
     kept_published_instalments = tx.keeps_rule(
       "a published instalment is never waived or owed again",

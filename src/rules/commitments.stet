@@ -2,12 +2,15 @@
 part of state
 
 fn keeps_due_points(before: State, after: State) -> Bool {
-  after.commitments.all_changes(before.commitments, (key, old_row, new_row) => {
-    (some(old_stored), some(new_stored)) = (old_row, new_row) else return true
-    (was, now) = (open(old_stored), open(new_stored))
+  all_edits(before.commitments, after.commitments, (_, was, now) => {
     now.cadence.differs_only_in_expiry(was.cadence)
-      and (now.runs == was.runs
-        or (now.runs == was.runs + 1 and after.has_published(key, now, was.next_instalment())))
+  })
+}
+
+fn counts_only_published_runs(before: State, after: State) -> Bool {
+  all_edits(before.commitments, after.commitments, (key, was, now) => {
+    now.runs == was.runs
+      or (now.runs == was.runs + 1 and after.has_published(key, now, was.next_instalment()))
   })
 }
 
@@ -24,10 +27,7 @@ fn State.has_published(self, key: (Text, Text), commitment: Commitment, instalme
 }
 
 fn keeps_published_instalments(before: State, after: State) -> Bool {
-  after.commitments.all_changes(before.commitments, (_, old_row, new_row) => {
-    (some(old_stored), some(new_stored)) = (old_row, new_row) else return true
-    has_every_run(open(old_stored), open(new_stored))
-  })
+  all_edits(before.commitments, after.commitments, (_, was, now) => has_every_run(was, now))
 }
 
 fn has_every_run(was: Commitment, now: Commitment) -> Bool {
@@ -38,19 +38,15 @@ fn has_every_run(was: Commitment, now: Commitment) -> Bool {
 }
 
 fn keeps_expiry_after_run(before: State, after: State) -> Bool {
-  after.commitments.all_changes(before.commitments, (_, old_row, new_row) => {
-    (some(old_stored), some(new_stored)) = (old_row, new_row) else return true
-    now = open(new_stored)
+  all_edits(before.commitments, after.commitments, (_, was, now) => {
     (:notice(notice), some(issue)) = (now.cadence, now.last_run) else return true
-    now.cadence == open(old_stored).cadence or issue.date <= notice.expires
+    now.cadence == was.cadence or issue.date <= notice.expires
   })
 }
 
 fn passes_on_no_delay(before: State, after: State) -> Bool {
-  after.commitments.all_changes(before.commitments, (_, old_row, new_row) => {
-    (some(old_stored), some(new_stored)) = (old_row, new_row) else return true
-    now = open(new_stored)
-    now.terms.writer == open(old_stored).terms.writer
+  all_edits(before.commitments, after.commitments, (_, was, now) => {
+    now.terms.writer == was.terms.writer
       or not now.material.any((_, report) => report is :expected(_))
   })
 }

@@ -44,9 +44,9 @@ fn is_writers_report(
   new_row: Private<Commitment>?,
   member_id: Str,
 ) -> Bool {
-  (some(old_stored), some(new_stored)) = (old_row, new_row) else return false
-  was = open(old_stored)
-  was.terms.writer == member_id and was.differs_only_in_material(open(new_stored))
+  test_edit(old_row, new_row, (was, now) => {
+    was.terms.writer == member_id and was.differs_only_in_material(now)
+  }) else false
 }
 
 // A contributor can still go while the last editor's closed account waits to be cleared away.

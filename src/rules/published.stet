@@ -15,11 +15,17 @@ fn adds_an_issue(before: State, after: State) -> Bool {
   not after.published.all_changes(before.published, (_, _, row) => row is none)
 }
 
-fn follows_calendar(before: State, after: State) -> Bool {
+// Whether each issue that was saved passes as `rule(newsletter_id, date, list)`.
+fn all_new_issues(before: State, after: State, rule: fn(Str, Date, RunningList) -> Bool) -> Bool {
   after.published.all_changes(before.published, ((id, date), _, row) => {
     stored = row else return true
-    issue = open(stored).issue
-    issue.date == date and before.limit_on(id, date) == issue.word_limit
+    rule(id, date, open(stored))
+  })
+}
+
+fn follows_calendar(before: State, after: State) -> Bool {
+  all_new_issues(before, after, (id, date, list) => {
+    list.issue.date == date and before.limit_on(id, date) == list.issue.word_limit
   })
 }
 
@@ -32,24 +38,21 @@ fn State.limit_on(self, newsletter_id: Str, date: Date) -> Int? {
 }
 
 fn takes_next_number(before: State, after: State) -> Bool {
-  after.published.all_changes(before.published, ((id, _), _, row) => {
-    stored = row else return true
-    number = open(stored).issue.number
+  all_new_issues(before, after, (id, _, list) => {
+    number = list.issue.number
     number == before.published.count_under(id) + 1 and number == after.published.count_under(id)
   })
 }
 
 fn is_in_date_order(before: State, after: State) -> Bool {
-  after.published.all_changes(before.published, ((id, date), _, row) => {
-    row is none or after.published.all().under(id).after((id, date)).count() == 0
+  all_new_issues(before, after, (id, date, _) => {
+    after.published.all().under(id).after((id, date)).count() == 0
   })
 }
 
 fn uses_up_instalments(before: State, after: State) -> Bool {
-  after.published.all_changes(before.published, ((id, _), _, row) => {
-    stored = row else return true
-    items = open(stored).items
-    has_no_repeats(items.map(item => item.commitment)) and items.all(item => {
+  all_new_issues(before, after, (id, _, list) => {
+    has_no_repeats(list.items.map(item => item.commitment)) and list.items.all(item => {
       key: (Text, Text) = (id, item.commitment)
       uses_up(before.commitments.get(key), after.commitments.get(key), item.instalment)
     })
@@ -59,18 +62,17 @@ fn uses_up_instalments(before: State, after: State) -> Bool {
 fn has_no_repeats(ids: [Text]) -> Bool { Set.of(ids).size == ids.size }
 
 fn uses_up(old_row: Private<Commitment>?, new_row: Private<Commitment>?, instalment: Int) -> Bool {
-  (some(old_stored), some(new_stored)) = (old_row, new_row) else return false
-  (was, now) = (open(old_stored), open(new_stored))
-  was.next_instalment() == instalment
-    and was.is_owed(instalment)
-    and now.next_instalment() > instalment
-    and now.runs == was.runs + 1
+  test_edit(old_row, new_row, (was, now) => {
+    was.next_instalment() == instalment
+      and was.is_owed(instalment)
+      and now.next_instalment() > instalment
+      and now.runs == was.runs + 1
+  }) else false
 }
 
 fn has_no_expired_notice(before: State, after: State) -> Bool {
-  after.published.all_changes(before.published, ((id, date), _, row) => {
-    stored = row else return true
-    open(stored).items.all(item => not before.has_expired(id, item.commitment, date))
+  all_new_issues(before, after, (id, date, list) => {
+    list.items.all(item => not before.has_expired(id, item.commitment, date))
   })
 }
 
@@ -80,8 +82,7 @@ fn State.has_expired(self, newsletter_id: Str, commitment_id: Str, date: Date) -
 }
 
 fn is_tallied(before: State, after: State, now: Moment) -> Bool {
-  after.published.all_changes(before.published, ((id, _), _, row) => {
-    stored = row else return true
-    after.tally(id).items_at(now) == before.tally(id).items_at(now) + open(stored).items.size
+  all_new_issues(before, after, (id, _, list) => {
+    after.tally(id).items_at(now) == before.tally(id).items_at(now) + list.items.size
   })
 }

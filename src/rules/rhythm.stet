@@ -11,10 +11,8 @@ fn inherits_no_cancellation(before: State, after: State) -> Bool {
     }
   }
 
-  after.newsletters.all_changes(before.newsletters, (id, old_row, new_row) => {
-    (some(old_stored), some(new_stored)) = (old_row, new_row) else return true
-    (was, now) = (open(old_stored).rhythm, open(new_stored).rhythm)
-    after.cancelled_specials(id).all(date => was.has(date) or not now.has(date))
+  all_edits(before.newsletters, after.newsletters, (id, was, now) => {
+    after.cancelled_specials(id).all(date => was.rhythm.has(date) or not now.rhythm.has(date))
   })
 }
 
