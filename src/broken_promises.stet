@@ -2,8 +2,9 @@
 import json { Json }
 import time { Date }
 import ./calendar { Calendar, Issue }
-import ./commitment { Commitment, Point, Window }
+import ./commitment { Commitment, Window }
 import ./planner { first_issue_from, last_issue_by, Plan, PlannedIssue }
+import ./point { Point }
 import ./running_list { Item, Obstacle }
 import ./turn { Turn }
 import ./units { Title }

@@ -1,6 +1,7 @@
-import ./commitment { Commitment, Spacing }
+import ./commitment { Commitment }
 import ./model
 import ./samples { every_issues, monday_calendar, notice, promise, skipped, twice_a_month, waiving }
+import ./terms { Spacing }
 
 // What's broken over three issues, as instalment, count, outcome and reason.
 fn broken(commitment: Commitment, calendar: Calendar) -> List<(Int, Int, Outcome, Reason)> {

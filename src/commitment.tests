@@ -1,4 +1,6 @@
+import ./cadence { End }
 import ./samples { every_issues, issue_on, march, notice, promise, twice_a_month, waiving }
+import ./terms { Spacing }
 
 test "running late doesn't move the due points that follow" {
   var column = promise(every_issues(3, from: 2), delay: 1)

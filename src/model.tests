@@ -2,13 +2,16 @@
 // March, and uses the real code only to build that code's inputs and to hold the answers.
 import random
 import ./broken_promises { BrokenPromise, Reason }
+import ./cadence { Cadence, End }
 import ./calendar { Adjustment, Calendar, Issue }
-import ./commitment { Cadence, Commitment, End, Material, Point, Spacing }
+import ./commitment { Commitment, Material }
 import ./deadlines { Deadline }
 import ./planner { Postponed }
+import ./point { Point }
 import ./rhythm { EveryDays }
 import ./running_list { Item, Obstacle }
 import ./samples { every_issues, march, notice, promise, weekly_on }
+import ./terms { Spacing }
 import ./waivers { Waiver }
 
 pub const issue_count = 6

@@ -4,8 +4,8 @@ import json
 import random { Rng }
 import server/scenarios { Reply, TestClient, day, kill, start, wait }
 import ./broken_promises { BrokenPromise }
+import ./cadence { Cadence, End }
 import ./calendar { Adjustment }
-import ./commitment { Cadence, End }
 import ./deadlines { Deadline }
 import ./model { Slot, World, issue_count }
 import ./samples { march, weekly_on }

@@ -2,7 +2,8 @@
 import json { Json }
 import time { Date }
 import ./calendar { Calendar, Issue }
-import ./commitment { Commitment, Point }
+import ./commitment { Commitment }
+import ./point { Point }
 import ./running_list { Obstacle, RunningList }
 import ./turn { Turn }
 import ./units { add_days }

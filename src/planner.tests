@@ -1,9 +1,9 @@
 import ./calendar { Adjustment }
-import ./commitment { Spacing }
 import ./model { Filled }
 import ./samples {
   every_issues, march, monday_calendar, notice, promise, skipped, special, twice_a_month,
 }
+import ./terms { Spacing }
 
 // Each issue's day of the month, and the ids of its items in order, as in "1:a,b 8:".
 fn planned_ids(calendar: Calendar, commitments: [(Text, Commitment)], issue_count: Size) -> Text {

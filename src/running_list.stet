@@ -3,7 +3,8 @@
 import json { Json }
 import server/store
 import ./calendar { Issue }
-import ./commitment { Commitment, Point, Window }
+import ./commitment { Commitment, Window }
+import ./point { Point }
 import ./units { Title, Words }
 
 // One instalment of a commitment, in the issue that carries it.

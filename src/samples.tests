@@ -1,9 +1,11 @@
 // Short ways to write the values that tests need.
 import time { Date }
+import ./cadence { Cadence, EveryIssues, Notice }
 import ./calendar { Adjustment, Calendar, Issue }
-import ./commitment { Cadence, Commitment, EveryIssues, Notice, Spacing, Terms }
+import ./commitment { Commitment }
 import ./newsletter { Newsletter }
 import ./rhythm { EveryDays, Monthly, Rhythm, Weekly }
+import ./terms { Spacing, Terms }
 import ./waivers { Waiver }
 
 pub fn date(text: Str) -> Date { Date.parse(text) else panic("that's not a date") }

@@ -2,10 +2,11 @@
 // begins on Monday 2027-03-01.
 import json
 import server/scenarios { Reply, TestClient, anonymous, as_user, move_clock }
-import ./commitment { Cadence, End, Spacing }
+import ./cadence { Cadence, End }
 import ./main
 import ./rhythm { Rhythm }
 import ./samples { every_issues, monthly_from, notice_between, weekly_from }
+import ./terms { Spacing }
 
 pub fn with_server(scene: fn()) { scenarios.run(main.main, scene) }
 

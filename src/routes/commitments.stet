@@ -6,9 +6,12 @@ import server/http { Created, Reply, Request, Response, SignedIn }
 import server/private_rows { Private }
 import server/verbs { Verbs }
 import /src/access
+import /src/cadence { Cadence, can_end, End }
 import /src/calendar { Issue }
-import /src/commitment { Cadence, can_end, Commitment, Conflict, End, Material, Point, Terms }
+import /src/commitment { Commitment, Conflict, Material }
+import /src/point { Point }
 import /src/state { database, State }
+import /src/terms { Terms }
 import /src/units { Day }
 import /src/waivers { Waiver }
 

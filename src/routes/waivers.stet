@@ -5,7 +5,8 @@ import server/http { Created, Reply, Request, Response, SignedIn }
 import server/private_rows { Private }
 import server/verbs { Verbs }
 import /src/access
-import /src/commitment { Cadence, GivenPoint }
+import /src/cadence { Cadence }
+import /src/point { GivenPoint }
 import /src/state { database }
 import /src/units { Title }
 import /src/waivers { Waiver }
