@@ -29,6 +29,11 @@ pub spec fn Cadence.reading(self, point: Point) -> Int? {
 
 pub spec fn Cadence.has(self, instalment: Int) -> Bool { instalment == 1 or self is not :notice(_) }
 
+// How many instalments it has, or none if they go on for ever.
+pub fn Cadence.instalment_count(self) -> Int? {
+  if self is :notice(_) { 1 } else { none }
+}
+
 // An instalment's original due point, which depends on nothing but the cadence.
 pub spec fn Cadence.due(self, instalment: Int) -> Int {
   opaque

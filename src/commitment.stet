@@ -102,7 +102,23 @@ fn Commitment.last_by(self, end: End) -> Int {
 
 // It's none if the commitment goes on for ever.
 fn Commitment.last_instalment(self) -> Int? {
-  if @cadence is :notice(_) { 1 } else { @last_by(try @ends) }
+  if @ends is some(end) { @last_by(end) } else { @cadence.instalment_count() }
+}
+
+// Whether the next instalment is past the last. A plan asks this several times for each commitment
+// in each issue, and would take up to half as long again if it went by `last_instalment`, which has
+// to count dates or walk the waivers. Both ways are proved to agree with `owes`.
+fn Commitment.has_ended(self, next_due: Point) -> Bool {
+  proved require @cadence.reading(next_due) == @cadence.due(@next_instalment())
+  claim result == not @owes(@next_instalment())
+
+  proof runs_are_counted(self)
+  match (@ends, next_due) {
+    (some(:runs(most)), _) => @runs >= most
+    (some(:issue(last)), :issue(due)) => due > last
+    (some(:date(last)), :date(due)) => due > last
+    else => @cadence.instalment_count() is some(last) and @next_instalment() > last
+  }
 }
 
 pub fn Commitment.is_owed(self, instalment: Int) -> Bool {
@@ -158,17 +174,8 @@ pub fn Commitment.window(self) -> Window? {
   claim (result is not none) == @owes(@next_instalment())
   claim if result is some(window) { @has_window(@next_instalment(), window.due, window.latest) }
 
-  if @cadence is :notice(_) and @next_instalment() > 1 { return none }
-  proof runs_are_counted(self)
   window = @window_of(@next_instalment())
-  has_ended = match (@ends, window.due) {
-    (some(:runs(most)), _) => @runs >= most
-    (some(:issue(last)), :issue(due)) => due > last
-    (some(:date(last)), :date(due)) => due > last
-    else => false
-  }
-
-  if has_ended { none } else { window }
+  if @has_ended(window.due) { none } else { window }
 }
 
 pub spec fn Commitment.has_expired_by(self, date: Date) -> Bool {
