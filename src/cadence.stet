@@ -2,9 +2,9 @@
 import json { Json }
 import time { Date, epoch_day }
 import ./calendar { Issue }
-import ./point { IssueNumber, Point }
+import ./point { IssueNumber, last_issue_number, Point }
 import ./rhythm { Interval, Rhythm }
-import ./units { add_days, Day }
+import ./units { add_days, Day, last_year }
 
 pub type Cadence = issues(EveryIssues) | dates(Rhythm) | notice(Notice)
 pub Cadence is Json
@@ -109,10 +109,10 @@ pub fn Cadence.due_between(self, from: Point, through: Point) -> (Int, Int)? {
   (earlier + 1, try @count_through(through))
 }
 
-// The last instalment that's due by the year 2999 or issue 1,000,000.
+// The last instalment that's due by the latest point that a caller may send.
 pub fn Cadence.last_waivable(self) -> Size {
-  last_day = Date { year: 2999, month: 12, day: 31 }
-  horizon: Point = if self is :issues(_) { :issue(1_000_000) } else { :date(last_day) }
+  last_day = Date { year: last_year, month: 12, day: 31 }
+  horizon: Point = if self is :issues(_) { :issue(last_issue_number) } else { :date(last_day) }
   @count_through(horizon) else panic("that's on the cadence's own clock")
 }
 

@@ -4,6 +4,11 @@ import time { Date }
 import ./calendar { Issue }
 import ./units { Day }
 
+pub const last_issue_number = 1_000_000
+
+// An issue's number that a caller may send.
+pub type IssueNumber = Int where 1 <= it <= last_issue_number
+
 // A reading of one of the two clocks.
 pub type Point = issue(Int) | date(Date)
 pub Point is Json
@@ -33,5 +38,3 @@ pub fn Point.is_passed_by(self, issue: Issue) -> Bool {
     :date(date) => date < issue.date
   }
 }
-
-pub type IssueNumber = Int where 1 <= it <= 1_000_000

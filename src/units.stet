@@ -8,8 +8,10 @@ pub type Title = Text
 
 pub type Words = Int where 1 <= it <= 1_000_000
 
+pub const last_year = 2999
+
 // A date that a caller may send. Dates that are worked out from one stay far inside Date's range.
-pub type Day = Date where 2000 <= it.year <= 2999, "must be in the years 2000 to 2999"
+pub type Day = Date where 2000 <= it.year <= last_year, "must be in the years 2000 to 2999"
 
 pub fn add_days(date: Date, days: Int) -> Date {
   claim epoch_day(result) == epoch_day(date) + days
