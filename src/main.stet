@@ -17,6 +17,7 @@ import ./routes/newsletters
 import ./routes/people
 import ./routes/issues
 import ./routes/commitments
+import ./routes/reports
 import ./routes/waivers
 import ./routes/plans
 import ./routes/publishing
@@ -36,6 +37,7 @@ fn add_routes(edit router: http.Router<Text>) {
   people.add_routes(edit router)
   issues.add_routes(edit router)
   commitments.add_routes(edit router)
+  reports.add_routes(edit router)
   waivers.add_routes(edit router)
   plans.add_routes(edit router)
   publishing.add_routes(edit router)

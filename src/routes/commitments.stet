@@ -1,4 +1,4 @@
-// Entering a commitment, changing its terms, its end or its expiry, and withdrawing it.
+// Entering commitments, showing them, changing their terms, end or expiry, and withdrawing them.
 import error
 import format { Flat }
 import json { Json }
@@ -7,13 +7,11 @@ import server/private_rows { Private }
 import server/verbs { Verbs }
 import /src/access
 import /src/cadence { Cadence, can_end, End }
-import /src/calendar { Issue }
-import /src/commitment { Commitment, Conflict, Material }
-import /src/point { Point }
+import /src/commitment { Commitment }
 import /src/state { database, State }
 import /src/terms { Terms }
 import /src/units { Day }
-import /src/waivers { Waiver }
+import ./commitment_replies { CommitmentView, view }
 
 pub fn add_routes(edit router: http.Router<Text>) {
   // allow(mass-assignment): the terms, the cadence and the end are all the editor's to choose.
@@ -27,45 +25,6 @@ pub fn add_routes(edit router: http.Router<Text>) {
   router.read("GET /newsletters/:id/commitments/:commitment_id", show)
   router.write("PATCH /newsletters/:id/commitments/:commitment_id", change)
   router.write("DELETE /newsletters/:id/commitments/:commitment_id", withdraw)
-
-  // allow(mass-assignment): a report is all the writer's to give.
-  router.write("PUT /newsletters/:id/commitments/:commitment_id/instalments/:number", report)
-}
-
-internal data NextInstalment { instalment: Int, due: Point, latest: Point }
-internal data Reported { instalment: Int, material: Material }
-
-internal data CommitmentView is Json {
-  id: Text,
-  terms: Flat<Terms>,
-  cadence: Cadence,
-  ends: End?,
-  waivers: List<Waiver>,
-  runs: Int,
-  owed: Int?,
-  last_run: Issue?,
-  next: NextInstalment?,
-  reported: List<Reported>,
-}
-
-internal fn view(id: Str, commitment: Commitment) -> CommitmentView {
-  instalment = commitment.next_instalment()
-  CommitmentView {
-    id,
-    terms: Flat(commitment.terms),
-    cadence: commitment.cadence,
-    ends: commitment.ends,
-    waivers: commitment.waivers.list.value,
-    runs: commitment.runs,
-    owed: commitment.count_owed(),
-    last_run: commitment.last_run,
-    next: commitment.window()
-      .map(window => NextInstalment { instalment, due: window.due, latest: window.latest }),
-    reported: commitment.material
-      .map((number, material) => Reported { instalment: number, material })
-      .filter(reported => commitment.is_owed(reported.instalment))
-      .sorted_by(reported => reported.instalment),
-  }
 }
 
 data NewCommitment is Json { terms: Flat<Terms>, cadence: Cadence, ends: End? }
@@ -142,33 +101,6 @@ fn withdraw(caller: SignedIn<Text>, request: Request, id: Str, commitment_id: St
   })
 }
 
-data Report is Json { material: Material }
-
-// How many owed instalments ahead a writer can report.
-const most_reported = 100
-
-fn report(
-  caller: SignedIn<Text>,
-  request: Request,
-  id: Str,
-  commitment_id: Str,
-  number: Int,
-  sent: Report,
-) -> Response {
-  database.write(request, caller, (state, tx) => {
-    viewer = access.author_for(state, tx, id)
-    var commitment = viewer.commitment(state, commitment_id)
-    writer = commitment.terms.writer
-      else fail error.conflict("it has no writer, so it's always ready", code: "no_writer")
-    viewer.permit_acting_for(writer)
-
-    check_reportable(commitment, number)
-    commitment.material[number] = sent.material
-    state.commitments.put((id, commitment_id), Private(id, commitment))
-    http.json_of(200, view(commitment_id, commitment))
-  })
-}
-
 fn set_end(edit commitment: Commitment, ends: End?) {
   if ends is some(end) and not can_end(commitment.cadence, end) {
     fail error.with_field(
@@ -198,22 +130,6 @@ fn set_expiry(edit commitment: Commitment, sent: Day?) {
       error.conflict("can't be before the issue that carried the notice", code: "has_run"),
       "expires",
     )
-  }
-}
-
-fn check_reportable(commitment: Commitment, number: Int) {
-  if commitment.waivers.has(number) { fail refusal(:waived) }
-  if 1 <= number < commitment.next_instalment() { fail refusal(:has_run) }
-  if not commitment.is_owed(number) or commitment.count_owed_through(number) > most_reported {
-    fail error.not_found("there's no such instalment coming up")
-  }
-}
-
-internal fn refusal(conflict: Conflict) -> error.Error {
-  match conflict {
-    :has_run => error.conflict("that instalment has run", code: "has_run")
-    :waived => error.conflict("that instalment is waived", code: "waived")
-    :overtaken => error.conflict("a later instalment has run", code: "overtaken")
   }
 }
 

@@ -10,7 +10,7 @@ import /src/point { GivenPoint }
 import /src/state { database }
 import /src/units { Title }
 import /src/waivers { Waiver }
-import ./commitments { refusal, view }
+import ./commitment_replies { refusal, view }
 
 pub fn add_routes(edit router: http.Router<Text>) {
   router.write("POST /newsletters/:id/commitments/:commitment_id/waivers", create)

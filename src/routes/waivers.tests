@@ -2,13 +2,13 @@ import json
 import tasks
 import server/scenarios { TestClient, kill, start }
 import /src/point { Point }
+import /src/terms { Spacing }
 import /src/samples { date, every_days, every_issues, march, notice_between, weekly_from }
 import /src/scenes {
   add_person, april, book_fair, commission, enter, Entry, id_of, letter, outline, pluck,
   publish_chosen, publish_plan, ready, sign_up, skip, start_newsletter, waive, weekly_ad,
   with_server,
 }
-import /src/terms { Spacing }
 
 with scenarios
 
