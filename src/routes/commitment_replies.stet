@@ -45,10 +45,16 @@ internal fn view(id: Str, commitment: Commitment) -> CommitmentView {
   }
 }
 
-internal fn refusal(conflict: Conflict) -> error.Error {
-  match conflict {
-    :has_run => error.conflict("that instalment has run", code: "has_run")
-    :waived => error.conflict("that instalment is waived", code: "waived")
-    :overtaken => error.conflict("a later instalment has run", code: "overtaken")
-  }
+// A conflict's name is its error code.
+internal fn refusal(conflict: Conflict, take why: error.Sentence) -> error.Error {
+  error.conflict(why, code: "{conflict}")
+}
+
+// For a request that names an instalment.
+internal fn instalment_refusal(conflict: Conflict) -> error.Error {
+  refusal(conflict, match conflict {
+    :has_run => "that instalment has run"
+    :waived => "that instalment is waived"
+    :overtaken => "a later instalment has run"
+  })
 }

@@ -11,7 +11,7 @@ import /src/commitment { Commitment }
 import /src/state { database, State }
 import /src/terms { Terms }
 import /src/units { Day }
-import ./commitment_replies { CommitmentView, view }
+import ./commitment_replies { CommitmentView, refusal, view }
 
 pub fn add_routes(edit router: http.Router<Text>) {
   // allow(mass-assignment): the terms, the cadence and the end are all the editor's to choose.
@@ -35,7 +35,7 @@ fn create(caller: SignedIn<Text>, request: Request, id: Str, sent: NewCommitment
     var commitment = Commitment(sent.terms.value, sent.cadence)
     check_delay(commitment)
     check_writer(state, id, commitment.terms)
-    set_end(edit commitment, sent.ends)
+    apply_sent_end(edit commitment, sent.ends)
 
     commitment_id = tx.new_id()
     state.commitments.insert((id, commitment_id), Private(id, commitment))
@@ -85,8 +85,8 @@ fn change(
     if terms.writer != commitment.terms.writer { check_writer(state, id, terms) }
     commitment.change_terms(terms)
     check_delay(commitment)
-    if changes.expires is some(expires) { set_expiry(edit commitment, expires) }
-    if changes.ends is some(ends) { set_end(edit commitment, ends) }
+    if changes.expires is some(expires) { apply_sent_expiry(edit commitment, expires) }
+    if changes.ends is some(ends) { apply_sent_end(edit commitment, ends) }
 
     state.commitments.put((id, commitment_id), Private(id, commitment))
     http.json_of(200, view(commitment_id, commitment))
@@ -101,7 +101,7 @@ fn withdraw(caller: SignedIn<Text>, request: Request, id: Str, commitment_id: St
   })
 }
 
-fn set_end(edit commitment: Commitment, ends: End?) {
+fn apply_sent_end(edit commitment: Commitment, ends: End?) {
   if ends is some(end) and not can_end(commitment.cadence, end) {
     fail error.with_field(
       error.bad_request("is only for a recurring commitment, in runs or on its own clock"),
@@ -109,15 +109,12 @@ fn set_end(edit commitment: Commitment, ends: End?) {
     )
   }
 
-  commitment.set_end(ends) catch _ {
-    fail error.with_field(
-      error.conflict("would cut off a published instalment", code: "has_run"),
-      "ends",
-    )
+  commitment.set_end(ends) catch conflict {
+    fail error.with_field(refusal(conflict, "would cut off a published instalment"), "ends")
   }
 }
 
-fn set_expiry(edit commitment: Commitment, sent: Day?) {
+fn apply_sent_expiry(edit commitment: Commitment, sent: Day?) {
   expires = error.check_field("expires", sent, "must be a date")
   :notice(notice) = commitment.cadence
     else fail error.with_field(error.bad_request("is only for a notice"), "expires")
@@ -125,9 +122,9 @@ fn set_expiry(edit commitment: Commitment, sent: Day?) {
     fail error.with_field(error.bad_request("can't be before the notice starts"), "expires")
   }
 
-  commitment.set_expiry(expires) catch _ {
+  commitment.set_expiry(expires) catch conflict {
     fail error.with_field(
-      error.conflict("can't be before the issue that carried the notice", code: "has_run"),
+      refusal(conflict, "can't be before the issue that carried the notice"),
       "expires",
     )
   }

@@ -7,7 +7,7 @@ import server/verbs { Verbs }
 import /src/access
 import /src/commitment { Commitment, Material }
 import /src/state { database }
-import ./commitment_replies { refusal, view }
+import ./commitment_replies { instalment_refusal, view }
 
 pub fn add_routes(edit router: http.Router<Text>) {
   // allow(mass-assignment): a report is all the writer's to give.
@@ -42,8 +42,8 @@ fn report(
 }
 
 fn check_reportable(commitment: Commitment, number: Int) {
-  if commitment.waivers.has(number) { fail refusal(:waived) }
-  if 1 <= number < commitment.next_instalment() { fail refusal(:has_run) }
+  if commitment.waivers.has(number) { fail instalment_refusal(:waived) }
+  if 1 <= number < commitment.next_instalment() { fail instalment_refusal(:has_run) }
   if not commitment.is_owed(number) or commitment.count_owed_through(number) > most_reported {
     fail error.not_found("there's no such instalment coming up")
   }

@@ -10,7 +10,7 @@ import /src/point { GivenPoint }
 import /src/state { database }
 import /src/units { Title }
 import /src/waivers { Waiver }
-import ./commitment_replies { refusal, view }
+import ./commitment_replies { instalment_refusal, view }
 
 pub fn add_routes(edit router: http.Router<Text>) {
   router.write("POST /newsletters/:id/commitments/:commitment_id/waivers", create)
@@ -56,7 +56,7 @@ fn create(
   database.write(request, caller, (state, tx) => {
     var commitment = access.editor_for(state, tx, id).commitment(state, commitment_id)
     waiver = sent.waiver_for(commitment.cadence)
-    commitment.waive(waiver) catch conflict { fail refusal(conflict) }
+    commitment.waive(waiver) catch conflict { fail instalment_refusal(conflict) }
 
     state.commitments.put((id, commitment_id), Private(id, commitment))
     Created(view(commitment_id, commitment)).respond()
@@ -72,7 +72,7 @@ fn undo(
 ) -> Response {
   database.write(request, caller, (state, tx) => {
     var commitment = access.editor_for(state, tx, id).commitment(state, commitment_id)
-    was_found = commitment.undo_waiver(first) catch conflict { fail refusal(conflict) }
+    was_found = commitment.undo_waiver(first) catch conflict { fail instalment_refusal(conflict) }
     if not was_found {
       fail error.not_found("no waiver begins with that instalment")
     }
