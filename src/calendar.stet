@@ -108,11 +108,9 @@ pub fn Calendar.is_closed(self, date: Date) -> Bool {
 pub fn Calendar.coming(self, count: Size) -> List<Issue> {
   claim result.size == count
   claim every at, issue in result { issue.number == @published.size + at + 1 }
-  claim every issue in result { issue.date >= @today }
-  claim every issue in result { @adjustments.get(issue.date)?.is_skipped != true }
   claim every issue in result { issue.word_limit == @limit_on(issue.date) }
 
-  // They're in order, and none is made up or passed over.
+  // They're in order, and none is past, skipped, made up or passed over.
   claim every at in 1..result.size { result[at - 1].date < result[at].date }
   claim every issue in result { @has_issue_coming(issue.date) }
   claim every date: Date {

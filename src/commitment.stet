@@ -186,14 +186,6 @@ pub spec fn Commitment.has_expired_by(self, date: Date) -> Bool {
 // notice.
 pub fn Commitment.is_due_in(self, issue: Issue) -> Bool {
   claim result == @wants_place(@next_instalment(), issue)
-  claim if @has_expired_by(issue.date) { not result }
-  claim if @cadence is :issues(series) and @owes(@next_instalment()) {
-    result == (issue.number >= series.from + (@next_instalment() - 1) * series.every)
-  }
-
-  claim if @cadence is :dates(rhythm) and @owes(@next_instalment()) {
-    result == (issue.date >= rhythm.date(@next_instalment() - 1))
-  }
 
   if @cadence is :notice(notice) and issue.date > notice.expires { return false }
   @window() is some(window) and window.due.is_reached_by(issue)

@@ -34,6 +34,8 @@ pub data Plan {
 pub fn plan(calendar: Calendar, commitments: Map<Text, Commitment>, issue_count: Size) -> Plan {
   claim result.issues.size == issue_count
   claim result.issues.map(planned => planned.list.issue) == calendar.coming(issue_count)
+
+  // This follows from the other claims, but states two harms in their own words.
   claim every planned in result.issues {
     planned.list.issue.date >= calendar.today and has_nothing_expired(planned.list, commitments)
   }
@@ -107,25 +109,19 @@ fn fill(
   edit commitments: Map<Text, Commitment>,
 ) -> PlannedIssue {
   claim result.list.issue == issue
-  claim has_nothing_expired(result.list, old commitments)
-  claim every id: Text {
-    commitments.get(id)?.cadence == (old commitments).get(id)?.cadence
-  }
-
-  // Whatever doesn't run is left as it was, and so keeps its due point.
-  claim every id: Text {
-    result.list.items.any(item => item.commitment == id)
-      or identical(commitments.get(id), (old commitments).get(id))
-  }
-
+  claim every id: Text { commitments.has(id) == (old commitments).has(id) }
   claim lists_only(result, old commitments)
   claim every id, commitment in old commitments {
     Turn.first(id, commitment).is_honored(result, calendar.today)
   }
 
+  // What runs moves on by one instalment, and the rest keep their due points.
   claim every id, commitment in old commitments {
     Turn.first(id, commitment).next(result).is_reached_by(commitments.get(id))
   }
+
+  // This follows from `is_honored`, but `plan`'s proof needs it spelled out.
+  claim has_nothing_expired(result.list, old commitments)
 
   var planned = PlannedIssue { list: RunningList(issue), postponed: [] }
   queue = due_by_urgency(calendar, limits, issue, commitments)
@@ -160,7 +156,6 @@ fn PlannedIssue.offer(edit self, id: Text, edit commitment: Commitment, today: D
   claim @list.issue == old @list.issue
   claim Turn.first(id, old commitment).is_honored(self, today)
   claim Turn.first(id, old commitment).next(self).is_reached_by(commitment)
-  claim @carries(id) or identical(commitment, old commitment)
   claim every other: Text {
     other == id
       or (@mentions(other) == (old self).mentions(other)

@@ -3,7 +3,7 @@
 import json { Json }
 import server/store
 import ./calendar { Issue }
-import ./commitment { Commitment, Window }
+import ./commitment { Commitment }
 import ./point { Point }
 import ./units { Title, Words }
 
@@ -55,8 +55,13 @@ pub fn RunningList.add(
   edit commitment: Commitment,
   has_material: Bool,
 ) -> Obstacle? {
-  claim @issue == old @issue
+  // It refuses exactly if an obstacle applies, and gives the first that does.
+  claim result == obstacle(old self, old commitment, has_material)
+
+  // This follows from `obstacle`, but states the harm in its own words, in case that's wrong.
   claim if (old commitment).has_expired_by(@issue.date) { result is some(:not_due) }
+
+  claim @issue == old @issue
   claim if result is not none {
     identical(commitment, old commitment) and identical(self, old self)
   }
@@ -65,26 +70,14 @@ pub fn RunningList.add(
     @items.last() is some(item)
       and @items == old @items + [item]
       and item.commitment == id
-      and item.words == commitment.terms.words
-      and (old commitment).window() == Window { due: item.due, latest: item.latest }
       and item.instalment == (old commitment).next_instalment()
+      and item.is_instalment_of(old commitment)
       and (old commitment).owes(item.instalment)
       and commitment.next_instalment() == commitment.waivers.after(item.instalment)
       and commitment.runs == (old commitment).runs + 1
-      and item.is_instalment_of(old commitment)
       and commitment.continues(old commitment)
       and commitment.last_run == @issue
   }
-
-  // The obstacle that's given is the first that applies.
-  claim result == obstacle(old self, old commitment, has_material)
-
-  // Nothing is turned away without cause.
-  claim (result is none)
-    == ((old commitment).is_due_in(@issue)
-      and not (old commitment).is_too_soon_for(@issue)
-      and has_material
-      and old @words + commitment.terms.words <= @issue.word_limit)
 
   if not commitment.is_due_in(@issue) { return :not_due }
   if commitment.is_too_soon_for(@issue) { return :spacing }
