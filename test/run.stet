@@ -1,46 +1,51 @@
-// Checks the built server for what a simulation can't show: real sockets, files and sizes. It runs
-// in an empty folder, with the program's path in PROGRAM, a free port in PORT and its address in
-// URL.
+// Checks the built server for what a simulation can't show: real sockets, files and sizes.
 import exec
 import json { Json }
-import settings
-import time
-import unix
+import time { Date }
 import web
+import ./built_server {
+  centuries_behind, column, fill, Identified, in_every_issue, most_commitments, publish,
+  start_daily,
+}
 
-data Login is Json { name: Text, password: Text }
-data Joined is Json { id: Text, token: Text }
-data Saved is Json { id: Text }
-data Item { commitment: Text, title: Text }
-data Published is Json { number: Int, items: List<Item> }
-data History is Json { issues: List<Published> }
+const most_adjustments = 1000
+
+fn main() {
+  var server = built_server.start(log: :inherit)
+  api = built_server.sign_up()
+  check_most_deadlines(api)
+
+  id = start_largest_newsletter(api)
+  check_largest_plan(api, id)
+  issue = publish_full_issue(api, id)
+
+  _ = exec.stop(server, :kill, 0s)
+  server = built_server.start(log: :inherit)
+  check_issue_is_kept(api, id, issue)
+  check_allowance_is_kept(api, id)
+  built_server.stop_cleanly(server)
+}
+
 data Deadline { instalment: Int }
 data Owed is Json { deadlines: List<Deadline> }
 
-const quota = 1000
+// Every commitment has a deadline in view for each of the next 120 issues.
+fn check_most_deadlines(api: web.Client) {
+  id = start_daily(api)
+  writer = api.get_json<Identified>("/me").id
+  _ = fill(api, id, column(in_every_issue).put("writer", writer).put("lead_days", 1000))
 
-// Starts the server, and waits until it says that it's ready.
-fn start() -> exec.Child {
-  program = settings.program("PROGRAM") else panic("PROGRAM isn't set")
-  options = exec.Start { output: :pipe, error: :inherit, overrides: exec.any_environment() }
-  :started(server) = exec.start(program, options) else panic("the server didn't start")
-  if Exec.stream(server, :output)?.next() is none { panic("the server didn't start") }
-  server
+  reply = api.request("/newsletters/{id}/deadlines", web.Request { max_body: 1 << 27 })
+  listed = json.decode<Owed>(reply.body).deadlines.size
+  if listed != 120 * most_commitments { panic("{listed} deadlines are listed") }
 }
 
 // Fills a newsletter's quotas of commitments and resized special editions, and returns its id.
 fn start_largest_newsletter(api: web.Client) -> Text {
-  id = api.post_json<Saved>(
+  id = api.post_json<Identified>(
     "/newsletters",
     `{"name":"Big","word_limit":1000000,"rhythm":{"days":{"every":1000,"from":"2999-12-31"}}}`,
   ).id
-
-  daily = json.object().object("days", json.object().put("every", 1).put("from", "2000-01-01"))
-  commitment = json.object()
-    .put("title", "a".repeat(200))
-    .put("words", 1000)
-    .object("cadence", json.object().object("dates", daily))
-    .finish()
 
   // An issue that's skipped and then restored takes none of the quota.
   for is_skipped in [true, false] {
@@ -51,81 +56,54 @@ fn start_largest_newsletter(api: web.Client) -> Text {
     })
   }
 
-  for i in 0..quota {
-    date = time.Date.of(2900 + i / 12, 1 + i % 12, 1) else panic("every month has a first day")
-    special = json.object().put("date", "{date}").put("word_limit", 1_000_000).finish()
+  for number in 1..=most_adjustments {
+    special = json.object().put("date", special_date(number)).put("word_limit", 1_000_000).finish()
     _ = api.post("/newsletters/{id}/issues", :json(special))
-    _ = api.post("/newsletters/{id}/commitments", :json(commitment))
   }
 
+  _ = fill(api, id, column(centuries_behind, words: 1000))
   id
 }
 
-// Every commitment has a deadline in view for each of the next 120 issues.
-fn check_most_deadlines(api: web.Client, writer: Str) {
-  daily = `{"name":"Ahead","word_limit":1000,"rhythm":{"days":{"every":1,"from":"2900-01-01"}}}`
-  id = api.post_json<Saved>("/newsletters", daily).id
-  cadence = json.object().object("issues", json.object().put("every", 1).put("from", 1))
-  column = json.object()
-    .put("title", "\"".repeat(200))  // A quote takes two bytes of JSON.
-    .put("words", 1)
-    .put("writer", writer)
-    .put("lead_days", 1000)
-    .object("cadence", cadence)
-    .finish()
-  for _ in 0..quota { _ = api.post("/newsletters/{id}/commitments", :json(column)) }
-
-  reply = api.request("/newsletters/{id}/deadlines", web.Request { max_body: 1 << 27 })
-  listed = json.decode<Owed>(reply.body).deadlines.size
-  if listed != 120 * quota { panic("{listed} deadlines are listed") }
+// The date of that newsletter's special edition with this number.
+fn special_date(number: Int) -> Date {
+  Date.of(2900, 1, 1)?.plus_months(number - 1) else panic("that's under a century")
 }
 
-fn main() {
-  url = settings.url("URL") else panic("URL isn't set")
-  var api = web.Client { site: web.site(url) }, server = start()
-  login = Login { name: "ann", password: "a long password" }
-  ann = api.post_json<Joined>("/join", json.encode(login))
-  api.auth = web.bearer_from_secret(copy ann.token, url)
-  check_most_deadlines(api, writer: ann.id)
-  id = start_largest_newsletter(api)
-
-  // Every commitment is years behind, so each runs late in every issue.
-  plan = json.parse(
-    api.request("/newsletters/{id}/plan?issues=60", web.Request { max_body: 1 << 27 }).body
-  )
-  if plan.at("issues").item(59).at("words").int() != 1_000_000 {
-    panic("the last issue isn't full")
+// Every commitment runs late in every issue.
+fn check_largest_plan(api: web.Client, id: Str) {
+  reply = api.request("/newsletters/{id}/plan?issues=60", web.Request { max_body: 1 << 27 })
+  plan = json.parse(reply.body)
+  for at in 0..60 {
+    issue = plan.at("issues").item(at)
+    if issue.at("date").text() != "{special_date(at + 1)}" { panic("an issue has the wrong date") }
+    if issue.at("words").int() != 1_000_000 { panic("an issue isn't full") }
   }
 
   if not plan.at("broken_promises").item(59_999).has_value() { panic("a late item isn't reported") }
+}
 
-  first_date = plan.at("issues").item(0).at("date").text()
-  issue = api.post_json<Published>(
-    "/newsletters/{id}/published",
-    json.object().put("date", first_date).finish(),
-  )
-  if issue.items.size != quota { panic("the published issue isn't full") }
+data Item { commitment: Text, title: Text }
+data Published is Json { number: Int, items: List<Item> }
+data History is Json { issues: List<Published> }
 
-  // The issue is really on the disk.
-  _ = exec.stop(server, :kill, 0s)
-  server = start()
-  if api.get_json<History>("/newsletters/{id}/published").issues != [issue] {
-    panic("the issue is lost")
-  }
+fn publish_full_issue(api: web.Client, id: Str) -> Published {
+  issue = json.decode<Published>(publish(api, id, special_date(1)).body)
+  if issue.items.size != most_commitments { panic("the published issue isn't full") }
+  issue
+}
 
-  // Each of these small requests stores 400 KB, so they can't go on, even after a restart.
-  for earlier in 1..=10 {
-    body = json.object().put("date", plan.at("issues").item(earlier).at("date").text()).finish()
-    call = web.Request { method: "POST", body: :json(body) }
-    :response(reply) = api.send("/newsletters/{id}/published", call) else panic("there's no reply")
-    if reply.status != if earlier < 10 { 201 } else { 429 } {
-      panic("full issue {earlier + 1} of the day got status {reply.status}")
+fn check_issue_is_kept(api: web.Client, id: Str, issue: Published) {
+  history = api.get_json<History>("/newsletters/{id}/published")
+  if history.issues != [issue] { panic("the issue is lost") }
+}
+
+// A day allows ten full issues, and the one from before the restart still counts.
+fn check_allowance_is_kept(api: web.Client, id: Str) {
+  for number in 2..=11 {
+    status = publish(api, id, special_date(number)).status
+    if status != if number <= 10 { 201 } else { 429 } {
+      panic("full issue {number} of the day got status {status}")
     }
-  }
-
-  // On Windows, :term is a kill.
-  stopped = exec.stop(server, :term, 10s)
-  if stopped is not :exited(0) and Process.system() is not :windows {
-    panic("the server didn't stop cleanly")
   }
 }
