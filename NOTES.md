@@ -23,7 +23,7 @@ None.
 
 ### People
 - A member's id can't be guessed.
-- A newsletter's last editor can't leave or step down. A closed account stops counting as an editor at once.
+- A closed account stops counting as an editor at once, so the one who remains can't leave or step down.
 - A commitment keeps its writer when they leave, and waits for material until an editor reports it or changes the writer.
 - A deleted newsletter is out of reach at once, and its published issues are cleared away in the background.
 - Once a member loses a newsletter, a repeat of any of their earlier writes under its idempotency key gets 409, and isn't done again.
