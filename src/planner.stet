@@ -56,12 +56,14 @@ pub fn plan(calendar: Calendar, commitments: Map<Text, Commitment>, issue_count:
   limits = calendar.word_limits()
   var afterward = copy commitments, issues = List<PlannedIssue>()
   for issue in calendar.coming(issue_count) {
-    // The working copies have got just as far as the issues so far have taken them.
     invariant every id: Text { afterward.has(id) == commitments.has(id) }
+
+    // The working copies have got just as far as the issues so far have taken them.
     invariant every id, commitment in commitments {
       Turn.after(issues, id, commitment).is_reached_by(afterward.get(id))
     }
 
+    // Each issue so far has given every commitment its turn.
     invariant every at, planned in issues {
       every id, commitment in commitments {
         Turn.after(issues[..at], id, commitment).is_honored(planned, calendar.today)
@@ -126,7 +128,6 @@ fn fill(
   var planned = PlannedIssue { list: RunningList(issue), postponed: [] }
   queue = due_by_urgency(calendar, limits, issue, commitments)
   for at, id in queue {
-    invariant planned.list.issue == issue
     invariant every other, given in old commitments {
       if queue[at..].has(other) {
         planned.mentions(other) == 0 and identical(commitments.get(other), some(given))
