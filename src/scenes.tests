@@ -5,8 +5,8 @@ import server/scenarios { Reply, TestClient, anonymous, as_user, move_clock }
 import ./cadence { Cadence, End }
 import ./main
 import ./rhythm { Rhythm }
-import ./terms { Spacing }
 import ./samples { every_issues, monthly_from, notice_between, weekly_from }
+import ./terms { Spacing }
 
 pub fn with_server(scene: fn()) { scenarios.run(main.main, scene) }
 

@@ -1,6 +1,6 @@
 import json
 import tasks
-import server/scenarios { TestClient, day, move_clock, wait }
+import server/scenarios { day, wait }
 import /src/samples { every_days, every_issues, march, notice_between, weekly_from }
 import /src/scenes {
   add_person, april, book_fair, commission, commission_notice, enter, Entry, garden_column,
